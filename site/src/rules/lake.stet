@@ -1,0 +1,72 @@
+// The fish in the lake, and those that have been taken out of it. Other files can change a Lake
+// only through the methods here, so the claims on these cover the whole game.
+import ./fish { Fish }
+import ./frights { Shadow, Splash, is_reached, splash_speed }
+import ./ledger { Catch, Fate, Ledger }
+import ./vector { Vector }
+
+// A fish's id is its place in `fish`, which it keeps after it's caught.
+pub type Lake {
+  pub readonly fish: List<Fish>,
+  pub readonly splashes: List<Splash>,
+  pub readonly ledger: Ledger,
+}
+  // The ledger has each caught fish exactly once, and has no other fish.
+  claim every id: Int {
+    @ledger.mentions_of(id) == if 0 <= id < @fish.size and @fish[id].is_caught { 1 } else { 0 }
+  }
+
+pub fn Lake.new(stock: [Fish]) -> Lake {
+  claim every fish in result.fish { not fish.is_fleeing() }
+  claim result.ledger.held is none
+
+  Lake {
+    fish: stock.map(fish => Fish { ..fish, fright: none, is_caught: false }),
+    splashes: [],
+    ledger: Ledger(),
+  }
+}
+
+pub fn Lake.advance(edit self, seconds: F64, shadow: Shadow) {
+  claim @fish.size == old @fish.size and @ledger == old @ledger
+  claim every id, before in old @fish {
+    if not before.is_fleeing() {
+      @fish[id].is_fleeing() == is_reached(before.position, shadow, old @splashes)
+    }
+  }
+
+  for edit fish in @fish { fish.advance(seconds, shadow, @splashes) }
+  for edit splash in @splashes { splash.radius += splash_speed * seconds }
+  @splashes.retain(splash => splash.radius <= splash.range)
+}
+
+pub fn Lake.splash(edit self, center: Vector, range: F64) {
+  claim identical(@fish, old @fish) and @ledger == old @ledger
+
+  @splashes.push(Splash { center, range })
+}
+
+// Closes the talons at a true place, and returns the id of the fish that they catch.
+pub fn Lake.snatch(edit self, talons: Vector) -> Int? {
+  claim if result is some(id) {
+    (old @fish)[id].is_in_grasp(talons) and @ledger.held?.id == id
+  }
+
+  claim (result is none)
+    == (old @ledger.held is not none or not (old @fish).any(fish => fish.is_in_grasp(talons)))
+  claim @ledger.entries == old @ledger.entries
+  claim every id, before in old @fish { @fish[id].is_fleeing() == before.is_fleeing() }
+
+  if @ledger.held is not none { return none }
+  id = try @fish.find_where(fish => fish.is_in_grasp(talons))
+  @ledger.hold(Catch { id, species: @fish[id].species, grams: @fish[id].grams })
+  @fish[id].is_caught = true
+  id
+}
+
+// Records the fish in the talons. One that's dropped makes for deep water, and isn't seen again.
+pub fn Lake.settle(edit self, fate: Fate) {
+  claim identical(@fish, old @fish) and @ledger.held is none
+
+  @ledger.settle(fate)
+}

@@ -1,0 +1,40 @@
+import random
+import ./stocking { stock }
+import ./vector { xy }
+
+fn trout_at(x: F64) -> Fish {
+  Fish { species: :trout, grams: 1000, home: xy(x, -1.5), position: xy(x, -1.5) }
+}
+
+test "a splash scatters near fish first, and never those beyond its range" {
+  var lake = Lake([trout_at(10.0), trout_at(13.0), trout_at(16.0)])
+  lake.splash(xy(10.0, 0.0), 4.5)
+  for _ in 0..60 { lake.advance(0.01, Shadow {}) }
+  expect lake.fish.map(fish => fish.is_fleeing()) == [true, false, false]
+  for _ in 0..180 { lake.advance(0.01, Shadow {}) }
+  expect lake.fish.map(fish => fish.is_fleeing()) == [true, true, false]
+  expect lake.splashes.is_empty()
+}
+
+test "a fish is caught where it is, and not where it seems to be from overhead" {
+  var lake = Lake([trout_at(10.0)])
+  expect lake.snatch(xy(10.0, -1.125)) is none
+  expect lake.snatch(xy(10.0, -1.5)) == 0
+}
+
+test "full talons catch nothing, and a dropped fish can't be caught again" {
+  var lake = Lake([trout_at(10.0), trout_at(20.0)])
+  expect lake.snatch(xy(10.0, -1.5)) == 0
+  expect lake.snatch(xy(20.0, -1.5)) is none
+  lake.settle(:dropped)
+  expect lake.snatch(xy(10.0, -1.5)) is none
+  expect lake.ledger.entries.size == 1
+}
+
+test "every stocked fish has a weight and a depth that suit its kind" (seed: u32) {
+  var rng = random.new(seed)
+  for fish in stock(edit rng) {
+    expect fish.species.lightest <= fish.grams <= fish.species.heaviest and fish.grams % 100 == 0
+    expect fish.species.shallowest <= -fish.position.y <= fish.species.deepest
+  }
+}
