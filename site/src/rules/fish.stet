@@ -25,6 +25,8 @@ const bolt_speed = 4.2
 const deepest_refuge = 2.55
 const shore_margin = 5.5
 
+pub fn Fright.has_bolted(self) -> Bool { @seconds >= flinch_seconds }
+
 pub fn Fish.is_fleeing(self) -> Bool { @fright is not none }
 
 pub fn Fish.advance(edit self, seconds: F64, shadow: Shadow, splashes: [Splash]) {
@@ -53,7 +55,7 @@ fn fright_at(place: Vector, shadow: Shadow, splashes: [Splash]) -> Fright? {
 
 // A frightened fish freezes for an instant, then bolts away and downward, and slowly tires.
 fn Fish.flee(edit self, seconds: F64, fright: Fright) {
-  if fright.seconds >= flinch_seconds {
+  if fright.has_bolted() {
     speed = bolt_speed * (1.0 - fright.seconds / fright_seconds).powi(2)
     @heading = if @position.x < fright.from_x { -1.0 } else { 1.0 }
     @facing = @heading
@@ -73,7 +75,7 @@ fn Fish.patrol(edit self, seconds: F64) {
   @position.y += (@home.y - @position.y).clamp(-0.2, 0.2) * seconds
 }
 
-const grasp_height = 0.24
+pub const grasp_height = 0.24
 
 // Whether talons that close at `talons` get a hold on this fish.
 pub fn Fish.is_in_grasp(self, talons: Vector) -> Bool {

@@ -1,10 +1,13 @@
 // One turn at fishing, from leaving the nest to the changeover.
+import ./dive { Dive, Finish, Launch, reachable_mark }
 import ./fish { Fish }
-import ./frights { Shadow }
+import ./frights { Shadow, is_reached }
 import ./hours { Hour }
 import ./lake { Lake }
+import ./ledger { Fate }
 import ./nest { Nest, nest_position }
 import ./osprey { Osprey }
+import ./sight
 import ./vector { Vector, xy }
 import ./water { Surface }
 
@@ -13,12 +16,19 @@ pub type Shift {
   pub readonly nest: Nest,
   pub readonly lake: Lake,
   pub readonly bird: Osprey,
+  // The place that the bird is aiming at, or last aimed at.
+  pub readonly mark: Vector = Vector {},
+  pub readonly launch: Launch? = none,
+  pub readonly dives: List<Dive> = [],
   pub readonly is_over: Bool = false,
 }
   // However a shift ends, it leaves no fish unrecorded in the talons.
   claim if @is_over { @lake.ledger.held is none }
 
 const landing_range = 1.2
+const lowest_hover = 1.4
+const plunge_splash_range = 3.6
+const flop_splash_range = 6.0
 
 pub fn Shift.new(hour: Hour, nest: Nest, fish: [Fish]) -> Shift {
   bird = Osprey { position: nest_position + xy(3.6, 1.1), velocity: xy(4.0, 1.0) }
@@ -29,14 +39,94 @@ pub fn Shift.seconds(self) -> F64 { @nest.waited }
 pub fn Shift.surface(self) -> Surface { Surface { wind: @hour.wind, seconds: @seconds() } }
 pub fn Shift.shadow(self) -> Shadow { Shadow.cast_by(@bird.position, @hour.sun_slant) }
 
+pub fn Shift.glimpses(self) -> List<sight.Glimpse> {
+  sight.glimpses(@bird.eye(), @surface(), @lake.fish)
+}
+
 pub fn Shift.advance(edit self, seconds: F64, steer: Vector) {
+  // A fish takes flight only if this bird's shadow, or a splash, has reached where it really is.
+  claim every id, before in old @lake.fish {
+    if @lake.fish[id].is_fleeing() and not before.is_fleeing() {
+      is_reached(before.position, old @shadow(), old @lake.splashes)
+    }
+  }
+
   if @is_over { return }
   @lake.advance(seconds, @shadow())
   @nest.advance(seconds)
   @bird.advance(seconds, steer, 0.0)
-  @is_over = @nest.eggs == 0 or @is_home()
+  @follow_dive()
+  if @nest.eggs == 0 { @end(:dropped) } else if @is_home() { @end(:delivered) }
+}
+
+fn Shift.end(edit self, fate: Fate) {
+  @lake.settle(fate)
+  @is_over = true
 }
 
 fn Shift.is_home(self) -> Bool {
   @bird.motion == :flying and @bird.position.distance_to(nest_position) <= landing_range
+}
+
+pub fn Shift.can_aim(self) -> Bool {
+  is_free = @bird.motion == :flying and @lake.ledger.held is none and not @is_over
+  is_clear = @bird.position.y >= lowest_hover and @bird.position.x > 1.5
+  @bird.motion == :hovering or (is_free and is_clear)
+}
+
+// Hovers, and marks the place to dive at. Like the moves below, it does nothing out of its turn.
+pub fn Shift.aim(edit self, wanted: Vector) {
+  if not @can_aim() { return }
+  @mark = reachable_mark(@bird.position, wanted)
+  @bird.motion = :hovering
+  @bird.face(@mark.x - @bird.position.x)
+}
+
+pub fn Shift.stop_hovering(edit self) {
+  if @bird.motion == :hovering { @bird.motion = :flying }
+}
+
+pub fn Shift.fold(edit self) {
+  if @bird.motion != :hovering { return }
+  @launch = Launch {
+    from: @bird.position,
+    eye: @bird.eye(),
+    mark: @mark,
+    surface: @surface(),
+    fish: @lake.fish,
+  }
+  @bird.fold(@mark)
+}
+
+pub fn Shift.swing_feet(edit self) {
+  if @bird.motion == :stooping { @bird.motion = :reaching }
+}
+
+pub fn Shift.strike(edit self) {
+  if @bird.motion != :plunging or @is_over { return }
+  caught = @lake.snatch(@bird.position)
+  @finish_dive(if caught is some(id) { :caught(id) } else { :closed_on_water })
+}
+
+fn Shift.follow_dive(edit self) {
+  talons = @bird.position
+  match @bird.motion {
+    :stooping if @surface().covers(talons) => {
+      @lake.splash(talons, flop_splash_range)
+      @finish_dive(:belly_flop)
+    }
+    :reaching if @surface().covers(talons) => {
+      @lake.splash(talons, plunge_splash_range)
+      @bird.motion = :plunging
+    }
+    :plunging if @bird.is_spent() => @finish_dive(:never_closed)
+    :surfacing if talons.y >= 0.0 and @bird.velocity.y > 0.0 => @bird.motion = :flying
+    else => return
+  }
+}
+
+fn Shift.finish_dive(edit self, finish: Finish) {
+  launch = @launch.take() else panic("every dive begins with a launch")
+  @dives.push(Dive(launch, finish, @bird.position, @lake.fish))
+  @bird.motion = :surfacing
 }

@@ -1,0 +1,93 @@
+// The record of a dive: what the bird saw when it folded, and what was really there.
+import ./fish { Fish, grasp_height }
+import ./frights { Cause }
+import ./optics { apparent, crossing }
+import ./vector { Vector, xy }
+import ./water { Surface, bed_height }
+
+// How things stood at the moment that the bird folded its wings.
+pub data Launch { from: Vector, eye: Vector, mark: Vector, surface: Surface, fish: List<Fish> }
+
+// The fish that a dive was after. `image` and `crossing` are as they were at the launch.
+pub data Quarry { at_launch: Fish, at_end: Fish, image: Vector, crossing: Vector }
+
+pub type Finish = caught(id: Int) | closed_on_water | never_closed | belly_flop
+
+pub type Verdict =
+  | caught
+  | belly_flop
+  | no_fish
+  | spooked(Cause)
+  | fell_short
+  | no_strike
+  | above
+  | below
+  | wide
+
+pub data Dive { launch: Launch, end: Vector, quarry: Quarry?, verdict: Verdict }
+
+const widest_slant = 1.3
+const quarry_range = 2.0
+
+// The nearest place to `wanted` that a bird at `from` can dive at.
+pub fn reachable_mark(from: Vector, wanted: Vector) -> Vector {
+  y = wanted.y.clamp(-2.5, -0.3)
+  reach = (from.y - y).abs() * widest_slant
+  x = wanted.x.clamp(from.x - reach, from.x + reach).clamp(1.5, 40.5)
+  xy(x, max(y, bed_height(x) + 0.2))
+}
+
+// Where the line of a dive from `from` through `mark` is at the height `y`.
+pub fn along_dive(from: Vector, mark: Vector, y: F64) -> Vector {
+  from.toward(mark, (from.y - y) / (from.y - mark.y))
+}
+
+// `fish` are the same fish as at the launch, as they are now that the talons are at `end`.
+pub fn Dive.new(launch: Launch, finish: Finish, end: Vector, fish: [Fish]) -> Dive {
+  id = if finish is :caught(caught) { some(caught) } else { launch.likely_target() }
+  quarry = id.map(found => launch.quarry(launch.fish[found], fish[found]))
+  Dive { launch, end, quarry, verdict: judge(finish, end, quarry) }
+}
+
+// Someone who aims at an image means that fish, even if another is really nearer the mark.
+fn Launch.likely_target(self) -> Int? {
+  var target: Int? = none, nearest = quarry_range
+  for id, fish in @fish {
+    image = apparent(@eye, @surface, fish.position)
+    gap = min(@mark.distance_to(fish.position), @mark.distance_to(image))
+    if not fish.is_caught and gap < nearest { (target, nearest) = (some(id), gap) }
+  }
+
+  target
+}
+
+fn Launch.quarry(self, at_launch: Fish, at_end: Fish) -> Quarry {
+  Quarry {
+    at_launch,
+    at_end,
+    image: apparent(@eye, @surface, at_launch.position),
+    crossing: crossing(@eye, @surface, at_launch.position),
+  }
+}
+
+fn judge(finish: Finish, end: Vector, quarry: Quarry?) -> Verdict {
+  claim (result == :caught) == (finish is :caught(_))
+
+  if finish is :caught(_) { return :caught }
+  if finish == :belly_flop { return :belly_flop }
+  target = quarry else return :no_fish
+  fish = target.at_end
+  if fish.fright is some(fright) and fright.has_bolted() { return :spooked(fright.cause) }
+
+  clearance = end.y - fish.position.y
+  if finish == :never_closed {
+    return if clearance > grasp_height { :fell_short } else { :no_strike }
+  }
+
+  if clearance > grasp_height { :above } else if clearance < -grasp_height { :below } else { :wide }
+}
+
+// How far from straight down the bird was looking, in degrees.
+pub fn Quarry.viewing_angle(self, eye: Vector) -> F64 {
+  (@crossing.x - eye.x).abs().atan2(eye.y - @crossing.y).to_degrees()
+}

@@ -1,0 +1,68 @@
+import ./hours { Hour }
+import ./nest { Nest }
+import ./pilot { dive_at, fish_at, fly_to, wait_until }
+import ./shift { Shift }
+
+// The trout has swum to about x = 11 by the time that the bird is in place.
+fn over_trout(hour: Hour, x: F64) -> Shift {
+  var shift = Shift(hour, Nest {}, [fish_at(:trout, 10.0, 1.5)])
+  fly_to(edit shift, xy(x, 4.5))
+  shift
+}
+
+fn true_place(shift: Shift) -> Vector { shift.lake.fish[0].position + xy(0.3, 0.0) }
+fn verdicts(shift: Shift) -> List<Verdict> { shift.dives.map(dive => dive.verdict) }
+
+test "a strike at the image closes above the fish" {
+  var shift = over_trout(:dawn, 11.0)
+  image = shift.glimpses()[0].image
+  dive_at(edit shift, image)
+  expect verdicts(shift) == [:above] and shift.lake.ledger.held is none
+  quarry = shift.dives[0].quarry else panic("the dive has no quarry")
+  expect quarry.image == image and quarry.at_launch.position.y == -1.5
+}
+
+test "a strike catches at the true place, and is told how it missed anywhere else" {
+  (error, verdict) = each(
+    (xy(0.0, 0.0), Verdict.caught),
+    (xy(0.0, -0.5), Verdict.below),
+    (xy(1.0, 0.0), Verdict.wide),
+    (xy(5.0, 0.0), Verdict.no_fish),
+  )
+  var shift = over_trout(:dawn, 11.0)
+  dive_at(edit shift, true_place(shift) + error)
+  expect verdicts(shift) == [verdict]
+  expect (shift.lake.ledger.held is not none) == (verdict == :caught)
+}
+
+test "at noon the shadow gives away a dive from overhead, but not a slanting one" {
+  var overhead = over_trout(:noon, 11.0), slanting = over_trout(:noon, 7.0)
+  dive_at(edit overhead, true_place(overhead))
+  dive_at(edit slanting, true_place(slanting))
+  expect verdicts(overhead) == [:spooked(:shadow)] and verdicts(slanting) == [:caught]
+}
+
+test "feet that come forward too early stop the plunge short, and too late is a belly flop" {
+  var early = over_trout(:dawn, 11.0), late = over_trout(:dawn, 11.0)
+  dive_at(edit early, true_place(early), feet_height: 4.0)
+  dive_at(edit late, true_place(late), feet_height: -1.0)
+  expect verdicts(early) == [:fell_short] and verdicts(late) == [:belly_flop]
+}
+
+test "talons can't close in the air, and catch nothing if they never close" {
+  var shift = over_trout(:dawn, 11.0)
+  shift.aim(true_place(shift))
+  shift.fold()
+  wait_until(edit shift, now => now.bird.position.y < 1.0)
+  shift.swing_feet()
+  shift.strike()
+  wait_until(edit shift, now => now.bird.motion == :flying)
+  expect verdicts(shift) == [:no_strike]
+  expect shift.lake.fish[0].fright?.cause == Cause.splash
+}
+
+test "a mark is kept in the water, and within the bird's slant" {
+  expect reachable_mark(xy(20.0, 4.0), xy(21.0, 3.0)) == xy(21.0, -0.3)
+  expect reachable_mark(xy(20.0, 4.0), xy(0.0, -1.0)) == xy(13.5, -1.0)
+  expect reachable_mark(xy(3.0, 4.0), xy(-2.0, -1.0)) == xy(1.5, -1.0)
+}
