@@ -19,7 +19,7 @@ pub data Osprey {
 pub const ceiling = 5.5
 pub const deepest_plunge = 2.7
 const cruising_floor = 1.8
-const gravity = 11.0
+pub const gravity = 11.0
 const air_brake = 7.0
 const water_brake = 8.0
 const slowest_entry = 3.2

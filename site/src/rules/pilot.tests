@@ -1,5 +1,7 @@
 // A pilot for the tests, who uses only the moves that a player has.
 import ./fish { Fish }
+import ./grip { Struggle }
+import ./nest { nest_position }
 import ./shift { Shift }
 import ./species { Species }
 import ./vector { Vector, xy }
@@ -35,4 +37,20 @@ pub fn dive_at(edit shift: Shift, mark: Vector, feet_height: F64 = 1.0) {
   wait_until(edit shift, now => now.bird.position.y <= mark.y or now.bird.motion == :surfacing)
   shift.strike()
   wait_until(edit shift, now => now.bird.motion == :flying)
+}
+
+// Catches a fish at a slant that keeps the shadow off it.
+pub fn catch_fish(edit shift: Shift, id: Int) {
+  side = if shift.hour.sun_slant > 0.0 { 2.0 } else { -3.5 }
+  for _ in 0..2 { fly_to(edit shift, xy(shift.lake.fish[id].position.x + side, 5.2)) }
+  fish = shift.lake.fish[id]
+  dive_at(edit shift, fish.position + xy(fish.facing * fish.species.pace, 0.0))
+}
+
+// A careful pilot glides whenever the fish thrashes.
+pub fn fly_home(edit shift: Shift, is_careful: Bool = true) {
+  while not shift.is_over {
+    is_gliding = is_careful and shift.struggle() == Struggle.thrashing
+    shift.advance(step, if is_gliding { Vector {} } else { steer_to(shift, nest_position) })
+  }
 }

@@ -2,14 +2,19 @@
 import ./dive { Dive, Finish, Launch, reachable_mark }
 import ./fish { Fish }
 import ./frights { Shadow, is_reached }
+import ./grip { Grip, Struggle }
 import ./hours { Hour }
 import ./lake { Lake }
 import ./ledger { Fate }
 import ./nest { Nest, nest_position }
-import ./osprey { Osprey }
+import ./osprey { Osprey, gravity }
 import ./sight
+import ./species { Species }
 import ./vector { Vector, xy }
 import ./water { Surface }
+
+// A dropped fish, on its way back to the water.
+pub data Falling { species: Species, position: Vector, velocity: Vector }
 
 pub type Shift {
   pub readonly hour: Hour,
@@ -20,6 +25,8 @@ pub type Shift {
   pub readonly mark: Vector = Vector {},
   pub readonly launch: Launch? = none,
   pub readonly dives: List<Dive> = [],
+  pub readonly grip: Grip = Grip {},
+  pub readonly falling: List<Falling> = [],
   pub readonly is_over: Bool = false,
 }
   // However a shift ends, it leaves no fish unrecorded in the talons.
@@ -29,6 +36,8 @@ const landing_range = 1.2
 const lowest_hover = 1.4
 const plunge_splash_range = 3.6
 const flop_splash_range = 6.0
+const drop_splash_range = 2.4
+const dragging_height = 0.15
 
 pub fn Shift.new(hour: Hour, nest: Nest, fish: [Fish]) -> Shift {
   bird = Osprey { position: nest_position + xy(3.6, 1.1), velocity: xy(4.0, 1.0) }
@@ -51,11 +60,18 @@ pub fn Shift.advance(edit self, seconds: F64, steer: Vector) {
     }
   }
 
+  // A fish is delivered only at the nest.
+  claim every entry in @lake.ledger.entries[(old @lake.ledger.entries).size..] {
+    entry.fate == :dropped or @is_home()
+  }
+
   if @is_over { return }
   @lake.advance(seconds, @shadow())
   @nest.advance(seconds)
-  @bird.advance(seconds, steer, 0.0)
+  @bird.advance(seconds, steer, @load())
   @follow_dive()
+  @haul(seconds, steer != Vector {})
+  @follow_falling(seconds)
   if @nest.eggs == 0 { @end(:dropped) } else if @is_home() { @end(:delivered) }
 }
 
@@ -95,6 +111,7 @@ pub fn Shift.fold(edit self) {
     surface: @surface(),
     fish: @lake.fish,
   }
+
   @bird.fold(@mark)
 }
 
@@ -105,6 +122,7 @@ pub fn Shift.swing_feet(edit self) {
 pub fn Shift.strike(edit self) {
   if @bird.motion != :plunging or @is_over { return }
   caught = @lake.snatch(@bird.position)
+  @grip = Grip {}
   @finish_dive(if caught is some(id) { :caught(id) } else { :closed_on_water })
 }
 
@@ -129,4 +147,38 @@ fn Shift.finish_dive(edit self, finish: Finish) {
   launch = @launch.take() else panic("every dive begins with a launch")
   @dives.push(Dive(launch, finish, @bird.position, @lake.fish))
   @bird.motion = :surfacing
+}
+
+// The weight in the talons, in kilograms.
+fn Shift.load(self) -> F64 { F64(@lake.ledger.held?.grams else 0) / 1000.0 }
+
+// What the fish in the talons is doing, if there is one.
+pub fn Shift.struggle(self) -> Struggle? { @lake.ledger.held.map(_ => @grip.struggle()) }
+
+fn Shift.haul(edit self, seconds: F64, is_beating: Bool) {
+  if @lake.ledger.held is none or @bird.motion != :flying { return }
+  @grip.advance(seconds, @load(), is_beating, @bird.position.y < dragging_height)
+  if @grip.hold <= 0.0 { @let_go() }
+}
+
+pub fn Shift.let_go(edit self) {
+  fish = @lake.ledger.held else return
+  @falling.push(Falling {
+    species: fish.species,
+    position: @bird.position,
+    velocity: @bird.velocity,
+  })
+
+  @lake.settle(:dropped)
+}
+
+fn Shift.follow_falling(edit self, seconds: F64) {
+  for edit fish in @falling {
+    fish.velocity.y -= gravity * seconds
+    fish.position += fish.velocity * seconds
+  }
+
+  landed = @falling.find_where(fish => fish.position.y <= 0.0) else return
+  place = @falling.remove(landed).position
+  if place.x > 0.0 { @lake.splash(place, drop_splash_range) }
 }

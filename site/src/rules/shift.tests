@@ -1,3 +1,5 @@
+import ./pilot { catch_fish, fish_at, fly_home }
+
 fn fly(edit shift: Shift, seconds: F64, steer: Vector = Vector {}) {
   for _ in 0..(seconds * 50.0).to_int_clamped() { shift.advance(0.02, steer) }
 }
@@ -20,4 +22,59 @@ test "once the mate has left, an egg is lost every ten seconds" {
   expect shift.nest.eggs == 2 and not shift.is_over
   fly(edit shift, 20.0)
   expect shift.nest.eggs == 0 and shift.is_over
+}
+
+fn holding(species: Species) -> Shift {
+  var shift = Shift(:dawn, Nest {}, [fish_at(species, 30.0, species.deepest)])
+  catch_fish(edit shift, 0)
+  expect shift.lake.ledger.held?.species == species
+  shift
+}
+
+fn fates(shift: Shift) -> List<Fate> { shift.lake.ledger.entries.map(entry => entry.fate) }
+
+test "the biggest pike gets home if the bird glides whenever it thrashes" {
+  var shift = holding(:pike)
+  fly_home(edit shift)
+  expect fates(shift) == [:delivered] and shift.seconds() < 30.0
+}
+
+test "beating through every struggle loses a pike, but not a perch" {
+  var pike = holding(:pike), perch = holding(:perch)
+  fly_home(edit pike, is_careful: false)
+  fly_home(edit perch, is_careful: false)
+  expect fates(pike) == [:dropped] and fates(perch) == [:delivered]
+}
+
+test "a fish that's left dragging in the water gets away" {
+  var shift = holding(:pike)
+  fly(edit shift, 12.0)
+  expect fates(shift) == [:dropped]
+}
+
+test "a fish that's let go twice is recorded once, and splashes where it lands" {
+  var shift = holding(:perch)
+  fly(edit shift, 2.0, steer: xy(0.0, 1.0))
+  shift.let_go()
+  shift.let_go()
+  expect fates(shift) == [:dropped] and shift.lake.splashes.is_empty()
+  fly(edit shift, 1.2)
+  expect shift.falling.is_empty() and shift.lake.splashes.size == 1
+}
+
+test "a laden bird can't dive" {
+  var shift = holding(:perch)
+  fly(edit shift, 2.0, steer: xy(0.0, 1.0))
+  shift.aim(xy(30.0, -1.0))
+  expect shift.bird.motion == :flying
+}
+
+test "a fish that's still aloft when the last egg is lost counts as dropped" {
+  var shift = holding(:perch)
+  while not shift.is_over {
+    expect shift.lake.ledger.held is not none
+    shift.advance(0.02, if shift.struggle() == Struggle.limp { xy(0.0, 1.0) } else { Vector {} })
+  }
+
+  expect fates(shift) == [:dropped]
 }
