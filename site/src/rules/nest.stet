@@ -11,7 +11,12 @@ pub type Eggs = Int where 0 <= it <= clutch_size
 
 // `patience` is how many seconds the mate can sit, and `chill` is how long the next egg has been
 // cooling.
-pub data Nest { eggs: Eggs = clutch_size, patience: F64 = 60.0, waited: F64 = 0.0, chill: F64 = 0.0 }
+pub data Nest {
+  eggs: Eggs = clutch_size,
+  patience: F64 = 60.0,
+  waited: F64 = 0.0,
+  chill: F64 = 0.0,
+}
 
 // The bird that brought the fish eats it as it sits, and the better it's fed, the longer it stays.
 pub fn patience_after(grams: Int) -> F64 { 30.0 + F64(grams) / 100.0 }

@@ -42,7 +42,10 @@ pub fn dive_at(edit shift: Shift, mark: Vector, feet_height: F64 = 1.0) {
 // Catches a fish at a slant that keeps the shadow off it.
 pub fn catch_fish(edit shift: Shift, id: Int) {
   side = if shift.hour.sun_slant > 0.0 { 2.0 } else { -3.5 }
-  for _ in 0..2 { fly_to(edit shift, xy(shift.lake.fish[id].position.x + side, 5.2)) }
+  for _ in 0..2 {
+    fly_to(edit shift, xy(shift.lake.fish[id].position.x + side, 5.2))
+  }
+
   fish = shift.lake.fish[id]
   dive_at(edit shift, fish.position + xy(fish.facing * fish.species.pace, 0.0))
 }

@@ -11,6 +11,7 @@ pub data Posture {
   lunge: F64 = 0.0,
   effort: F64 = 0.0,
 }
+
 pub Posture is vector
 
 // Places on the bird are measured from the middle of its body, with x toward its beak.
