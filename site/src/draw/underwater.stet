@@ -6,10 +6,12 @@ import ../rules/optics { apparent }
 import ../rules/shift { Shift }
 import ../rules/sight { Glimpse }
 import ../rules/vector { Vector, xy }
-import ../rules/water { Surface, bed_height }
+import ../rules/water { Surface, bed_height, lake_length }
 import ./fish_art { FishPose, draw_fish }
 import ./light { Light }
 import ./pen { Pen, down_to, noise }
+
+const bed_colors: List<Text> = ["#42503f", "#254048", "#0d1a24"]
 
 data Viewpoint { eye: Vector, surface: Surface }
 
@@ -17,7 +19,7 @@ fn Viewpoint.sees(self, place: Vector) -> Vector {
   if @surface.covers(place) { apparent(@eye, @surface, place) } else { place }
 }
 
-pub fn waterline(pen: Pen, surface: Surface) -> List<Vector> {
+fn waterline(pen: Pen, surface: Surface) -> List<Vector> {
   pen.camera.columns(0.2).map(x => surface.point(x))
 }
 
@@ -33,7 +35,7 @@ pub fn draw(pen: Pen, shift: Shift) {
   pen.clipped(water, () => {
     draw_sunbeams(pen, light.sun, shift.shadow().lean, shift.seconds())
     draw_weeds(pen, viewpoint)
-    draw_bed(pen, viewpoint, light)
+    draw_bed(pen, viewpoint)
     for glimpse in shift.glimpses() { draw_glimpse(pen, glimpse, shift.seconds()) }
     draw_shadow(pen, viewpoint, shift.shadow())
     for splash in shift.lake.splashes { draw_splash_ring(pen, viewpoint, splash) }
@@ -50,9 +52,9 @@ fn draw_sunbeams(pen: Pen, color: Str, lean: F64, seconds: F64) {
   }
 }
 
-fn draw_bed(pen: Pen, viewpoint: Viewpoint, light: Light) {
+fn draw_bed(pen: Pen, viewpoint: Viewpoint) {
   bed = pen.camera.columns(0.3).map(x => viewpoint.sees(xy(x, bed_height(x))))
-  pen.shaded(down_to(bed, pen.camera.bottom()), 0.0, -4.2, ["#4b7a70", light.depths[2], "#0a1724"])
+  pen.shaded(down_to(bed, pen.camera.bottom()), 0.0, -4.0, bed_colors)
   for x in pen.camera.columns(0.45) {
     size = 0.04 + 0.17 * noise(x).powi(2)
     stone = viewpoint.sees(xy(x, bed_height(x))) - xy(0.0, 0.7 * noise(x + 3.0).powi(2))
@@ -108,5 +110,6 @@ fn draw_splash_ring(pen: Pen, viewpoint: Viewpoint, splash: Splash) {
 // This goes over the bird, so that whatever is under water is tinted by it.
 pub fn draw_surface(pen: Pen, surface: Surface) {
   pen.polygon(water_outline(pen, surface), "#1f7f9426")
-  pen.line(waterline(pen, surface), 0.035, "#f4fdffc8")
+  open_water = waterline(pen, surface).filter(point => 0.7 < point.x < lake_length - 0.7)
+  pen.line(open_water, 0.035, "#f4fdffc8")
 }
