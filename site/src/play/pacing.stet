@@ -1,0 +1,32 @@
+// Runs a shift against real time, which slows down for the end of a dive.
+import ../rules/osprey { Osprey }
+import ../rules/shift { Shift }
+import ../rules/vector { Vector }
+
+// Feet that come forward below this height leave a high stoop enough speed for any fish.
+pub const feet_height = 1.6
+
+const longest_step = 0.01
+
+fn tempo(bird: Osprey) -> F64 {
+  match bird.motion {
+    :stooping | :reaching => (bird.position.y * 0.14).clamp(0.24, 0.7)
+    :plunging => 0.17
+    :surfacing => 0.6
+    :flying | :hovering => 1.0
+  }
+}
+
+// With `is_assisted`, the bird swings its own feet and strikes at the mark by itself.
+pub fn run(edit shift: Shift, real_seconds: F64, steer: Vector, is_assisted: Bool) {
+  steps = (real_seconds / longest_step).ceil().to_int_clamped(1, 1000)
+  for _ in 0..steps {
+    shift.advance(real_seconds / F64(steps) * tempo(shift.bird), steer)
+    if is_assisted { assist(edit shift) }
+  }
+}
+
+fn assist(edit shift: Shift) {
+  if shift.bird.position.y <= feet_height / 3.0 { shift.swing_feet() }
+  if shift.bird.position.y <= shift.mark.y { shift.strike() }
+}
