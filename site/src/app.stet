@@ -1,17 +1,21 @@
-import browser
-import ./draw/camera { Camera }
-import ./draw/pen { Pen, size_of }
-import ./draw/scene
-import ./rules/day { Day }
+// The Osprey's Shift, a game about diving at fish that lie deeper than they look.
+import ./game
+import ./play/controls { key_for }
+import ./views/stage { Stage }
 
-fn paint(canvas: HTMLCanvasElement) {
-  if Pen.on(canvas, Camera.over_lake(size_of(canvas), 0.0)) is some(pen) {
-    scene.draw(pen, Day(7).shift)
-  }
+fn press_key(event: KeyEvent) {
+  if event.ctrl or event.meta or event.alt { return }
+  key = key_for(event.code) else return
+  event.prevent_default()
+  game.press_key(key)
 }
 
 view Page() {
-  <main class="dark">
-    <canvas class="lake" role="img" aria-label="The lake" on.mount={paint(element)}></canvas>
+  <main
+    class="dark"
+    on.keydown={press_key(event)}
+    on.keyup={if key_for(event.code) is some(key) { game.release_key(key) }}
+  >
+    <Stage/>
   </main>
 }

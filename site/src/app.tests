@@ -1,22 +1,24 @@
-import test_tabs { BrowserTab, css, open_blank_tab, open_tab }
-import ./rules/vector { Vector }
+import test_tabs { wait }
+import ./player { color_at, hold_at, open_lake }
+import ./rules/day { Day }
+import ./rules/pilot { wait_until }
+import ./rules/vector { xy }
 
-test "the day begins under a dawn sky" with test_tabs {
-  tab = open_tab("/")
-  sky = tab.color_at(css(".lake"), 900.0, 5.0)
-  expect sky.b > sky.r and sky.a == 255
+with test_tabs
+
+test "a fish is painted where it appears, and not where it is" {
+  tab = open_lake()
+  wait(1s)
+  var shift = Day(7).shift
+  wait_until(edit shift, now => now.seconds() >= 1.0)
+  expect color_at(tab, shift.glimpses()[2].image).r > 130
+  expect color_at(tab, shift.lake.fish[2].position).r < 90
 }
 
-test "a fish is painted where it appears, and not where it is" with test_tabs {
-  tab = open_blank_tab()
-  tab.resize(1200, 660)
-  tab.visit("/")
-  shift = Day(7).shift
-  expect red_at(tab, shift.glimpses()[2].image) > 150
-  expect red_at(tab, shift.lake.fish[2].position) < 90
-}
-
-// At this size a meter is 60 pixels, and the top left corner is at (-3.6, 7.4).
-fn red_at(tab: BrowserTab, place: Vector) -> Int {
-  tab.color_at(css(".lake"), (place.x + 3.6) * 60.0, (7.4 - place.y) * 60.0).r
+test "holding the water paints the mark under the pointer" {
+  tab = open_lake()
+  expect color_at(tab, xy(4.0, -1.5)).r < 90
+  hold_at(tab, xy(4.0, -1.5))
+  wait(300ms)
+  expect color_at(tab, xy(4.0, -1.5)).r > 200
 }

@@ -128,6 +128,18 @@ pub fn Pen.line(self, through: [Vector], width: F64, color: Str) {
   @stroke(width, color)
 }
 
+pub fn Pen.dashed(self, through: [Vector], width: F64, color: Str) {
+  @context.set_line_dash([width * 2.0, width * 4.0])
+  @line(through, width, color)
+  @context.set_line_dash(List<F64>())
+}
+
+pub fn Pen.ring(self, center: Vector, radius: F64, width: F64, color: Str) {
+  @context.begin_path()
+  @context.arc(center.x, center.y, radius, 0, tau)
+  @stroke(width, color)
+}
+
 // The outline of all that's in view between two heights.
 pub fn Pen.band(self, top: F64, bottom: F64) -> List<Vector> {
   (left, right) = (@camera.left() - 1.0, @camera.right() + 1.0)

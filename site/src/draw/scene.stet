@@ -1,5 +1,9 @@
 // The picture of a shift, from back to front.
+import ../rules/grip { Struggle }
 import ../rules/shift { Shift }
+import ../rules/vector { xy }
+import ./fish_art { FishPose, draw_fish }
+import ./guides
 import ./landscape
 import ./osprey_art { draw_osprey }
 import ./pen { Pen }
@@ -10,6 +14,36 @@ pub fn draw(pen: Pen, shift: Shift) {
   landscape.draw(pen, shift.hour, shift.seconds())
   underwater.draw(pen, shift)
   shore.draw(pen, shift.nest)
+  guides.draw(pen, shift.bird, shift.mark)
+  for fish in shift.falling {
+    draw_fish(pen, fish.species, FishPose {
+      place: fish.position,
+      facing: 1.0,
+      angle: fish.velocity.y * 0.3,
+    })
+  }
+
+  draw_catch(pen, shift)
   draw_osprey(pen, shift.bird)
   underwater.draw_surface(pen, shift.surface())
+}
+
+// How far a fish's tail swings, and how fast.
+table wriggle(struggle: Struggle) -> (F64, F64) {
+  :limp      => (0.3, 5.0)
+  :tensing   => (0.35, 50.0)
+  :thrashing => (1.3, 26.0)
+}
+
+fn draw_catch(pen: Pen, shift: Shift) {
+  fish = shift.lake.ledger.held else return
+  (swing, rate) = wriggle(shift.grip.struggle())
+  bend = swing * (shift.seconds() * rate).sin()
+  place = shift.bird.position - xy(0.0, 0.12)
+  draw_fish(pen, fish.species, FishPose {
+    place,
+    facing: shift.bird.posture.facing,
+    bend,
+    angle: bend * 0.22,
+  })
 }

@@ -1,0 +1,42 @@
+// The state of the page, and all the ways to change it.
+import router
+import ./draw/camera { Camera }
+import ./play/controls { Controls, Key, Pointer }
+import ./play/framing { Framing }
+import ./play/pacing
+import ./rules/day { Day }
+import ./rules/vector { Vector, xy }
+
+pub var today = new_day()
+var input = Controls()
+var frame = Framing {}
+var canvas_size = xy(1.0, 1.0)
+
+// An address such as /?lake=7 always stocks the lake in the same way.
+fn new_day() -> Day {
+  Day(u32.wrap(router.query("lake")?.to_int() else Random.below(1_000_000)))
+}
+
+pub fn current_camera() -> Camera { @frame.camera(@canvas_size) }
+
+pub fn tick(seconds: F64, size: Vector) {
+  @canvas_size = size
+  steer = @input.apply(edit @today.shift, seconds, current_camera())
+  pacing.run(edit @today.shift, seconds, steer, false)
+  @frame.follow(@today.shift, seconds, not Window.matches_media("(prefers-reduced-motion: reduce)"))
+}
+
+pub fn press_key(key: Key) { @input.press_key(edit @today.shift, key) }
+pub fn release_key(key: Key) { @input.release_key(edit @today.shift, key) }
+
+pub fn press_pointer(pointer: Pointer) {
+  @input.press_pointer(edit @today.shift, pointer, current_camera())
+}
+
+pub fn move_pointer(pointer: Pointer) { @input.move_pointer(pointer) }
+
+pub fn release_pointer(pointer: Pointer) {
+  @input.release_pointer(edit @today.shift, pointer, current_camera())
+}
+
+pub fn release_all() { @input.cancel(edit @today.shift) }

@@ -1,0 +1,25 @@
+// Steps that the page tests share. They all play lake 7, in a window where a meter is 60 pixels.
+import test_tabs { BrowserTab, TestColor, css, open_blank_tab, wait }
+import ./rules/vector { Vector, xy }
+
+pub fn open_lake() -> BrowserTab {
+  tab = open_blank_tab()
+  tab.resize(1200, 660)
+  tab.set_frame_rate(10)
+  tab.set_reduced_motion(true)
+  tab.visit("/?lake=7")
+  wait(300ms)
+  tab
+}
+
+// While the bird is near the nest, the top left corner of the canvas is at (-3.6, 7.4).
+fn pixel_of(place: Vector) -> Vector { xy(place.x + 3.6, 7.4 - place.y) * 60.0 }
+
+pub fn color_at(tab: BrowserTab, place: Vector) -> TestColor {
+  tab.color_at(css(".lake"), pixel_of(place).x, pixel_of(place).y)
+}
+
+pub fn hold_at(tab: BrowserTab, place: Vector) {
+  tab.point_at(css(".lake"), pixel_of(place).x, pixel_of(place).y)
+  tab.pointer_down()
+}
