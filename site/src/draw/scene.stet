@@ -8,11 +8,13 @@ import ./landscape
 import ./osprey_art { draw_osprey }
 import ./pen { Pen }
 import ./shore
+import ./spray
 import ./underwater
 
 pub fn draw(pen: Pen, shift: Shift) {
   landscape.draw(pen, shift.hour, shift.seconds())
   underwater.draw(pen, shift)
+  spray.draw_veil(pen, shift)
   shore.draw(pen, shift.nest)
   guides.draw(pen, shift.bird, shift.mark)
   for fish in shift.falling {
@@ -26,6 +28,7 @@ pub fn draw(pen: Pen, shift: Shift) {
   draw_catch(pen, shift)
   draw_osprey(pen, shift.bird)
   underwater.draw_surface(pen, shift.surface())
+  spray.draw(pen, shift)
 }
 
 // How far a fish's tail swings, and how fast.
