@@ -26,7 +26,7 @@ test "a strike catches at the true place, and is told how it missed anywhere els
   (error, verdict) = each(
     (xy(0.0, 0.0), Verdict.caught),
     (xy(0.0, -0.5), Verdict.below),
-    (xy(1.0, 0.0), Verdict.wide),
+    (xy(-1.0, 0.0), Verdict.wide),
     (xy(5.0, 0.0), Verdict.no_fish),
   )
   var shift = over_trout(:dawn, 11.0)

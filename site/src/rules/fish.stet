@@ -19,9 +19,9 @@ pub data Fish {
 }
 
 const patrol_range = 2.2
-const flinch_seconds = 0.28
+const flinch_seconds = 0.2
 const fright_seconds = 2.0
-const bolt_speed = 4.2
+const bolt_speed = 4.8
 const deepest_refuge = 2.55
 const shore_margin = 5.5
 

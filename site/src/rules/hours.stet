@@ -1,11 +1,11 @@
-// The five shifts of a day. The sun crosses from left to right, so a shadow falls ahead of an
-// outbound bird in the morning, straight below it at noon, and behind it in the evening.
+// The five shifts of a day. The sun crosses from right to left, so a shadow falls behind an
+// outbound bird in the morning, straight below it at noon, and ahead of it in the evening.
 pub table Hour | title: Str  | sun_slant: F64 | wind: F64 {
-  dawn         | "Dawn"      | 1.5            | 0.15
-  morning      | "Morning"   | 0.6            | 0.4
+  dawn         | "Dawn"      | -1.5           | 0.15
+  morning      | "Morning"   | -0.6           | 0.4
   noon         | "Noon"      | 0.0            | 0.5
-  afternoon    | "Afternoon" | -0.6           | 1.0
-  dusk         | "Dusk"      | -1.5           | 0.35
+  afternoon    | "Afternoon" | 0.6            | 1.0
+  dusk         | "Dusk"      | 1.5            | 0.35
 }
 
 // The pair take turns, so whoever flew the last shift sits through this one.
