@@ -1,5 +1,5 @@
-import test_tabs { wait }
-import ./player { color_at, hold_at, open_lake }
+import test_tabs { css, role, wait }
+import ./player { call, color_at, dive_by_hand, hold_at, open_lake, wait_for_call }
 import ./rules/day { Day }
 import ./rules/pilot { wait_until }
 import ./rules/vector { xy }
@@ -21,4 +21,40 @@ test "holding the water paints the mark under the pointer" {
   hold_at(tab, xy(4.0, -1.5))
   wait(300ms)
   expect color_at(tab, xy(4.0, -1.5)).r > 200
+}
+
+test "the mate's time counts down, and then the eggs chill" {
+  set_time_limit(120s)
+  tab = open_lake()
+  wait(20s)
+  expect tab.texts(role(:timer)) == ["Isla can sit for 40 s"]
+  wait(42s)
+  expect tab.texts(role(:timer)) == ["Isla has left! An egg chills in 8 s"]
+  expect tab.name_of(css(".eggs")) == "3 warm eggs"
+  wait(9s)
+  expect tab.name_of(css(".eggs")) == "2 warm eggs"
+}
+
+test "the keys fly the bird, and a dive without the feet is called a belly flop" {
+  tab = open_lake()
+  tab.key_down("right")
+  wait(2s)
+  tab.key_up("right")
+  wait(1s)
+  expect tab.texts(css(".tally dd")) == ["Dawn", "0.0 kg", "← 18 m"]
+  tab.key_down("space")
+  tab.key_repeat("space")
+  expect tab.is_visible("Arrows move the ring. Let go to fold.")
+  tab.key_up("space")
+  expect call(tab) == "Feet forward!"
+  wait_for_call(tab, "Belly flop")
+}
+
+test "a dive that's timed by hand catches a perch, which can then be dropped" {
+  tab = open_lake()
+  dive_by_hand(tab, xy(9.2, -1.0), 2300ms)
+  expect tab.texts(css(".grip strong")) == ["0.6 kg perch"]
+  wait_for_call(tab, "It's thrashing!")
+  tab.click("Drop it")
+  expect tab.count(css(".grip")) == 0 and tab.texts(css(".tally dd"))[1] == "0.0 kg"
 }

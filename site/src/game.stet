@@ -1,6 +1,7 @@
 // The state of the page, and all the ways to change it.
 import router
 import ./draw/camera { Camera }
+import ./play/coach { Device }
 import ./play/controls { Controls, Key, Pointer }
 import ./play/framing { Framing }
 import ./play/pacing
@@ -8,6 +9,7 @@ import ./rules/day { Day }
 import ./rules/vector { Vector, xy }
 
 pub var today = new_day()
+pub var device = Device.pointer
 var input = Controls()
 var frame = Framing {}
 var canvas_size = xy(1.0, 1.0)
@@ -26,10 +28,15 @@ pub fn tick(seconds: F64, size: Vector) {
   @frame.follow(@today.shift, seconds, not Window.matches_media("(prefers-reduced-motion: reduce)"))
 }
 
-pub fn press_key(key: Key) { @input.press_key(edit @today.shift, key) }
+pub fn press_key(key: Key) {
+  @device = :keyboard
+  @input.press_key(edit @today.shift, key)
+}
+
 pub fn release_key(key: Key) { @input.release_key(edit @today.shift, key) }
 
 pub fn press_pointer(pointer: Pointer) {
+  @device = :pointer
   @input.press_pointer(edit @today.shift, pointer, current_camera())
 }
 
@@ -40,3 +47,8 @@ pub fn release_pointer(pointer: Pointer) {
 }
 
 pub fn release_all() { @input.cancel(edit @today.shift) }
+
+// Drops the fish, or breaks off a hover.
+pub fn give_up() {
+  if @today.shift.bird.motion == :hovering { release_all() } else { @today.shift.let_go() }
+}

@@ -1,5 +1,5 @@
 // Steps that the page tests share. They all play lake 7, in a window where a meter is 60 pixels.
-import test_tabs { BrowserTab, TestColor, css, open_blank_tab, wait }
+import test_tabs { BrowserTab, TestColor, becomes_true, css, open_blank_tab, wait }
 import ./rules/vector { Vector, xy }
 
 pub fn open_lake() -> BrowserTab {
@@ -22,4 +22,20 @@ pub fn color_at(tab: BrowserTab, place: Vector) -> TestColor {
 pub fn hold_at(tab: BrowserTab, place: Vector) {
   tab.point_at(css(".lake"), pixel_of(place).x, pixel_of(place).y)
   tab.pointer_down()
+}
+
+pub fn call(tab: BrowserTab) -> Text { tab.texts(css(".coach strong")).join("") }
+
+pub fn wait_for_call(tab: BrowserTab, wanted: Str) {
+  expect becomes_true(15s, () => call(tab) == wanted)
+}
+
+// Dives by the pointer, and strikes after `plunge` has passed since the feet came forward.
+pub fn dive_by_hand(tab: BrowserTab, mark: Vector, plunge: Duration) {
+  hold_at(tab, mark)
+  tab.pointer_up()
+  wait(2s)
+  tab.press("space")
+  wait(plunge)
+  tab.press("space")
 }

@@ -1,0 +1,69 @@
+// What the page tells the player.
+import ../rules/dive { Verdict }
+import ../rules/shift { Shift }
+
+pub type Device = pointer | keyboard
+
+pub table Cue | call: Str          | by_pointer: Str                                 | by_keyboard: Str {
+  search      | "Find a fish"      | "Hold the sky to fly. Hold the water to hover." | "Arrows fly. Hold Space to hover."
+  aim         | "Aim below it"     | "Drag the ring, then let go to fold."           | "Arrows move the ring. Let go to fold."
+  feet        | "Feet forward!"    | "Press on the gold line."                       | "Press Space on the gold line."
+  strike      | "Strike!"          | "Press as the rings meet."                      | "Press Space as the rings meet."
+  haul        | "Haul it home"     | "Hold the sky, up and to the left."             | "Hold ↑ and ←."
+  land        | "Land on the nest" | "Hold on the nest to fly to it."                | "Steer onto it with the arrows."
+  glide       | "It's thrashing!"  | "Let go and glide until it tires."              | "Let go of the arrows until it tires."
+}
+
+pub fn Cue.advice(self, device: Device) -> Text {
+  if device == :pointer { @by_pointer } else { @by_keyboard }
+}
+
+pub fn cue_for(shift: Shift) -> Cue {
+  if shift.struggle() is some(struggle) {
+    if struggle != :limp { return :glide }
+    return if shift.bird.position.x < 3.0 { :land } else { :haul }
+  }
+
+  match shift.bird.motion {
+    :flying | :surfacing => :search
+    :hovering => :aim
+    :stooping => :feet
+    :reaching | :plunging => :strike
+  }
+}
+
+pub table headline(verdict: Verdict) -> Str {
+  :caught     => "Caught"
+  :belly_flop => "Belly flop"
+  :no_fish    => "Empty water"
+  :spooked(_) => "It bolted"
+  :fell_short => "Fell short"
+  :no_strike  => "No strike"
+  :above      => "Too shallow"
+  :below      => "Too deep"
+  :wide       => "Wide"
+}
+
+pub table lesson(verdict: Verdict) -> Str {
+  :caught           => "Your talons closed where the fish really was."
+  :belly_flop       => "Swing your feet forward before you hit the water."
+  :no_fish          => "There was no fish near your mark."
+  :spooked(:shadow) => "Your shadow reached it. Dive from higher up, or at another slant."
+  :spooked(:splash) => "A splash reached it before you did."
+  :fell_short       => "You ran out of speed. Fold from higher up, or swing your feet later."
+  :no_strike        => "You got deep enough, but never closed your talons."
+  :above            => "Your talons closed above it. A fish lies deeper than it looks."
+  :below            => "Your talons had gone past it when they closed."
+  :wide             => "The depth was right. Aim a little ahead of a swimming fish."
+}
+
+// The verdict on the latest dive, for as long as it's worth showing.
+pub fn fresh_verdict(shift: Shift) -> Verdict? {
+  latest = try shift.dives.last()
+  is_fresh = shift.seconds() - latest.launch.surface.seconds < 6.0
+  if is_fresh and cue_for(shift) == :search and latest.verdict != :caught {
+    latest.verdict
+  } else {
+    none
+  }
+}

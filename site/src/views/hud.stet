@@ -1,0 +1,84 @@
+// The words and gauges that lie over the lake during a shift.
+import ../game
+import ../play/coach { cue_for, fresh_verdict, headline, lesson }
+import ../rules/nest { clutch_size, chill_seconds, nest_position }
+import ../rules/species { kilograms }
+
+pub view Hud() {
+  <header class="hud">
+    <NestGauge/>
+    <Tally/>
+  </header>
+  <footer class="prompts">
+    <GripGauge/>
+    <Coach/>
+  </footer>
+}
+
+fn whole_seconds(seconds: F64) -> Text { "{seconds.ceil().to_fixed(0)} s" }
+
+view NestGauge() {
+  live home = game.today.shift.nest
+  live sitter = game.today.shift.hour.sitter()
+
+  <div class="panel nest-gauge" class.urgent={@home.seconds_left() < 10.0}>
+    <Eggs count={@home.eggs}/>
+    if @home.is_covered() {
+      <p role="timer">
+        "{@sitter} can sit for " <strong>{whole_seconds(@home.seconds_left())}</strong>
+      </p>
+      <Bar share={@home.seconds_left() / @home.patience}/>
+    } else {
+      <p role="timer">
+        "{@sitter} has left! An egg chills in "
+        <strong>{whole_seconds(chill_seconds - @home.chill)}</strong>
+      </p>
+      <Bar share={1.0 - @home.chill / chill_seconds}/>
+    }
+  </div>
+}
+
+pub view Eggs(count: Int) {
+  <span class="eggs" role="img" aria-label={count.with_noun("warm egg", "warm eggs")}>
+    for index in 0..clutch_size { <span class="egg" class.lost={index >= count}></span> }
+  </span>
+}
+
+view Bar(share: F64) {
+  <div class="bar"><div style.width="{(share * 100.0).round()}%"></div></div>
+}
+
+view Tally() {
+  live hour = game.today.shift.hour
+  live distance = game.today.shift.bird.position.distance_to(nest_position)
+
+  <dl class="panel tally">
+    <div><dt>"Shift {Int(@hour) + 1} of 5"</dt><dd>{@hour.title}</dd></div>
+    <div><dt>"Delivered"</dt><dd>{kilograms(game.today.grams())}</dd></div>
+    <div><dt>"Nest"</dt><dd>"← {@distance.to_fixed(0)} m"</dd></div>
+  </dl>
+}
+
+view GripGauge() {
+  if game.today.shift.lake.ledger.held is some(fish) {
+    <div class="panel grip" class.urgent={game.today.shift.grip.hold < 0.4}>
+      <p>"Grip on a " <strong>"{kilograms(fish.grams)} {fish.species.name}"</strong></p>
+      <button class="small" on.click={game.give_up()}>"Drop it"</button>
+      <Bar share={game.today.shift.grip.hold}/>
+    </div>
+  }
+}
+
+view Coach() {
+  live cue = cue_for(game.today.shift)
+
+  <p class="panel coach" class.urgent={@cue == :glide} role="status">
+    if fresh_verdict(game.today.shift) is some(verdict) {
+      <strong>{headline(verdict)}</strong>
+      <span>{lesson(verdict)}</span>
+    } else {
+      <strong>{@cue.call}</strong>
+      <span>{@cue.advice(game.device)}</span>
+    }
+  </p>
+}
