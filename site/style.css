@@ -56,3 +56,41 @@ dd { font-weight: 600; }
   .nest-gauge { width: 100%; }
   .tally { flex: 1; gap: 0.8rem; justify-content: space-between; }
 }
+
+dialog.report {
+  width: min(62rem, 100vw - 1.2rem);
+  max-width: none;
+  max-height: calc(100dvh - 1.2rem);
+  display: grid;
+  grid-template-columns: minmax(0, 1fr);
+  grid-auto-rows: max-content;
+  gap: 0.8rem;
+  border: 1px solid #ffffff20;
+  border-radius: 1rem;
+  background: var(--night);
+  color: inherit;
+}
+dialog.report > * { margin: 0; }
+dialog::backdrop { background: #08121c60; backdrop-filter: none; }
+
+.report h2 { font: 700 clamp(1.3rem, 4vw, 1.9rem) / 1.2 var(--font-heading); }
+.report footer { display: flex; flex-wrap: wrap; gap: 0.6rem 1rem; align-items: center; justify-content: end; }
+.report footer p { flex: 1 1 11rem; color: var(--mist); }
+.eyebrow { color: var(--gold); font-size: 0.85rem; letter-spacing: 0.03em; }
+
+.study { display: grid; grid-template-columns: minmax(0, 1fr) 17rem; gap: 0.8rem 1.3rem; padding: 0; }
+.side-view { width: 100%; height: clamp(13rem, 100dvh - 17rem, 28rem); border-radius: 0.6rem; }
+
+.findings { display: flex; flex-direction: column; gap: 0.5rem; }
+.findings h3 { margin: 0; font: 700 1.4rem var(--font-heading); color: var(--gold); }
+.findings dl { display: grid; grid-template-columns: 1fr 1fr; gap: 0.7rem; padding-top: 0.7rem; border-top: 1px solid #ffffff20; }
+
+.legend { margin: auto 0 0; padding: 0; list-style: none; font-size: 0.8rem; color: var(--mist); }
+.legend li::before { content: ""; display: inline-block; width: 1.6rem; margin-right: 0.6rem; vertical-align: middle; border-top: 2px solid #c98f2c; }
+.legend .path::before { border-top: 3px solid #e0563e; }
+.legend .guess::before { border-top-style: dashed; }
+
+@media (max-width: 700px) {
+  .study { grid-template-columns: minmax(0, 1fr); }
+  .side-view { height: 16rem; }
+}

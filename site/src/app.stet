@@ -1,6 +1,7 @@
 // The Osprey's Shift, a game about diving at fish that lie deeper than they look.
 import ./game
 import ./play/controls { key_for }
+import ./views/changeover { Changeover }
 import ./views/hud { Hud }
 import ./views/stage { Stage }
 
@@ -18,6 +19,9 @@ view Page() {
     on.keyup={if key_for(event.code) is some(key) { game.release_key(key) }}
   >
     <Stage/>
-    <Hud/>
+    match game.screen {
+      :flying => <Hud/>
+      :changeover => <Changeover shift={game.today.shift}/>
+    }
   </main>
 }

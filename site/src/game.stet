@@ -8,6 +8,9 @@ import ./play/pacing
 import ./rules/day { Day }
 import ./rules/vector { Vector, xy }
 
+pub type Screen = flying | changeover
+
+pub var screen = Screen.flying
 pub var today = new_day()
 pub var device = Device.pointer
 var input = Controls()
@@ -23,9 +26,22 @@ pub fn current_camera() -> Camera { @frame.camera(@canvas_size) }
 
 pub fn tick(seconds: F64, size: Vector) {
   @canvas_size = size
+  if @screen != :flying { return }
   steer = @input.apply(edit @today.shift, seconds, current_camera())
   pacing.run(edit @today.shift, seconds, steer, false)
   @frame.follow(@today.shift, seconds, not Window.matches_media("(prefers-reduced-motion: reduce)"))
+  if @today.shift.is_over { @screen = :changeover }
+}
+
+fn take_off() {
+  @input = Controls()
+  @frame = Framing {}
+  @screen = :flying
+}
+
+pub fn leave_nest() {
+  if @today.next_hour() is none { @today = new_day() } else { @today.change_over() }
+  take_off()
 }
 
 pub fn press_key(key: Key) {

@@ -39,3 +39,9 @@ pub fn dive_by_hand(tab: BrowserTab, mark: Vector, plunge: Duration) {
   wait(plunge)
   tab.press("space")
 }
+
+pub fn fly_home(tab: BrowserTab) {
+  hold_at(tab, xy(-0.8, 3.4))
+  expect becomes_true(30s, () => tab.count(css(".side-view")) == 1)
+  tab.pointer_up()
+}

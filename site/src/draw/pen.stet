@@ -140,6 +140,20 @@ pub fn Pen.ring(self, center: Vector, radius: F64, width: F64, color: Str) {
   @stroke(width, color)
 }
 
+// The length in meters that covers this many pixels.
+pub fn Pen.pixels(self, count: F64) -> F64 { count / @camera.scale }
+
+// Words are the same size at any zoom.
+pub fn Pen.label(self, text: Str, place: Vector, align: CanvasTextAlign, color: Str) {
+  @placed(place, xy(1.0, -1.0) / @camera.scale, 0.0, () => {
+    @context.font = "600 14px system-ui, sans-serif"
+    @context.text_align = align
+    @context.text_baseline = :middle
+    @context.fill_style = color
+    @context.fill_text(text, 0, 0)
+  })
+}
+
 // The outline of all that's in view between two heights.
 pub fn Pen.band(self, top: F64, bottom: F64) -> List<Vector> {
   (left, right) = (@camera.left() - 1.0, @camera.right() + 1.0)

@@ -1,0 +1,145 @@
+// The changeover at the nest, where the player sees each dive from the side.
+import browser
+import widgets/dialog
+import widgets/tabs
+import ../draw/pen { Pen, size_of }
+import ../draw/side_view
+import ../game
+import ../play/coach { headline, lesson }
+import ../rules/dive { Dive }
+import ../rules/ledger { Entry }
+import ../rules/shift { Shift }
+import ../rules/species { kilograms }
+
+type Subject = dive(index: Int) | all
+
+fn subjects(shift: Shift) -> List<Subject> {
+  List.filled_by(shift.dives.size, index => Subject.dive(index)) + [Subject.all]
+}
+
+fn describe(entry: Entry) -> Text { "a {kilograms(entry.fish.grams)} {entry.fish.species.name}" }
+
+fn outcome(shift: Shift) -> Text {
+  if shift.nest.eggs == 0 { return "The eggs have gone cold" }
+  match shift.lake.ledger.entries.first_where(entry => entry.fate == :delivered) {
+    some(entry) => "{shift.hour.flier()} brings home {describe(entry)}"
+    none => "{shift.hour.flier()} comes home with nothing"
+  }
+}
+
+fn summary(shift: Shift) -> Text {
+  dropped = shift.lake.ledger.entries.filter(entry => entry.fate == :dropped)
+  losses = dropped.map(entry => " · dropped {describe(entry)}").join("")
+  "{shift.hour.title} · {shift.dives.size.with_noun("dive", "dives")}{losses}"
+}
+
+pub view Changeover(shift: Shift) {
+  var subject: Subject = if shift.dives.is_empty() { :all } else { :dive(shift.dives.size - 1) }
+
+  <dialog.AlertDialog class="report" aria-label="Changeover" on.close={game.leave_nest()}>
+    <hgroup>
+      <p class="eyebrow">{summary(shift)}</p>
+      <h2>{outcome(shift)}</h2>
+    </hgroup>
+    <tabs.Tabs
+      id="dives"
+      aria-label="Dives"
+      items={subjects(shift)}
+      selected={@subject}
+      on.select={@subject = value}
+    >
+      view label(item) {
+        if item is :dive(index) { "Dive {index + 1}" } else { "Whole shift" }
+      }
+    </tabs.Tabs>
+    <tabs.Panel id="dives" class="study">
+      <canvas
+        class="side-view"
+        key={@subject}
+        role="img"
+        aria-label="A side view of the dives, and of where the fish really were"
+        on.mount={await paint(element, shift, @subject)}
+      ></canvas>
+      <div class="findings">
+        if @subject is :dive(index) {
+          <Findings dive={shift.dives[index]}/>
+        } else {
+          <Verdicts dives={shift.dives}/>
+        }
+        if not shift.dives.is_empty() { <Legend/> }
+      </div>
+    </tabs.Panel>
+    <Handover/>
+  </dialog.AlertDialog>
+}
+
+// This goes on painting after the fish has settled, so that it follows the window's size.
+fn paint(canvas: HTMLCanvasElement, shift: Shift, subject: Subject) {
+  opened = await Window.next_frame()
+  var revealed = 0.0
+  loop {
+    if subject is :dive(index) {
+      pen = Pen.on(canvas, side_view.close_up_camera(size_of(canvas), shift.dives[index]))
+        else return
+      side_view.draw_close_up(pen, shift.dives[index], revealed)
+    } else {
+      pen = Pen.on(canvas, side_view.overview_camera(size_of(canvas), shift.dives)) else return
+      side_view.draw_overview(pen, shift)
+    }
+
+    now = await Window.next_frame()
+    revealed = 1.0 - (1.0 - ((now - opened - 300.0) / 900.0).clamp(0.0, 1.0)).powi(3)
+  }
+}
+
+fn depth(y: F64) -> Text { "{max(-y, 0.0).to_fixed(2)} m deep" }
+
+view Findings(dive: Dive) {
+  <h3>{headline(dive.verdict)}</h3>
+  <p>{lesson(dive.verdict)}</p>
+  <dl>
+    if dive.quarry is some(quarry) {
+      <div>
+        <dt>"The {quarry.at_launch.species.name} looked"</dt><dd>{depth(quarry.image.y)}</dd>
+      </div>
+      <div><dt>"It really was"</dt><dd>{depth(quarry.at_launch.position.y)}</dd></div>
+      <div>
+        <dt>"You saw it from"</dt>
+        <dd>"{quarry.viewing_angle(dive.launch.eye).to_fixed(0)}° off overhead"</dd>
+      </div>
+    }
+    <div><dt>"Your dive ended"</dt><dd>{depth(dive.end.y)}</dd></div>
+  </dl>
+}
+
+view Verdicts(dives: List<Dive>) {
+  if dives.is_empty() {
+    <p>"There were no dives this shift. This is where the fish really were."</p>
+  }
+  <ol>
+    for index, dive in dives key index { <li>{headline(dive.verdict)}</li> }
+  </ol>
+}
+
+view Legend() {
+  <ul class="legend">
+    <li class="path">"Your talons"</li>
+    <li class="ray">"Light, bent at the surface"</li>
+    <li class="guess">"Where it seemed to come from"</li>
+  </ul>
+}
+
+view Handover() {
+  <footer>
+    if game.today.next_hour() is some(next) {
+      <p>
+        "{next.sitter()} takes the eggs, and can sit for {game.today.next_patience()} s. Each 100 g brought home adds a second."
+      </p>
+      <button class="primary" autofocus on.click={game.leave_nest()}>
+        "Fly as {next.flier()}"
+      </button>
+    } else {
+      <button class="primary" autofocus on.click={game.leave_nest()}>"See the day's catch"</button>
+    }
+  </footer>
+}
