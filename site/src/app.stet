@@ -1,26 +1,41 @@
 // The Osprey's Shift, a game about diving at fish that lie deeper than they look.
+import widgets/shortcuts
+import widgets/tooltips
+import ./commands
 import ./game
 import ./play/controls { key_for }
 import ./views/changeover { Changeover }
 import ./views/hud { Hud }
 import ./views/stage { Stage }
+import ./views/title { Pause, Title }
+
+var listener = shortcuts.Listener()
 
 fn press_key(event: KeyEvent) {
-  if event.ctrl or event.meta or event.alt { return }
+  if game.screen != :flying or event.ctrl or event.meta or event.alt { return }
+  if @listener.press(event, commands.all) is some(action) { commands.run(action) }
   key = key_for(event.code) else return
   event.prevent_default()
   game.press_key(key)
 }
 
+fn release_key(event: KeyEvent) {
+  if game.screen != :flying { return }
+  key = key_for(event.code) else return
+
+  // Otherwise letting go of Space could also press a button that has the focus.
+  event.prevent_default()
+  game.release_key(key)
+}
+
 view Page() {
-  <main
-    class="dark"
-    on.keydown={press_key(event)}
-    on.keyup={if key_for(event.code) is some(key) { game.release_key(key) }}
-  >
+  <main class="dark" on.keydown={press_key(event)} on.keyup={release_key(event)}>
     <Stage/>
+    if game.screen is :flying | :paused { <Hud/> }
     match game.screen {
-      :flying => <Hud/>
+      :title => <Title/>
+      :flying => <tooltips.Tooltips/>
+      :paused => <Pause/>
       :changeover => <Changeover shift={game.today.shift}/>
     }
   </main>

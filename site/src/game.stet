@@ -5,13 +5,16 @@ import ./play/coach { Device }
 import ./play/controls { Controls, Key, Pointer }
 import ./play/framing { Framing }
 import ./play/pacing
+import ./play/preview { drift, new_preview }
 import ./rules/day { Day }
 import ./rules/vector { Vector, xy }
+import ./saved
 
-pub type Screen = flying | changeover
+pub type Screen = title | flying | paused | changeover
 
-pub var screen = Screen.flying
+pub var screen = Screen.title
 pub var today = new_day()
+pub var backdrop = new_preview()
 pub var device = Device.pointer
 var input = Controls()
 var frame = Framing {}
@@ -26,9 +29,16 @@ pub fn current_camera() -> Camera { @frame.camera(@canvas_size) }
 
 pub fn tick(seconds: F64, size: Vector) {
   @canvas_size = size
-  if @screen != :flying { return }
+  if @screen == :flying { fly(seconds) }
+  if @screen == :title {
+    drift(edit @backdrop, seconds)
+    @frame.x = @backdrop.lake.fish[0].home.x
+  }
+}
+
+fn fly(seconds: F64) {
   steer = @input.apply(edit @today.shift, seconds, current_camera())
-  pacing.run(edit @today.shift, seconds, steer, false)
+  pacing.run(edit @today.shift, seconds, steer, saved.is_assisted)
   @frame.follow(@today.shift, seconds, not Window.matches_media("(prefers-reduced-motion: reduce)"))
   if @today.shift.is_over { @screen = :changeover }
 }
@@ -37,6 +47,27 @@ fn take_off() {
   @input = Controls()
   @frame = Framing {}
   @screen = :flying
+}
+
+pub fn start_day() {
+  @today = new_day()
+  take_off()
+}
+
+pub fn pause() {
+  if @screen != :flying { return }
+  release_all()
+  @screen = :paused
+}
+
+pub fn resume() { @screen = :flying }
+
+// A key that's let go in another window is never reported, and the mate shouldn't be left waiting.
+task pause_when_away {
+  loop {
+    await Window.wait_for(["blur", "visibilitychange"])
+    pause()
+  }
 }
 
 pub fn leave_nest() {
@@ -52,6 +83,7 @@ pub fn press_key(key: Key) {
 pub fn release_key(key: Key) { @input.release_key(edit @today.shift, key) }
 
 pub fn press_pointer(pointer: Pointer) {
+  if @screen != :flying { return }
   @device = :pointer
   @input.press_pointer(edit @today.shift, pointer, current_camera())
 }

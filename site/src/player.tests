@@ -2,12 +2,14 @@
 import test_tabs { BrowserTab, TestColor, becomes_true, css, open_blank_tab, wait }
 import ./rules/vector { Vector, xy }
 
-pub fn open_lake() -> BrowserTab {
+pub fn open_lake(is_assisted: Bool = false) -> BrowserTab {
   tab = open_blank_tab()
   tab.resize(1200, 660)
   tab.set_frame_rate(10)
   tab.set_reduced_motion(true)
   tab.visit("/?lake=7")
+  if is_assisted { tab.click("Time feet and strike for me") }
+  tab.click("Take the dawn shift")
   wait(300ms)
   tab
 }

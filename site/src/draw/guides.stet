@@ -5,21 +5,25 @@ import ../rules/osprey { Osprey }
 import ../rules/vector { Vector }
 import ./pen { Pen }
 
-const gold = "#ffd166"
+pub const gold = "#ffd166"
 const mark_radius = 0.2
 
 pub fn draw(pen: Pen, bird: Osprey, mark: Vector) {
   if bird.motion != :hovering and not bird.is_diving() { return }
   if bird.position.y > mark.y { pen.dashed([mark, bird.position], 0.03, "#ffffffc0") }
   if bird.motion is :hovering | :stooping { draw_feet_zone(pen, bird.position, mark) }
-  pen.ring(mark, mark_radius, 0.085, "#10222e70")
-  pen.ring(mark, mark_radius, 0.045, gold)
-  pen.dot(mark, 0.03, gold)
+  draw_mark(pen, mark)
 
   // This ring closes on the mark just as the talons get there.
   if bird.motion is :reaching | :plunging {
     pen.ring(mark, mark_radius + max(bird.position.y - mark.y, 0.0) * 0.45, 0.025, "#ffffff")
   }
+}
+
+pub fn draw_mark(pen: Pen, mark: Vector) {
+  pen.ring(mark, mark_radius, 0.085, "#10222e70")
+  pen.ring(mark, mark_radius, 0.045, gold)
+  pen.dot(mark, 0.03, gold)
 }
 
 fn draw_feet_zone(pen: Pen, talons: Vector, mark: Vector) {

@@ -31,6 +31,20 @@ pub fn draw(pen: Pen, shift: Shift) {
   spray.draw(pen, shift)
 }
 
+// The title gives away where its first fish really is.
+pub fn draw_explained(pen: Pen, shift: Shift) {
+  draw(pen, shift)
+  (fish, image) = (shift.lake.fish[0], shift.glimpses()[0].image)
+  pen.faded(0.3, () => draw_fish(pen, fish.species, FishPose {
+    place: fish.position,
+    facing: fish.facing,
+  }))
+
+  guides.draw_mark(pen, fish.position)
+  pen.label("Where it looks", image - xy(0.7, 0.0), :right, "#ffffff")
+  pen.label("Where it is", fish.position - xy(0.7, 0.0), :right, guides.gold)
+}
+
 // How far a fish's tail swings, and how fast.
 table wriggle(struggle: Struggle) -> (F64, F64) {
   :limp      => (0.3, 5.0)

@@ -1,13 +1,16 @@
 // The words and gauges that lie over the lake during a shift.
+import icons { Icon }
 import ../game
 import ../play/coach { cue_for, fresh_verdict, headline, lesson }
 import ../rules/nest { clutch_size, chill_seconds, nest_position }
 import ../rules/species { kilograms }
+import ../saved
 
 pub view Hud() {
   <header class="hud">
     <NestGauge/>
     <Tally/>
+    <Switches/>
   </header>
   <footer class="prompts">
     <GripGauge/>
@@ -59,6 +62,20 @@ view Tally() {
   </dl>
 }
 
+view Switches() {
+  <div class="panel switches">
+    <button
+      class="ghost icon"
+      aria-label="Pause"
+      data-tip="Pause and help"
+      data-tip-keys="Esc"
+      on.click={game.pause()}
+    >
+      <Icon name={icons.pause}/>
+    </button>
+  </div>
+}
+
 view GripGauge() {
   if game.today.shift.lake.ledger.held is some(fish) {
     <div class="panel grip" class.urgent={game.today.shift.grip.hold < 0.4}>
@@ -76,6 +93,8 @@ view Coach() {
     if fresh_verdict(game.today.shift) is some(verdict) {
       <strong>{headline(verdict)}</strong>
       <span>{lesson(verdict)}</span>
+    } else if saved.is_assisted and game.today.shift.bird.is_diving() {
+      <strong>"Diving…"</strong>
     } else {
       <strong>{@cue.call}</strong>
       <span>{@cue.advice(game.device)}</span>

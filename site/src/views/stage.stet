@@ -15,7 +15,12 @@ fn animate(canvas: HTMLCanvasElement) {
     now = await Window.next_frame()
     game.tick(min(now - last_frame, longest_frame_ms) / 1000.0, size_of(canvas))
     last_frame = now
-    if Pen.on(canvas, game.current_camera()) is some(pen) { scene.draw(pen, game.today.shift) }
+    pen = Pen.on(canvas, game.current_camera()) else return
+    if game.screen == :title {
+      scene.draw_explained(pen, game.backdrop)
+    } else {
+      scene.draw(pen, game.today.shift)
+    }
   }
 }
 

@@ -1,0 +1,61 @@
+// The first screen, and the pause, which both say how to play.
+import widgets/dialog
+import widgets/shortcuts
+import ../commands
+import ../game
+import ../saved
+
+pub view Title() {
+  <div class="title">
+    <div class="panel">
+      <h1>"The Osprey's Shift"</h1>
+      <p>
+        "Every fish lies deeper than it looks. Catch one, and haul it home before your mate has to leave the eggs."
+      </p>
+      <Steps/>
+      <div class="row">
+        <button class="primary" autofocus on.click={game.start_day()}>"Take the dawn shift"</button>
+        <AssistSwitch/>
+      </div>
+    </div>
+  </div>
+}
+
+pub view Pause() {
+  <dialog.Dialog class="report pause" aria-label="Paused" on.close={game.resume()}>
+    <h2>"Paused"</h2>
+    <Steps/>
+    <ul class="tips">
+      <li>"Fly by holding the sky, or with the arrows or WASD."</li>
+      <li>"From overhead, a fish is a third deeper than it looks. From the side, it's more."</li>
+      <li>"The lower you fly, the deeper your shadow reaches."</li>
+      <li>"When a fish thrashes, stop beating and glide, or you'll lose your grip."</li>
+    </ul>
+    <shortcuts.Sheet commands={commands.all}/>
+    <footer>
+      <AssistSwitch/>
+      <button class="primary" autofocus on.click={game.resume()}>"Fly on"</button>
+    </footer>
+  </dialog.Dialog>
+}
+
+view Steps() {
+  <ol class="steps">
+    <li><strong>"Hover"</strong> "Hold the water, or Space"</li>
+    <li><strong>"Fold"</strong> "Aim low, and let go"</li>
+    <li><strong>"Feet"</strong> "Press just above the water"</li>
+    <li><strong>"Strike"</strong> "Press again at your mark"</li>
+  </ol>
+}
+
+view AssistSwitch() {
+  <label class="assist">
+    <input
+      type="checkbox"
+      role="switch"
+      checked={saved.is_assisted}
+      on.change={saved.set_assisted(checked)}
+    />
+    "Time feet and strike for me"
+  </label>
+}

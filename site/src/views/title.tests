@@ -1,0 +1,55 @@
+import test_tabs { css, open_tab, role, wait }
+import ../player { call, hold_at, open_lake, wait_for_call }
+import ../rules/vector { xy }
+
+with test_tabs
+
+test "the clock waits for the player, who can start with Space" {
+  tab = open_tab("/")
+  wait(2s)
+  tab.press("space")
+  expect tab.texts(role(:timer)) == ["Isla can sit for 60 s"] and call(tab) == "Find a fish"
+}
+
+test "a pause stops the clock, and calls off a hover" {
+  tab = open_lake()
+  tab.key_down("space")
+  expect call(tab) == "Aim below it"
+  tab.press("escape")
+  wait(5s)
+  tab.click("Fly on")
+  tab.key_up("space")
+  expect tab.texts(role(:timer)) == ["Isla can sit for 60 s"] and call(tab) == "Find a fish"
+}
+
+test "leaving the tab pauses the game" {
+  tab = open_lake()
+  tab.hide()
+  tab.show()
+  expect tab.is_visible("Fly on")
+}
+
+test "Space still dives after the pause button has been used" {
+  tab = open_lake()
+  tab.click("Pause")
+  tab.press("escape")
+  tab.press("space")
+  expect call(tab) == "Feet forward!" and not tab.is_visible("Fly on")
+}
+
+test "a touch that's interrupted starts no dive" {
+  tab = open_lake()
+  tab.finger_down(css(".lake"), 500.0, 560.0)
+  expect call(tab) == "Aim below it"
+  tab.cancel_touch()
+  expect call(tab) == "Find a fish"
+}
+
+test "with help, aiming is all that a catch takes, and the choice is remembered" {
+  tab = open_lake(is_assisted: true)
+  hold_at(tab, xy(9.2, -1.0))
+  tab.pointer_up()
+  wait_for_call(tab, "Haul it home")
+  tab.reload()
+  expect tab.is_checked("Time feet and strike for me")
+}
