@@ -114,3 +114,8 @@ dialog.pause { width: min(34rem, 100vw - 1.2rem); }
   .title .panel { gap: 0.7rem; padding: 1rem 1.2rem; }
   .title .steps { position: fixed; inset: auto 0.9rem 1.2rem; }
 }
+
+dialog.finale { width: min(38rem, 100vw - 1.2rem); }
+.finale h2 { outline: none; }
+.finale .tally { margin-right: auto; }
+.portrait { width: 100%; height: clamp(8rem, 26dvh, 14rem); border-radius: 0.6rem; }

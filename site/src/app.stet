@@ -5,6 +5,7 @@ import ./commands
 import ./game
 import ./play/controls { key_for }
 import ./views/changeover { Changeover }
+import ./views/finale { Finale }
 import ./views/hud { Hud }
 import ./views/stage { Stage }
 import ./views/title { Pause, Title }
@@ -37,6 +38,7 @@ view Page() {
       :flying => <tooltips.Tooltips/>
       :paused => <Pause/>
       :changeover => <Changeover shift={game.today.shift}/>
+      :finale => <Finale today={game.today}/>
     }
   </main>
 }

@@ -10,7 +10,7 @@ import ./rules/day { Day }
 import ./rules/vector { Vector, xy }
 import ./saved
 
-pub type Screen = title | flying | paused | changeover
+pub type Screen = title | flying | paused | changeover | finale
 
 pub var screen = Screen.title
 pub var today = new_day()
@@ -32,7 +32,7 @@ pub fn tick(seconds: F64, size: Vector) {
   if @screen == :flying { fly(seconds) }
   if @screen == :title {
     drift(edit @backdrop, seconds)
-    @frame.x = @backdrop.lake.fish[0].home.x
+    @frame = Framing { x: @backdrop.lake.fish[0].home.x }
   }
 }
 
@@ -40,7 +40,12 @@ fn fly(seconds: F64) {
   steer = @input.apply(edit @today.shift, seconds, current_camera())
   pacing.run(edit @today.shift, seconds, steer, saved.is_assisted)
   @frame.follow(@today.shift, seconds, not Window.matches_media("(prefers-reduced-motion: reduce)"))
-  if @today.shift.is_over { @screen = :changeover }
+  if @today.shift.is_over { land() }
+}
+
+fn land() {
+  @screen = :changeover
+  if @today.next_hour() is none { saved.record_day(@today.grams()) }
 }
 
 fn take_off() {
@@ -48,6 +53,8 @@ fn take_off() {
   @frame = Framing {}
   @screen = :flying
 }
+
+pub fn show_title() { @screen = :title }
 
 pub fn start_day() {
   @today = new_day()
@@ -71,8 +78,12 @@ task pause_when_away {
 }
 
 pub fn leave_nest() {
-  if @today.next_hour() is none { @today = new_day() } else { @today.change_over() }
-  take_off()
+  if @today.next_hour() is none {
+    @screen = :finale
+  } else {
+    @today.change_over()
+    take_off()
+  }
 }
 
 pub fn press_key(key: Key) {

@@ -2,11 +2,16 @@
 import json { Json }
 import storage
 
-data Saved { is_assisted: Bool = false }
+data Saved { is_assisted: Bool = false, best_grams: Int = 0 }
 Saved is Json
 
 live slot = storage.slot("ospreys-shift", Saved {})
 
 pub live is_assisted = @slot.value.is_assisted
+pub live best_grams = @slot.value.best_grams
 
 pub fn set_assisted(is_on: Bool) { @slot.change(it => it.is_assisted = is_on) }
+
+pub fn record_day(grams: Int) {
+  @slot.change(it => it.best_grams = max(it.best_grams, grams))
+}

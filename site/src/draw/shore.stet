@@ -13,7 +13,7 @@ pub fn draw(pen: Pen, nest: Nest) {
   draw_sticks(pen)
 }
 
-fn draw_land(pen: Pen, seconds: F64) {
+pub fn draw_land(pen: Pen, seconds: F64) {
   pen.placed(xy(nest_position.x, 0.0), xy(1.0, 1.0), 0.0, () => draw_pine(pen))
   draw_bank(pen, seconds)
   pen.placed(xy(lake_length, 0.0), xy(-1.0, 1.0), 0.0, () => draw_bank(pen, seconds))
@@ -64,7 +64,7 @@ fn draw_bough(pen: Pen, root: Vector, tip: Vector) {
   }
 }
 
-fn draw_sticks(pen: Pen) {
+pub fn draw_sticks(pen: Pen) {
   bowl = points([(-1.0, 0.06), (0.0, -0.02), (1.0, 0.06), (0.55, -0.55), (-0.55, -0.55)])
   pen.blob(bowl.map(point => nest_position + point), "#4a3526")
   colors = ["#8a6b48", "#6b4e33", "#b0916a"]

@@ -1,0 +1,60 @@
+import test_tabs { BrowserTab, css, wait }
+import ../player { fly_home, hold_at, open_lake, wait_for_call }
+import ../rules/day { Day }
+import ../rules/pilot
+import ../rules/vector { xy }
+
+with test_tabs
+
+// `twin` is the same day, played without a page, which tells the test where the nearest perch is.
+fn dive_at_nearest(tab: BrowserTab, twin: Day) {
+  perch = twin.shift.lake.fish[0]
+  hold_at(tab, perch.position + xy(perch.facing * 0.3, 0.0))
+  tab.pointer_up()
+}
+
+test "a whole day ends with each catch listed once, and the best day is kept" {
+  set_time_limit(120s)
+  tab = open_lake(is_assisted: true)
+  var twin = Day(7)
+  for turn, button in [
+    "Fly as Isla",
+    "Fly as Bram",
+    "Fly as Isla",
+    "Fly as Bram",
+    "See the day's catch",
+  ] {
+    dive_at_nearest(tab, twin)
+
+    // At dusk the sun is behind the nest, so the bird's shadow gets there first.
+    wait_for_call(tab, if twin.shift.hour == :dusk { "It bolted" } else { "Haul it home" })
+    if turn == 1 {
+      for _ in 0..2 { tab.press("x") }
+    }
+
+    fly_home(tab)
+    tab.click(button)
+    wait(300ms)
+    pilot.fly_home(edit twin.shift)
+    twin.change_over()
+  }
+
+  expect tab.texts(css("td")).chunks(3).map(cells => cells.join(" | ")) == [
+    "0.6 kg perch | Bram, dawn | delivered",
+    "0.5 kg perch | Isla, morning | dropped",
+    "0.5 kg perch | Bram, noon | delivered",
+    "0.5 kg perch | Isla, afternoon | delivered",
+  ]
+  expect tab.texts(css("h2")) == ["All three eggs hatch"]
+  expect tab.texts(css("dd")) == ["1.6 kg", "5", "1.6 kg"]
+
+  tab.click("Fish another day")
+  expect tab.texts(css("dd"))[..2] == ["Dawn", "0.0 kg"]
+  fly_home(tab)
+  tab.click("Fly as Isla")
+  wait(61s)
+  expect tab.texts(css("h2")) == ["The eggs have gone cold"]
+  tab.click("See the day's catch")
+  expect tab.is_visible("No egg will hatch") and tab.is_visible("No fish were caught.")
+  expect tab.texts(css("dd")) == ["0.0 kg", "0", "1.6 kg"]
+}
