@@ -70,7 +70,7 @@ dialog.report {
   background: var(--night);
   color: inherit;
 }
-dialog.report > * { margin: 0; }
+dialog.report > * { margin-block: 0; }
 dialog::backdrop { background: #08121c60; backdrop-filter: none; }
 
 .report h2 { font: 700 clamp(1.3rem, 4vw, 1.9rem) / 1.2 var(--font-heading); }
@@ -82,6 +82,7 @@ dialog::backdrop { background: #08121c60; backdrop-filter: none; }
 .side-view { width: 100%; height: clamp(13rem, 100dvh - 17rem, 28rem); border-radius: 0.6rem; }
 
 .findings { display: flex; flex-direction: column; gap: 0.5rem; }
+.findings ol { margin: 0; padding-left: 1.6rem; font: 700 1.15rem var(--font-heading); }
 .findings h3 { margin: 0; font: 700 1.4rem var(--font-heading); color: var(--gold); }
 .findings dl { display: grid; grid-template-columns: 1fr 1fr; gap: 0.7rem; padding-top: 0.7rem; border-top: 1px solid #ffffff20; }
 
@@ -96,8 +97,9 @@ dialog::backdrop { background: #08121c60; backdrop-filter: none; }
 }
 
 .title { position: absolute; top: 6vh; right: 4vw; width: min(31rem, 100vw - 1.8rem); }
-.title .panel { display: grid; gap: 1.1rem; padding: 1.5rem 1.7rem; max-height: 90dvh; overflow: auto; background: #0e1e2cd4; }
+.title .panel { display: grid; gap: 1.1rem; padding: 1.5rem 1.7rem; max-height: 90dvh; overflow: auto; background: #0e1e2ce8; }
 .title h1 { font: 700 clamp(2rem, 6vw, 3.1rem) / 1 var(--font-heading); }
+.title .row { --gap: 1.1rem; }
 .title h1 + p { font-size: 1.05rem; }
 
 .steps { display: grid; grid-template-columns: repeat(4, 1fr); gap: 0.8rem; margin: 0; padding: 0; list-style: none; font-size: 0.85rem; color: var(--mist); }
@@ -107,6 +109,7 @@ dialog::backdrop { background: #08121c60; backdrop-filter: none; }
 dialog.pause { width: min(34rem, 100vw - 1.2rem); }
 .tips { padding-left: 1.1rem; }
 .assist { margin-right: auto; }
+.switches button { color: inherit; }
 .switches { display: flex; align-items: center; padding: 0.3rem; }
 
 @media (max-width: 700px) {
@@ -116,6 +119,7 @@ dialog.pause { width: min(34rem, 100vw - 1.2rem); }
 }
 
 dialog.finale { width: min(38rem, 100vw - 1.2rem); }
+.finale tr, .finale th { --row-background: var(--night); background: var(--night); }
 .finale h2 { outline: none; }
 .finale .tally { margin-right: auto; }
 .portrait { width: 100%; height: clamp(8rem, 26dvh, 14rem); border-radius: 0.6rem; }

@@ -18,7 +18,9 @@ const amber = "#94600a"
 
 pub fn close_up_camera(size: Vector, dive: Dive) -> Camera {
   x = dive.quarry?.image.x else dive.end.x
-  Camera.framing(size, xy(x, -0.4), xy(5.6, 5.0))
+  deepest = min(dive.quarry?.at_end.position.y else 0.0, dive.end.y)
+  (top, bottom) = (2.4, min(deepest - 0.6, -1.8))
+  Camera.framing(size, xy(x, (top + bottom) / 2.0), xy(5.6, top - bottom))
 }
 
 // A shift without a dive gets the near half of the lake.
@@ -31,20 +33,20 @@ pub fn overview_camera(size: Vector, dives: [Dive]) -> Camera {
 // As `revealed` goes from 0 to 1, the fish sinks from where it looked to where it was.
 pub fn draw_close_up(pen: Pen, dive: Dive, revealed: F64) {
   draw_section(pen, dive.launch.surface)
-  draw_osprey(pen, striking_bird(dive.launch))
   if dive.quarry is some(quarry) {
     draw_quarry(pen, dive.launch, quarry, revealed)
-    pen.faded(revealed, () => annotate(pen, dive.launch, quarry))
+    pen.faded(revealed, () => annotate(pen, dive, quarry))
   }
 
   draw_path(pen, dive, striking_bird(dive.launch).position)
+  draw_osprey(pen, striking_bird(dive.launch))
 }
 
 pub fn draw_overview(pen: Pen, shift: Shift) {
   draw_section(pen, Surface {})
   if shift.dives.is_empty() {
     for fish in shift.lake.fish {
-      draw_fish(pen, fish.species, FishPose { place: fish.position, facing: fish.facing })
+      draw_fish(pen, fish.species, FishPose { place: fish.position, facing: fish.heading })
     }
   }
 
@@ -82,6 +84,7 @@ fn draw_section(pen: Pen, surface: Surface) {
   (left, right) = (pen.camera.left(), pen.camera.right())
   for meters in 1..=2 {
     y = -F64(meters)
+    if y < pen.camera.bottom() + pen.pixels(10.0) { break }
     pen.line([xy(left + pen.pixels(40.0), y), xy(right, y)], pen.pixels(1.0), "{ink}24")
     pen.label("{meters} m", xy(left + pen.pixels(8.0), y), :left, "{ink}b0")
   }
@@ -89,7 +92,7 @@ fn draw_section(pen: Pen, surface: Surface) {
 
 fn draw_quarry(pen: Pen, launch: Launch, quarry: Quarry, revealed: F64) {
   fish = quarry.at_launch
-  pose = FishPose { place: quarry.image, facing: fish.facing }
+  pose = FishPose { place: quarry.image, facing: fish.heading }
   place = quarry.image.toward(fish.position, revealed)
   pen.faded(0.35, () => draw_fish(pen, fish.species, pose))
   pen.line([launch.eye, quarry.crossing, place], pen.pixels(1.5), amber)
@@ -97,18 +100,20 @@ fn draw_quarry(pen: Pen, launch: Launch, quarry: Quarry, revealed: F64) {
   draw_fish(pen, fish.species, FishPose { ..pose, place })
 }
 
-// The words go on the far side of the fish from the bird, where no line crosses them.
-fn annotate(pen: Pen, launch: Launch, quarry: Quarry) {
+// The words go on the side of the fish that the dive leaves clear.
+fn annotate(pen: Pen, dive: Dive, quarry: Quarry) {
   (fish, swam_to) = (quarry.at_launch, quarry.at_end.position)
-  aside = heading(launch) * (fish.species.length / 2.0 + pen.pixels(20.0))
+  clearance = fish.position.x - along_dive(dive.launch.from, dive.launch.mark, fish.position.y).x
+  side = if clearance.abs() > 0.5 { clearance.sign() } else { heading(dive.launch) }
+  aside = side * (fish.species.length / 2.0 + pen.pixels(20.0))
   align: CanvasTextAlign = if aside > 0.0 { :left } else { :right }
   pen.label("Looked here", quarry.image + xy(aside, pen.pixels(3.0)), align, amber)
   pen.label("Really here", fish.position + xy(aside, 0.0), align, ink)
 
-  if swam_to.distance_to(fish.position) > fish.species.length / 2.0 {
+  if dive.verdict is :wide | :spooked(_) {
     pen.dashed([swam_to, fish.position], pen.pixels(1.5), ink)
     pen.dot(swam_to, pen.pixels(4.0), ink)
-    pen.label("Swam to here", swam_to - xy(0.0, pen.pixels(22.0)), :center, ink)
+    pen.label("Swam to here", swam_to - xy(0.0, pen.pixels(26.0)), :center, ink)
   }
 }
 

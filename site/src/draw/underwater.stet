@@ -30,14 +30,15 @@ pub fn water_outline(pen: Pen, surface: Surface) -> List<Vector> {
 pub fn draw(pen: Pen, shift: Shift) {
   viewpoint = Viewpoint { eye: shift.bird.eye(), surface: shift.surface() }
   light = Light.at(shift.hour)
+  bed = pen.camera.columns(0.3).map(x => viewpoint.sees(xy(x, bed_height(x))))
   water = water_outline(pen, shift.surface())
   pen.shaded(water, 0.0, -3.2, light.depths)
   pen.clipped(water, () => {
     draw_sunbeams(pen, light.sun, shift.shadow().lean, shift.seconds())
     draw_weeds(pen, viewpoint)
-    draw_bed(pen, viewpoint)
+    draw_bed(pen, viewpoint, bed)
     for glimpse in shift.glimpses() { draw_glimpse(pen, glimpse, shift.seconds()) }
-    draw_shadow(pen, viewpoint, shift.shadow())
+    pen.clipped(down_to(bed, 0.2), () => draw_shadow(pen, viewpoint, shift.shadow()))
     for splash in shift.lake.splashes { draw_splash_ring(pen, viewpoint, splash) }
   })
 }
@@ -52,8 +53,7 @@ fn draw_sunbeams(pen: Pen, color: Str, lean: F64, seconds: F64) {
   }
 }
 
-fn draw_bed(pen: Pen, viewpoint: Viewpoint) {
-  bed = pen.camera.columns(0.3).map(x => viewpoint.sees(xy(x, bed_height(x))))
+fn draw_bed(pen: Pen, viewpoint: Viewpoint, bed: [Vector]) {
   pen.shaded(down_to(bed, pen.camera.bottom()), 0.0, -4.0, bed_colors)
   for x in pen.camera.columns(0.45) {
     size = 0.04 + 0.17 * noise(x).powi(2)
