@@ -17,16 +17,17 @@ p, dl, dd, h1, h2 { margin: 0; }
 
 /* What lies over the lake lets presses through to it, apart from its buttons. */
 .hud, .prompts { position: absolute; display: flex; gap: 0.6rem; pointer-events: none; }
-.hud { inset: 0.9rem 0.9rem auto; align-items: stretch; }
+.hud { inset: 0.9rem 0.9rem auto; align-items: start; }
+.gauges { display: grid; gap: 0.6rem; margin-right: auto; }
 .prompts { inset: auto 0.9rem 0.9rem; flex-direction: column; align-items: center; }
-.hud button, .prompts button { pointer-events: auto; }
+.hud button { pointer-events: auto; }
 
 .panel { padding: 0.55rem 0.95rem; border-radius: 0.8rem; background: #0e1e2cb8; font-variant-numeric: tabular-nums; }
 .panel strong { color: var(--gold); }
 .panel.urgent { --gold: var(--alarm); }
 
 .nest-gauge, .grip { display: grid; gap: 0.35rem 0.7rem; align-items: center; min-width: 17rem; }
-.nest-gauge { grid-template-columns: auto 1fr; margin-right: auto; }
+.nest-gauge { grid-template-columns: auto 1fr; }
 .grip { grid-template-columns: 1fr auto; }
 
 .bar { grid-column: 1 / -1; height: 0.4rem; border-radius: 1rem; background: #ffffff28; overflow: hidden; }
@@ -53,7 +54,7 @@ dd { font-weight: 600; }
 
 @media (max-width: 700px) {
   .hud { flex-wrap: wrap; }
-  .nest-gauge { width: 100%; }
+  .gauges { order: 1; width: 100%; }
   .tally { flex: 1; gap: 0.8rem; justify-content: space-between; }
 }
 
@@ -110,7 +111,7 @@ dialog.pause { width: min(34rem, 100vw - 1.2rem); }
 .tips { padding-left: 1.1rem; }
 .assist { margin-right: auto; }
 .switches button { color: inherit; }
-.switches { display: flex; align-items: center; padding: 0.3rem; }
+.switches { display: flex; align-items: center; padding: 0.7rem 0.3rem; }
 
 @media (max-width: 700px) {
   .title { top: 0.9rem; right: 0.9rem; }

@@ -30,6 +30,7 @@ test "the mate's time counts down, and then the eggs chill" {
   expect tab.texts(role(:timer)) == ["Isla can sit for 40 s"]
   wait(42s)
   expect tab.texts(role(:timer)) == ["Isla has left! An egg chills in 8 s"]
+  expect call(tab) == "The eggs need you"
   expect tab.name_of(css(".eggs")) == "3 warm eggs"
   wait(9s)
   expect tab.name_of(css(".eggs")) == "2 warm eggs"

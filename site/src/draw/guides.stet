@@ -1,8 +1,8 @@
-// The marks that help a player to aim and time a dive. None of them depends on where a fish is.
+// The marks that help a player to aim and time a dive. None of them gives away where a fish is.
 import ../play/pacing { feet_height }
 import ../rules/dive { along_dive }
 import ../rules/osprey { Osprey }
-import ../rules/vector { Vector }
+import ../rules/vector { Vector, xy }
 import ./pen { Pen }
 
 pub const gold = "#ffd166"
@@ -30,4 +30,16 @@ fn draw_feet_zone(pen: Pen, talons: Vector, mark: Vector) {
   top = along_dive(talons, mark, min(feet_height, talons.y))
   pen.line([top, along_dive(talons, mark, 0.0)], 0.13, "#10222e50")
   pen.line([top, along_dive(talons, mark, 0.0)], 0.08, gold)
+}
+
+// Rays around a struggling fish, so that the player needn't look away to know when to glide.
+pub fn draw_warning(pen: Pen, center: Vector, radius: F64, force: F64) {
+  for angle in [0.2, -0.4, -1.0, -1.57, -2.14, -2.74, -3.34] {
+    ray = xy(1.0, 0.0).rotated(angle)
+    pen.line(
+      [center + ray * (radius + 0.12), center + ray * (radius + 0.24 + 0.15 * force)],
+      0.06,
+      "#ff4f33",
+    )
+  }
 }

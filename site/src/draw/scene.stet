@@ -57,6 +57,10 @@ fn draw_catch(pen: Pen, shift: Shift) {
   (swing, rate) = wriggle(shift.grip.struggle())
   bend = swing * (shift.seconds() * rate).sin()
   place = shift.bird.position - xy(0.0, 0.12)
+  if shift.grip.struggle() != :limp {
+    guides.draw_warning(pen, place, fish.species.length / 2.0, bend.abs())
+  }
+
   draw_fish(pen, fish.species, FishPose {
     place,
     facing: shift.bird.posture.facing,

@@ -4,14 +4,15 @@ import ../rules/shift { Shift }
 
 pub type Device = pointer | keyboard
 
-pub table Cue | call: Str          | by_pointer: Str                                 | by_keyboard: Str {
-  search      | "Find a fish"      | "Hold the sky to fly. Hold the water to hover." | "Arrows fly. Hold Space to hover."
-  aim         | "Aim below it"     | "Drag the ring, then let go to fold."           | "Arrows move the ring. Let go to fold."
-  feet        | "Feet forward!"    | "Press on the gold line."                       | "Press Space on the gold line."
-  strike      | "Strike!"          | "Press as the rings meet."                      | "Press Space as the rings meet."
-  haul        | "Haul it home"     | "Hold the sky, up and to the left."             | "Hold ↑ and ←."
-  land        | "Land on the nest" | "Hold on the nest to fly to it."                | "Steer onto it with the arrows."
-  glide       | "It's thrashing!"  | "Let go and glide until it tires."              | "Let go of the arrows until it tires."
+pub table Cue | call: Str           | by_pointer: Str                                 | by_keyboard: Str {
+  search      | "Find a fish"       | "Hold the sky to fly. Hold the water to hover." | "Arrows fly. Hold Space to hover."
+  aim         | "Aim below it"      | "Drag the ring, then let go to fold."           | "Arrows move the ring. Let go to fold."
+  feet        | "Feet forward!"     | "Press as you reach the gold line."             | "Press Space as you reach the gold line."
+  strike      | "Strike!"           | "Press as the rings meet."                      | "Press Space as the rings meet."
+  haul        | "Haul it home"      | "Hold the sky, up and to the left."             | "Hold ↑ and ←."
+  land        | "Land on the nest"  | "Hold on the nest to fly to it."                | "Steer onto it with the arrows."
+  hurry       | "The eggs need you" | "Fly back to the nest, even with nothing."      | "Fly back to the nest, even with nothing."
+  glide       | "It's thrashing!"   | "Let go and glide until it tires."              | "Let go of the arrows until it tires."
 }
 
 pub fn Cue.advice(self, device: Device) -> Text {
@@ -25,7 +26,7 @@ pub fn cue_for(shift: Shift) -> Cue {
   }
 
   match shift.bird.motion {
-    :flying | :surfacing => :search
+    :flying | :surfacing => if shift.nest.is_restless() { :hurry } else { :search }
     :hovering => :aim
     :stooping => :feet
     :reaching | :plunging => :strike

@@ -24,6 +24,8 @@ pub fn patience_after(grams: Int) -> F64 { 30.0 + F64(grams) / 100.0 }
 pub fn Nest.is_covered(self) -> Bool { @waited < @patience }
 pub fn Nest.seconds_left(self) -> F64 { max(@patience - @waited, 0.0) }
 
+pub fn Nest.is_restless(self) -> Bool { @seconds_left() < 10.0 }
+
 pub fn Nest.advance(edit self, seconds: F64) {
   // No egg is lost while the mate is on the nest.
   claim if @is_covered() { @eggs == old @eggs }

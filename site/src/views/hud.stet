@@ -8,12 +8,14 @@ import ../saved
 
 pub view Hud() {
   <header class="hud">
-    <NestGauge/>
+    <div class="gauges">
+      <NestGauge/>
+      <GripGauge/>
+    </div>
     <Tally/>
     <Switches/>
   </header>
   <footer class="prompts">
-    <GripGauge/>
     <Coach/>
   </footer>
 }
@@ -24,7 +26,7 @@ view NestGauge() {
   live home = game.today.shift.nest
   live sitter = game.today.shift.hour.sitter()
 
-  <div class="panel nest-gauge" class.urgent={@home.seconds_left() < 10.0}>
+  <div class="panel nest-gauge" class.urgent={@home.is_restless()}>
     <Eggs count={@home.eggs}/>
     if @home.is_covered() {
       <p role="timer">
