@@ -9,6 +9,7 @@ import ./play/preview { drift, new_preview }
 import ./rules/day { Day }
 import ./rules/vector { Vector, xy }
 import ./saved
+import ./speaker
 
 pub type Screen = title | flying | paused | changeover | finale
 
@@ -40,6 +41,7 @@ fn fly(seconds: F64) {
   steer = @input.apply(edit @today.shift, seconds, current_camera())
   pacing.run(edit @today.shift, seconds, steer, saved.is_assisted)
   @frame.follow(@today.shift, seconds, not Window.matches_media("(prefers-reduced-motion: reduce)"))
+  speaker.follow(@today.shift)
   if @today.shift.is_over { land() }
 }
 
@@ -57,6 +59,7 @@ fn take_off() {
 pub fn show_title() { @screen = :title }
 
 pub fn start_day() {
+  speaker.switch_on()
   @today = new_day()
   take_off()
 }

@@ -2,14 +2,16 @@
 import json { Json }
 import storage
 
-data Saved { is_assisted: Bool = false, best_grams: Int = 0 }
+data Saved { is_assisted: Bool = false, is_muted: Bool = false, best_grams: Int = 0 }
 Saved is Json
 
 live slot = storage.slot("ospreys-shift", Saved {})
 
 pub live is_assisted = @slot.value.is_assisted
+pub live is_muted = @slot.value.is_muted
 pub live best_grams = @slot.value.best_grams
 
+pub fn toggle_mute() { @slot.change(it => it.is_muted = not it.is_muted) }
 pub fn set_assisted(is_on: Bool) { @slot.change(it => it.is_assisted = is_on) }
 
 pub fn record_day(grams: Int) {

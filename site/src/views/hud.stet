@@ -68,6 +68,16 @@ view Switches() {
   <div class="panel switches">
     <button
       class="ghost icon"
+      aria-label="Mute"
+      aria-pressed={saved.is_muted}
+      data-tip="Mute"
+      data-tip-keys="M"
+      on.click={saved.toggle_mute()}
+    >
+      <Icon name={if saved.is_muted { icons.volume_x } else { icons.volume_2 }}/>
+    </button>
+    <button
+      class="ghost icon"
       aria-label="Pause"
       data-tip="Pause and help"
       data-tip-keys="Esc"

@@ -53,3 +53,12 @@ test "with help, aiming is all that a catch takes, and the choice is remembered"
   tab.reload()
   expect tab.is_checked("Time feet and strike for me")
 }
+
+test "M mutes the sound, and it stays muted on the next visit" {
+  tab = open_lake()
+  expect tab.attribute("Mute", "aria-pressed") == "false"
+  tab.press("m")
+  tab.reload()
+  tab.click("Take the dawn shift")
+  expect tab.attribute("Mute", "aria-pressed") == "true"
+}
