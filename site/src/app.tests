@@ -59,3 +59,20 @@ test "a dive that's timed by hand catches a perch, which can then be dropped" {
   tab.click("Drop it")
   expect tab.count(css(".grip")) == 0 and tab.texts(css(".tally dd"))[1] == "0.0 kg"
 }
+
+test "on a phone, a finger aims and folds, and the gauges fit" {
+  tab = open_lake()
+  tab.resize(360, 740)
+  wait(300ms)
+  tab.finger_down(css(".lake"), 200.0, 560.0)
+  tab.finger_up()
+  expect call(tab) == "Feet forward!"
+  for box in tab.bounding_boxes(css(".panel")) {
+    expect 0.0 <= box.x and box.x + box.width <= 360.0
+  }
+}
+
+test "random presses never break the page" {
+  set_time_limit(120s)
+  open_lake().run_random_steps(30)
+}

@@ -2,7 +2,7 @@
 // only through the methods here, so the claims on these cover the whole game.
 import ./fish { Fish }
 import ./frights { Shadow, Splash, is_reached, splash_speed }
-import ./ledger { Catch, Fate, Ledger }
+import ./ledger { Catch, Entry, Fate, Ledger }
 import ./vector { Vector }
 
 // A fish's id is its place in `fish`, which it keeps after it's caught.
@@ -67,6 +67,11 @@ pub fn Lake.snatch(edit self, talons: Vector) -> Int? {
 // Records the fish in the talons. One that's dropped makes for deep water, and isn't seen again.
 pub fn Lake.settle(edit self, fate: Fate) {
   claim identical(@fish, old @fish) and @ledger.held is none
+  claim if old @ledger.held is some(fish) {
+    @ledger.entries == old @ledger.entries + [Entry { fish, fate }]
+  } else {
+    @ledger.entries == old @ledger.entries
+  }
 
   @ledger.settle(fate)
 }

@@ -5,7 +5,7 @@ import ./frights { Shadow, is_reached }
 import ./grip { Grip, Struggle }
 import ./hours { Hour }
 import ./lake { Lake }
-import ./ledger { Fate }
+import ./ledger { Fate, delivered_grams }
 import ./nest { Nest, nest_position }
 import ./osprey { Osprey, gravity }
 import ./sight
@@ -162,6 +162,9 @@ fn Shift.haul(edit self, seconds: F64, is_beating: Bool) {
 }
 
 pub fn Shift.let_go(edit self) {
+  claim @lake.ledger.held is none
+  claim delivered_grams(@lake.ledger.entries) == delivered_grams(old @lake.ledger.entries)
+
   fish = @lake.ledger.held else return
   @falling.push(Falling {
     species: fish.species,
