@@ -2,6 +2,7 @@
 import ./fish { Fish, grasp_height }
 import ./frights { Cause }
 import ./optics { apparent, crossing }
+import ./osprey { farthest_x }
 import ./vector { Vector, xy }
 import ./water { Surface, bed_height }
 
@@ -33,7 +34,7 @@ const quarry_range = 2.0
 pub fn reachable_mark(from: Vector, wanted: Vector) -> Vector {
   y = wanted.y.clamp(-2.5, -0.3)
   reach = (from.y - y).abs() * widest_slant
-  x = wanted.x.clamp(from.x - reach, from.x + reach).clamp(1.5, 40.5)
+  x = wanted.x.clamp(from.x - reach, from.x + reach).clamp(1.5, farthest_x)
   xy(x, max(y, bed_height(x) + 0.2))
 }
 

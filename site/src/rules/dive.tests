@@ -65,4 +65,5 @@ test "a mark is kept in the water, and within the bird's slant" {
   expect reachable_mark(xy(20.0, 4.0), xy(21.0, 3.0)) == xy(21.0, -0.3)
   expect reachable_mark(xy(20.0, 4.0), xy(0.0, -1.0)) == xy(13.5, -1.0)
   expect reachable_mark(xy(3.0, 4.0), xy(-2.0, -1.0)) == xy(1.5, -1.0)
+  expect reachable_mark(xy(38.0, 4.0), xy(41.0, -1.0)) == xy(39.0, -1.0)
 }

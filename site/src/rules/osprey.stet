@@ -16,8 +16,9 @@ pub data Osprey {
   wingbeats: F64 = 0.0,
 }
 
-pub const ceiling = 5.5
-pub const deepest_plunge = 2.7
+pub const farthest_x = lake_length - 3.0
+const ceiling = 5.5
+const deepest_plunge = 2.7
 const cruising_floor = 1.8
 pub const gravity = 11.0
 const air_brake = 7.0
@@ -40,7 +41,7 @@ pub fn Osprey.advance(edit self, seconds: F64, steer: Vector, load: F64) {
   }
 
   @position += @velocity * seconds
-  @position.x = @position.x.clamp(-1.8, lake_length - 3.0)
+  @position.x = @position.x.clamp(-1.8, farthest_x)
   @position.y = min(max(@position.y, @lowest_height()), ceiling)
   @posture = @posture.eased_toward(@wanted_posture(steer, load), @agility() * seconds)
   @wingbeats += (1.6 + 1.6 * @posture.effort) * seconds
