@@ -10,7 +10,14 @@
   --mist: #b9ccd6;
 }
 
-main { position: fixed; inset: 0; overflow: hidden; color: #f7f3e8; background: var(--night); user-select: none; }
+main {
+  position: fixed;
+  inset: 0;
+  overflow: hidden;
+  color: #f7f3e8;
+  background: var(--night);
+  user-select: none;
+}
 p, dl, dd, h1, h2 { margin: 0; }
 
 .lake { display: block; width: 100%; height: 100%; touch-action: none; cursor: crosshair; }
@@ -22,7 +29,12 @@ p, dl, dd, h1, h2 { margin: 0; }
 .prompts { inset: auto 0.9rem 0.9rem; flex-direction: column; align-items: center; }
 .hud button { pointer-events: auto; }
 
-.panel { padding: 0.55rem 0.95rem; border-radius: 0.8rem; background: #0e1e2cb8; font-variant-numeric: tabular-nums; }
+.panel {
+  padding: 0.55rem 0.95rem;
+  border-radius: 0.8rem;
+  background: #0e1e2cb8;
+  font-variant-numeric: tabular-nums;
+}
 .panel strong { color: var(--gold); }
 .panel.urgent { --gold: var(--alarm); }
 
@@ -30,7 +42,13 @@ p, dl, dd, h1, h2 { margin: 0; }
 .nest-gauge { grid-template-columns: auto 1fr; }
 .grip { grid-template-columns: 1fr auto; }
 
-.bar { grid-column: 1 / -1; height: 0.4rem; border-radius: 1rem; background: #ffffff28; overflow: hidden; }
+.bar {
+  grid-column: 1 / -1;
+  height: 0.4rem;
+  border-radius: 1rem;
+  background: #ffffff28;
+  overflow: hidden;
+}
 .bar div { height: 100%; background: var(--gold); }
 
 .eggs { display: inline-flex; gap: 0.2em; }
@@ -48,7 +66,15 @@ p, dl, dd, h1, h2 { margin: 0; }
 dt { font-size: 0.75rem; color: var(--mist); }
 dd { font-weight: 600; }
 
-.coach { display: flex; flex-wrap: wrap; gap: 0 0.8rem; align-items: baseline; justify-content: center; text-align: center; font-size: 1rem; }
+.coach {
+  display: flex;
+  flex-wrap: wrap;
+  gap: 0 0.8rem;
+  align-items: baseline;
+  justify-content: center;
+  text-align: center;
+  font-size: 1rem;
+}
 .coach strong { font: 700 1.3rem var(--font-heading); }
 .coach.urgent { background: #5a1c14e0; }
 
@@ -58,6 +84,7 @@ dd { font-weight: 600; }
   .tally { flex: 1; gap: 0.8rem; justify-content: space-between; }
 }
 
+/* The changeover, the pause and the finale share this frame. */
 dialog.report {
   width: min(62rem, 100vw - 1.2rem);
   max-width: none;
@@ -75,20 +102,44 @@ dialog.report > * { margin-block: 0; }
 dialog::backdrop { background: #08121c60; backdrop-filter: none; }
 
 .report h2 { font: 700 clamp(1.3rem, 4vw, 1.9rem) / 1.2 var(--font-heading); }
-.report footer { display: flex; flex-wrap: wrap; gap: 0.6rem 1rem; align-items: center; justify-content: end; }
+.report footer {
+  display: flex;
+  flex-wrap: wrap;
+  gap: 0.6rem 1rem;
+  align-items: center;
+  justify-content: end;
+}
 .report footer p { flex: 1 1 11rem; color: var(--mist); }
 .eyebrow { color: var(--gold); font-size: 0.85rem; letter-spacing: 0.03em; }
 
-.study { display: grid; grid-template-columns: minmax(0, 1fr) 17rem; gap: 0.8rem 1.3rem; padding: 0; }
+.study {
+  display: grid;
+  grid-template-columns: minmax(0, 1fr) 17rem;
+  gap: 0.8rem 1.3rem;
+  padding: 0;
+}
 .side-view { width: 100%; height: clamp(13rem, 100dvh - 17rem, 28rem); border-radius: 0.6rem; }
 
 .findings { display: flex; flex-direction: column; gap: 0.5rem; }
 .findings ol { margin: 0; padding-left: 1.6rem; font: 700 1.15rem var(--font-heading); }
 .findings h3 { margin: 0; font: 700 1.4rem var(--font-heading); color: var(--gold); }
-.findings dl { display: grid; grid-template-columns: 1fr 1fr; gap: 0.7rem; padding-top: 0.7rem; border-top: 1px solid #ffffff20; }
+.findings dl {
+  display: grid;
+  grid-template-columns: 1fr 1fr;
+  gap: 0.7rem;
+  padding-top: 0.7rem;
+  border-top: 1px solid #ffffff20;
+}
 
 .legend { margin: auto 0 0; padding: 0; list-style: none; font-size: 0.8rem; color: var(--mist); }
-.legend li::before { content: ""; display: inline-block; width: 1.6rem; margin-right: 0.6rem; vertical-align: middle; border-top: 2px solid #c98f2c; }
+.legend li::before {
+  content: "";
+  display: inline-block;
+  width: 1.6rem;
+  margin-right: 0.6rem;
+  vertical-align: middle;
+  border-top: 2px solid #c98f2c;
+}
 .legend .path::before { border-top: 3px solid #e0563e; }
 .legend .guess::before { border-top-style: dashed; }
 
@@ -98,12 +149,28 @@ dialog::backdrop { background: #08121c60; backdrop-filter: none; }
 }
 
 .title { position: absolute; top: 6vh; right: 4vw; width: min(31rem, 100vw - 1.8rem); }
-.title .panel { display: grid; gap: 1.1rem; padding: 1.5rem 1.7rem; max-height: 90dvh; overflow: auto; background: #0e1e2ce8; }
+.title .panel {
+  display: grid;
+  gap: 1.1rem;
+  padding: 1.5rem 1.7rem;
+  max-height: 90dvh;
+  overflow: auto;
+  background: #0e1e2ce8;
+}
 .title h1 { font: 700 clamp(2rem, 6vw, 3.1rem) / 1 var(--font-heading); }
 .title .row { --gap: 1.1rem; }
 .title h1 + p { font-size: 1.05rem; }
 
-.steps { display: grid; grid-template-columns: repeat(4, 1fr); gap: 0.8rem; margin: 0; padding: 0; list-style: none; font-size: 0.85rem; color: var(--mist); }
+.steps {
+  display: grid;
+  grid-template-columns: repeat(4, 1fr);
+  gap: 0.8rem;
+  margin: 0;
+  padding: 0;
+  list-style: none;
+  font-size: 0.85rem;
+  color: var(--mist);
+}
 .steps li { margin: 0; padding-top: 0.4rem; border-top: 2px solid #ffd16660; }
 .steps strong { display: block; font: 700 1.15rem var(--font-heading); color: var(--gold); }
 
@@ -124,3 +191,13 @@ dialog.finale { width: min(38rem, 100vw - 1.2rem); }
 .finale h2 { outline: none; }
 .finale .tally { margin-right: auto; }
 .portrait { width: 100%; height: clamp(8rem, 26dvh, 14rem); border-radius: 0.6rem; }
+
+/* A phone on its side has little height to spare. */
+@media (max-height: 480px) {
+  :root { font-size: 13px; --font-size: 12px; }
+  .title { top: 0.9rem; }
+  .title .panel { gap: 0.6rem; padding: 1rem 1.2rem; }
+  .prompts { bottom: 0.3rem; }
+  .coach { padding-block: 0.2rem; }
+  dialog.report { padding: 1rem 1.3rem; }
+}
