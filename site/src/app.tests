@@ -60,6 +60,17 @@ test "a dive that's timed by hand catches a perch, which can then be dropped" {
   expect tab.count(css(".grip")) == 0 and tab.texts(css(".tally dd"))[1] == "0.0 kg"
 }
 
+// A burst lasts 0.8 s, and costs 0.36 of the grip a second for each of this fish's 0.6 kg.
+test "the grip gauge shows what beating through a struggle costs" {
+  tab = open_lake()
+  dive_by_hand(tab, xy(9.2, -1.0), 2300ms)
+  tab.key_down("up")
+  wait_for_call(tab, "It's thrashing!")
+  wait_for_call(tab, "Haul it home")
+  share = tab.bounding_box(css(".grip .bar div")).width / tab.bounding_box(css(".grip .bar")).width
+  expect share.is_near(0.82, 0.015)
+}
+
 test "on a phone, a finger aims and folds, and the gauges fit" {
   tab = open_lake()
   tab.resize(360, 740)

@@ -24,6 +24,20 @@ test "once the mate has left, an egg is lost every ten seconds" {
   expect shift.nest.eggs == 0 and shift.is_over
 }
 
+test "the afternoon's waves push an image sideways, much more than the dawn's" {
+  expect widest_sway(:dawn) < 0.025 and widest_sway(:afternoon) > 0.06
+}
+
+fn widest_sway(hour: Hour) -> F64 {
+  var shift = Shift(hour, Nest {}, [fish_at(:pike, 8.0, 2.0)]), widest = 0.0
+  for _ in 0..50 {
+    fly(edit shift, 0.1)
+    widest = max(widest, (shift.glimpses()[0].image.x - shift.lake.fish[0].position.x).abs())
+  }
+
+  widest
+}
+
 fn holding(species: Species) -> Shift {
   var shift = Shift(:dawn, Nest {}, [fish_at(species, 30.0, species.deepest)])
   catch_fish(edit shift, 0)

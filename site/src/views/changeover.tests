@@ -1,6 +1,6 @@
 import test_tabs { BrowserTab, TestColor, css, role, wait }
-import ../player { dive_by_hand, fly_home, open_lake, wait_for_call }
-import ../rules/vector { xy }
+import ../player { dive_by_hand, fly_home, hold_at, open_lake, wait_for_call }
+import ../rules/vector { Vector, xy }
 
 with test_tabs
 
@@ -27,6 +27,33 @@ test "the side view shows where the fish looked, and where it really was" {
   tab.click("Fly as Isla")
   expect tab.texts(role(:timer)) == ["Bram can sit for 36 s"]
   expect tab.texts(css(".tally dd"))[..2] == ["Morning", "0.6 kg"]
+}
+
+// The dive runs from x = 3.4 to 9.2, and the perch is at 9.03.
+test "a shallow strike is crossed above the fish, in the close-up and in the whole shift" {
+  tab = open_lake(is_assisted: true)
+  hold_at(tab, xy(9.2, -0.35))
+  tab.pointer_up()
+  wait_for_call(tab, "Too shallow")
+  fly_home(tab)
+  wait(2s)
+  expect tab.texts(css(".findings dd"))[3] == "0.35 m deep"
+  expect is_red_ink(color_near_middle(tab, xy(0.17, -0.65), 4.2))
+
+  // This view is 11 m tall, and its middle is at (6.3, 2).
+  tab.click("Whole shift")
+  wait(500ms)
+  expect is_red_ink(color_near_middle(tab, xy(2.9, -2.35), 11.0))
+  expect color_near_middle(tab, xy(2.73, -3.01), 11.0).b < 130
+  expect color_near_middle(tab, xy(2.73, -3.5), 11.0).b > 200
+}
+
+fn is_red_ink(color: TestColor) -> Bool { color.r > 180 and color.g < 100 and color.b > 30 }
+
+fn color_near_middle(tab: BrowserTab, offset: Vector, meters_tall: F64) -> TestColor {
+  box = tab.bounding_box(css(".side-view"))
+  pixels = offset * (box.height / meters_tall)
+  tab.color_at(css(".side-view"), box.width / 2.0 + pixels.x, box.height / 2.0 - pixels.y)
 }
 
 test "every dive has its tab, and a dropped fish is reported" {
