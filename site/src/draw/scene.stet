@@ -1,7 +1,7 @@
 // The picture of a shift, from back to front.
 import ../rules/grip { Struggle }
 import ../rules/shift { Shift }
-import ../rules/vector { xy }
+import ../rules/vector { Vector, xy }
 import ./fish_art { FishPose, draw_fish }
 import ./guides
 import ./landscape
@@ -12,6 +12,18 @@ import ./spray
 import ./underwater
 
 pub fn draw(pen: Pen, shift: Shift) {
+  // A fish is painted only where it's glimpsed, unless it's falling or in the talons.
+  claim before draw_fish(_, species, pose) {
+    shift.glimpses().any(seen => seen.species == species and identical(seen.image, pose.place))
+      or shift.falling.any(fish => identical(fish.position, pose.place))
+      or (shift.lake.ledger.held?.species == species and identical(carried_at(shift), pose.place))
+  }
+
+  // The rest of what's in the water is seen by the same eye, through the same waves.
+  claim before underwater.Viewpoint.sees(viewpoint, _) {
+    identical(viewpoint.eye, shift.bird.eye()) and identical(viewpoint.surface, shift.surface())
+  }
+
   landscape.draw(pen, shift.hour, shift.seconds())
   underwater.draw(pen, shift)
   spray.draw_veil(pen, shift)
@@ -52,11 +64,13 @@ table wriggle(struggle: Struggle) -> (F64, F64) {
   :thrashing => (1.3, 26.0)
 }
 
+fn carried_at(shift: Shift) -> Vector { shift.bird.position - xy(0.0, 0.12) }
+
 fn draw_catch(pen: Pen, shift: Shift) {
   fish = shift.lake.ledger.held else return
   (swing, rate) = wriggle(shift.grip.struggle())
   bend = swing * (shift.seconds() * rate).sin()
-  place = shift.bird.position - xy(0.0, 0.12)
+  place = carried_at(shift)
   if shift.grip.struggle() != :limp {
     guides.draw_warning(pen, place, fish.species.length / 2.0, bend.abs())
   }

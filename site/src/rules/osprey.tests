@@ -40,3 +40,12 @@ test "the eye is above the talons all through a dive" {
     expect bird.eye().y > bird.position.y
   }
 }
+
+// In level flight, the eye is 0.58 m ahead of the talons, and 0.63 m above them.
+test "the eye is at the front of the bird, whichever way it faces or is pitched" {
+  expect aloft.eye().distance_to(xy(20.58, 3.63)) < 1e-9
+  expect Osprey { ..aloft, posture: Posture { facing: -1.0 } }.eye().distance_to(xy(19.42, 3.63))
+    < 1e-9
+  upright = Osprey { ..aloft, posture: Posture { pitch: 90.0.to_radians() } }
+  expect upright.eye().distance_to(xy(19.37, 3.58)) < 1e-9
+}

@@ -7,6 +7,7 @@ import ./hours { Hour }
 import ./lake { Lake }
 import ./ledger { Fate, delivered_grams }
 import ./nest { Nest, nest_position }
+import ./optics { apparent }
 import ./osprey { Osprey, gravity }
 import ./sight
 import ./species { Species }
@@ -49,6 +50,17 @@ pub fn Shift.surface(self) -> Surface { Surface { wind: @hour.wind, seconds: @se
 pub fn Shift.shadow(self) -> Shadow { Shadow.cast_by(@bird.position, @hour.sun_slant) }
 
 pub fn Shift.glimpses(self) -> List<sight.Glimpse> {
+  // Every fish in the water is seen once, by this bird's eye, through this hour's waves as they are
+  // at this moment.
+  spec swimming = @lake.fish.filter(fish => not fish.is_caught)
+  spec waves = Surface { wind: @hour.wind, seconds: @nest.waited }
+  claim result.size == swimming.size
+  claim every index, fish in swimming {
+    result[index].species == fish.species
+      and result[index].is_fleeing == fish.is_fleeing()
+      and identical(result[index].image, apparent(@bird.eye(), waves, fish.position))
+  }
+
   sight.glimpses(@bird.eye(), @surface(), @lake.fish)
 }
 

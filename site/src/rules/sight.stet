@@ -13,7 +13,9 @@ pub fn glimpses(eye: Vector, surface: Surface, fish: [Fish]) -> List<Glimpse> {
   spec swimming = fish.filter(one => not one.is_caught)
   claim result.size == swimming.size
   claim every index, one in swimming {
-    identical(result[index].image, apparent(eye, surface, one.position))
+    result[index].species == one.species
+      and result[index].is_fleeing == one.is_fleeing()
+      and identical(result[index].image, apparent(eye, surface, one.position))
   }
 
   fish.filter(one => not one.is_caught).map(one => glimpse(eye, surface, one))
