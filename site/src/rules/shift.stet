@@ -5,7 +5,7 @@ import ./frights { Shadow, is_reached }
 import ./grip { Grip, Struggle }
 import ./hours { Hour }
 import ./lake { Lake }
-import ./ledger { Fate, delivered_grams }
+import ./ledger { Entry, Fate, delivered_grams }
 import ./nest { Nest, nest_position }
 import ./optics { apparent }
 import ./osprey { Osprey, gravity }
@@ -74,17 +74,37 @@ pub fn Shift.advance(edit self, seconds: F64, steer: Vector) {
 
   // A fish is delivered only at the nest.
   claim every entry in @lake.ledger.entries[(old @lake.ledger.entries).size..] {
-    entry.fate == :dropped or @is_home()
+    entry.fate == :dropped or is_at_nest(@bird)
   }
+
+  // A fish that's brought to the nest is delivered. Until then it stays in the talons, unless the
+  // grip gives out or the last egg is lost.
+  spec record = old @lake.ledger.entries
+  claim if old @lake.ledger.held is some(fish) {
+    if is_at_nest(@bird) {
+      @lake.ledger.entries == record + [Entry { fish, fate: :delivered }]
+    } else if @lake.ledger.held is none {
+      @grip.hold <= 0.0 or @nest.eggs == 0
+    } else {
+      @lake.ledger.held == fish
+    }
+  }
+
+  // A shift ends at the nest or with the last egg, and not otherwise.
+  claim if not old @is_over { @is_over == (is_at_nest(@bird) or @nest.eggs == 0) }
 
   if @is_over { return }
   @lake.advance(seconds, @shadow())
   @nest.advance(seconds)
   @bird.advance(seconds, steer, @load())
   @follow_dive()
-  @haul(seconds, steer != Vector {})
+  if not @is_home() { @haul(seconds, steer != Vector {}) }
   @follow_falling(seconds)
-  if @nest.eggs == 0 { @end(:dropped) } else if @is_home() { @end(:delivered) }
+  if @is_home() { @end(:delivered) } else if @nest.eggs == 0 { @end(:dropped) }
+}
+
+spec fn is_at_nest(bird: Osprey) -> Bool {
+  bird.motion == :flying and bird.position.distance_to(nest_position) <= 1.2
 }
 
 fn Shift.end(edit self, fate: Fate) {
@@ -175,6 +195,10 @@ fn Shift.haul(edit self, seconds: F64, is_beating: Bool) {
 
 pub fn Shift.let_go(edit self) {
   claim @lake.ledger.held is none
+  claim if old @lake.ledger.held is some(fish) {
+    @lake.ledger.entries == old @lake.ledger.entries + [Entry { fish, fate: :dropped }]
+  }
+
   claim delivered_grams(@lake.ledger.entries) == delivered_grams(old @lake.ledger.entries)
 
   fish = @lake.ledger.held else return

@@ -83,6 +83,36 @@ test "a laden bird can't dive" {
   expect shift.bird.motion == :flying
 }
 
+// The bird is flying home with a perch, and is a millimeter short of the nest's edge.
+fn about_to_land() -> Shift {
+  var shift = holding(:perch)
+  shift.bird = Osprey { position: nest_position + xy(1.201, 0.0), velocity: xy(-3.0, 0.0) }
+  shift
+}
+
+test "a fish is delivered at the edge of the nest, and not before" {
+  var shift = about_to_land()
+  shift.advance(0.0001, xy(-1.0, 0.0))
+  expect fates(shift) == [] and not shift.is_over
+  shift.advance(0.001, xy(-1.0, 0.0))
+  expect fates(shift) == [:delivered] and shift.is_over
+}
+
+test "a fish that reaches the nest just as the grip gives out is delivered" {
+  var shift = about_to_land()
+  shift.grip = Grip { hold: 1e-6, seconds: 3.0 }
+  expect shift.struggle() == Struggle.thrashing
+  shift.advance(0.01, xy(-1.0, 0.0))
+  expect fates(shift) == [:delivered]
+}
+
+test "a fish that reaches the nest just as the last egg is lost is delivered" {
+  var shift = about_to_land()
+  shift.nest = Nest { eggs: 1, patience: 0.0, chill: 9.999 }
+  shift.advance(0.01, xy(-1.0, 0.0))
+  expect fates(shift) == [:delivered] and shift.nest.eggs == 0
+}
+
 test "a fish that's still aloft when the last egg is lost counts as dropped" {
   var shift = holding(:perch)
   while not shift.is_over {
