@@ -39,6 +39,11 @@ pub const splash_speed = 3.2
 
 pub fn Splash.reaches(self, place: Vector) -> Bool { @center.distance_to(place) <= @radius }
 
+// A ring keeps its center and its range as it grows.
+pub spec fn spread(splash: Splash, seconds: F64) -> Splash {
+  Splash { ..splash, radius: splash.radius + splash_speed * seconds }
+}
+
 pub spec fn is_reached(place: Vector, shadow: Shadow, splashes: [Splash]) -> Bool {
   shadow.reaches(place) or splashes.any(splash => splash.reaches(place))
 }

@@ -1,7 +1,7 @@
 // The fish in the lake, and those that have been taken out of it. Other files can change a Lake
 // only through the methods here, so the claims on these cover the whole game.
 import ./fish { Fish }
-import ./frights { Shadow, Splash, is_reached, splash_speed }
+import ./frights { Shadow, Splash, is_reached, splash_speed, spread }
 import ./ledger { Catch, Entry, Fate, Ledger }
 import ./vector { Vector }
 
@@ -18,7 +18,7 @@ pub type Lake {
 
 pub fn Lake.new(stock: [Fish]) -> Lake {
   claim every fish in result.fish { not fish.is_fleeing() }
-  claim result.ledger.held is none
+  claim result.ledger.held is none and result.splashes.is_empty()
 
   Lake {
     fish: stock.map(fish => Fish { ..fish, fright: none, is_caught: false }),
@@ -35,13 +35,23 @@ pub fn Lake.advance(edit self, seconds: F64, shadow: Shadow) {
     }
   }
 
+  // Each splash spreads until it passes its range, and is then gone.
+  claim identical(
+    @splashes,
+    (old @splashes)
+      .map(splash => spread(splash, seconds))
+      .filter(splash => splash.radius <= splash.range),
+  )
+
   for edit fish in @fish { fish.advance(seconds, shadow, @splashes) }
   for edit splash in @splashes { splash.radius += splash_speed * seconds }
+  prove identical(@splashes, (old @splashes).map(splash => spread(splash, seconds)))
   @splashes.retain(splash => splash.radius <= splash.range)
 }
 
 pub fn Lake.splash(edit self, center: Vector, range: F64) {
   claim identical(@fish, old @fish) and @ledger == old @ledger
+  claim identical(@splashes, old @splashes + [Splash { center, range, radius: 0.0 }])
 
   @splashes.push(Splash { center, range })
 }

@@ -1,7 +1,7 @@
 // One turn at fishing, from leaving the nest to the changeover.
 import ./dive { Dive, Finish, Launch, reachable_mark }
 import ./fish { Fish }
-import ./frights { Shadow, is_reached }
+import ./frights { Shadow, is_reached, spread }
 import ./grip { Grip, Struggle }
 import ./hours { Hour }
 import ./lake { Lake }
@@ -11,8 +11,9 @@ import ./optics { apparent }
 import ./osprey { Osprey, gravity }
 import ./sight
 import ./species { Species }
+import ./splash_causes { fallen, is_drop_splash, is_entry_splash, is_landing }
 import ./vector { Vector, xy }
-import ./water { Surface }
+import ./water { Surface, lake_length }
 
 // A dropped fish, on its way back to the water.
 pub data Falling { species: Species, position: Vector, velocity: Vector }
@@ -32,6 +33,12 @@ pub type Shift {
 }
   // However a shift ends, it leaves no fish unrecorded in the talons.
   claim if @is_over { @lake.ledger.held is none }
+  // No press of the player's makes a splash or frightens a fish. Only time passing does.
+  claim every pub method except [advance] {
+    identical(@lake.splashes, old @lake.splashes)
+      and @lake.fish.size == old @lake.fish.size
+      and every id, before in old @lake.fish { @lake.fish[id].is_fleeing() == before.is_fleeing() }
+  }
 
 const landing_range = 1.2
 const lowest_hover = 1.4
@@ -65,10 +72,23 @@ pub fn Shift.glimpses(self) -> List<sight.Glimpse> {
 }
 
 pub fn Shift.advance(edit self, seconds: F64, steer: Vector) {
-  // A fish takes flight only if this bird's shadow, or a splash, has reached where it really is.
+  // A calm fish takes flight exactly when this bird's shadow, or a splash, has reached where it
+  // really is.
+  spec shadow = Shadow.cast_by(old @bird.position, old @hour.sun_slant)
   claim every id, before in old @lake.fish {
-    if @lake.fish[id].is_fleeing() and not before.is_fleeing() {
-      is_reached(before.position, old @shadow(), old @lake.splashes)
+    if not before.is_fleeing() {
+      @lake.fish[id].is_fleeing()
+        == (not old @is_over and is_reached(before.position, shadow, old @lake.splashes))
+    }
+  }
+
+  // Every splash is an earlier one that has spread, or has just been made by the talons or by a
+  // dropped fish.
+  claim if not old @is_over {
+    every splash in @lake.splashes {
+      (old @lake.splashes).any(earlier => identical(splash, spread(earlier, seconds)))
+        or is_entry_splash(splash, old @bird.motion, @bird.position, @surface())
+        or is_drop_splash(splash, old self, self, seconds)
     }
   }
 
@@ -159,6 +179,14 @@ pub fn Shift.strike(edit self) {
 }
 
 fn Shift.follow_dive(edit self) {
+  claim identical(@lake.fish, old @lake.fish) and @lake.ledger == old @lake.ledger
+  claim identical(@nest, old @nest) and @is_over == old @is_over
+
+  // No dive slips into the water without a splash.
+  claim if old @bird.motion is :stooping | :reaching and @surface().covers(@bird.position) {
+    @lake.splashes.size == old @lake.splashes.size + 1
+  }
+
   talons = @bird.position
   match @bird.motion {
     :stooping if @surface().covers(talons) => {
@@ -188,6 +216,15 @@ fn Shift.load(self) -> F64 { F64(@lake.ledger.held?.grams else 0) / 1000.0 }
 pub fn Shift.struggle(self) -> Struggle? { @lake.ledger.held.map(_ => @grip.struggle()) }
 
 fn Shift.haul(edit self, seconds: F64, is_beating: Bool) {
+  claim identical(self, Shift { ..old self, lake: @lake, grip: @grip, falling: @falling })
+  claim identical(@lake.fish, old @lake.fish) and identical(@lake.splashes, old @lake.splashes)
+  claim if old @lake.ledger.held is some(fish) and @lake.ledger.held is none {
+    @grip.hold <= 0.0
+      and @lake.ledger.entries == old @lake.ledger.entries + [Entry { fish, fate: :dropped }]
+  } else {
+    @lake.ledger == old @lake.ledger
+  }
+
   if @lake.ledger.held is none or @bird.motion != :flying { return }
   @grip.advance(seconds, @load(), is_beating, @bird.position.y < dragging_height)
   if @grip.hold <= 0.0 { @let_go() }
@@ -201,6 +238,17 @@ pub fn Shift.let_go(edit self) {
 
   claim delivered_grams(@lake.ledger.entries) == delivered_grams(old @lake.ledger.entries)
 
+  // It starts to fall from the talons, as fast as the bird is going.
+  claim identical(
+    @falling,
+    old @falling + match old @lake.ledger.held {
+      some(fish) => [
+        Falling { species: fish.species, position: @bird.position, velocity: @bird.velocity },
+      ]
+      none => []
+    },
+  )
+
   fish = @lake.ledger.held else return
   @falling.push(Falling {
     species: fish.species,
@@ -212,6 +260,15 @@ pub fn Shift.let_go(edit self) {
 }
 
 fn Shift.follow_falling(edit self, seconds: F64) {
+  claim identical(self, Shift { ..old self, lake: @lake, falling: @falling })
+  claim identical(@lake.fish, old @lake.fish) and @lake.ledger == old @lake.ledger
+  claim every splash in @lake.splashes {
+    (old @lake.splashes).any(earlier => identical(splash, earlier))
+      or (old @falling).any(
+        fish => is_landing(splash, fallen(fish.position, fish.velocity, seconds))
+      )
+  }
+
   for edit fish in @falling {
     fish.velocity.y -= gravity * seconds
     fish.position += fish.velocity * seconds
@@ -219,5 +276,5 @@ fn Shift.follow_falling(edit self, seconds: F64) {
 
   landed = @falling.find_where(fish => fish.position.y <= 0.0) else return
   place = @falling.remove(landed).position
-  if place.x > 0.0 { @lake.splash(place, drop_splash_range) }
+  if 0.0 < place.x < lake_length { @lake.splash(place, drop_splash_range) }
 }

@@ -1,4 +1,5 @@
-import ./pilot { catch_fish, fish_at, fly_home }
+import ./frights { Splash }
+import ./pilot { catch_fish, fish_at, fly_home, wait_until }
 
 fn fly(edit shift: Shift, seconds: F64, steer: Vector = Vector {}) {
   for _ in 0..(seconds * 50.0).to_int_clamped() { shift.advance(0.02, steer) }
@@ -121,4 +122,49 @@ test "a fish that's still aloft when the last egg is lost counts as dropped" {
   }
 
   expect fates(shift) == [:dropped]
+}
+
+// Moves on until the water is disturbed, and returns the ring that has just begun.
+fn next_splash(edit shift: Shift) -> Splash {
+  wait_until(edit shift, now => not now.lake.splashes.is_empty())
+  expect shift.lake.splashes.size == 1
+  shift.lake.splashes[0]
+}
+
+// The bird starts at (2.8, 4.5), so this dive is at 45°, and enters 2 m short of its mark.
+test "a dive splashes once, where the talons enter, and a belly flop carries farther" {
+  (has_feet_forward, range) = each((true, 3.6), (false, 6.0))
+  var shift = Shift(:dawn, Nest {}, [])
+  shift.aim(xy(9.3, -2.0))
+  shift.fold()
+  if has_feet_forward { shift.swing_feet() }
+  splash = next_splash(edit shift)
+  expect splash.center.distance_to(xy(7.3, 0.0)) < 0.12
+  expect splash.range == range and splash.radius == 0.0
+  fly(edit shift, 1.0)
+  expect shift.lake.splashes.map(ring => ring.center) == [splash.center]
+}
+
+// A perch is let go 5.5 m up, by a bird that's going at `speed`. It takes a second to fall.
+fn dropping(x: F64, speed: F64) -> Shift {
+  var shift = holding(:perch)
+  fly(edit shift, 2.0, steer: xy(0.0, 1.0))
+  shift.bird = Osprey { position: xy(x, 5.5), velocity: xy(speed, 0.0) }
+  shift.let_go()
+  shift
+}
+
+test "a dropped fish splashes where it falls, far from the bird" {
+  var shift = dropping(20.0, -4.0)
+  dropped_at = shift.seconds()
+  splash = next_splash(edit shift)
+  expect (shift.seconds() - dropped_at).is_near(1.0, 0.02)
+  expect splash.center.distance_to(xy(16.0, 0.0)) < 0.12 and splash.range == 2.4
+}
+
+test "a fish that falls on either bank makes no splash" {
+  (x, speed) = each((2.0, -4.0), (39.0, 4.0))
+  var shift = dropping(x, speed)
+  wait_until(edit shift, now => now.falling.is_empty())
+  expect not shift.is_over and shift.lake.splashes.is_empty()
 }

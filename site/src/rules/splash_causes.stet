@@ -1,0 +1,34 @@
+// What may start a splash, for the claims in shift.stet. The ranges and the fall are spelled out
+// again here, so that a slip in the code can't change them too.
+import ./frights { Splash }
+import ./osprey { Motion, gravity }
+import ./shift { Shift }
+import ./vector { Vector, xy }
+import ./water { Surface, lake_length }
+
+// A dive splashes where the talons meet the water, and a belly flop carries farther than a plunge.
+pub spec fn is_entry_splash(splash: Splash, motion: Motion, talons: Vector, surface: Surface) -> Bool {
+  range = if motion == :stooping { 6.0 } else { 3.6 }
+  motion is :stooping | :reaching
+    and surface.covers(talons)
+    and identical(splash, Splash { center: talons, range, radius: 0.0 })
+}
+
+// A dropped fish splashes where it comes down. One that slips from the talons at the waterline does
+// that in the same step.
+pub spec fn is_drop_splash(splash: Splash, before: Shift, after: Shift, seconds: F64) -> Bool {
+  has_slipped = before.lake.ledger.held is not none and after.grip.hold <= 0.0
+  before.falling.any(fish => is_landing(splash, fallen(fish.position, fish.velocity, seconds)))
+    or (has_slipped
+      and is_landing(splash, fallen(after.bird.position, after.bird.velocity, seconds)))
+}
+
+pub spec fn fallen(from: Vector, velocity: Vector, seconds: F64) -> Vector {
+  from + xy(velocity.x, velocity.y - gravity * seconds) * seconds
+}
+
+pub spec fn is_landing(splash: Splash, place: Vector) -> Bool {
+  place.y <= 0.0
+    and 0.0 < place.x < lake_length
+    and identical(splash, Splash { center: place, range: 2.4, radius: 0.0 })
+}
