@@ -4,11 +4,17 @@ import widgets/tooltips
 import ./commands
 import ./game
 import ./play/controls { key_for }
+import ./play/preview { new_preview }
+import ./rules/day { Day }
+import ./rules/shift { Shift }
 import ./views/changeover { Changeover }
 import ./views/finale { Finale }
 import ./views/hud { Hud }
 import ./views/stage { Stage }
 import ./views/title { Pause, Title }
+
+// No handler can swap the shift for a fresh one, which would lose its record.
+claim never uses Shift.new except [Day.new, Day.change_over, new_preview]
 
 var listener = shortcuts.Listener()
 

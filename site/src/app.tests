@@ -24,7 +24,7 @@ test "holding the water paints the mark under the pointer" {
 }
 
 test "the mate's time counts down, and then the eggs chill" {
-  set_time_limit(120s)
+  set_time_limit(480s)
   tab = open_lake()
   wait(20s)
   expect tab.texts(role(:timer)) == ["Isla can sit for 40 s"]

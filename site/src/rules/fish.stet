@@ -32,7 +32,15 @@ pub fn Fish.is_fleeing(self) -> Bool { @fright is not none }
 pub fn Fish.advance(edit self, seconds: F64, shadow: Shadow, splashes: [Splash]) {
   // A calm fish takes flight if a shadow or a splash reaches it, and not otherwise.
   claim if not old @is_fleeing() { @is_fleeing() == is_reached(old @position, shadow, splashes) }
-  claim @is_caught == old @is_caught
+  claim @is_caught == old @is_caught and @species == old @species and @grams == old @grams
+
+  // What it's said to flee from is what reached it.
+  claim if not old @is_fleeing() and @fright is some(fright) {
+    match fright.cause {
+      :shadow => shadow.reaches(old @position)
+      :splash => splashes.any(splash => splash.reaches(old @position))
+    }
+  }
 
   if @fright is some(fright) {
     @flee(seconds, fright)

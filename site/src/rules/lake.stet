@@ -59,7 +59,9 @@ pub fn Lake.splash(edit self, center: Vector, range: F64) {
 // Closes the talons at a true place, and returns the id of the fish that they catch.
 pub fn Lake.snatch(edit self, talons: Vector) -> Int? {
   claim if result is some(id) {
-    (old @fish)[id].is_in_grasp(talons) and @ledger.held?.id == id
+    fish = (old @fish)[id]
+    fish.is_in_grasp(talons)
+      and @ledger.held == Catch { id, species: fish.species, grams: fish.grams }
   }
 
   claim (result is none)

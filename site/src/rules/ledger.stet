@@ -40,6 +40,8 @@ pub fn Ledger.settle(edit self, fate: Fate) {
 pub fn delivered_grams(entries: [Entry]) -> Int {
   // A fish that fell back in the lake feeds nobody.
   claim if entries.all(entry => entry.fate == :dropped) { result == 0 }
+  claim result
+    == entries.filter(entry => entry.fate == :delivered).sum(entry => Int(entry.fish.grams))
 
   entries.sum(entry => if entry.fate == :delivered { Int(entry.fish.grams) } else { 0 })
 }

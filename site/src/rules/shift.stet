@@ -33,6 +33,17 @@ pub type Shift {
 }
   // However a shift ends, it leaves no fish unrecorded in the talons.
   claim if @is_over { @lake.ledger.held is none }
+  // What's recorded stays as it is, and nothing is added once the shift is over.
+  claim every pub method {
+    @lake.ledger.entries.starts_with(old @lake.ledger.entries)
+      and if old @is_over { @is_over and @lake.ledger == old @lake.ledger }
+  }
+  // A fish is delivered only at the nest.
+  claim every pub method {
+    every entry in @lake.ledger.entries[(old @lake.ledger.entries).size..] {
+      entry.fate == :dropped or is_at_nest(@bird)
+    }
+  }
   // No press of the player's makes a splash or frightens a fish. Only time passing does.
   claim every pub method except [advance] {
     identical(@lake.splashes, old @lake.splashes)
@@ -90,11 +101,6 @@ pub fn Shift.advance(edit self, seconds: F64, steer: Vector) {
         or is_entry_splash(splash, old @bird.motion, @bird.position, @surface())
         or is_drop_splash(splash, old self, self, seconds)
     }
-  }
-
-  // A fish is delivered only at the nest.
-  claim every entry in @lake.ledger.entries[(old @lake.ledger.entries).size..] {
-    entry.fate == :dropped or is_at_nest(@bird)
   }
 
   // A fish that's brought to the nest is delivered. Until then it stays in the talons, unless the

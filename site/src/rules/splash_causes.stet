@@ -7,7 +7,12 @@ import ./vector { Vector, xy }
 import ./water { Surface, lake_length }
 
 // A dive splashes where the talons meet the water, and a belly flop carries farther than a plunge.
-pub spec fn is_entry_splash(splash: Splash, motion: Motion, talons: Vector, surface: Surface) -> Bool {
+pub spec fn is_entry_splash(
+  splash: Splash,
+  motion: Motion,
+  talons: Vector,
+  surface: Surface,
+) -> Bool {
   range = if motion == :stooping { 6.0 } else { 3.6 }
   motion is :stooping | :reaching
     and surface.covers(talons)

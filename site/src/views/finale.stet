@@ -7,7 +7,9 @@ import ../draw/family
 import ../draw/pen { Pen, size_of }
 import ../game
 import ../rules/day { Day }
+import ../rules/ledger { Entry }
 import ../rules/nest { Eggs }
+import ../rules/shift { Shift }
 import ../rules/species { kilograms }
 import ../saved
 
@@ -15,12 +17,33 @@ pub data Row { id: Text, shift: Text, fish: Text, fate: Text }
 pub Row is fields.Fields
 
 fn rows_of(today: Day) -> List<Row> {
-  today.shifts().flat_map(shift => shift.lake.ledger.entries.map(entry => Row {
+  // Each record has one row, with its fate, in the order of the day.
+  claim result.map(row => row.fate) == today.entries().map(entry => entry.fate.name)
+
+  var rows = List<Row>()
+  for done, shift in today.earlier {
+    invariant rows.map(row => row.fate)
+      == entries_of(today.earlier[..done]).map(entry => entry.fate.name)
+
+    rows.append(rows_for(shift))
+  }
+
+  rows + rows_for(today.shift)
+}
+
+spec fn entries_of(shifts: [Shift]) -> [Entry] {
+  shifts.flat_map(shift => shift.lake.ledger.entries)
+}
+
+fn rows_for(shift: Shift) -> List<Row> {
+  claim result.map(row => row.fate) == shift.lake.ledger.entries.map(entry => entry.fate.name)
+
+  shift.lake.ledger.entries.map(entry => Row {
     id: "{shift.hour.name}-{entry.fish.id}",
     shift: "{shift.hour.flier()}, {shift.hour.name}",
     fish: "{kilograms(entry.fish.grams)} {entry.fish.species.name}",
     fate: entry.fate.name,
-  }))
+  })
 }
 
 table hatching(eggs: Eggs) -> Str {

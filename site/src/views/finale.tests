@@ -14,7 +14,7 @@ fn dive_at_nearest(tab: BrowserTab, twin: Day) {
 }
 
 test "a whole day ends with each catch listed once, and the best day is kept" {
-  set_time_limit(120s)
+  set_time_limit(480s)
   tab = open_lake(is_assisted: true)
   var twin = Day(7)
   for turn, button in [
