@@ -1,11 +1,13 @@
 // The side view that's shown at a changeover, in the style of a page from a field notebook.
 import browser
 import ../rules/dive { Dive, Launch, Quarry, along_dive }
+import ../rules/fish { Fish }
 import ../rules/osprey { Osprey }
 import ../rules/posture { Posture }
+import ../rules/recap { featured_fish, whole_shift }
 import ../rules/shift { Shift }
 import ../rules/vector { Vector, xy }
-import ../rules/water { Surface, bed_height }
+import ../rules/water { Surface, bed_height, lake_length }
 import ./camera { Camera }
 import ./fish_art { FishPose, draw_fish }
 import ./osprey_art { draw_osprey }
@@ -16,17 +18,32 @@ const ink = "#22333f"
 const rust = "#c2402a"
 const amber = "#94600a"
 
+// This is centered on the image, if there is one, and widens to take in the talons and the fish.
 pub fn close_up_camera(size: Vector, dive: Dive) -> Camera {
-  x = dive.quarry?.image.x else dive.end.x
-  deepest = min(dive.quarry?.at_end.position.y else 0.0, dive.end.y)
-  (top, bottom) = (2.4, min(deepest - 0.6, -1.8))
-  Camera.framing(size, xy(x, (top + bottom) / 2.0), xy(5.6, top - bottom))
+  fish = featured_fish(dive)?.position else dive.end
+  places = [dive.end, fish, dive.quarry?.at_end.position else fish]
+  x = dive.quarry?.image.x else (dive.end.x + fish.x) / 2.0
+  var half_width = 2.8, bottom = -1.8
+  for place in places {
+    half_width = max(half_width, (place.x - x).abs() + 1.0)
+    bottom = min(bottom, place.y - 0.6)
+  }
+
+  top = 2.4
+  Camera.framing(size, xy(x, (top + bottom) / 2.0), xy(2.0 * half_width, top - bottom))
 }
 
-// A shift without a dive gets the near half of the lake.
-pub fn overview_camera(size: Vector, dives: [Dive]) -> Camera {
-  left = (dives.map(dive => min(dive.launch.from.x, dive.end.x)).min() else 6.0) - 2.5
-  right = (dives.map(dive => max(dive.launch.from.x, dive.end.x)).max() else 20.0) + 2.5
+// This takes in each dive and its fish. A shift without a dive gets all of the fish.
+pub fn overview_camera(size: Vector, shift: Shift) -> Camera {
+  fish = if shift.dives.is_empty() {
+    shift.lake.fish
+  } else {
+    shift.dives.filter_map(featured_fish)
+  }
+
+  across =
+    fish.map(one => one.position.x) + shift.dives.flat_map(dive => [dive.launch.from.x, dive.end.x])
+  (left, right) = ((across.min() else 0.0) - 2.5, (across.max() else lake_length) + 2.5)
   Camera.framing(size, xy((left + right) / 2.0, 2.0), xy(right - left, 11.0))
 }
 
@@ -34,8 +51,13 @@ pub fn overview_camera(size: Vector, dives: [Dive]) -> Camera {
 pub fn draw_close_up(pen: Pen, dive: Dive, revealed: F64) {
   draw_section(pen, dive.launch.surface)
   if dive.quarry is some(quarry) {
-    draw_quarry(pen, dive.launch, quarry, revealed)
+    place = quarry.image.toward(quarry.at_launch.position, revealed)
+    draw_sighting(pen, dive.launch, quarry, place)
+    draw_fish_at(pen, quarry.at_launch, place)
     pen.faded(revealed, () => annotate(pen, dive, quarry))
+  } else if featured_fish(dive) is some(fish) {
+    draw_fish_at(pen, fish, fish.position)
+    pen.label("Nearest fish", fish.position - xy(0.0, 0.2 + pen.pixels(12.0)), :center, ink)
   }
 
   draw_path(pen, dive, striking_bird(dive.launch).position)
@@ -43,17 +65,24 @@ pub fn draw_close_up(pen: Pen, dive: Dive, revealed: F64) {
 }
 
 pub fn draw_overview(pen: Pen, shift: Shift) {
-  draw_section(pen, Surface {})
-  if shift.dives.is_empty() {
-    for fish in shift.lake.fish {
-      draw_fish(pen, fish.species, FishPose { place: fish.position, facing: fish.heading })
+  // Every fish of the shift is painted where it really was.
+  claim every fish in whole_shift(shift) {
+    any draw_fish(_, species, pose) returned _ {
+      species == fish.species and identical(pose.place, fish.position)
     }
   }
 
+  draw_section(pen, Surface {})
+  for dive in shift.dives {
+    if dive.quarry is some(quarry) {
+      draw_sighting(pen, dive.launch, quarry, quarry.at_launch.position)
+    }
+  }
+
+  for fish in whole_shift(shift) { draw_fish_at(pen, fish, fish.position) }
   for index, dive in shift.dives {
     posture = Posture { facing: heading(dive.launch), pitch: 0.55, feet: 0.6, effort: 1.0 }
     draw_osprey(pen, Osprey { position: dive.launch.from, posture })
-    if dive.quarry is some(quarry) { draw_quarry(pen, dive.launch, quarry, 1.0) }
     draw_path(pen, dive, dive.launch.from)
     badge = along_dive(dive.launch.from, dive.launch.mark, 0.8)
     pen.dot(badge, pen.pixels(11.0), rust)
@@ -90,14 +119,15 @@ fn draw_section(pen: Pen, surface: Surface) {
   }
 }
 
-fn draw_quarry(pen: Pen, launch: Launch, quarry: Quarry, revealed: F64) {
-  fish = quarry.at_launch
-  pose = FishPose { place: quarry.image, facing: fish.heading }
-  place = quarry.image.toward(fish.position, revealed)
-  pen.faded(0.35, () => draw_fish(pen, fish.species, pose))
+fn draw_fish_at(pen: Pen, fish: Fish, place: Vector) {
+  draw_fish(pen, fish.species, FishPose { place, facing: fish.heading })
+}
+
+// The image, and the light that came to the eye from `place`.
+fn draw_sighting(pen: Pen, launch: Launch, quarry: Quarry, place: Vector) {
+  pen.faded(0.35, () => draw_fish_at(pen, quarry.at_launch, quarry.image))
   pen.line([launch.eye, quarry.crossing, place], pen.pixels(1.5), amber)
   pen.dashed([quarry.crossing, quarry.image], pen.pixels(1.5), amber)
-  draw_fish(pen, fish.species, FishPose { ..pose, place })
 }
 
 // The words go on the side of the fish that the dive leaves clear.

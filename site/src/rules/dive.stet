@@ -10,7 +10,7 @@ import ./water { Surface, bed_height }
 pub data Launch { from: Vector, eye: Vector, mark: Vector, surface: Surface, fish: List<Fish> }
 
 // The fish that a dive was after. `image` and `crossing` are as they were at the launch.
-pub data Quarry { at_launch: Fish, at_end: Fish, image: Vector, crossing: Vector }
+pub data Quarry { id: Int, at_launch: Fish, at_end: Fish, image: Vector, crossing: Vector }
 
 pub type Finish = caught(id: Int) | closed_on_water | never_closed | belly_flop
 
@@ -45,8 +45,19 @@ pub fn along_dive(from: Vector, mark: Vector, y: F64) -> Vector {
 
 // `fish` are the same fish as at the launch, as they are now that the talons are at `end`.
 pub fn Dive.new(launch: Launch, finish: Finish, end: Vector, fish: [Fish]) -> Dive {
+  claim identical(result.launch, launch) and identical(result.end, end)
+  claim if finish is :caught(id) { result.quarry?.id == id }
+
+  // The record has where the fish really was, where the bird saw it, and where it then got to.
+  claim if result.quarry is some(quarry) {
+    0 <= quarry.id < min(launch.fish.size, fish.size)
+      and identical(quarry.at_launch, launch.fish[quarry.id])
+      and identical(quarry.at_end, fish[quarry.id])
+      and identical(quarry.image, apparent(launch.eye, launch.surface, quarry.at_launch.position))
+  }
+
   id = if finish is :caught(caught) { some(caught) } else { launch.likely_target() }
-  quarry = id.map(found => launch.quarry(launch.fish[found], fish[found]))
+  quarry = id.map(found => launch.quarry(found, fish[found]))
   Dive { launch, end, quarry, verdict: judge(finish, end, quarry) }
 }
 
@@ -62,8 +73,10 @@ fn Launch.likely_target(self) -> Int? {
   target
 }
 
-fn Launch.quarry(self, at_launch: Fish, at_end: Fish) -> Quarry {
+fn Launch.quarry(self, id: Int, at_end: Fish) -> Quarry {
+  at_launch = @fish[id]
   Quarry {
+    id,
     at_launch,
     at_end,
     image: apparent(@eye, @surface, at_launch.position),

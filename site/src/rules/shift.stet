@@ -161,6 +161,15 @@ pub fn Shift.stop_hovering(edit self) {
 }
 
 pub fn Shift.fold(edit self) {
+  // A dive's record starts from this bird's view, and from where the fish really are.
+  claim if old @bird.motion == :hovering {
+    @launch is some(launch)
+      and identical(launch.fish, @lake.fish)
+      and identical(launch.eye, old @bird.eye())
+      and identical(launch.surface, @surface())
+      and identical((launch.from, launch.mark), (@bird.position, @mark))
+  }
+
   if @bird.motion != :hovering { return }
   @launch = Launch {
     from: @bird.position,
@@ -210,6 +219,10 @@ fn Shift.follow_dive(edit self) {
 }
 
 fn Shift.finish_dive(edit self, finish: Finish) {
+  // It ends with where the talons and the fish really are now.
+  claim old @launch is some(launch)
+    and identical(@dives, old @dives + [Dive(launch, finish, @bird.position, @lake.fish)])
+
   launch = @launch.take() else panic("every dive begins with a launch")
   @dives.push(Dive(launch, finish, @bird.position, @lake.fish))
   @bird.motion = :surfacing

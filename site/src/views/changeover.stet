@@ -83,7 +83,7 @@ fn paint(canvas: HTMLCanvasElement, shift: Shift, subject: Subject) {
         else return
       side_view.draw_close_up(pen, shift.dives[index], revealed)
     } else {
-      pen = Pen.on(canvas, side_view.overview_camera(size_of(canvas), shift.dives)) else return
+      pen = Pen.on(canvas, side_view.overview_camera(size_of(canvas), shift)) else return
       side_view.draw_overview(pen, shift)
     }
 

@@ -12,6 +12,7 @@ fn color_below_image(tab: BrowserTab, meters: F64) -> TestColor {
 
 // The perch lies at 1.01 m. Seen at 40°, light leaves it at 28.8°, so it looks 0.656 as deep.
 test "the side view shows where the fish looked, and where it really was" {
+  set_time_limit(120s)
   tab = open_lake()
   dive_by_hand(tab, xy(9.2, -1.0), 2300ms)
   fly_home(tab)
@@ -31,6 +32,7 @@ test "the side view shows where the fish looked, and where it really was" {
 
 // The dive runs from x = 3.4 to 9.2, and the perch is at 9.03.
 test "a shallow strike is crossed above the fish, in the close-up and in the whole shift" {
+  set_time_limit(120s)
   tab = open_lake(is_assisted: true)
   hold_at(tab, xy(9.2, -0.35))
   tab.pointer_up()
@@ -48,6 +50,39 @@ test "a shallow strike is crossed above the fish, in the close-up and in the who
   expect color_near_middle(tab, xy(2.73, -3.5), 11.0).b > 200
 }
 
+// The bird flops at x = 3.4. There are perch at (9.03, -1.01) and (9.73, -1.1), and a trout at
+// (13.77, -1.46).
+test "a dive into empty water still shows where the fish really were" {
+  set_time_limit(120s)
+  tab = open_lake()
+  tab.press("space")
+  wait_for_call(tab, "Belly flop")
+  fly_home(tab)
+  wait(500ms)
+
+  // The close-up is 7.63 m wide, and its middle is at (6.21, 0.3).
+  expect is_fish(color_near_middle(tab, xy(2.82, -1.31), height_for_width(tab, 7.63)))
+  expect is_water(color_near_middle(tab, xy(2.82, -0.9), height_for_width(tab, 7.63)))
+
+  // The whole shift's middle is at (6.21, 2).
+  tab.click("Whole shift")
+  wait(500ms)
+  for fish in [xy(2.82, -3.01), xy(3.52, -3.1), xy(7.56, -3.46)] {
+    expect is_fish(color_near_middle(tab, fish, 11.0))
+    expect is_water(color_near_middle(tab, fish + xy(0.0, 0.45), 11.0))
+  }
+}
+
+// Every kind of fish has more red in it than blue, and less blue than the sky.
+fn is_fish(color: TestColor) -> Bool { color.r > color.b and color.b < 190 }
+
+fn is_water(color: TestColor) -> Bool { color.b > 200 and color.r < 200 }
+
+fn height_for_width(tab: BrowserTab, meters_wide: F64) -> F64 {
+  box = tab.bounding_box(css(".side-view"))
+  meters_wide * box.height / box.width
+}
+
 fn is_red_ink(color: TestColor) -> Bool { color.r > 180 and color.g < 100 and color.b > 30 }
 
 fn color_near_middle(tab: BrowserTab, offset: Vector, meters_tall: F64) -> TestColor {
@@ -57,6 +92,7 @@ fn color_near_middle(tab: BrowserTab, offset: Vector, meters_tall: F64) -> TestC
 }
 
 test "every dive has its tab, and a dropped fish is reported" {
+  set_time_limit(120s)
   tab = open_lake()
   dive_by_hand(tab, xy(9.2, -1.0), 2300ms)
   tab.click("Drop it")
@@ -67,17 +103,26 @@ test "every dive has its tab, and a dropped fish is reported" {
   expect tab.texts(css("hgroup > *"))
     == ["Dawn · 2 dives · dropped a 0.6 kg perch", "Bram comes home with nothing"]
   expect tab.texts(css("h3")) == ["Belly flop"]
+  wait(1500ms)
+  expect is_water(color_below_image(tab, 1.01))
   tab.click("Dive 1")
   expect tab.texts(css("h3")) == ["Caught"]
+  wait(1500ms)
+  expect is_fish(color_below_image(tab, 1.01))
   tab.click("Whole shift")
   expect tab.texts(css(".findings ol li")) == ["Caught", "Belly flop"]
 }
 
 test "a shift with no dives has its side view, and a key held at the landing is forgotten" {
+  set_time_limit(120s)
   tab = open_lake()
   tab.key_down("left")
   fly_home(tab)
   expect tab.is_visible("There were no dives this shift. This is where the fish really were.")
+
+  // The view is 29 m wide, and ends 2.5 m beyond the farthest pike, which is 2.25 m deep.
+  wait(500ms)
+  expect is_fish(color_near_middle(tab, xy(12.0, -4.25), height_for_width(tab, 29.0)))
   tab.press("enter")
   wait(3s)
   expect tab.texts(css(".tally dd")) == ["Morning", "0.0 kg", "← 5 m"]

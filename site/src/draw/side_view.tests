@@ -1,0 +1,80 @@
+import ../rules/day { Day }
+import ../rules/dive { Verdict }
+import ../rules/pilot { dive_at, fly_home, fly_to }
+
+// The canvas on a desktop, on a phone, and on a phone on its side.
+const canvas_sizes = [xy(649.0, 388.0), xy(291.0, 256.0), xy(451.0, 169.0)]
+
+fn is_in_view(camera: Camera, place: Vector, margin: F64) -> Bool {
+  camera.left() + margin <= place.x <= camera.right() - margin
+    and camera.bottom() + 0.2 <= place.y <= camera.top()
+}
+
+fn is_fish_in_view(camera: Camera, fish: Fish) -> Bool {
+  is_in_view(camera, fish.position, fish.species.length / 2.0)
+}
+
+// These are in decimeters. Feet that come forward below the water make a belly flop.
+type Along = Int where 20 <= it <= 390
+type Altitude = Int where 20 <= it <= 54
+type Aside = Int where -90 <= it <= 90
+type Depth = Int where 3 <= it <= 25
+type FeetHeight = Int where -5 <= it <= 30
+data Attempt { along: Along, altitude: Altitude, aside: Aside, depth: Depth, feet: FeetHeight }
+type Attempts = List<Attempt> where it.size <= 3
+
+fn meters(decimeters: Int) -> F64 { F64(decimeters) / 10.0 }
+
+fn shift_after(seed: u32, attempts: [Attempt]) -> Shift {
+  var shift = Day(seed).shift
+  for attempt in attempts {
+    fly_to(edit shift, xy(meters(attempt.along), meters(attempt.altitude)))
+    mark = xy(meters(attempt.along + attempt.aside), -meters(attempt.depth))
+    dive_at(edit shift, mark, feet_height: meters(attempt.feet))
+    shift.let_go()
+  }
+
+  fly_home(edit shift)
+  shift
+}
+
+fn expect_all_in_view(shift: Shift) {
+  for size in canvas_sizes {
+    overview = overview_camera(size, shift)
+    if shift.dives.is_empty() {
+      expect shift.lake.fish.all(fish => is_fish_in_view(overview, fish))
+    }
+
+    for dive in shift.dives {
+      fish = featured_fish(dive) else panic("the lake has fish in it")
+      close_up = close_up_camera(size, dive)
+      for camera in [overview, close_up] {
+        expect is_fish_in_view(camera, fish) and is_in_view(camera, dive.end, 0.2)
+      }
+
+      expect is_in_view(overview, dive.launch.from, 0.2)
+      if dive.quarry is some(quarry) {
+        expect is_in_view(close_up, quarry.image, 0.2)
+        expect is_in_view(close_up, quarry.at_end.position, 0.2)
+      }
+    }
+  }
+}
+
+test "every side view has its dives and their fish in the frame" (seed: u32, attempts: Attempts) {
+  set_time_limit(120s)
+  shift = shift_after(seed, attempts)
+  expect shift.dives.size == attempts.size
+  expect_all_in_view(shift)
+}
+
+test "the fish is in the frame after a dive by the bank, and after a flop that's far short of it" {
+  (attempt, verdict) = each(
+    (Attempt { along: 20, altitude: 45, aside: 0, depth: 10, feet: 10 }, Verdict.no_fish),
+    (Attempt { along: 390, altitude: 45, aside: 0, depth: 10, feet: 10 }, Verdict.no_fish),
+    (Attempt { along: 110, altitude: 54, aside: 90, depth: 25, feet: -5 }, Verdict.belly_flop),
+  )
+  shift = shift_after(7, [attempt])
+  expect shift.dives.map(dive => dive.verdict) == [verdict]
+  expect_all_in_view(shift)
+}
