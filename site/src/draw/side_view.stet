@@ -49,6 +49,12 @@ pub fn overview_camera(size: Vector, shift: Shift) -> Camera {
 
 // As `revealed` goes from 0 to 1, the fish sinks from where it looked to where it was.
 pub fn draw_close_up(pen: Pen, dive: Dive, revealed: F64) {
+  // A swim is marked from where the fish really was at the fold, to where it was at the end.
+  claim before mark_swim(_, from, to) {
+    dive.quarry is some(quarry)
+      and identical((from, to), (quarry.at_launch.position, quarry.at_end.position))
+  }
+
   draw_section(pen, dive.launch.surface)
   if dive.quarry is some(quarry) {
     place = quarry.image.toward(quarry.at_launch.position, revealed)
@@ -132,7 +138,7 @@ fn draw_sighting(pen: Pen, launch: Launch, quarry: Quarry, place: Vector) {
 
 // The words go on the side of the fish that the dive leaves clear.
 fn annotate(pen: Pen, dive: Dive, quarry: Quarry) {
-  (fish, swam_to) = (quarry.at_launch, quarry.at_end.position)
+  fish = quarry.at_launch
   clearance = fish.position.x - along_dive(dive.launch.from, dive.launch.mark, fish.position.y).x
   side = if clearance.abs() > 0.5 { clearance.sign() } else { heading(dive.launch) }
   aside = side * (fish.species.length / 2.0 + pen.pixels(20.0))
@@ -140,11 +146,13 @@ fn annotate(pen: Pen, dive: Dive, quarry: Quarry) {
   pen.label("Looked here", quarry.image + xy(aside, pen.pixels(3.0)), align, amber)
   pen.label("Really here", fish.position + xy(aside, 0.0), align, ink)
 
-  if dive.verdict is :wide | :spooked(_) {
-    pen.dashed([swam_to, fish.position], pen.pixels(1.5), ink)
-    pen.dot(swam_to, pen.pixels(4.0), ink)
-    pen.label("Swam to here", swam_to - xy(0.0, pen.pixels(26.0)), :center, ink)
-  }
+  if dive.verdict is :wide | :spooked(_) { mark_swim(pen, fish.position, quarry.at_end.position) }
+}
+
+fn mark_swim(pen: Pen, from: Vector, to: Vector) {
+  pen.dashed([to, from], pen.pixels(1.5), ink)
+  pen.dot(to, pen.pixels(4.0), ink)
+  pen.label("Swam to here", to - xy(0.0, pen.pixels(26.0)), :center, ink)
 }
 
 fn draw_path(pen: Pen, dive: Dive, from: Vector) {

@@ -50,6 +50,38 @@ test "a shallow strike is crossed above the fish, in the close-up and in the who
   expect color_near_middle(tab, xy(2.73, -3.5), 11.0).b > 200
 }
 
+// The perch swims at 0.3 m a second, and gets 0.32 m farther along in the second of this dive.
+test "after a wide strike, the side view marks where the fish had swum to" {
+  set_time_limit(120s)
+  tab = open_lake(is_assisted: true)
+  hold_at(tab, xy(8.0, -1.0))
+  tab.pointer_up()
+  wait_for_call(tab, "Wide")
+  fly_home(tab)
+  wait(2s)
+  expect color_near_middle(tab, xy(0.32, -1.31), 4.2) == dark_ink
+  expect color_near_middle(tab, xy(0.0, -0.96), 4.2) != dark_ink
+
+  // Each label is a run of ink beside or below its mark.
+  expect has_color_along(tab, xy(-0.2, -1.59), dark_ink)
+  expect has_color_along(tab, xy(0.6, -1.31), dark_ink)
+  expect has_color_along(tab, xy(0.6, -0.93), amber_ink)
+}
+
+const dark_ink = TestColor { r: 0x22, g: 0x33, b: 0x3f, a: 255 }
+const amber_ink = TestColor { r: 0x94, g: 0x60, b: 0x0a, a: 255 }
+
+fn has_color_along(tab: BrowserTab, start: Vector, ink: TestColor) -> Bool {
+  for step in 0..40 {
+    color = color_near_middle(tab, start + xy(F64(step) * 0.01, 0.0), 4.2)
+    if (color.r - ink.r).abs() + (color.g - ink.g).abs() + (color.b - ink.b).abs() < 30 {
+      return true
+    }
+  }
+
+  false
+}
+
 // The bird flops at x = 3.4. There are perch at (9.03, -1.01) and (9.73, -1.1), and a trout at
 // (13.77, -1.46).
 test "a dive into empty water still shows where the fish really were" {
