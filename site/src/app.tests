@@ -1,4 +1,4 @@
-import test_tabs { css, role, wait }
+import test_tabs { BrowserTab, TestColor, css, role, wait }
 import ./player { call, color_at, dive_by_hand, hold_at, open_lake, wait_for_call }
 import ./rules/day { Day }
 import ./rules/pilot { wait_until }
@@ -13,6 +13,42 @@ test "a fish is painted where it appears, and not where it is" {
   wait_until(edit shift, now => now.seconds() >= 1.0)
   expect color_at(tab, shift.glimpses()[2].image).r > 130
   expect color_at(tab, shift.lake.fish[2].position).r < 90
+}
+
+// From 2 m up, the dawn's shadow enters 3 m behind the bird, and leans 0.8 in the water. A place
+// that looks 0.5 m deep is really 0.85 m deep, and there the shadow runs from x = 1.77 to 2.87.
+test "the shadow is painted where it falls, on the far side of the bird from the sun" {
+  set_time_limit(120s)
+  tab = open_lake()
+  hold_at(tab, xy(6.0, 2.0))
+  wait(5s)
+  var shaded = List<F64>()
+  for x in [1.6, 1.9, 2.7, 3.0, 3.7, 6.0, 9.0, 9.7] {
+    color = color_at(tab, xy(x, -0.5))
+    if color.g < 120 and color.b > color.r { shaded.push(x) }
+  }
+
+  expect shaded == [1.9, 2.7]
+  expect color_at(tab, xy(11.2, 4.7)) == TestColor { r: 0xff, g: 0xf2, b: 0xcf, a: 255 }
+}
+
+// An eye that's under water would see the two nearest perch at their true places, just here.
+fn shows_true_perch(tab: BrowserTab) -> Bool {
+  color = color_at(tab, xy(9.33, -1.05))
+  color.r > color.b
+}
+
+test "foam hides the fish all through a deep plunge, and clears at the strike" {
+  set_time_limit(120s)
+  tab = open_lake(is_assisted: true)
+  hold_at(tab, xy(4.0, -2.2))
+  tab.pointer_up()
+  while call(tab) == "Diving…" {
+    expect not shows_true_perch(tab)
+    wait(100ms)
+  }
+
+  expect call(tab) == "Empty water" and shows_true_perch(tab)
 }
 
 test "holding the water paints the mark under the pointer" {

@@ -24,6 +24,12 @@ pub fn draw(pen: Pen, shift: Shift) {
     identical(viewpoint.eye, shift.bird.eye()) and identical(viewpoint.surface, shift.surface())
   }
 
+  // The shadow and the splashes that are painted are the ones that frighten the fish.
+  claim before underwater.draw_shadow(_, _, shadow) { identical(shadow, shift.shadow()) }
+  claim before underwater.draw_splash_ring(_, _, ring) {
+    shift.lake.splashes.any(splash => identical(splash, ring))
+  }
+
   landscape.draw(pen, shift.hour, shift.seconds())
   underwater.draw(pen, shift)
   spray.draw_veil(pen, shift)

@@ -86,24 +86,32 @@ fn draw_glimpse(pen: Pen, glimpse: Glimpse, seconds: F64) {
   draw_fish(pen, glimpse.species, FishPose { place: glimpse.image, facing: glimpse.facing, bend })
 }
 
-fn draw_shadow(pen: Pen, viewpoint: Viewpoint, shadow: Shadow) {
-  if shadow.depth <= 0.0 { return }
+// Down the left edge of the shadow, and back up the right, in true places.
+fn outline_of(shadow: Shadow) -> List<Vector> {
   depths = [-0.1, shadow.depth / 3.0, shadow.depth * 2.0 / 3.0, shadow.depth]
   middle = depths.map(depth => xy(shadow.middle_at(depth), -depth))
   half = xy(shadow_half_width, 0.0)
-  outline = middle.map(point => point - half) + middle.reversed().map(point => point + half)
-  pen.shaded(outline.map(point => viewpoint.sees(point)), 0.0, -shadow.depth, [
+  middle.map(point => point - half) + middle.reversed().map(point => point + half)
+}
+
+fn draw_shadow(pen: Pen, viewpoint: Viewpoint, shadow: Shadow) {
+  if shadow.depth <= 0.0 { return }
+  pen.shaded(outline_of(shadow).map(point => viewpoint.sees(point)), 0.0, -shadow.depth, [
     "#04101f80", "#04101f1c",
   ])
 }
 
-fn draw_splash_ring(pen: Pen, viewpoint: Viewpoint, splash: Splash) {
-  ring = List.filled_by(
+// The half of the ring that's under water, in true places.
+fn ring_of(splash: Splash) -> List<Vector> {
+  List.filled_by(
     25,
     index => splash.center + xy(splash.radius, 0.0).rotated(-pi * F64(index) / 24.0),
   )
+}
+
+fn draw_splash_ring(pen: Pen, viewpoint: Viewpoint, splash: Splash) {
   pen.faded(0.7 - 0.6 * splash.radius / splash.range, () => {
-    pen.line(ring.map(point => viewpoint.sees(point)), 0.04, "#e8fbff")
+    pen.line(ring_of(splash).map(point => viewpoint.sees(point)), 0.04, "#e8fbff")
   })
 }
 

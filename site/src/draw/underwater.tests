@@ -1,0 +1,22 @@
+import ../rules/hours { Hour }
+
+test "at every hour, the painted shadow ends just where it stops frightening fish" {
+  shadow = Shadow.cast_by(xy(20.0, each(0.0, 1.8, 4.5)), each(Hour.all).sun_slant)
+  outline = outline_of(shadow)
+  expect outline.map(corner => corner.y).min() == -shadow.depth
+  for index, corner in outline {
+    inward = xy(if index < outline.size / 2 { 0.01 } else { -0.01 }, 0.0)
+    expect shadow.reaches(corner + inward) and not shadow.reaches(corner - inward)
+  }
+
+  expect not shadow.reaches(xy(shadow.middle_at(shadow.depth), -shadow.depth - 0.01))
+}
+
+test "a painted ring is just as far out as its splash has reached" {
+  splash = Splash { center: xy(20.0, 0.0), range: 6.0, radius: each(0.5, 5.0) }
+  expect ring_of(splash).map(point => point.y).min() == -splash.radius
+  for point in ring_of(splash) {
+    expect splash.reaches(splash.center.toward(point, 0.99))
+    expect not splash.reaches(splash.center.toward(point, 1.01))
+  }
+}
