@@ -43,11 +43,15 @@ test "foam hides the fish all through a deep plunge, and clears at the strike" {
   tab = open_lake(is_assisted: true)
   hold_at(tab, xy(4.0, -2.2))
   tab.pointer_up()
+  var is_blank = false
   while call(tab) == "Diving…" {
     expect not shows_true_perch(tab)
+    is_blank = (color_at(tab, xy(9.33, -1.05)).r - color_at(tab, xy(7.0, -1.05)).r).abs() <= 2
     wait(100ms)
   }
 
+  // Just before the strike, the perch's place was no different from open water.
+  expect is_blank
   expect call(tab) == "Empty water" and shows_true_perch(tab)
 }
 

@@ -19,6 +19,14 @@ pub fn draw(pen: Pen, shift: Shift) {
       or (shift.lake.ledger.held?.species == species and identical(carried_at(shift), pose.place))
   }
 
+  // And no fish is left unpainted.
+  claim every seen in shift.glimpses() { is_painted_at(seen.image) }
+  claim every fish in shift.falling { is_painted_at(fish.position) }
+  claim if shift.lake.ledger.held is not none { is_painted_at(carried_at(shift)) }
+
+  // The waves that are painted are the ones that bend the view.
+  claim before underwater.waterline(_, surface) { identical(surface, shift.surface()) }
+
   // The rest of what's in the water is seen by the same eye, through the same waves.
   claim before underwater.Viewpoint.sees(viewpoint, _) {
     identical(viewpoint.eye, shift.bird.eye()) and identical(viewpoint.surface, shift.surface())
@@ -28,6 +36,10 @@ pub fn draw(pen: Pen, shift: Shift) {
   claim before underwater.draw_shadow(_, _, shadow) { identical(shadow, shift.shadow()) }
   claim before underwater.draw_splash_ring(_, _, ring) {
     shift.lake.splashes.any(splash => identical(splash, ring))
+  }
+
+  claim every splash in shift.lake.splashes {
+    any underwater.draw_splash_ring(_, _, ring) returned _ { identical(splash, ring) }
   }
 
   landscape.draw(pen, shift.hour, shift.seconds())
@@ -49,8 +61,18 @@ pub fn draw(pen: Pen, shift: Shift) {
   spray.draw(pen, shift)
 }
 
+spec fn is_painted_at(place: Vector) -> Bool {
+  any draw_fish(_, _, pose) returned _ { identical(pose.place, place) }
+}
+
 // The title gives away where its first fish really is.
 pub fn draw_explained(pen: Pen, shift: Shift) {
+  claim before Pen.label(_, text, place, _, _) {
+    if text == "Where it is" {
+      shift.lake.fish.size > 0 and identical(place, shift.lake.fish[0].position - xy(0.7, 0.0))
+    }
+  }
+
   draw(pen, shift)
   (fish, image) = (shift.lake.fish[0], shift.glimpses()[0].image)
   pen.faded(0.3, () => draw_fish(pen, fish.species, FishPose {

@@ -71,11 +71,15 @@ pub fn draw_close_up(pen: Pen, dive: Dive, revealed: F64) {
 }
 
 pub fn draw_overview(pen: Pen, shift: Shift) {
-  // Every fish of the shift is painted where it really was.
+  // Every fish of the shift is painted where it really was, and so is every dive.
   claim every fish in whole_shift(shift) {
     any draw_fish(_, species, pose) returned _ {
       species == fish.species and identical(pose.place, fish.position)
     }
+  }
+
+  claim every dive in shift.dives {
+    any draw_path(_, drawn, _) returned _ { identical(drawn, dive) }
   }
 
   draw_section(pen, Surface {})

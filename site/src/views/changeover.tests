@@ -62,6 +62,9 @@ test "after a wide strike, the side view marks where the fish had swum to" {
   expect color_near_middle(tab, xy(0.32, -1.31), 4.2) == dark_ink
   expect color_near_middle(tab, xy(0.0, -0.96), 4.2) != dark_ink
 
+  // Light leaves the water 0.56 m short of the perch, at 40°, so 1 m up it's 1.39 m short.
+  expect has_color_along(tab, xy(-1.45, 0.7), amber_ink)
+
   // Each label is a run of ink beside or below its mark.
   expect has_color_along(tab, xy(-0.2, -1.59), dark_ink)
   expect has_color_along(tab, xy(0.6, -1.31), dark_ink)
