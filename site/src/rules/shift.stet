@@ -33,6 +33,13 @@ pub type Shift {
 }
   // However a shift ends, it leaves no fish unrecorded in the talons.
   claim if @is_over { @lake.ledger.held is none }
+  // No splash ever reaches a fish that's more than 6 m from where it began.
+  claim every splash in @lake.splashes { splash.radius <= splash.range <= 6.0 }
+  // Nothing rewrites a dive, whether it's under way or finished.
+  claim every pub method except [fold] { @launch is none or identical(@launch, old @launch) }
+  claim every pub method {
+    @dives.size >= old @dives.size and identical(@dives[..old @dives.size], old @dives)
+  }
   // What's recorded stays as it is, and nothing is added once the shift is over.
   claim every pub method {
     @lake.ledger.entries.starts_with(old @lake.ledger.entries)
