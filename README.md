@@ -33,35 +33,66 @@ day, but not a day that's under way.
 - Beating while a fish thrashes loosens your grip, and gliding costs height. A dropped fish is gone.
 - The mate sits for 60 seconds at dawn. After that it's 30, and one more for each 100 g that it has
   just brought home. Once it leaves, an egg is lost every 10 seconds.
+- A splash carries 3.6 m from a plunge, 6 m from a belly flop and 2.4 m from a dropped fish, even one
+  that's let go under water. A fish that falls on a bank makes none.
+- A fish that reaches the nest is delivered, even if the grip gives out or the last egg is lost at
+  that instant. One that's still on its way when the last egg is lost counts as dropped.
 
 ## The rules, and how they're checked
 
+A proof about painting stops at the call that's given a place to paint at. What that call puts on the
+canvas, and whether something then covers it, is only tested, by reading pixels on lake 7. So is that
+the page paints the shift that's being played. The proofs take Stet's model of a page on trust. No
+rule relies on a check at run time.
+
 **A fish's apparent position follows from the bird's viewpoint and the water's surface.**
-- Proved: the list that the lake's fish are drawn from has each uncaught fish once, at the place that
-  one function gives for an eye, a surface and the fish's true place. An eye that's under water sees
-  the true place.
+- Proved: each uncaught fish is seen once, at the place that one function gives for this bird's eye,
+  this hour's waves at this moment, and the fish's true place. During a shift, each is painted there,
+  and no fish is painted anywhere else unless it's falling or in the talons. The waves that are
+  painted are those same waves. An eye that's under water sees the true place.
 - Only tested: that this function is right. It's compared with answers worked out by hand, and with
   Fermat's principle over generated waves. A fish is deeper than it looks, and in calm water it's
-  displaced less as the bird nears overhead. That the canvas paints it there is tested too.
+  displaced less as the bird nears overhead. Where the eye is on the bird is only tested too, and so
+  is that foam hides the fish during a plunge, and clears at the strike.
 
 **Fish flee only from a shadow or splash that reaches them.**
-- Proved: fish start calm, and as the lake moves on, a calm fish takes flight exactly when the shadow
-  or a splash reaches its true place. Starting a splash, closing the talons and recording a catch
-  don't frighten any fish by themselves.
-- Only tested: where a shadow falls, where splashes start and how they spread, what counts as
-  reaching a fish, and how a fish then swims.
+- Proved: fish start calm, and as a shift moves on, a calm fish takes flight exactly when this bird's
+  shadow or a splash reaches its true place. No press of the player's frightens a fish or makes a
+  splash by itself.
+- Proved: a splash starts only where a dive's talons meet the water or where a dropped fish comes
+  down, with the range that's given above. It spreads from there at a steady speed, and never past
+  that range. The shadow and the rings that are painted are the shift's own.
+- Only tested: where a bird's shadow falls, what counts as reaching a fish, how a fish then swims,
+  that a dive or a dropped fish splashes just once, and that the painted shapes end where their reach
+  does.
 
 **Each caught fish is recorded once, as delivered or dropped.**
 - Proved: each fish that's taken from the lake is either in the talons or in the record, just once,
-  and no other fish is. No shift ends with a fish still in the talons. As a shift moves on, a fish is
-  delivered only at the nest, and letting one go never adds to the score. A changeover neither loses
-  a record nor repeats one.
-- Only tested: that a fish that's brought home counts as delivered, and the totals and the list that
-  the page shows.
+  and no other fish is. It's taken with its own kind and weight. No shift ends with a fish still in
+  the talons, and no move changes a record that has been made.
+- Proved: a fish that's flown to within 1.2 m of the nest is recorded as delivered, and no other fish
+  is. One that's let go is recorded as dropped. As a shift moves on, a fish is lost only if the grip
+  gives out or the last egg is lost.
+- Proved: the score is the weight of the delivered fish. A changeover neither loses a record nor
+  repeats one, and the final list is made with one row for each record, with its fate.
+- Only tested: that a fish can be caught and flown home at every hour, that the catches among the
+  dives match the records, and the words and figures that the page shows.
 
-It's also proved that no egg chills while the mate is sitting, and that gliding clear of the water
-costs no grip. The flight, the controls, the verdicts on dives and the side view are only tested. Of
-the sound, tests cover only when some of it is played.
+**Every changeover shows a side view of the dives, and where the fish really were.** A dive's own tab
+shows the fish that it was after, or else the nearest one, as it was when the bird folded. "Whole
+shift" frames all of the dives with those fish. It also draws the other fish, as they were at the last
+dive, though they may be outside the frame. With no dives it frames every fish, as it was at the end.
+A dive that's cut short by the loss of the last egg isn't shown.
+- Proved: a dive's record has the bird's eye and the fish's true places at the fold, and its own
+  fish's true place at the end. "Whole shift" paints every recorded dive, and every fish at a true
+  place. Any mark for "Swam to here" is given the place where the fish was when the dive ended.
+- Only tested: that each changeover opens the side view, which fish a dive was after or nearest to,
+  the rest of a dive's own tab, and the framing. That's tried on generated shifts, at the sizes of a
+  desktop and a phone.
+
+It's also proved that no egg chills while the mate is sitting, that a shift ends only at the nest or
+with the last egg, and that gliding clear of the water costs no grip. The flight, the controls and the
+verdicts on dives are only tested. Of the sound, tests cover only when some of it is played.
 
 ## The code
 
