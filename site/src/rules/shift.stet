@@ -131,8 +131,10 @@ pub fn Shift.advance(edit self, seconds: F64, steer: Vector) {
   @nest.advance(seconds)
   @bird.advance(seconds, steer, @load())
   @follow_dive()
+  prove @lake.ledger == old @lake.ledger and not @is_over
   if not @is_home() { @haul(seconds, steer != Vector {}) }
   @follow_falling(seconds)
+  prove if is_at_nest(@bird) { @lake.ledger == old @lake.ledger }
   if @is_home() { @end(:delivered) } else if @nest.eggs == 0 { @end(:dropped) }
 }
 
@@ -141,6 +143,11 @@ spec fn is_at_nest(bird: Osprey) -> Bool {
 }
 
 fn Shift.end(edit self, fate: Fate) {
+  claim identical(self, Shift { ..old self, lake: @lake, is_over: true })
+  claim if old @lake.ledger.held is some(fish) {
+    @lake.ledger.entries == old @lake.ledger.entries + [Entry { fish, fate }]
+  }
+
   @lake.settle(fate)
   @is_over = true
 }
