@@ -168,3 +168,21 @@ test "a fish that falls on either bank makes no splash" {
   wait_until(edit shift, now => now.falling.is_empty())
   expect not shift.is_over and shift.lake.splashes.is_empty()
 }
+
+// The bird starts 4.5 m up, and takes more than half a second to reach the water.
+test "a dive that's cut short by the last egg is still recorded, where it had got to" {
+  var shift = Shift(:dawn, Nest { eggs: 1, patience: 0.0, chill: 9.7 }, [fish_at(:perch, 9.0, 1.0)])
+  shift.aim(xy(9.0, -1.0))
+  shift.fold()
+  fly(edit shift, 1.0)
+  expect shift.is_over and shift.bird.position.y > 2.0
+  expect shift.dives.map(dive => dive.end) == [shift.bird.position]
+}
+
+test "a hover that's let go after the last egg is lost starts no dive" {
+  var shift = Shift(:dawn, Nest { eggs: 1, patience: 0.0, chill: 9.7 }, [])
+  shift.aim(xy(9.0, -1.0))
+  fly(edit shift, 1.0)
+  shift.fold()
+  expect shift.is_over and shift.launch is none and shift.dives.is_empty()
+}
