@@ -35,6 +35,9 @@ pub type Shift {
   claim if @is_over { @lake.ledger.held is none }
   // No splash ever reaches a fish that's more than 6 m from where it began.
   claim every splash in @lake.splashes { splash.radius <= splash.range <= 6.0 }
+  // Every dive that's begun ends up in the record, once, however the shift ends.
+  claim (@launch is not none) == @bird.is_diving() and if @is_over { @launch is none }
+  claim every pub method except [fold] { dives_begun(self) == dives_begun(old self) }
   // Nothing rewrites a dive, whether it's under way or finished.
   claim every pub method except [fold] { @launch is none or identical(@launch, old @launch) }
   claim every pub method {
@@ -136,6 +139,10 @@ pub fn Shift.advance(edit self, seconds: F64, steer: Vector) {
   @follow_falling(seconds)
   prove if is_at_nest(@bird) { @lake.ledger == old @lake.ledger }
   if @is_home() { @end(:delivered) } else if @nest.eggs == 0 { @end(:dropped) }
+}
+
+spec fn dives_begun(shift: Shift) -> Int {
+  shift.dives.size + (if shift.launch is none { 0 } else { 1 })
 }
 
 spec fn is_at_nest(bird: Osprey) -> Bool {
