@@ -82,7 +82,8 @@ rule relies on a check at run time.
 shows the fish that it was after, or else the nearest one, as it was when the bird folded. "Whole
 shift" frames all of the dives with those fish. It also draws the other fish, as they were at the last
 dive, though they may be outside the frame. With no dives it frames every fish, as it was at the end.
-A dive that's cut short by the loss of the last egg isn't shown.
+A dive that's cut short by the loss of the last egg is shown as far as it got.
+- Proved: every dive that's begun is recorded once, by the time that its shift is over.
 - Proved: a dive's record has the bird's eye and the fish's true places at the fold, and its own
   fish's true place at the end. "Whole shift" paints every recorded dive, and every fish at a true
   place. Any mark for "Swam to here" is given the place where the fish was when the dive ended.

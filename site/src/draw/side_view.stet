@@ -29,7 +29,7 @@ pub fn close_up_camera(size: Vector, dive: Dive) -> Camera {
     bottom = min(bottom, place.y - 0.6)
   }
 
-  top = 2.4
+  top = max(2.4, dive.end.y + 2.2)
   Camera.framing(size, xy(x, (top + bottom) / 2.0), xy(2.0 * half_width, top - bottom))
 }
 
@@ -66,8 +66,8 @@ pub fn draw_close_up(pen: Pen, dive: Dive, revealed: F64) {
     pen.label("Nearest fish", fish.position - xy(0.0, 0.2 + pen.pixels(12.0)), :center, ink)
   }
 
-  draw_path(pen, dive, striking_bird(dive.launch).position)
-  draw_osprey(pen, striking_bird(dive.launch))
+  draw_path(pen, dive, striking_bird(dive).position)
+  draw_osprey(pen, striking_bird(dive))
 }
 
 pub fn draw_overview(pen: Pen, shift: Shift) {
@@ -94,7 +94,7 @@ pub fn draw_overview(pen: Pen, shift: Shift) {
     posture = Posture { facing: heading(dive.launch), pitch: 0.55, feet: 0.6, effort: 1.0 }
     draw_osprey(pen, Osprey { position: dive.launch.from, posture })
     draw_path(pen, dive, dive.launch.from)
-    badge = along_dive(dive.launch.from, dive.launch.mark, 0.8)
+    badge = along_dive(dive.launch.from, dive.launch.mark, max(0.8, dive.end.y + 0.6))
     pen.dot(badge, pen.pixels(11.0), rust)
     pen.label("{index + 1}", badge, :center, "#ffffff")
   }
@@ -104,11 +104,13 @@ fn heading(launch: Launch) -> F64 {
   if launch.mark.x < launch.from.x { -1.0 } else { 1.0 }
 }
 
-fn striking_bird(launch: Launch) -> Osprey {
+// The bird as it's about to enter the water, or as near to that as it got.
+fn striking_bird(dive: Dive) -> Osprey {
+  launch = dive.launch
   line = launch.mark - launch.from
   pitch = line.y.atan2(line.x.abs()) / 2.0
   Osprey {
-    position: along_dive(launch.from, launch.mark, 0.2),
+    position: along_dive(launch.from, launch.mark, max(0.2, dive.end.y)),
     posture: Posture { facing: heading(launch), pitch, fold: 0.5, feet: 1.0, lunge: 1.0 },
   }
 }

@@ -1,5 +1,6 @@
 import ../rules/day { Day }
 import ../rules/dive { Verdict }
+import ../rules/nest { Nest }
 import ../rules/pilot { dive_at, fly_home, fly_to }
 
 // The canvas on a desktop, on a phone, and on a phone on its side.
@@ -76,5 +77,20 @@ test "the fish is in the frame after a dive by the bank, and after a flop that's
   )
   shift = shift_after(7, [attempt])
   expect shift.dives.map(dive => dive.verdict) == [verdict]
+  expect_all_in_view(shift)
+}
+
+type Hundredths = Int where 1 <= it <= 150
+
+// The bird needs 0.7 s to reach the water, even straight down.
+test "a dive is in the frame, however far it had got when the last egg was lost" (
+  aside: Aside,
+  time_left: Hundredths,
+) {
+  nest = Nest { eggs: 1, patience: 0.0, chill: 10.0 - F64(time_left) / 100.0 }
+  var shift = Shift(:dawn, nest, Day(7).shift.lake.fish)
+  dive_at(edit shift, xy(meters(aside.abs()), -2.5))
+  expect shift.dives.size == 1
+  if time_left < 70 { expect shift.dives[0].verdict == :cut_short }
   expect_all_in_view(shift)
 }

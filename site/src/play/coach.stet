@@ -36,6 +36,7 @@ pub fn cue_for(shift: Shift) -> Cue {
 pub table headline(verdict: Verdict) -> Str {
   :caught     => "Caught"
   :belly_flop => "Belly flop"
+  :cut_short  => "Cut short"
   :no_fish    => "Empty water"
   :spooked(_) => "It bolted"
   :fell_short => "Fell short"
@@ -48,6 +49,7 @@ pub table headline(verdict: Verdict) -> Str {
 pub table lesson(verdict: Verdict) -> Str {
   :caught           => "Your talons closed where the fish really was."
   :belly_flop       => "Swing your feet forward before you hit the water."
+  :cut_short        => "The last egg went cold before you could strike."
   :no_fish          => "There was no fish near your mark."
   :spooked(:shadow) => "Your shadow reached it. Dive from higher up, or at another slant."
   :spooked(:splash) => "A splash reached it before you did."

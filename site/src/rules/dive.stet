@@ -12,11 +12,12 @@ pub data Launch { from: Vector, eye: Vector, mark: Vector, surface: Surface, fis
 // The fish that a dive was after. `image` and `crossing` are as they were at the launch.
 pub data Quarry { id: Int, at_launch: Fish, at_end: Fish, image: Vector, crossing: Vector }
 
-pub type Finish = caught(id: Int) | closed_on_water | never_closed | belly_flop
+pub type Finish = caught(id: Int) | closed_on_water | never_closed | belly_flop | cut_short
 
 pub type Verdict =
   | caught
   | belly_flop
+  | cut_short
   | no_fish
   | spooked(Cause)
   | fell_short
@@ -89,6 +90,7 @@ fn judge(finish: Finish, end: Vector, quarry: Quarry?) -> Verdict {
 
   if finish is :caught(_) { return :caught }
   if finish == :belly_flop { return :belly_flop }
+  if finish == :cut_short { return :cut_short }
   target = quarry else return :no_fish
   fish = target.at_end
   if fish.fright is some(fright) and fright.has_bolted() { return :spooked(fright.cause) }

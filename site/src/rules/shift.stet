@@ -138,6 +138,7 @@ pub fn Shift.advance(edit self, seconds: F64, steer: Vector) {
   if not @is_home() { @haul(seconds, steer != Vector {}) }
   @follow_falling(seconds)
   prove if is_at_nest(@bird) { @lake.ledger == old @lake.ledger }
+  if @nest.eggs == 0 and @bird.is_diving() { @finish_dive(:cut_short) }
   if @is_home() { @end(:delivered) } else if @nest.eggs == 0 { @end(:dropped) }
 }
 
@@ -150,9 +151,12 @@ spec fn is_at_nest(bird: Osprey) -> Bool {
 }
 
 fn Shift.end(edit self, fate: Fate) {
+  proved require not @bird.is_diving()
   claim identical(self, Shift { ..old self, lake: @lake, is_over: true })
   claim if old @lake.ledger.held is some(fish) {
     @lake.ledger.entries == old @lake.ledger.entries + [Entry { fish, fate }]
+  } else {
+    @lake.ledger == old @lake.ledger
   }
 
   @lake.settle(fate)
@@ -183,7 +187,7 @@ pub fn Shift.stop_hovering(edit self) {
 
 pub fn Shift.fold(edit self) {
   // A dive's record starts from this bird's view, and from where the fish really are.
-  claim if old @bird.motion == :hovering {
+  claim if old @bird.motion == :hovering and not @is_over {
     @launch is some(launch)
       and identical(launch.fish, @lake.fish)
       and identical(launch.eye, old @bird.eye())
@@ -191,7 +195,7 @@ pub fn Shift.fold(edit self) {
       and identical((launch.from, launch.mark), (@bird.position, @mark))
   }
 
-  if @bird.motion != :hovering { return }
+  if @bird.motion != :hovering or @is_over { return }
   @launch = Launch {
     from: @bird.position,
     eye: @bird.eye(),
@@ -240,6 +244,13 @@ fn Shift.follow_dive(edit self) {
 }
 
 fn Shift.finish_dive(edit self, finish: Finish) {
+  claim identical(self, Shift {
+    ..old self,
+    launch: none,
+    dives: @dives,
+    bird: Osprey { ..old @bird, motion: :surfacing },
+  })
+
   // It ends with where the talons and the fish really are now.
   claim old @launch is some(launch)
     and identical(@dives, old @dives + [Dive(launch, finish, @bird.position, @lake.fish)])

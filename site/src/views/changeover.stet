@@ -94,6 +94,14 @@ fn paint(canvas: HTMLCanvasElement, shift: Shift, subject: Subject) {
 
 fn depth(y: F64) -> Text { "{max(-y, 0.0).to_fixed(2)} m deep" }
 
+fn ending(dive: Dive) -> Text {
+  if dive.verdict == :cut_short and dive.end.y > 0.0 {
+    "{dive.end.y.to_fixed(2)} m up"
+  } else {
+    depth(dive.end.y)
+  }
+}
+
 view Findings(dive: Dive) {
   <h3>{headline(dive.verdict)}</h3>
   <p>{lesson(dive.verdict)}</p>
@@ -108,7 +116,7 @@ view Findings(dive: Dive) {
         <dd>"{quarry.viewing_angle(dive.launch.eye).to_fixed(0)}° off overhead"</dd>
       </div>
     }
-    <div><dt>"Your dive ended"</dt><dd>{depth(dive.end.y)}</dd></div>
+    <div><dt>"Your dive ended"</dt><dd>{ending(dive)}</dd></div>
   </dl>
 }
 

@@ -162,3 +162,20 @@ test "a shift with no dives has its side view, and a key held at the landing is 
   wait(3s)
   expect tab.texts(css(".tally dd")) == ["Morning", "0.0 kg", "← 5 m"]
 }
+
+// The mate sits for 30 s after an empty shift, and the three eggs last 30 s more. In the
+// 0.3 s that are left, the bird drops about 1.24 m from 4.75 m.
+test "a dive that's cut short by the last egg has its tab, and is counted for the day" {
+  set_time_limit(240s)
+  tab = open_lake()
+  fly_home(tab)
+  tab.click("Fly as Isla")
+  wait(59700ms)
+  tab.press("space")
+  wait(3s)
+  expect tab.texts(css("hgroup > *")) == ["Morning · 1 dive", "The eggs have gone cold"]
+  expect tab.texts(css("h3")) == ["Cut short"]
+  expect tab.texts(css(".findings dd")) == ["3.52 m up"]
+  tab.click("See the day's catch")
+  expect tab.texts(css("dd"))[1] == "1"
+}
