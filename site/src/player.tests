@@ -47,3 +47,11 @@ pub fn fly_home(tab: BrowserTab) {
   expect becomes_true(30s, () => tab.count(css(".side-view")) == 1)
   tab.pointer_up()
 }
+
+// This works in a window of any size, for a bird that's below the nest and a few meters from it.
+pub fn fly_home_by_keys(tab: BrowserTab) {
+  tab.key_down("left")
+  wait(2s)
+  tab.key_down("up")
+  expect becomes_true(10s, () => tab.count(css(".side-view")) == 1)
+}

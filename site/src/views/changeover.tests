@@ -1,5 +1,5 @@
 import test_tabs { BrowserTab, TestColor, css, role, wait }
-import ../player { dive_by_hand, fly_home, hold_at, open_lake, wait_for_call }
+import ../player { dive_by_hand, fly_home, fly_home_by_keys, hold_at, open_lake, wait_for_call }
 import ../rules/vector { Vector, xy }
 
 with test_tabs
@@ -178,4 +178,22 @@ test "a dive that's cut short by the last egg has its tab, and is counted for th
   expect tab.texts(css(".findings dd")) == ["3.52 m up"]
   tab.click("See the day's catch")
   expect tab.texts(css("dd"))[1] == "1"
+}
+
+test "a press of Space that was meant for the bird doesn't close the side view" {
+  set_time_limit(120s)
+  tab = open_lake()
+  fly_home(tab)
+  tab.press("space")
+  expect tab.count(css(".side-view")) == 1
+}
+
+test "on a small phone on its side, a changeover doesn't open scrolled past the side view" {
+  set_time_limit(120s)
+  tab = open_lake()
+  tab.press("space")
+  wait_for_call(tab, "Belly flop")
+  tab.resize(667, 300)
+  fly_home_by_keys(tab)
+  expect tab.bounding_box(css(".side-view")).y >= 0.0
 }
