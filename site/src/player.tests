@@ -48,10 +48,12 @@ pub fn fly_home(tab: BrowserTab) {
   tab.pointer_up()
 }
 
-// This works in a window of any size, for a bird that's below the nest and a few meters from it.
+// This works in a window of any size, for a bird that's a few meters from the nest.
 pub fn fly_home_by_keys(tab: BrowserTab) {
   tab.key_down("left")
+  tab.key_down("down")
   wait(2s)
+  tab.key_up("down")
   tab.key_down("up")
   expect becomes_true(10s, () => tab.count(css(".side-view")) == 1)
 }

@@ -197,3 +197,22 @@ test "on a small phone on its side, a changeover doesn't open scrolled past the 
   fly_home_by_keys(tab)
   expect tab.bounding_box(css(".side-view")).y >= 0.0
 }
+
+test "in any window a changeover opens with all of its side view, and no flying key closes it" {
+  set_time_limit(120s)
+  (width, height) = each((1200, 660), (360, 560), (667, 300), (740, 300))
+  tab = open_lake()
+  tab.resize(width, height)
+  fly_home_by_keys(tab)
+  frame = tab.bounding_box(css("dialog"))
+  for box in tab.bounding_boxes(css("h2, .side-view")) {
+    expect frame.y <= box.y and box.y + box.height <= frame.y + frame.height
+  }
+
+  for key in ["space", "left", "right", "up", "down", "w", "a", "s", "d", "x", "m"] {
+    tab.key_down(key)
+    tab.key_repeat(key)
+    tab.key_up(key)
+    expect tab.count(css(".side-view")) == 1
+  }
+}
