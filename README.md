@@ -23,7 +23,7 @@ It's written in Stet, whose pages are experimental. It has been tried only in Ch
 | Break off a hover | Let go in the sky | X |
 | Drop a fish | Drop it | X |
 
-Escape pauses and M mutes. A switch times the feet and the strike for you. An address such as
+Escape pauses and M mutes. At a changeover, Enter goes on, and Space doesn't. A switch times the feet and the strike for you. An address such as
 `/?lake=7` always stocks the lake in the same way. The browser keeps your settings and your best
 day, but not a day that's under way.
 

@@ -101,7 +101,7 @@ dialog.report {
 dialog.report > * { margin-block: 0; }
 dialog::backdrop { background: #08121c60; backdrop-filter: none; }
 
-.report h2 { font: 700 clamp(1.3rem, 4vw, 1.9rem) / 1.2 var(--font-heading); }
+.report h2 { font: 700 clamp(1.3rem, 4vw, 1.9rem) / 1.2 var(--font-heading); outline: none; }
 .report footer {
   display: flex;
   flex-wrap: wrap;
@@ -188,7 +188,6 @@ dialog.pause { width: min(34rem, 100vw - 1.2rem); }
 
 dialog.finale { width: min(38rem, 100vw - 1.2rem); }
 .finale tr, .finale th { --row-background: var(--night); background: var(--night); }
-.finale h2 { outline: none; }
 .finale .tally { margin-right: auto; }
 .portrait { width: 100%; height: clamp(8rem, 26dvh, 14rem); border-radius: 0.6rem; }
 
@@ -200,4 +199,5 @@ dialog.finale { width: min(38rem, 100vw - 1.2rem); }
   .prompts { bottom: 0.3rem; }
   .coach { padding-block: 0.2rem; }
   dialog.report { padding: 1rem 1.3rem; }
+  .side-view { height: 13rem; }
 }

@@ -56,4 +56,5 @@ pub fn fly_home_by_keys(tab: BrowserTab) {
   tab.key_up("down")
   tab.key_down("up")
   expect becomes_true(10s, () => tab.count(css(".side-view")) == 1)
+  for key in ["left", "up"] { tab.key_up(key) }
 }

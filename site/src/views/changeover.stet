@@ -39,7 +39,8 @@ pub view Changeover(shift: Shift) {
   <dialog.AlertDialog class="report" aria-label="Changeover" on.close={game.leave_nest()}>
     <hgroup>
       <p class="eyebrow">{summary(shift)}</p>
-      <h2>{outcome(shift)}</h2>
+      // On the button, the focus would scroll past the side view, and a stray Space would skip it.
+      <h2 tabindex="-1" autofocus on.keydown.enter.prevent={game.leave_nest()}>{outcome(shift)}</h2>
     </hgroup>
     <tabs.Tabs
       id="dives"
@@ -143,11 +144,9 @@ view Handover() {
       <p>
         "{next.sitter()} takes the eggs, and can sit for {game.today.next_patience()} s. Each 100 g brought home adds a second."
       </p>
-      <button class="primary" autofocus on.click={game.leave_nest()}>
-        "Fly as {next.flier()}"
-      </button>
+      <button class="primary" on.click={game.leave_nest()}>"Fly as {next.flier()}"</button>
     } else {
-      <button class="primary" autofocus on.click={game.leave_nest()}>"See the day's catch"</button>
+      <button class="primary" on.click={game.leave_nest()}>"See the day's catch"</button>
     }
   </footer>
 }

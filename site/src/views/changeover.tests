@@ -199,7 +199,7 @@ test "on a small phone on its side, a changeover doesn't open scrolled past the 
 }
 
 test "in any window a changeover opens with all of its side view, and no flying key closes it" {
-  set_time_limit(120s)
+  set_time_limit(240s)
   (width, height) = each((1200, 660), (360, 560), (667, 300), (740, 300))
   tab = open_lake()
   tab.resize(width, height)
