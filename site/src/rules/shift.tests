@@ -186,3 +186,23 @@ test "a hover that's let go after the last egg is lost starts no dive" {
   shift.fold()
   expect shift.is_over and shift.launch is none and shift.dives.is_empty()
 }
+
+// The talons have just closed on a fish, at the bottom of a dive.
+fn just_struck(species: Species) -> Shift {
+  var shift = Shift(:dawn, Nest {}, [fish_at(species, 6.0, species.deepest)])
+  shift.aim(xy(6.0 + species.pace, -species.deepest))
+  shift.fold()
+  wait_until(edit shift, now => now.bird.position.y < 0.5)
+  shift.swing_feet()
+  wait_until(edit shift, now => now.bird.position.y <= -species.deepest)
+  shift.strike()
+  expect shift.lake.ledger.held is not none
+  shift
+}
+
+test "a fish that's let go deep under water makes no splash" {
+  var shift = just_struck(:pike)
+  shift.let_go()
+  fly(edit shift, 0.1)
+  expect fates(shift) == [:dropped] and shift.lake.splashes.map(splash => splash.range) == [3.6]
+}
