@@ -206,3 +206,23 @@ test "a fish that's let go deep under water makes no splash" {
   fly(edit shift, 0.1)
   expect fates(shift) == [:dropped] and shift.lake.splashes.map(splash => splash.range) == [3.6]
 }
+
+type Hundredths = Int where 0 <= it <= 250
+
+test "a dropped fish splashes once, at the surface, if it was ever out of the water" (
+  species: Species,
+  held_for: Hundredths,
+  is_climbing: Bool,
+) {
+  var shift = just_struck(species), splashes = List<Splash>()
+  fly(edit shift, F64(held_for) / 100.0, steer: xy(0.0, if is_climbing { 1.0 } else { 0.0 }))
+  is_out = shift.bird.position.y >= 0.0
+  shift.let_go()
+  for _ in 0..200 {
+    shift.advance(0.01, Vector {})
+    splashes.extend(shift.lake.splashes.filter(splash => splash.radius == 0.0))
+  }
+
+  expect splashes.all(splash => splash.center.y.is_near(0.0, 0.12))
+  expect splashes.size == if is_out { 1 } else { 0 }
+}
