@@ -33,8 +33,8 @@ day, but not a day that's under way.
 - Beating while a fish thrashes loosens your grip, and gliding costs height. A dropped fish is gone.
 - The mate sits for 60 seconds at dawn. After that it's 30, and one more for each 100 g that it has
   just brought home. Once it leaves, an egg is lost every 10 seconds.
-- A splash carries 3.6 m from a plunge, 6 m from a belly flop and 2.4 m from a dropped fish, even one
-  that's let go under water. A fish that falls on a bank makes none.
+- A splash carries 3.6 m from a plunge, 6 m from a belly flop and 2.4 m from a dropped fish. A fish
+  that falls on a bank, or is let go under water, makes none.
 - A fish that reaches the nest is delivered, even if the grip gives out or the last egg is lost at
   that instant. One that's still on its way when the last egg is lost counts as dropped.
 
@@ -63,7 +63,7 @@ rule relies on a check at run time.
   down, with the range that's given above. It spreads from there at a steady speed, and never past
   that range. The shadow and the rings that are painted are the shift's own.
 - Only tested: where a bird's shadow falls, what counts as reaching a fish, how a fish then swims,
-  that a dive or a dropped fish splashes just once, and that the painted shapes end where their reach
+  that a dive or a dropped fish splashes just once and at the surface, and that the painted shapes end where their reach
   does.
 
 **Each caught fish is recorded once, as delivered or dropped.**

@@ -289,25 +289,27 @@ pub fn Shift.let_go(edit self) {
 
   claim delivered_grams(@lake.ledger.entries) == delivered_grams(old @lake.ledger.entries)
 
-  // It starts to fall from the talons, as fast as the bird is going.
+  // It starts to fall from the talons, as fast as the bird is going. One that's let go under
+  // water has nowhere to fall.
   claim identical(
     @falling,
     old @falling + match old @lake.ledger.held {
-      some(fish) => [
+      some(fish) if @bird.position.y >= 0.0 => [
         Falling { species: fish.species, position: @bird.position, velocity: @bird.velocity },
       ]
-      none => []
+      else => []
     },
   )
 
   fish = @lake.ledger.held else return
-  @falling.push(Falling {
-    species: fish.species,
-    position: @bird.position,
-    velocity: @bird.velocity,
-  })
-
   @lake.settle(:dropped)
+  if @bird.position.y >= 0.0 {
+    @falling.push(Falling {
+      species: fish.species,
+      position: @bird.position,
+      velocity: @bird.velocity,
+    })
+  }
 }
 
 fn Shift.follow_falling(edit self, seconds: F64) {
