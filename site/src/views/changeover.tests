@@ -71,6 +71,20 @@ test "after a wide strike, the side view marks where the fish had swum to" {
   expect has_color_along(tab, xy(0.6, -0.93), amber_ink)
 }
 
+// The same perch is 0.72 m long, so these talons close 0.3 m beyond where its nose was at the fold.
+test "after a catch, the side view marks where the fish had swum to meet the talons" {
+  set_time_limit(120s)
+  tab = open_lake(is_assisted: true)
+  hold_at(tab, xy(9.7, -1.0))
+  tab.pointer_up()
+  wait_for_call(tab, "Haul it home")
+  fly_home(tab)
+  wait(2s)
+  expect tab.texts(css("h3")) == ["Caught"]
+  expect is_red_ink(color_near_middle(tab, xy(0.67, -1.3), 4.2))
+  expect color_near_middle(tab, xy(0.35, -1.31), 4.2) == dark_ink
+}
+
 const dark_ink = TestColor { r: 0x22, g: 0x33, b: 0x3f, a: 255 }
 const amber_ink = TestColor { r: 0x94, g: 0x60, b: 0x0a, a: 255 }
 
