@@ -55,6 +55,11 @@ pub fn draw_close_up(pen: Pen, dive: Dive, revealed: F64) {
       and identical((from, to), (quarry.at_launch.position, quarry.at_end.position))
   }
 
+  // Whatever the verdict, the talons can be compared with where the fish was as they got there.
+  claim if dive.quarry is not none and revealed > 0.0 {
+    any mark_swim(_, _, _) returned _ { true }
+  }
+
   draw_section(pen, dive.launch.surface)
   if dive.quarry is some(quarry) {
     place = quarry.image.toward(quarry.at_launch.position, revealed)
