@@ -86,7 +86,7 @@ A dive that's cut short by the loss of the last egg is shown as far as it got.
 - Proved: every dive that's begun is recorded once, by the time that its shift is over.
 - Proved: a dive's record has the bird's eye and the fish's true places at the fold, and its own
   fish's true place at the end. "Whole shift" paints every recorded dive, and every fish at a true
-  place. Any mark for "Swam to here" is given the place where the fish was when the dive ended.
+  place. A dive that was after a fish marks "Swam to here", where that fish was when it ended.
 - Only tested: that each changeover opens the side view, which fish a dive was after or nearest to,
   the rest of a dive's own tab, and the framing. That's tried on generated shifts, at the sizes of a
   desktop and a phone.

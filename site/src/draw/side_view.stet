@@ -50,14 +50,14 @@ pub fn overview_camera(size: Vector, shift: Shift) -> Camera {
 // As `revealed` goes from 0 to 1, the fish sinks from where it looked to where it was.
 pub fn draw_close_up(pen: Pen, dive: Dive, revealed: F64) {
   // A swim is marked from where the fish really was at the fold, to where it was at the end.
-  claim before mark_swim(_, from, to) {
+  claim before mark_swim(_, _, from, to) {
     dive.quarry is some(quarry)
       and identical((from, to), (quarry.at_launch.position, quarry.at_end.position))
   }
 
   // Whatever the verdict, the talons can be compared with where the fish was as they got there.
   claim if dive.quarry is not none and revealed > 0.0 {
-    any mark_swim(_, _, _) returned _ { true }
+    any mark_swim(_, _, _, _) returned _ { true }
   }
 
   draw_section(pen, dive.launch.surface)
@@ -156,14 +156,16 @@ fn annotate(pen: Pen, dive: Dive, quarry: Quarry) {
   align: CanvasTextAlign = if aside > 0.0 { :left } else { :right }
   pen.label("Looked here", quarry.image + xy(aside, pen.pixels(3.0)), align, amber)
   pen.label("Really here", fish.position + xy(aside, 0.0), align, ink)
-
-  if dive.verdict is :wide | :spooked(_) { mark_swim(pen, fish.position, quarry.at_end.position) }
+  mark_swim(pen, fish.species.length, fish.position, quarry.at_end.position)
 }
 
-fn mark_swim(pen: Pen, from: Vector, to: Vector) {
+// The shade is as long as the fish, since the talons can take it by either end.
+fn mark_swim(pen: Pen, length: F64, from: Vector, to: Vector) {
+  pen.oval(to, xy(length / 2.0, 0.1), "{ink}28")
   pen.dashed([to, from], pen.pixels(1.5), ink)
   pen.dot(to, pen.pixels(4.0), ink)
-  pen.label("Swam to here", to - xy(0.0, pen.pixels(26.0)), :center, ink)
+  below = max(to.y - pen.pixels(26.0), pen.camera.bottom() + pen.pixels(8.0))
+  pen.label("Swam to here", xy(to.x, below), :center, ink)
 }
 
 fn draw_path(pen: Pen, dive: Dive, from: Vector) {

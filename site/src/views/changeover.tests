@@ -5,9 +5,10 @@ import ../rules/vector { Vector, xy }
 with test_tabs
 
 // The close-up is centered on the image, and runs from 2.4 m above the water to 1.8 m below it.
+// This reads just behind the middle, clear of the lines that meet there.
 fn color_below_image(tab: BrowserTab, meters: F64) -> TestColor {
   box = tab.bounding_box(css(".side-view"))
-  tab.color_at(css(".side-view"), box.width / 2.0 + 8.0, (2.4 + meters) / 4.2 * box.height)
+  tab.color_at(css(".side-view"), box.width / 2.0 - 8.0, (2.4 + meters) / 4.2 * box.height)
 }
 
 // The perch lies at 1.01 m. Seen at 40°, light leaves it at 28.8°, so it looks 0.656 as deep.
