@@ -123,6 +123,21 @@ test "a dive into empty water still shows where the fish really were" {
   }
 }
 
+// The bird flops at x = 3.4, and the farthest pike is at (33, -2.25).
+test "after a dive by the nest, the last tab shows the fish at the far end of the lake" {
+  set_time_limit(120s)
+  tab = open_lake()
+  tab.press("space")
+  wait_for_call(tab, "Belly flop")
+  fly_home(tab)
+  tab.press_in("Dive 1", "end")
+  wait(500ms)
+
+  // With 2.5 m to spare at each end, a view of them both is 34.6 m wide.
+  expect is_fish(color_near_middle(tab, xy(14.8, -4.25), height_for_width(tab, 34.6)))
+  expect is_water(color_near_middle(tab, xy(14.8, -3.6), height_for_width(tab, 34.6)))
+}
+
 // Every kind of fish has more red in it than blue, and less blue than the sky.
 fn is_fish(color: TestColor) -> Bool { color.r > color.b and color.b < 190 }
 
