@@ -42,10 +42,7 @@ fn shift_after(seed: u32, attempts: [Attempt]) -> Shift {
 fn expect_all_in_view(shift: Shift) {
   for size in canvas_sizes {
     overview = overview_camera(size, shift)
-    if shift.dives.is_empty() {
-      expect shift.lake.fish.all(fish => is_fish_in_view(overview, fish))
-    }
-
+    expect whole_shift(shift).all(fish => is_fish_in_view(overview, fish))
     for dive in shift.dives {
       fish = featured_fish(dive) else panic("the lake has fish in it")
       close_up = close_up_camera(size, dive)
@@ -62,7 +59,10 @@ fn expect_all_in_view(shift: Shift) {
   }
 }
 
-test "every side view has its dives and their fish in the frame" (seed: u32, attempts: Attempts) {
+test "every changeover has its dives and all of the fish in a frame" (
+  seed: u32,
+  attempts: Attempts,
+) {
   set_time_limit(120s)
   shift = shift_after(seed, attempts)
   expect shift.dives.size == attempts.size
