@@ -80,12 +80,12 @@ rule relies on a check at run time.
 
 **Every changeover shows a side view of the dives, and where the fish really were.** A dive's own tab
 shows the fish that it was after, or else the nearest one, as it was when the bird folded. "Whole
-shift" frames all of the dives with those fish. It also draws the other fish, as they were at the last
-dive, though they may be outside the frame. With no dives it frames every fish, as it was at the end.
+shift" frames all of the dives with those fish. "Whole lake" widens that to take in the other fish, as
+they were at the last dive, or at the end if there was none.
 A dive that's cut short by the loss of the last egg is shown as far as it got.
 - Proved: every dive that's begun is recorded once, by the time that its shift is over.
 - Proved: a dive's record has the bird's eye and the fish's true places at the fold, and its own
-  fish's true place at the end. "Whole shift" paints every recorded dive, and every fish at a true
+  fish's true place at the end. Both wide views paint every recorded dive, and every fish at a true
   place. A dive that was after a fish marks "Swam to here", where that fish was when it ended.
 - Only tested: that each changeover opens the side view, which fish a dive was after or nearest to,
   the rest of a dive's own tab, and the framing. That's tried on generated shifts, at the sizes of a

@@ -33,16 +33,17 @@ pub fn close_up_camera(size: Vector, dive: Dive) -> Camera {
   Camera.framing(size, xy(x, (top + bottom) / 2.0), xy(2.0 * half_width, top - bottom))
 }
 
-// This takes in each dive and its fish. A shift without a dive gets all of the fish.
-pub fn overview_camera(size: Vector, shift: Shift) -> Camera {
-  fish = if shift.dives.is_empty() {
-    shift.lake.fish
-  } else {
-    shift.dives.filter_map(featured_fish)
-  }
+pub fn shift_camera(size: Vector, shift: Shift) -> Camera {
+  camera_around(size, shift.dives, shift.dives.filter_map(featured_fish))
+}
 
+pub fn lake_camera(size: Vector, shift: Shift) -> Camera {
+  camera_around(size, shift.dives, whole_shift(shift))
+}
+
+fn camera_around(size: Vector, dives: [Dive], fish: [Fish]) -> Camera {
   across =
-    fish.map(one => one.position.x) + shift.dives.flat_map(dive => [dive.launch.from.x, dive.end.x])
+    fish.map(one => one.position.x) + dives.flat_map(dive => [dive.launch.from.x, dive.end.x])
   (left, right) = ((across.min() else 0.0) - 2.5, (across.max() else lake_length) + 2.5)
   Camera.framing(size, xy((left + right) / 2.0, 2.0), xy(right - left, 11.0))
 }

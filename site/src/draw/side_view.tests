@@ -41,12 +41,12 @@ fn shift_after(seed: u32, attempts: [Attempt]) -> Shift {
 
 fn expect_all_in_view(shift: Shift) {
   for size in canvas_sizes {
-    overview = overview_camera(size, shift)
-    expect whole_shift(shift).all(fish => is_fish_in_view(overview, fish))
+    (overview, lake) = (shift_camera(size, shift), lake_camera(size, shift))
+    expect whole_shift(shift).all(fish => is_fish_in_view(lake, fish))
     for dive in shift.dives {
       fish = featured_fish(dive) else panic("the lake has fish in it")
       close_up = close_up_camera(size, dive)
-      for camera in [overview, close_up] {
+      for camera in [lake, overview, close_up] {
         expect is_fish_in_view(camera, fish) and is_in_view(camera, dive.end, 0.2)
       }
 

@@ -2,6 +2,7 @@
 import browser
 import widgets/dialog
 import widgets/tabs
+import ../draw/camera { Camera }
 import ../draw/pen { Pen, size_of }
 import ../draw/side_view
 import ../game
@@ -10,11 +11,27 @@ import ../rules/dive { Dive }
 import ../rules/ledger { Entry }
 import ../rules/shift { Shift }
 import ../rules/species { kilograms }
+import ../rules/vector { Vector }
 
-type Subject = dive(index: Int) | all
+type Subject = dive(index: Int) | shift | lake
 
 fn subjects(shift: Shift) -> List<Subject> {
-  List.filled_by(shift.dives.size, index => Subject.dive(index)) + [Subject.all]
+  if shift.dives.is_empty() { return [:lake] }
+  List.filled_by(shift.dives.size, index => Subject.dive(index)) + [Subject.shift, Subject.lake]
+}
+
+table title(subject: Subject) -> Text {
+  :dive(index) => "Dive {index + 1}"
+  :shift       => "Whole shift"
+  :lake        => "Whole lake"
+}
+
+fn camera_for(subject: Subject, size: Vector, shift: Shift) -> Camera {
+  match subject {
+    :dive(index) => side_view.close_up_camera(size, shift.dives[index])
+    :shift => side_view.shift_camera(size, shift)
+    :lake => side_view.lake_camera(size, shift)
+  }
 }
 
 fn describe(entry: Entry) -> Text { "a {kilograms(entry.fish.grams)} {entry.fish.species.name}" }
@@ -34,7 +51,7 @@ fn summary(shift: Shift) -> Text {
 }
 
 pub view Changeover(shift: Shift) {
-  var subject: Subject = if shift.dives.is_empty() { :all } else { :dive(shift.dives.size - 1) }
+  var subject: Subject = if shift.dives.is_empty() { :lake } else { :dive(shift.dives.size - 1) }
 
   <dialog.AlertDialog class="report" aria-label="Changeover" on.close={game.leave_nest()}>
     <hgroup>
@@ -49,9 +66,7 @@ pub view Changeover(shift: Shift) {
       selected={@subject}
       on.select={@subject = value}
     >
-      view label(item) {
-        if item is :dive(index) { "Dive {index + 1}" } else { "Whole shift" }
-      }
+      view label(item) { {title(item)} }
     </tabs.Tabs>
     <tabs.Panel id="dives" class="study">
       <canvas
@@ -79,12 +94,10 @@ fn paint(canvas: HTMLCanvasElement, shift: Shift, subject: Subject) {
   opened = await Window.next_frame()
   var revealed = 0.0
   loop {
+    pen = Pen.on(canvas, camera_for(subject, size_of(canvas), shift)) else return
     if subject is :dive(index) {
-      pen = Pen.on(canvas, side_view.close_up_camera(size_of(canvas), shift.dives[index]))
-        else return
       side_view.draw_close_up(pen, shift.dives[index], revealed)
     } else {
-      pen = Pen.on(canvas, side_view.overview_camera(size_of(canvas), shift)) else return
       side_view.draw_overview(pen, shift)
     }
 
