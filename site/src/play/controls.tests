@@ -1,5 +1,5 @@
 import ../rules/nest { Nest }
-import ../rules/pilot { wait_until }
+import ../rules/pilot { fly_to, wait_until }
 
 // A meter is 100 pixels, and the top left corner is at (0, 7).
 const lens = Camera { size: xy(1000.0, 1000.0), center: xy(5.0, 2.0), scale: 100.0 }
@@ -66,4 +66,17 @@ test "a finger aims above itself, and a stray second finger changes nothing" {
   _ = controls.apply(edit shift, 0.1, lens)
   controls.release_pointer(edit shift, stray, lens)
   expect shift.bird.motion == :hovering and shift.mark.distance_to(xy(5.0, -1.06)) < 1e-9
+}
+
+// Holds a finger 8 pixels from the bottom of the screen, under the bird.
+fn deepest_mark_by_finger(size: Vector) -> F64 {
+  var shift = new_shift(), controls = Controls()
+  fly_to(edit shift, xy(20.0, 4.0))
+  finger = Pointer { pixel: xy(size.x / 2.0, size.y - 8.0), is_finger: true }
+  controls.press_pointer(edit shift, finger, Camera.over_lake(size, 20.0))
+  shift.mark.y
+}
+
+test "on a phone on its side, a finger can put the mark on a pike that's 2.3 m deep" {
+  expect deepest_mark_by_finger(xy(740.0, 300.0)) <= -2.3
 }
