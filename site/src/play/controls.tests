@@ -1,5 +1,6 @@
 import ../rules/nest { Nest }
 import ../rules/pilot { fly_to, wait_until }
+import ../rules/species { Species }
 
 // A meter is 100 pixels, and the top left corner is at (0, 7).
 const lens = Camera { size: xy(1000.0, 1000.0), center: xy(5.0, 2.0), scale: 100.0 }
@@ -79,4 +80,14 @@ fn deepest_mark_by_finger(size: Vector) -> F64 {
 
 test "on a phone on its side, a finger can put the mark on a pike that's 2.3 m deep" {
   expect deepest_mark_by_finger(xy(740.0, 300.0)) <= -2.3
+}
+
+type Pixels = Int where 240 <= it <= 2400
+
+test "on any screen, a finger can put the mark as deep as any fish lives" (
+  width: Pixels,
+  height: Pixels,
+  species: Species,
+) {
+  expect deepest_mark_by_finger(xy(F64(width), F64(height))) <= -species.deepest
 }
