@@ -22,8 +22,9 @@ data Hold { pointer: Pointer, is_aiming: Bool }
 
 pub type Controls { keys: Set<Key> = Set(), hold: Hold? = none, is_key_aiming: Bool = false }
 
-// The mark rides this many pixels above a finger, which would otherwise hide it.
-const finger_clearance = 44.0
+// The mark rides this many pixels above a finger, which would otherwise hide it. A short screen has
+// less room than that below the deepest fish.
+fn finger_clearance(camera: Camera) -> F64 { min(44.0, camera.size.y / 16.0) }
 
 pub fn Controls.new() -> Controls { Controls {} }
 
@@ -108,7 +109,7 @@ fn Controls.aim_by_keys(self, edit shift: Shift, seconds: F64) {
 
 fn Controls.aim_by_pointer(self, edit shift: Shift, camera: Camera) {
   if @hold is some(hold) and hold.is_aiming {
-    lift = if hold.pointer.is_finger { finger_clearance } else { 0.0 }
+    lift = if hold.pointer.is_finger { finger_clearance(camera) } else { 0.0 }
     shift.aim(camera.to_world(hold.pointer.pixel - xy(0.0, lift)))
   }
 }
