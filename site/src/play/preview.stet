@@ -27,3 +27,14 @@ test "the preview can be left running" {
   for _ in 0..3000 { drift(edit shift, 0.125) }
   expect not shift.is_over and shift.nest.is_covered()
 }
+
+test "the trout in the preview turns at the shore, and swims out again" {
+  var shift = new_preview(), farthest = 0.0
+  for _ in 0..160 { drift(edit shift, 0.125) }
+  for _ in 0..160 {
+    drift(edit shift, 0.125)
+    farthest = max(farthest, shift.lake.fish[0].position.x)
+  }
+
+  expect farthest > 8.0
+}
