@@ -36,3 +36,22 @@ test "a fish bolts from the splash that reached it, and not from one that didn't
   swim(edit fish, 100)
   expect fish.fright?.cause == Cause.splash and fish.position.x > 21.0
 }
+
+// This is in decimeters, and covers everywhere that a fish can be.
+type Along = Int where 55 <= it <= 365
+
+test "wherever its home is, a fish that's left alone goes on swimming to and fro" (
+  along: Along,
+  species: Species,
+) {
+  home = xy(F64(along) / 10.0, -species.deepest)
+  var fish = Fish { species, grams: species.lightest, home, position: home }, turns = 0
+  for _ in 0..1200 {
+    before = fish.heading
+    fish.advance(0.1, Shadow {}, [])
+    if fish.heading != before { turns += 1 }
+  }
+
+  // Even a pike gets from one end of its patrol to the other in 25 s.
+  expect turns >= 4
+}
