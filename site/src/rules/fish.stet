@@ -76,8 +76,8 @@ fn Fish.flee(edit self, seconds: F64, fright: Fright) {
 }
 
 fn Fish.patrol(edit self, seconds: F64) {
-  if @position.x > @home.x + patrol_range { @heading = -1.0 }
-  if @position.x < @home.x - patrol_range { @heading = 1.0 }
+  if @position.x >= min(@home.x + patrol_range, lake_length - shore_margin) { @heading = -1.0 }
+  if @position.x <= max(@home.x - patrol_range, shore_margin) { @heading = 1.0 }
   @facing = (@facing + @heading * 3.0 * seconds).clamp(-1.0, 1.0)
   @position.x += @facing * @species.pace * seconds
   @position.y += (@home.y - @position.y).clamp(-0.2, 0.2) * seconds
