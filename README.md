@@ -91,9 +91,11 @@ A dive that's cut short by the loss of the last egg is shown as far as it got.
   the rest of a dive's own tab, and the framing. That's tried on generated shifts, at the sizes of a
   desktop and a phone.
 
-It's also proved that no egg chills while the mate is sitting, that a shift ends only at the nest or
-with the last egg, and that gliding clear of the water costs no grip. The flight, the controls and the
-verdicts on dives are only tested. Of the sound, tests cover only when some of it is played.
+It's also proved that no move costs an egg while the mate is sitting, that a shift ends only at the
+nest or with the last egg, that gliding clear of the water costs no grip, and that a strike in a
+plunge catches a fish exactly when its true place is within reach of the talons. How far they reach,
+the flight, the controls and the verdicts on dives are only tested. Of the sound, tests cover only
+when some of it is played.
 
 ## The code
 

@@ -25,7 +25,13 @@ pub fn Day.entries(self) -> List<Entry> {
   @earlier.flat_map(shift => shift.lake.ledger.entries) + @shift.lake.ledger.entries
 }
 
-pub fn Day.grams(self) -> Int { delivered_grams(@entries()) }
+pub fn Day.grams(self) -> Int {
+  // Every fish that was delivered counts, in whichever shift, and no other fish does.
+  claim result
+    == @entries().filter(entry => entry.fate == :delivered).sum(entry => Int(entry.fish.grams))
+
+  delivered_grams(@entries())
+}
 
 // There's no next hour after dusk, or once there are no eggs left to sit on.
 pub fn Day.next_hour(self) -> Hour? {

@@ -35,6 +35,17 @@ test "a strike catches at the true place, and is told how it missed anywhere els
   expect (shift.lake.ledger.held is not none) == (verdict == :caught)
 }
 
+test "a strike that comes too early misses, even with the mark right on the fish" {
+  var shift = over_trout(:dawn, 11.0)
+  shift.aim(true_place(shift))
+  shift.fold()
+  wait_until(edit shift, now => now.bird.position.y < 1.0)
+  shift.swing_feet()
+  wait_until(edit shift, now => now.bird.position.y < -1.0)
+  shift.strike()
+  expect verdicts(shift) == [:above] and shift.lake.ledger.held is none
+}
+
 test "at noon the shadow gives away a dive from overhead, but not a slanting one" {
   var overhead = over_trout(:noon, 11.0), slanting = over_trout(:noon, 7.0)
   dive_at(edit overhead, true_place(overhead))

@@ -54,6 +54,11 @@ pub type Shift {
       entry.fate == :dropped or is_at_nest(@bird)
     }
   }
+  // No move costs an egg while the mate is sitting, or changes how long it can sit.
+  claim every pub method {
+    identical(@nest.patience, old @nest.patience)
+      and if @nest.waited < @nest.patience { @nest.eggs == old @nest.eggs }
+  }
   // No press of the player's makes a splash or frightens a fish. Only time passing does.
   claim every pub method except [advance] {
     identical(@lake.splashes, old @lake.splashes)
@@ -125,6 +130,9 @@ pub fn Shift.advance(edit self, seconds: F64, steer: Vector) {
       @lake.ledger.held == fish
     }
   }
+
+  // Gliding clear of the water costs no grip.
+  claim if steer == Vector {} and @bird.position.y >= 0.15 { identical(@grip.hold, old @grip.hold) }
 
   // A shift ends at the nest or with the last egg, and not otherwise.
   claim if not old @is_over { @is_over == (is_at_nest(@bird) or @nest.eggs == 0) }
@@ -212,6 +220,16 @@ pub fn Shift.swing_feet(edit self) {
 }
 
 pub fn Shift.strike(edit self) {
+  // A strike catches a fish exactly when one is really at the talons, wherever the mark is.
+  spec talons = old @bird.position
+  claim if old @lake.ledger.held is none {
+    match @lake.ledger.held {
+      some(caught) => (old @lake.fish)[caught.id].is_in_grasp(talons)
+      none =>
+        old @bird.motion != :plunging or not (old @lake.fish).any(fish => fish.is_in_grasp(talons))
+    }
+  }
+
   if @bird.motion != :plunging or @is_over { return }
   caught = @lake.snatch(@bird.position)
   @grip = Grip {}
@@ -275,6 +293,8 @@ fn Shift.haul(edit self, seconds: F64, is_beating: Bool) {
   } else {
     @lake.ledger == old @lake.ledger
   }
+
+  claim if not is_beating and @bird.position.y >= 0.15 { identical(@grip.hold, old @grip.hold) }
 
   if @lake.ledger.held is none or @bird.motion != :flying { return }
   @grip.advance(seconds, @load(), is_beating, @bird.position.y < dragging_height)
