@@ -52,8 +52,9 @@ rule relies on a check at run time.
   painted are those same waves. An eye that's under water sees the true place.
 - Only tested: that this function is right. It's compared with answers worked out by hand, and with
   Fermat's principle over generated waves. A fish is deeper than it looks, and in calm water it's
-  displaced less as the bird nears overhead. Where the eye is on the bird is only tested too, and so
-  is that foam hides the fish during a plunge, and clears at the strike.
+  displaced less as the bird nears overhead. In waves, it's displaced less from overhead than from
+  45° or more. Where the eye is on the bird is only tested too, and so is that foam hides the fish
+  during a plunge, and clears after a deep strike. It hides them whenever the eye is at the surface.
 
 **Fish flee only from a shadow or splash that reaches them.**
 - Proved: fish start calm, and as a shift moves on, a calm fish takes flight exactly when this bird's

@@ -74,6 +74,22 @@ test "through any waves, a fish is deeper than it looks" (
   expect apparent(xy(meters(offset), meters(altitude)), surface, fish).y > fish.y + 0.1
 }
 
+test "through any waves, a fish is displaced less from overhead than from well to the side" (
+  altitude: Altitude,
+  depth: Depth,
+  offset: Offset,
+  wind: Percent,
+  tenths: u8,
+) {
+  surface = Surface { wind: F64(wind) / 100.0, seconds: F64(tenths) / 10.0 }
+  (overhead, fish) = (xy(0.0, meters(altitude)), xy(0.0, -meters(depth)))
+
+  // From here, the line to the fish is at least 45° off the vertical.
+  aside = overhead + xy(meters(altitude + depth + offset.abs()).copysign(F64(offset)), 0.0)
+  expect apparent(overhead, surface, fish).distance_to(fish)
+    < apparent(aside, surface, fish).distance_to(fish)
+}
+
 test "a passing wave moves the image of a fish that keeps still" {
   (eye, fish) = (xy(0.0, 4.0), xy(1.0, -2.0))
   before = apparent(eye, Surface { wind: 1.0 }, fish)
