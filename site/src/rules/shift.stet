@@ -201,6 +201,9 @@ pub fn Shift.fold(edit self) {
       and identical(launch.eye, old @bird.eye())
       and identical(launch.surface, @surface())
       and identical((launch.from, launch.mark), (@bird.position, @mark))
+      and identical(@dives, old @dives)
+  } else {
+    identical(self, old self)
   }
 
   if @bird.motion != :hovering or @is_over { return }
