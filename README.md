@@ -11,6 +11,19 @@ It's written in Stet, whose pages are experimental. It has been tried only in Ch
     stet prove
     stet test           # the page tests need Chromium
 
+## Questions for the owner
+
+The spec leaves these open.
+
+- Should a bird that's under water shade the fish above it? It casts its shadow from the surface
+  down, so a shallow fish can flee from it. That's painted, and in trials of deep dives it was about
+  one fright by shadow in twenty. The shadow could start at the bird's own depth.
+- Should a day that's under way survive a reload? It's lost, with up to a few minutes of play. It
+  could be saved at each changeover.
+- Should the wide side views draw each fish just once? A fish is drawn for each dive that was after
+  it or nearest to it, so many dives at one fish look like a shoal. Only its latest place could be
+  drawn, but an earlier dive would then point at empty water.
+
 ## How to play
 
 | | Mouse or finger | Keyboard |
@@ -23,9 +36,9 @@ It's written in Stet, whose pages are experimental. It has been tried only in Ch
 | Break off a hover | Let go in the sky | X |
 | Drop a fish | Drop it | X |
 
-Escape pauses and M mutes. At a changeover, Enter goes on, and Space doesn't. A switch times the feet and the strike for you. An address such as
-`/?lake=7` always stocks the lake in the same way. The browser keeps your settings and your best
-day, but not a day that's under way.
+Escape pauses, M mutes, and Enter goes on from a changeover. A switch times the feet and the strike
+for you. An address such as `/?lake=7` always stocks the lake in the same way. The browser keeps your
+settings and your best day, but not a day that's under way.
 
 - From overhead the view lies least, but at noon that's where your shadow falls.
 - The feet are a brake, so the earlier you swing them, the shallower you can plunge.
@@ -64,8 +77,8 @@ rule relies on a check at run time.
   down, with the range that's given above. It spreads from there at a steady speed, and never past
   that range. The shadow and the rings that are painted are the shift's own.
 - Only tested: where a bird's shadow falls, what counts as reaching a fish, how a fish then swims,
-  that a dive or a dropped fish splashes just once and at the surface, and that the painted shapes end where their reach
-  does.
+  that a dive or a dropped fish splashes just once and at the surface, and that the painted shapes
+  end where their reach does.
 
 **Each caught fish is recorded once, as delivered or dropped.**
 - Proved: each fish that's taken from the lake is either in the talons or in the record, just once,
@@ -82,15 +95,15 @@ rule relies on a check at run time.
 **Every changeover shows a side view of the dives, and where the fish really were.** A dive's own tab
 shows the fish that it was after, or else the nearest one, as it was when the bird folded. "Whole
 shift" frames all of the dives with those fish. "Whole lake" widens that to take in the other fish, as
-they were at the last dive, or at the end if there was none.
-A dive that's cut short by the loss of the last egg is shown as far as it got.
+they were at the last dive, or at the end if there was none. A dive that's cut short by the loss of
+the last egg is shown as far as it got.
 - Proved: every dive that's begun is recorded once, by the time that its shift is over.
 - Proved: a dive's record has the bird's eye and the fish's true places at the fold, and its own
   fish's true place at the end. Both wide views paint every recorded dive, and every fish at a true
   place. A dive that was after a fish marks "Swam to here", where that fish was when it ended.
-- Only tested: that each changeover opens the side view, which fish a dive was after or nearest to,
-  the rest of a dive's own tab, and the framing. That's tried on generated shifts, at the sizes of a
-  desktop and a phone.
+- Only tested: that each changeover opens with its side view on the screen, and that no flying key
+  closes it. So is which fish a dive was after or nearest to, the rest of a dive's own tab, and the
+  framing. That's tried on generated shifts, at the sizes of a desktop and a phone.
 
 It's also proved that no move costs an egg while the mate is sitting, that a shift ends only at the
 nest or with the last egg, that gliding clear of the water costs no grip, and that a strike in a
