@@ -2,7 +2,7 @@ import test_tabs { BrowserTab, TestColor, css, role, wait }
 import ./player { call, color_at, dive_by_hand, hold_at, open_lake, wait_for_call }
 import ./rules/day { Day }
 import ./rules/pilot { wait_until }
-import ./rules/vector { xy }
+import ./rules/vector { Vector, xy }
 
 with test_tabs
 
@@ -30,6 +30,23 @@ test "the shadow is painted where it falls, on the far side of the bird from the
 
   expect shaded == [1.9, 2.7]
   expect color_at(tab, xy(11.2, 4.7)) == TestColor { r: 0xff, g: 0xf2, b: 0xcf, a: 255 }
+}
+
+// How much darker the water is at `place` than it is in the open, at the same depth.
+fn shade_at(tab: BrowserTab, place: Vector) -> Int {
+  color_at(tab, xy(7.45, place.y)).g - color_at(tab, place).g
+}
+
+// The talons are at about (6.05, -2.05), and the dawn's light runs down to the left. A shadow that
+// started at the surface above them would cover the first of these places, and miss the second.
+test "the shade of a bird that's under water is painted below it, and not above it" {
+  set_time_limit(120s)
+  tab = open_lake(is_assisted: true)
+  hold_at(tab, xy(6.0, -1.8))
+  tab.pointer_up()
+  wait_for_call(tab, "Empty water")
+  expect shade_at(tab, xy(4.7, -1.7)).abs() <= 3
+  expect shade_at(tab, xy(5.9, -2.4)) >= 7
 }
 
 // An eye that's under water would see the two nearest perch at their true places, just here.

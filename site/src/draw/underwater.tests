@@ -12,6 +12,11 @@ test "at every hour, the painted shadow ends just where it stops frightening fis
   expect not shadow.reaches(xy(shadow.middle_at(shadow.depth), -shadow.depth - 0.01))
 }
 
+test "no shade is painted between the surface and a bird that's under water" {
+  outline = outline_of(Shadow.cast_by(xy(10.0, -2.0), Hour.noon.sun_slant))
+  expect outline.map(corner => corner.y).max() == -2.0
+}
+
 test "a painted ring is just as far out as its splash has reached" {
   splash = Splash { center: xy(20.0, 0.0), range: 6.0, radius: each(0.5, 5.0) }
   expect ring_of(splash).map(point => point.y).min() == -splash.radius

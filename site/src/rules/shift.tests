@@ -1,4 +1,4 @@
-import ./frights { Splash }
+import ./frights { Cause, Splash }
 import ./pilot { catch_fish, fish_at, fly_home, wait_until }
 
 fn fly(edit shift: Shift, seconds: F64, steer: Vector = Vector {}) {
@@ -225,4 +225,27 @@ test "a dropped fish splashes once, at the surface, if it was ever out of the wa
 
   expect splashes.all(splash => splash.center.y.is_near(0.0, 0.12))
   expect splashes.size == if is_out { 1 } else { 0 }
+}
+
+// What each of these calm fish flees from, a moment after the bird is put at `place`.
+fn frights_from(hour: Hour, place: Vector, fish: [Fish]) -> List<Cause?> {
+  var shift = Shift(hour, Nest {}, fish)
+  shift.bird = Osprey { position: place, motion: if place.y < 0.0 { :surfacing } else { :flying } }
+  shift.advance(0.01, Vector {})
+  shift.lake.fish.map(one => one.fright?.cause)
+}
+
+test "a bird that's under water shades the fish below it, and not the fish above it" {
+  expect frights_from(:noon, xy(10.0, -2.0), [fish_at(:perch, 10.0, 0.9)]) == [none]
+  expect frights_from(:noon, xy(10.0, -1.0), [fish_at(:pike, 10.0, 2.2)]) == [Cause.shadow]
+}
+
+test "at dusk, the shadow of a bird that's under water starts at the bird" {
+  pike = [fish_at(:pike, 10.2, 2.25), fish_at(:pike, 11.8, 2.25)]
+  expect frights_from(:dusk, xy(10.0, -2.0), pike) == [Cause.shadow, none]
+}
+
+test "from 3 m up, the shadow reaches a perch but not a pike" {
+  fish = [fish_at(:perch, 10.0, 1.0), fish_at(:pike, 10.0, 2.0)]
+  expect frights_from(:noon, xy(10.0, 3.0), fish) == [Cause.shadow, none]
 }
