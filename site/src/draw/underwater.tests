@@ -17,6 +17,28 @@ test "no shade is painted between the surface and a bird that's under water" {
   expect outline.map(corner => corner.y).max() == -2.0
 }
 
+// These are in centimeters, and cover every height at which the bird is shading the water.
+type Height = Int where -270 <= it <= 510
+
+test "wherever the bird is, the shade that's painted is the shade that frightens" (
+  hour: Hour,
+  height: Height,
+) {
+  bird = xy(20.0, F64(height) / 100.0)
+  shadow = Shadow.cast_by(bird, hour.sun_slant)
+  outline = outline_of(shadow)
+  middle = outline[0].toward(outline[outline.size / 2], 0.5)
+  for corner in outline {
+    expect shadow.reaches(middle.toward(corner, 0.99))
+    expect not shadow.reaches(middle.toward(corner, 1.01))
+  }
+
+  // Above a bird in the air, there's water as high as the crests of the waves.
+  top = outline[0].toward(outline[outline.size - 1], 0.5)
+  expect if bird.y < 0.0 { top.distance_to(bird) < 1e-9 } else { top.y == 0.1 }
+  expect not shadow.reaches(top + xy(0.0, 0.01))
+}
+
 test "a painted ring is just as far out as its splash has reached" {
   splash = Splash { center: xy(20.0, 0.0), range: 6.0, radius: each(0.5, 5.0) }
   expect ring_of(splash).map(point => point.y).min() == -splash.radius

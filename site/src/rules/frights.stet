@@ -16,6 +16,9 @@ const shadowless_altitude = 5.2
 // `sun_slant` is how far sunlight moves along the lake for each meter that it falls through the
 // air. Water bends sunlight too, so the band is steeper than that.
 pub fn Shadow.cast_by(bird: Vector, sun_slant: F64) -> Shadow {
+  // It reaches nothing in the water that's above the bird.
+  claim every place: Vector { if bird.y < place.y <= 0.0 { not result.reaches(place) } }
+
   altitude = max(bird.y, 0.0)
   angle_in_water = (sun_slant.atan().sin() / refractive_index).asin()
   Shadow {

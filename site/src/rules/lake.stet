@@ -1,7 +1,7 @@
 // The fish in the lake, and those that have been taken out of it. Other files can change a Lake
 // only through the methods here, so the claims on these cover the whole game.
 import ./fish { Fish }
-import ./frights { Shadow, Splash, is_reached, splash_speed, spread }
+import ./frights { Cause, Shadow, Splash, is_reached, splash_speed, spread }
 import ./ledger { Catch, Entry, Fate, Ledger }
 import ./vector { Vector }
 
@@ -32,6 +32,13 @@ pub fn Lake.advance(edit self, seconds: F64, shadow: Shadow) {
   claim every id, before in old @fish {
     if not before.is_fleeing() {
       @fish[id].is_fleeing() == is_reached(before.position, shadow, old @splashes)
+    }
+  }
+
+  // A fish is said to flee from the shadow only if that has reached it.
+  claim every id, before in old @fish {
+    if not before.is_fleeing() and @fish[id].fright?.cause == Cause.shadow {
+      shadow.reaches(before.position)
     }
   }
 

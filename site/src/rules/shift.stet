@@ -1,7 +1,7 @@
 // One turn at fishing, from leaving the nest to the changeover.
 import ./dive { Dive, Finish, Launch, reachable_mark }
 import ./fish { Fish }
-import ./frights { Shadow, is_reached, spread }
+import ./frights { Cause, Shadow, is_reached, spread }
 import ./grip { Grip, Struggle }
 import ./hours { Hour }
 import ./lake { Lake }
@@ -105,6 +105,13 @@ pub fn Shift.advance(edit self, seconds: F64, steer: Vector) {
     if not before.is_fleeing() {
       @lake.fish[id].is_fleeing()
         == (not old @is_over and is_reached(before.position, shadow, old @lake.splashes))
+    }
+  }
+
+  // No fish in the water ever flees from the shadow of a bird that's beneath it.
+  claim every id, before in old @lake.fish {
+    if not before.is_fleeing() and old @bird.position.y < before.position.y <= 0.0 {
+      @lake.fish[id].fright?.cause != Cause.shadow
     }
   }
 
