@@ -15,11 +15,6 @@ It's written in Stet, whose pages are experimental. It has been tried only in Ch
 
 The spec leaves these open.
 
-- Should a bird that's under water shade the fish above it? It casts its shadow from the surface
-  down, so a shallow fish can flee from it. That's painted, and in trials of deep dives it was about
-  one fright by shadow in twenty. The shadow could start at the bird's own depth.
-- Should a day that's under way survive a reload? It's lost, with up to a few minutes of play. It
-  could be saved at each changeover.
 - Should the wide side views draw each fish just once? A fish is drawn for each dive that was after
   it or nearest to it, so many dives at one fish look like a shoal. Only its latest place could be
   drawn, but an earlier dive would then point at empty water.
@@ -41,6 +36,11 @@ for you. An address such as `/?lake=7` always stocks the lake in the same way. T
 settings and your best day, but not a day that's under way.
 
 - From overhead the view lies least, but at noon that's where your shadow falls.
+- Under water your shadow starts at your talons, and runs down at the slant of the sunlight, to 2.8 m
+  below the surface. It reaches nothing that's shallower. You're under water once your talons are
+  below the level of still water, whatever the waves are doing.
+- So talons that come down on a fish shade it at any hour, and it bolts 0.2 s later. If they haven't
+  closed by then, the verdict is "It bolted", even if you never strike.
 - The feet are a brake, so the earlier you swing them, the shallower you can plunge.
 - Foam hides the fish as your head goes under, so you strike at your mark from memory.
 - Beating while a fish thrashes loosens your grip, and gliding costs height. A dropped fish is gone.
@@ -73,12 +73,14 @@ rule relies on a check at run time.
 - Proved: fish start calm, and as a shift moves on, a calm fish takes flight exactly when this bird's
   shadow or a splash reaches its true place. No press of the player's frightens a fish or makes a
   splash by itself.
+- Proved: a shadow reaches nothing in the water that's above the bird, so no fish there takes flight
+  from it.
 - Proved: a splash starts only where a dive's talons meet the water or where a dropped fish comes
   down, with the range that's given above. It spreads from there at a steady speed, and never past
   that range. The shadow and the rings that are painted are the shift's own.
-- Only tested: where a bird's shadow falls, what counts as reaching a fish, how a fish then swims,
-  that a dive or a dropped fish splashes just once and at the surface, and that the painted shapes
-  end where their reach does.
+- Only tested: where else a bird's shadow falls, what counts as reaching a fish, how a fish then
+  swims, that a dive or a dropped fish splashes just once and at the surface, and that the painted
+  shapes start and end where their reach does. They're seen through the surface, as the fish are.
 
 **Each caught fish is recorded once, as delivered or dropped.**
 - Proved: each fish that's taken from the lake is either in the talons or in the record, just once,

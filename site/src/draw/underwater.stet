@@ -88,7 +88,8 @@ fn draw_glimpse(pen: Pen, glimpse: Glimpse, seconds: F64) {
 
 // Down the left edge of the shadow, and back up the right, in true places.
 fn outline_of(shadow: Shadow) -> List<Vector> {
-  depths = [-0.1, shadow.depth / 3.0, shadow.depth * 2.0 / 3.0, shadow.depth]
+  third = (shadow.depth - shadow.top) / 3.0
+  depths = [shadow.top, shadow.top + third, shadow.depth - third, shadow.depth]
   middle = depths.map(depth => xy(shadow.middle_at(depth), -depth))
   half = xy(shadow_half_width, 0.0)
   middle.map(point => point - half) + middle.reversed().map(point => point + half)

@@ -60,16 +60,21 @@ test "feet that come forward too early stop the plunge short, and too late is a 
   expect verdicts(early) == [:fell_short] and verdicts(late) == [:belly_flop]
 }
 
+// Talons that pass right by the trout bring their shadow with them.
 test "talons can't close in the air, and catch nothing if they never close" {
+  (error, verdict, cause) = each(
+    (xy(-1.0, 0.0), Verdict.no_strike, Cause.splash),
+    (xy(0.0, 0.0), Verdict.spooked(:shadow), Cause.shadow),
+  )
   var shift = over_trout(:dawn, 11.0)
-  shift.aim(true_place(shift))
+  shift.aim(true_place(shift) + error)
   shift.fold()
   wait_until(edit shift, now => now.bird.position.y < 1.0)
   shift.swing_feet()
   shift.strike()
   wait_until(edit shift, now => now.bird.motion == :flying)
-  expect verdicts(shift) == [:no_strike]
-  expect shift.lake.fish[0].fright?.cause == Cause.splash
+  expect verdicts(shift) == [verdict] and shift.lake.ledger.held is none
+  expect shift.lake.fish[0].fright?.cause == cause
 }
 
 test "a mark is kept in the water, and within the bird's slant" {
