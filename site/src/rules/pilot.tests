@@ -50,6 +50,12 @@ pub fn catch_fish(edit shift: Shift, id: Int) {
   dive_at(edit shift, fish.position + xy(fish.facing * fish.species.pace, 0.0))
 }
 
+// Strikes just under the surface, well above the fish.
+pub fn miss_fish(edit shift: Shift, id: Int) {
+  for _ in 0..2 { fly_to(edit shift, xy(shift.lake.fish[id].position.x - 2.0, 5.2)) }
+  dive_at(edit shift, xy(shift.lake.fish[id].position.x, -0.4))
+}
+
 // A careful pilot glides whenever the fish thrashes.
 pub fn fly_home(edit shift: Shift, is_careful: Bool = true) {
   while not shift.is_over {

@@ -1,5 +1,6 @@
+import ./day { Day }
 import ./nest { Nest }
-import ./pilot { catch_fish, dive_at, fish_at, fly_home, fly_to }
+import ./pilot { catch_fish, dive_at, fish_at, fly_home, fly_to, miss_fish }
 import ./species { Species }
 import ./vector { xy }
 
@@ -29,4 +30,37 @@ test "a fish that has been caught is shown where it was dived at, and never swim
   expect shift.dives.map(dive => dive.verdict) == [:caught, :no_fish]
   expect kinds(whole_shift(shift)) == [:perch, :trout, :pike]
   expect whole_shift(shift)[0] == shift.dives[0].launch.fish[1]
+}
+
+pub fn four_misses_at_one_perch() -> Shift {
+  var shift = Shift(:dawn, Nest {}, [fish_at(:perch, 14.0, 1.0)])
+  for _ in 0..4 { miss_fish(edit shift, 0) }
+  fly_home(edit shift)
+  expect shift.dives.map(dive => dive.quarry?.id) == [0, 0, 0, 0]
+  expect shift.lake.ledger.entries.is_empty()
+  shift
+}
+
+test "a perch that's dived at four times is shown once, where it was at the fourth fold" {
+  shift = four_misses_at_one_perch()
+  expect whole_shift(shift) == [shift.dives[3].launch.fish[0]]
+}
+
+// Fish 3 is a perch, and fish 6 is a trout.
+fn perch_caught_at_second_try() -> Shift {
+  var shift = Day(7).shift
+  miss_fish(edit shift, 3)
+  miss_fish(edit shift, 6)
+  catch_fish(edit shift, 3)
+  fly_home(edit shift)
+  expect shift.dives.map(dive => dive.quarry?.id) == [3, 6, 3]
+  expect shift.lake.ledger.entries.map(entry => (entry.fish.id, entry.fate)) == [(3, :delivered)]
+  shift
+}
+
+test "a full lake is shown with its 11 fish, though one was missed and then caught" {
+  shift = perch_caught_at_second_try()
+  expect whole_shift(shift).size == 11
+  expect whole_shift(shift).has(shift.dives[2].launch.fish[3])
+  expect whole_shift(shift).has(shift.dives[1].launch.fish[6])
 }
