@@ -64,7 +64,8 @@ pub fn draw_close_up(pen: Pen, dive: Dive, revealed: F64) {
   draw_section(pen, dive.launch.surface)
   if dive.quarry is some(quarry) {
     place = quarry.image.toward(quarry.at_launch.position, revealed)
-    draw_sighting(pen, dive.launch, quarry, place)
+    draw_image(pen, quarry)
+    draw_ray(pen, dive.launch, quarry, place)
     draw_fish_at(pen, quarry.at_launch, place)
     pen.faded(revealed, () => annotate(pen, dive, quarry))
   } else if featured_fish(dive) is some(fish) {
@@ -84,6 +85,9 @@ pub fn draw_overview(pen: Pen, shift: Shift) {
     }
   }
 
+  // Apart from pale images, it paints just as many fish as the lake had.
+  claim draw_fish.calls.size == shift.lake.fish.size + draw_image.calls.size
+
   claim every dive in shift.dives {
     any draw_path(_, drawn, _) returned _ { identical(drawn, dive) }
   }
@@ -91,7 +95,8 @@ pub fn draw_overview(pen: Pen, shift: Shift) {
   draw_section(pen, Surface {})
   for dive in shift.dives {
     if dive.quarry is some(quarry) {
-      draw_sighting(pen, dive.launch, quarry, quarry.at_launch.position)
+      draw_image(pen, quarry)
+      draw_ray(pen, dive.launch, quarry, quarry.at_launch.position)
     }
   }
 
@@ -141,11 +146,15 @@ fn draw_fish_at(pen: Pen, fish: Fish, place: Vector) {
   draw_fish(pen, fish.species, FishPose { place, facing: fish.heading })
 }
 
-// The image, and the light that came to the eye from `place`.
-fn draw_sighting(pen: Pen, launch: Launch, quarry: Quarry, place: Vector) {
+// The pale image, and the line that the light seemed to come along.
+fn draw_image(pen: Pen, quarry: Quarry) {
   pen.faded(0.35, () => draw_fish_at(pen, quarry.at_launch, quarry.image))
-  pen.line([launch.eye, quarry.crossing, place], pen.pixels(1.5), amber)
   pen.dashed([quarry.crossing, quarry.image], pen.pixels(1.5), amber)
+}
+
+// The light that came to the eye from `place`.
+fn draw_ray(pen: Pen, launch: Launch, quarry: Quarry, place: Vector) {
+  pen.line([launch.eye, quarry.crossing, place], pen.pixels(1.5), amber)
 }
 
 // The words go on the side of the fish that the dive leaves clear.

@@ -52,7 +52,10 @@ pub fn catch_fish(edit shift: Shift, id: Int) {
 
 // Strikes just under the surface, well above the fish.
 pub fn miss_fish(edit shift: Shift, id: Int) {
-  for _ in 0..2 { fly_to(edit shift, xy(shift.lake.fish[id].position.x - 2.0, 5.2)) }
+  for _ in 0..2 {
+    fly_to(edit shift, xy(shift.lake.fish[id].position.x - 2.0, 5.2))
+  }
+
   dive_at(edit shift, xy(shift.lake.fish[id].position.x, -0.4))
 }
 

@@ -35,12 +35,18 @@ pub fn featured_fish(dive: Dive) -> Fish? {
 // Each dive's fish, and then the rest as they were at the last dive, or at the end if there was
 // none.
 pub fn whole_shift(shift: Shift) -> List<Fish> {
-  // No fish is left out, and none is shown anywhere but where it was.
+  // Each of the lake's fish is shown just once, and where it really was.
+  claim result.size == shift.lake.fish.size
+  claim every index, dive in shift.dives {
+    if featured_id(dive) is some(id) and not is_featured(shift.dives[index + 1..], id) {
+      identical(result[id], dive.launch.fish[id])
+    }
+  }
+
   claim if shift.dives.last() is some(last) {
     every id, fish in last.launch.fish {
-      has(result, fish)
-        or shift.dives.any(dive => id < dive.launch.fish.size and has(result, dive.launch.fish[id]))
-    } and every fish in result { shift.dives.any(dive => has(dive.launch.fish, fish)) }
+      is_featured(shift.dives, id) or identical(result[id], fish)
+    }
   } else {
     identical(result, shift.lake.fish)
   }
@@ -54,4 +60,4 @@ pub fn whole_shift(shift: Shift) -> List<Fish> {
   shown
 }
 
-spec fn has(school: [Fish], fish: Fish) -> Bool { school.any(one => identical(one, fish)) }
+spec fn is_featured(dives: [Dive], id: Int) -> Bool { dives.any(dive => featured_id(dive) == id) }

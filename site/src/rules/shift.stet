@@ -38,6 +38,9 @@ pub type Shift {
   // Every dive that's begun ends up in the record, once, however the shift ends.
   claim (@launch is not none) == @bird.is_diving() and if @is_over { @launch is none }
   claim every pub method except [fold] { dives_begun(self) == dives_begun(old self) }
+  // A dive's record has a place for each of the lake's fish, and for no other.
+  claim every dive in @dives { dive.launch.fish.size == @lake.fish.size }
+  claim if @launch is some(launch) { launch.fish.size == @lake.fish.size }
   // Nothing rewrites a dive, whether it's under way or finished.
   claim every pub method except [fold] { @launch is none or identical(@launch, old @launch) }
   claim every pub method {
