@@ -11,14 +11,6 @@ It's written in Stet, whose pages are experimental. It has been tried only in Ch
     stet prove
     stet test           # the page tests need Chromium
 
-## Questions for the owner
-
-The spec leaves these open.
-
-- Should the wide side views draw each fish just once? A fish is drawn for each dive that was after
-  it or nearest to it, so many dives at one fish look like a shoal. Only its latest place could be
-  drawn, but an earlier dive would then point at empty water.
-
 ## How to play
 
 | | Mouse or finger | Keyboard |
@@ -99,13 +91,21 @@ shows the fish that it was after, or else the nearest one, as it was when the bi
 shift" frames all of the dives with those fish. "Whole lake" widens that to take in the other fish, as
 they were at the last dive, or at the end if there was none. A dive that's cut short by the loss of
 the last egg is shown as far as it got.
+
+Those two wide views draw each fish once, where it was at the fold of the latest dive that was after
+it or nearest to it. Only that dive draws a pale image, with its dashed line, and it has none if it
+was into empty water. Each earlier dive keeps its ray of light, and leaves a hollow ring where the fish
+was at its fold. A dotted line joins a fish's rings to it, in order.
 - Proved: every dive that's begun is recorded once, by the time that its shift is over.
 - Proved: a dive's record has the bird's eye and the fish's true places at the fold, and its own
-  fish's true place at the end. Both wide views paint every recorded dive, and every fish at a true
-  place. A dive that was after a fish marks "Swam to here", where that fish was when it ended.
+  fish's true place at the end. A dive that was after a fish marks "Swam to here", where that fish was
+  when it ended.
+- Proved: both wide views paint every recorded dive, and each of the lake's fish at the place that's
+  given above. They paint no other fish but pale images. Where each dive's fish was at its fold, they
+  paint either that fish or a ring.
 - Only tested: that each changeover opens with its side view on the screen, and that no flying key
-  closes it. So is which fish a dive was after or nearest to, the rest of a dive's own tab, and the
-  framing. That's tried on generated shifts, at the sizes of a desktop and a phone.
+  closes it. So is which fish a dive was after or nearest to, which dives have pale images, the dotted
+  lines, the rest of a dive's own tab, and the framing, which takes in every ring. That's tried on generated shifts, at the sizes of a desktop and a phone.
 
 It's also proved that no move costs an egg while the mate is sitting, that a shift ends only at the
 nest or with the last egg, that gliding clear of the water costs no grip, and that a strike in a

@@ -134,6 +134,12 @@ pub fn Pen.dashed(self, through: [Vector], width: F64, color: Str) {
   @context.set_line_dash(List<F64>())
 }
 
+pub fn Pen.dotted(self, through: [Vector], width: F64, color: Str) {
+  @context.set_line_dash([0.0, width * 2.0])
+  @line(through, width, color)
+  @context.set_line_dash(List<F64>())
+}
+
 pub fn Pen.ring(self, center: Vector, radius: F64, width: F64, color: Str) {
   @context.begin_path()
   @context.arc(center.x, center.y, radius, 0, tau)

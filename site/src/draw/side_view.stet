@@ -4,7 +4,7 @@ import ../rules/dive { Dive, Launch, Quarry, along_dive }
 import ../rules/fish { Fish }
 import ../rules/osprey { Osprey }
 import ../rules/posture { Posture }
-import ../rules/recap { featured_fish, whole_shift }
+import ../rules/recap { Ring, featured_fish, imaged, rings, whole_shift }
 import ../rules/shift { Shift }
 import ../rules/vector { Vector, xy }
 import ../rules/water { Surface, bed_height, lake_length }
@@ -17,6 +17,7 @@ import ./underwater { water_outline }
 const ink = "#22333f"
 const rust = "#c2402a"
 const amber = "#94600a"
+const ring_pixels = 5.0
 
 // This is centered on the image, if there is one, and widens to take in the talons and the fish.
 pub fn close_up_camera(size: Vector, dive: Dive) -> Camera {
@@ -33,15 +34,15 @@ pub fn close_up_camera(size: Vector, dive: Dive) -> Camera {
   Camera.framing(size, xy(x, (top + bottom) / 2.0), xy(2.0 * half_width, top - bottom))
 }
 
-pub fn shift_camera(size: Vector, shift: Shift) -> Camera {
-  camera_around(size, shift.dives, shift.dives.filter_map(featured_fish))
-}
+pub fn shift_camera(size: Vector, shift: Shift) -> Camera { camera_around(size, shift.dives, []) }
 
 pub fn lake_camera(size: Vector, shift: Shift) -> Camera {
   camera_around(size, shift.dives, whole_shift(shift))
 }
 
-fn camera_around(size: Vector, dives: [Dive], fish: [Fish]) -> Camera {
+// Takes in the dives, the fish or ring of each, and `others`.
+fn camera_around(size: Vector, dives: [Dive], others: [Fish]) -> Camera {
+  fish = dives.filter_map(featured_fish) + others
   across =
     fish.map(one => one.position.x) + dives.flat_map(dive => [dive.launch.from.x, dive.end.x])
   (left, right) = ((across.min() else 0.0) - 2.5, (across.max() else lake_length) + 2.5)
@@ -85,17 +86,24 @@ pub fn draw_overview(pen: Pen, shift: Shift) {
     }
   }
 
-  // Apart from pale images, it paints just as many fish as the lake had.
-  claim draw_fish.calls.size == shift.lake.fish.size + draw_image.calls.size
-
   claim every dive in shift.dives {
     any draw_path(_, drawn, _) returned _ { identical(drawn, dive) }
   }
 
+  // Apart from pale images, it paints just as many fish as the lake had.
+  claim draw_fish.calls.size == shift.lake.fish.size + draw_image.calls.size
+  claim draw_image.calls.size == imaged(shift.dives).size
+
+  // It paints each of the rings, and no others.
+  claim draw_ring.calls.size == rings(shift.dives).size
+  claim every ring in rings(shift.dives) {
+    any draw_ring(_, drawn) returned _ { identical(drawn, ring) }
+  }
+
   draw_section(pen, Surface {})
+  for quarry in imaged(shift.dives) { draw_image(pen, quarry) }
   for dive in shift.dives {
     if dive.quarry is some(quarry) {
-      draw_image(pen, quarry)
       draw_ray(pen, dive.launch, quarry, quarry.at_launch.position)
     }
   }
@@ -109,6 +117,8 @@ pub fn draw_overview(pen: Pen, shift: Shift) {
     pen.dot(badge, pen.pixels(11.0), rust)
     pen.label("{index + 1}", badge, :center, "#ffffff")
   }
+
+  for ring in rings(shift.dives) { draw_ring(pen, ring) }
 }
 
 fn heading(launch: Launch) -> F64 {
@@ -155,6 +165,16 @@ fn draw_image(pen: Pen, quarry: Quarry) {
 // The light that came to the eye from `place`.
 fn draw_ray(pen: Pen, launch: Launch, quarry: Quarry, place: Vector) {
   pen.line([launch.eye, quarry.crossing, place], pen.pixels(1.5), amber)
+}
+
+// The dots stop short of each end, so that the rings there stay hollow.
+fn draw_ring(pen: Pen, ring: Ring) {
+  radius = pen.pixels(ring_pixels)
+  pen.ring(ring.place, radius, pen.pixels(2.0), ink)
+  if ring.place.distance_to(ring.next) > 2.0 * radius {
+    inset = (ring.next - ring.place).direction() * radius
+    pen.dotted([ring.place + inset, ring.next - inset], pen.pixels(2.0), ink)
+  }
 }
 
 // The words go on the side of the fish that the dive leaves clear.

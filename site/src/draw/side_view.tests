@@ -1,7 +1,7 @@
 import ../rules/day { Day }
 import ../rules/dive { Verdict }
 import ../rules/nest { Nest }
-import ../rules/pilot { dive_at, fly_home, fly_to }
+import ../rules/pilot { dive_at, fish_at, fly_home, fly_to, wait_until }
 
 // The canvas on a desktop, on a phone, and on a phone on its side.
 const canvas_sizes = [xy(649.0, 388.0), xy(291.0, 256.0), xy(451.0, 169.0)]
@@ -43,6 +43,10 @@ fn expect_all_in_view(shift: Shift) {
   for size in canvas_sizes {
     (overview, lake) = (shift_camera(size, shift), lake_camera(size, shift))
     expect whole_shift(shift).all(fish => is_fish_in_view(lake, fish))
+    for ring in rings(shift.dives) {
+      expect [lake, overview].all(camera => is_in_view(camera, ring.place, 1.0))
+    }
+
     for dive in shift.dives {
       fish = featured_fish(dive) else panic("the lake has fish in it")
       close_up = close_up_camera(size, dive)
@@ -77,6 +81,23 @@ test "the fish is in the frame after a dive by the bank, and after a flop that's
   )
   shift = shift_after(7, [attempt])
   expect shift.dives.map(dive => dive.verdict) == [verdict]
+  expect_all_in_view(shift)
+}
+
+test "a ring is in the frame when it's well beyond every fish and every dive" {
+  var shift = Shift(:dawn, Nest {}, [fish_at(:trout, 30.0, 1.5)])
+  fly_to(edit shift, xy(10.0, 5.0))
+  for is_far in [true, false] {
+    wait_until(edit shift, now => {
+      x = now.lake.fish[0].position.x
+      if is_far { x > 32.0 } else { x < 28.0 }
+    })
+
+    fly_to(edit shift, xy(10.0, 5.0))
+    dive_at(edit shift, xy(10.0, -1.0))
+  }
+
+  expect rings(shift.dives)[0].place.x > whole_shift(shift)[0].position.x + 3.0
   expect_all_in_view(shift)
 }
 

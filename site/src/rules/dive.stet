@@ -26,7 +26,14 @@ pub type Verdict =
   | below
   | wide
 
-pub data Dive { launch: Launch, end: Vector, quarry: Quarry?, verdict: Verdict }
+pub type Dive {
+  pub readonly launch: Launch,
+  pub readonly end: Vector,
+  pub readonly quarry: Quarry?,
+  pub readonly verdict: Verdict,
+}
+  // The fish that a dive was after is one of those at its launch.
+  claim if @quarry is some(quarry) { 0 <= quarry.id < @launch.fish.size }
 
 const widest_slant = 1.3
 const quarry_range = 2.0

@@ -1,7 +1,8 @@
 // Which fish a changeover shows. They're all at their true places.
-import ./dive { Dive, Launch }
+import ./dive { Dive, Launch, Quarry }
 import ./fish { Fish }
 import ./shift { Shift }
+import ./vector { Vector }
 
 // The fish that a dive was after, or for a dive into empty water, the one nearest its mark.
 fn featured_id(dive: Dive) -> Int? {
@@ -32,8 +33,8 @@ pub fn featured_fish(dive: Dive) -> Fish? {
   featured_id(dive).map(id => dive.launch.fish[id])
 }
 
-// Each dive's fish, and then the rest as they were at the last dive, or at the end if there was
-// none.
+// Each fish by its id, as it was at the latest dive that features it. The rest are as they were at
+// the last dive, or at the end if there was none.
 pub fn whole_shift(shift: Shift) -> List<Fish> {
   // Each of the lake's fish is shown just once, and where it really was.
   claim result.size == shift.lake.fish.size
@@ -52,12 +53,71 @@ pub fn whole_shift(shift: Shift) -> List<Fish> {
   }
 
   last = shift.dives.last() else return shift.lake.fish
-  var shown = shift.dives.filter_map(featured_fish)
-  for id, fish in last.launch.fish {
-    if not shift.dives.any(dive => featured_id(dive) == id) { shown.push(fish) }
+  List.filled_by(shift.lake.fish.size, id => {
+    latest = shift.dives.last_where(dive => featured_id(dive) == id) else last
+    latest.launch.fish[id]
+  })
+}
+
+// Where a dive's fish was at the fold, and where it was at the next dive that features it.
+pub data Ring { place: Vector, next: Vector }
+
+pub fn ring_of(dives: [Dive], index: Int) -> Ring? {
+  // A dive leaves a ring exactly when a later one features the same fish.
+  claim (result is not none)
+    == (featured_id(dives[index]) is some(id) and is_featured(dives[index + 1..], id))
+  claim if result is some(ring) {
+    featured_fish(dives[index]) is some(fish) and identical(ring.place, fish.position)
   }
 
-  shown
+  // Rings are joined in order.
+  claim if result is some(ring) and featured_id(dives[index]) is some(id) {
+    any later in index + 1..dives.size {
+      featured_id(dives[later]) == id
+        and not is_featured(dives[index + 1..later], id)
+        and identical(ring.next, dives[later].launch.fish[id].position)
+    }
+  }
+
+  id = try featured_id(dives[index])
+  next = try dives[index + 1..].first_where(dive => featured_id(dive) == id)
+  Ring { place: dives[index].launch.fish[id].position, next: next.launch.fish[id].position }
+}
+
+pub fn rings(dives: [Dive]) -> List<Ring> {
+  claim every index in 0..dives.size {
+    if ring_of(dives, index) is some(ring) { result.any(one => identical(one, ring)) }
+  }
+
+  var found = List<Ring>()
+  for index in 0..dives.size {
+    if ring_of(dives, index) is some(ring) { found.push(ring) }
+  }
+
+  found
+}
+
+// No dive points at bare water. Where its fish was at the fold, there's either that fish or a ring.
+pub proof fn leaves_a_mark(shift: Shift, index: Int) {
+  require 0 <= index < shift.dives.size
+  claim if featured_fish(shift.dives[index]) is some(fish) {
+    whole_shift(shift).any(shown => identical(shown, fish))
+      or rings(shift.dives).any(ring => identical(ring.place, fish.position))
+  }
+
+  if ring_of(shift.dives, index) is none and featured_id(shift.dives[index]) is some(id) {
+    prove identical(whole_shift(shift)[id], shift.dives[index].launch.fish[id])
+  }
+}
+
+// The fish whose pale images are shown. Only the latest dive that features a fish can have one.
+pub fn imaged(dives: [Dive]) -> List<Quarry> {
+  var quarries = List<Quarry>()
+  for index, dive in dives {
+    if dive.quarry is some(quarry) and ring_of(dives, index) is none { quarries.push(quarry) }
+  }
+
+  quarries
 }
 
 spec fn is_featured(dives: [Dive], id: Int) -> Bool { dives.any(dive => featured_id(dive) == id) }

@@ -28,8 +28,8 @@ test "a fish that has been caught is shown where it was dived at, and never swim
   dive_at(edit shift, xy(11.0, -1.0))
   fly_home(edit shift)
   expect shift.dives.map(dive => dive.verdict) == [:caught, :no_fish]
-  expect kinds(whole_shift(shift)) == [:perch, :trout, :pike]
-  expect whole_shift(shift)[0] == shift.dives[0].launch.fish[1]
+  expect kinds(whole_shift(shift)) == [:pike, :perch, :trout]
+  expect whole_shift(shift)[1] == shift.dives[0].launch.fish[1]
 }
 
 pub fn four_misses_at_one_perch() -> Shift {
@@ -44,6 +44,9 @@ pub fn four_misses_at_one_perch() -> Shift {
 test "a perch that's dived at four times is shown once, where it was at the fourth fold" {
   shift = four_misses_at_one_perch()
   expect whole_shift(shift) == [shift.dives[3].launch.fish[0]]
+  expect imaged(shift.dives).map(quarry => some(quarry)) == [shift.dives[3].quarry]
+  places = shift.dives.map(dive => dive.launch.fish[0].position)
+  expect rings(shift.dives) == [0, 1, 2].map(at => Ring { place: places[at], next: places[at + 1] })
 }
 
 // Fish 3 is a perch, and fish 6 is a trout.
@@ -61,6 +64,19 @@ fn perch_caught_at_second_try() -> Shift {
 test "a full lake is shown with its 11 fish, though one was missed and then caught" {
   shift = perch_caught_at_second_try()
   expect whole_shift(shift).size == 11
-  expect whole_shift(shift).has(shift.dives[2].launch.fish[3])
-  expect whole_shift(shift).has(shift.dives[1].launch.fish[6])
+  (first, third) = (shift.dives[0].launch.fish[3], shift.dives[2].launch.fish[3])
+  expect whole_shift(shift)[3] == third
+  expect whole_shift(shift)[6] == shift.dives[1].launch.fish[6]
+  expect rings(shift.dives) == [Ring { place: first.position, next: third.position }]
+  expect imaged(shift.dives).map(quarry => quarry.id) == [6, 3]
+}
+
+test "a fish has no pale image if the latest dive was only nearest to it" {
+  var shift = Shift(:dawn, Nest {}, [fish_at(:perch, 14.0, 1.0)])
+  miss_fish(edit shift, 0)
+  fly_to(edit shift, xy(30.0, 5.0))
+  dive_at(edit shift, xy(30.0, -1.0))
+  expect shift.dives.map(dive => dive.verdict) == [:above, :no_fish]
+  expect whole_shift(shift) == shift.dives[1].launch.fish and imaged(shift.dives).is_empty()
+  expect rings(shift.dives).map(ring => ring.place) == [shift.dives[0].launch.fish[0].position]
 }

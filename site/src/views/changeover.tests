@@ -89,9 +89,9 @@ test "after a catch, the side view marks where the fish had swum to meet the tal
 const dark_ink = TestColor { r: 0x22, g: 0x33, b: 0x3f, a: 255 }
 const amber_ink = TestColor { r: 0x94, g: 0x60, b: 0x0a, a: 255 }
 
-fn has_color_along(tab: BrowserTab, start: Vector, ink: TestColor) -> Bool {
+fn has_color_along(tab: BrowserTab, start: Vector, ink: TestColor, meters_tall: F64 = 4.2) -> Bool {
   for step in 0..40 {
-    color = color_near_middle(tab, start + xy(F64(step) * 0.01, 0.0), 4.2)
+    color = color_near_middle(tab, start + xy(F64(step) * 0.01, 0.0), meters_tall)
     if (color.r - ink.r).abs() + (color.g - ink.g).abs() + (color.b - ink.b).abs() < 30 {
       return true
     }
@@ -245,4 +245,40 @@ test "in any window a changeover opens with all of its side view, and no flying 
     tab.key_up(key)
     expect tab.count(css(".side-view")) == 1
   }
+}
+
+// Both strikes are too shallow, and the first chases the perch down the lake.
+fn dive_twice_at_perch() -> BrowserTab {
+  tab = open_lake(is_assisted: true)
+  for x in [8.6, 10.0] {
+    hold_at(tab, xy(x, -0.35))
+    tab.pointer_up()
+    wait(5s)
+    hold_at(tab, xy(5.0, 4.5))
+    wait(4s)
+    tab.pointer_up()
+  }
+
+  fly_home(tab)
+  tab
+}
+
+// The view's middle is at (7.28, 2). The perch was at (9.03, -1.01), and then at (11.12, -1.03).
+test "a perch that's dived at twice is painted once, and joined to a ring where it first was" {
+  set_time_limit(240s)
+  tab = dive_twice_at_perch()
+  tab.click("Whole shift")
+  wait(500ms)
+  expect is_fish(color_near_middle(tab, xy(3.9, -3.07), 11.0))
+  expect is_water(color_near_middle(tab, xy(1.68, -3.03), 11.0))
+  expect has_color_along(tab, xy(1.4, -3.01), dark_ink, meters_tall: 11.0)
+
+  // The dotted line has both ink and gaps.
+  blues =
+    [0, 1, 2, 3].map(step => color_near_middle(tab, xy(2.6 + F64(step) * 0.03, -3.02), 11.0).b)
+  expect blues.any(blue => blue < 120) and blues.any(blue => blue > 180)
+
+  // Only the second dive has a pale image, which takes some of the blue out of the water.
+  expect color_near_middle(tab, xy(3.95, -2.66), 11.0).b < 190
+  expect is_water(color_near_middle(tab, xy(1.85, -2.66), 11.0))
 }
