@@ -2,6 +2,7 @@ import ../rules/day { Day }
 import ../rules/dive { Verdict }
 import ../rules/nest { Nest }
 import ../rules/pilot { dive_at, fish_at, fly_home, fly_to, wait_until }
+import ./osprey_art { extremities }
 
 // The canvas on a desktop, on a phone, and on a phone on its side.
 const canvas_sizes = [xy(649.0, 388.0), xy(291.0, 256.0), xy(451.0, 169.0)]
@@ -13,6 +14,10 @@ fn is_in_view(camera: Camera, place: Vector, margin: F64) -> Bool {
 
 fn is_fish_in_view(camera: Camera, fish: Fish) -> Bool {
   is_in_view(camera, fish.position, fish.species.length / 2.0)
+}
+
+fn is_bird_in_view(camera: Camera, bird: Osprey) -> Bool {
+  extremities(bird).all(corner => is_in_view(camera, corner, 0.0))
 }
 
 // These are in decimeters. Feet that come forward below the water make a belly flop.
@@ -99,6 +104,22 @@ test "a ring is in the frame when it's well beyond every fish and every dive" {
 
   expect rings(shift.dives)[0].place.x > whole_shift(shift)[0].position.x + 3.0
   expect_all_in_view(shift)
+}
+
+fn dive_short_of_trout() -> Shift {
+  var shift = Shift(:dawn, Nest {}, [fish_at(:trout, 25.9, 1.5)])
+  fly_to(edit shift, xy(16.0, 5.0))
+  dive_at(edit shift, xy(20.0, -2.0))
+  expect shift.dives.map(dive => dive.verdict) == [:no_fish]
+  expect shift.dives[0].launch.fish[0].position.x.is_near(27.0, 0.3)
+  shift
+}
+
+test "a slanted dive into empty water has the whole osprey in its tab, with the nearest fish" {
+  dive = dive_short_of_trout().dives[0]
+  camera = close_up_camera(each(canvas_sizes), dive)
+  expect is_bird_in_view(camera, striking_bird(dive))
+  expect is_in_view(camera, dive.end, 0.2) and is_fish_in_view(camera, dive.launch.fish[0])
 }
 
 type Hundredths = Int where 1 <= it <= 150
