@@ -110,8 +110,7 @@ pub fn draw_overview(pen: Pen, shift: Shift) {
 
   for fish in whole_shift(shift) { draw_fish_at(pen, fish, fish.position) }
   for index, dive in shift.dives {
-    posture = Posture { facing: heading(dive.launch), pitch: 0.55, feet: 0.6, effort: 1.0 }
-    draw_osprey(pen, Osprey { position: dive.launch.from, posture })
+    draw_osprey(pen, hovering_bird(dive))
     draw_path(pen, dive, dive.launch.from)
     badge = along_dive(dive.launch.from, dive.launch.mark, max(0.8, dive.end.y + 0.6))
     pen.dot(badge, pen.pixels(11.0), rust)
@@ -123,6 +122,11 @@ pub fn draw_overview(pen: Pen, shift: Shift) {
 
 fn heading(launch: Launch) -> F64 {
   if launch.mark.x < launch.from.x { -1.0 } else { 1.0 }
+}
+
+fn hovering_bird(dive: Dive) -> Osprey {
+  posture = Posture { facing: heading(dive.launch), pitch: 0.55, feet: 0.6, effort: 1.0 }
+  Osprey { position: dive.launch.from, posture }
 }
 
 // The bird as it's about to enter the water, or as near to that as it got.

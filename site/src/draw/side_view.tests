@@ -60,6 +60,8 @@ fn expect_all_in_view(shift: Shift) {
       }
 
       expect is_in_view(overview, dive.launch.from, 0.2)
+      expect is_bird_in_view(close_up, striking_bird(dive))
+      expect [lake, overview].all(camera => is_bird_in_view(camera, hovering_bird(dive)))
       if dive.quarry is some(quarry) {
         expect is_in_view(close_up, quarry.image, 0.2)
         expect is_in_view(close_up, quarry.at_end.position, 0.2)
