@@ -105,7 +105,8 @@ was at its fold. A dotted line joins a fish's rings to it, in order.
   paint either that fish or a ring.
 - Only tested: that each changeover opens with its side view on the screen, and that no flying key
   closes it. So is which fish a dive was after or nearest to, which dives have pale images, the dotted
-  lines, the rest of a dive's own tab, and the framing, which takes in every ring. That's tried on generated shifts, at the sizes of a desktop and a phone.
+  lines, the rest of a dive's own tab, and the framing, which takes in every ring and the whole of
+  each osprey. That's tried on generated shifts, at the sizes of a desktop and a phone.
 
 It's also proved that no move costs an egg while the mate is sitting, that a shift ends only at the
 nest or with the last egg, that gliding clear of the water costs no grip, and that a strike in a

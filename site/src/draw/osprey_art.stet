@@ -12,11 +12,10 @@ const cream = "#ddd2bf"
 
 pub fn draw_osprey(pen: Pen, bird: Osprey) {
   posture = bird.posture
-  body = bird.position + posture.offset(Vector {})
 
   // A bird that's halfway through a turn is seen end on, and still has some width.
   width = max(posture.facing.abs(), 0.2).copysign(posture.facing)
-  pen.placed(body, xy(width, 1.0), posture.pitch, () => {
+  pen.placed(bird.body(), xy(width, 1.0), posture.pitch, () => {
     draw_wing(pen, Wing(posture, bird.wingbeats, 1.0))
     draw_leg(pen, posture, xy(0.07, 0.04), cream)
     draw_body(pen)

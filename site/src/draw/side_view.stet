@@ -19,10 +19,11 @@ const rust = "#c2402a"
 const amber = "#94600a"
 const ring_pixels = 5.0
 
-// This is centered on the image, if there is one, and widens to take in the talons and the fish.
+// This is centered on the image, if there is one, and widens to take in the talons, the fish and
+// the bird. No part of the bird is more than a meter to either side of the middle of its body.
 pub fn close_up_camera(size: Vector, dive: Dive) -> Camera {
   fish = featured_fish(dive)?.position else dive.end
-  places = [dive.end, fish, dive.quarry?.at_end.position else fish]
+  places = [dive.end, striking_bird(dive).body(), fish, dive.quarry?.at_end.position else fish]
   x = dive.quarry?.image.x else (dive.end.x + fish.x) / 2.0
   var half_width = 2.8, bottom = -1.8
   for place in places {

@@ -26,6 +26,7 @@ const water_brake = 8.0
 const slowest_entry = 3.2
 
 pub fn Osprey.is_diving(self) -> Bool { @motion is :stooping | :reaching | :plunging }
+pub fn Osprey.body(self) -> Vector { @position + @posture.offset(Vector {}) }
 pub fn Osprey.eye(self) -> Vector { @position + @posture.offset(eye_on_body) }
 
 // Each part of `steer` runs from -1 to 1, and `load` is the weight in the talons in kilograms.

@@ -110,9 +110,9 @@ test "a dive into empty water still shows where the fish really were" {
   fly_home(tab)
   wait(500ms)
 
-  // The close-up is 7.63 m wide, and its middle is at (6.21, 0.3).
-  expect is_fish(color_near_middle(tab, xy(2.82, -1.31), height_for_width(tab, 7.63)))
-  expect is_water(color_near_middle(tab, xy(2.82, -0.9), height_for_width(tab, 7.63)))
+  // The close-up is 7.85 m wide, and its middle is at (6.21, 0.3).
+  expect is_fish(color_near_middle(tab, xy(2.82, -1.31), height_for_width(tab, 7.85)))
+  expect is_water(color_near_middle(tab, xy(2.82, -0.9), height_for_width(tab, 7.85)))
 
   // The whole shift's middle is at (6.21, 2).
   tab.click("Whole shift")
