@@ -282,3 +282,19 @@ test "a perch that's dived at twice is painted once, and joined to a ring where 
   expect color_near_middle(tab, xy(3.95, -2.66), 11.0).b < 190
   expect is_water(color_near_middle(tab, xy(1.85, -2.66), 11.0))
 }
+
+fn key_on(tab: BrowserTab, title: Str) -> List<Text> {
+  tab.click(title)
+  tab.texts(css(".legend li"))
+}
+
+test "after a dive into empty water, no tab's key lists a ray of light" {
+  set_time_limit(120s)
+  tab = open_lake()
+  tab.press("space")
+  wait_for_call(tab, "Belly flop")
+  fly_home(tab)
+  for title in ["Dive 1", "Whole shift", "Whole lake"] {
+    expect key_on(tab, title) == ["Your talons"]
+  }
+}
