@@ -19,6 +19,28 @@ const rust = "#c2402a"
 const amber = "#94600a"
 const ring_pixels = 5.0
 
+// The marks that a key explains.
+pub table Mark | meaning: Str {
+  path         | "Your talons"
+  ray          | "Light, bent at the surface"
+  guess        | "Where it seemed to come from"
+  ring         | "Where a fish was at an earlier dive"
+}
+
+pub fn close_up_key(dive: Dive) -> List<Mark> { [:path, :ray, :guess] }
+
+pub fn overview_key(dives: [Dive]) -> List<Mark> {
+  if dives.is_empty() { [] } else { [:path, :ray, :guess] }
+}
+
+// The key lists each mark that's drawn, and no other.
+spec fn is_explained_by(marks: [Mark]) -> Bool {
+  marks.has(:path) == (draw_path called)
+    and marks.has(:ray) == (draw_ray called)
+    and marks.has(:guess) == (draw_image called)
+    and marks.has(:ring) == (draw_ring called)
+}
+
 // This is centered on the image, if there is one, and widens to take in the talons, the fish and
 // the bird. No part of the bird is more than a meter to either side of the middle of its body.
 pub fn close_up_camera(size: Vector, dive: Dive) -> Camera {
@@ -63,6 +85,8 @@ pub fn draw_close_up(pen: Pen, dive: Dive, revealed: F64) {
     any mark_swim(_, _, _, _) returned _ { true }
   }
 
+  claim is_explained_by(close_up_key(dive))
+
   draw_section(pen, dive.launch.surface)
   if dive.quarry is some(quarry) {
     place = quarry.image.toward(quarry.at_launch.position, revealed)
@@ -100,6 +124,8 @@ pub fn draw_overview(pen: Pen, shift: Shift) {
   claim every ring in rings(shift.dives) {
     any draw_ring(_, drawn) returned _ { identical(drawn, ring) }
   }
+
+  claim is_explained_by(overview_key(shift.dives))
 
   draw_section(pen, Surface {})
   for quarry in imaged(shift.dives) { draw_image(pen, quarry) }

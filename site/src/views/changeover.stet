@@ -4,7 +4,7 @@ import widgets/dialog
 import widgets/tabs
 import ../draw/camera { Camera }
 import ../draw/pen { Pen, size_of }
-import ../draw/side_view
+import ../draw/side_view { Mark }
 import ../game
 import ../play/coach { headline, lesson }
 import ../rules/dive { Dive }
@@ -31,6 +31,14 @@ fn camera_for(subject: Subject, size: Vector, shift: Shift) -> Camera {
     :dive(index) => side_view.close_up_camera(size, shift.dives[index])
     :shift => side_view.shift_camera(size, shift)
     :lake => side_view.lake_camera(size, shift)
+  }
+}
+
+fn key_for(subject: Subject, shift: Shift) -> List<Mark> {
+  if subject is :dive(index) {
+    side_view.close_up_key(shift.dives[index])
+  } else {
+    side_view.overview_key(shift.dives)
   }
 }
 
@@ -82,7 +90,7 @@ pub view Changeover(shift: Shift) {
         } else {
           <Verdicts dives={shift.dives}/>
         }
-        if not shift.dives.is_empty() { <Legend/> }
+        if not shift.dives.is_empty() { <Legend marks={key_for(@subject, shift)}/> }
       </div>
     </tabs.Panel>
     <Handover/>
@@ -143,11 +151,9 @@ view Verdicts(dives: List<Dive>) {
   </ol>
 }
 
-view Legend() {
+view Legend(marks: List<Mark>) {
   <ul class="legend">
-    <li class="path">"Your talons"</li>
-    <li class="ray">"Light, bent at the surface"</li>
-    <li class="guess">"Where it seemed to come from"</li>
+    for mark in marks { <li class={mark.name}>{mark.meaning}</li> }
   </ul>
 }
 
