@@ -103,6 +103,8 @@ was at its fold. A dotted line joins a fish's rings to it, in order.
 - Proved: both wide views paint every recorded dive, and each of the lake's fish at the place that's
   given above. They paint no other fish but pale images. Where each dive's fish was at its fold, they
   paint either that fish or a ring.
+- Proved: the key that's made for a tab has the talons, the ray, the dashed line and the ring each
+  exactly when that tab paints one. That the page shows this key is only tested.
 - Only tested: that each changeover opens with its side view on the screen, and that no flying key
   closes it. So is which fish a dive was after or nearest to, which dives have pale images, the dotted
   lines, the rest of a dive's own tab, and the framing, which takes in every ring and the whole of

@@ -142,6 +142,15 @@ dialog::backdrop { background: #08121c60; backdrop-filter: none; }
 }
 .legend .path::before { border-top: 3px solid #e0563e; }
 .legend .guess::before { border-top-style: dashed; }
+.legend .ring::before {
+  height: 0.8rem;
+  border: 0;
+  background:
+    radial-gradient(circle, #0000 45%, var(--mist) 50% 68%, #0000 73%) left / 0.8rem 0.8rem no-repeat,
+    radial-gradient(circle, var(--mist) 35%, #0000 45%) left / 0.27rem 0.27rem repeat-x content-box;
+  box-sizing: border-box;
+  padding-left: 0.8rem;
+}
 
 @media (max-width: 700px) {
   .study { grid-template-columns: minmax(0, 1fr); }

@@ -27,10 +27,17 @@ pub table Mark | meaning: Str {
   ring         | "Where a fish was at an earlier dive"
 }
 
-pub fn close_up_key(dive: Dive) -> List<Mark> { [:path, :ray, :guess] }
+pub fn close_up_key(dive: Dive) -> List<Mark> {
+  if dive.quarry is none { [:path] } else { [:path, :ray, :guess] }
+}
 
 pub fn overview_key(dives: [Dive]) -> List<Mark> {
-  if dives.is_empty() { [] } else { [:path, :ray, :guess] }
+  var marks = List<Mark>()
+  if not dives.is_empty() { marks.push(:path) }
+  if dives.any(dive => dive.quarry is not none) { marks.push(:ray) }
+  if not imaged(dives).is_empty() { marks.push(:guess) }
+  if not rings(dives).is_empty() { marks.push(:ring) }
+  marks
 }
 
 // The key lists each mark that's drawn, and no other.
@@ -129,7 +136,9 @@ pub fn draw_overview(pen: Pen, shift: Shift) {
 
   draw_section(pen, Surface {})
   for quarry in imaged(shift.dives) { draw_image(pen, quarry) }
-  for dive in shift.dives {
+  for index, dive in shift.dives {
+    invariant (draw_ray called) == shift.dives[..index].any(done => done.quarry is not none)
+
     if dive.quarry is some(quarry) {
       draw_ray(pen, dive.launch, quarry, quarry.at_launch.position)
     }

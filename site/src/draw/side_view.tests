@@ -122,6 +122,7 @@ test "a slanted dive into empty water has the whole osprey in its tab, with the 
   camera = close_up_camera(each(canvas_sizes), dive)
   expect is_bird_in_view(camera, striking_bird(dive))
   expect is_in_view(camera, dive.end, 0.2) and is_fish_in_view(camera, dive.launch.fish[0])
+  expect close_up_key(dive) == [:path]
 }
 
 type Hundredths = Int where 1 <= it <= 150

@@ -281,6 +281,16 @@ test "a perch that's dived at twice is painted once, and joined to a ring where 
   // Only the second dive has a pale image, which takes some of the blue out of the water.
   expect color_near_middle(tab, xy(3.95, -2.66), 11.0).b < 190
   expect is_water(color_near_middle(tab, xy(1.85, -2.66), 11.0))
+
+  sighting: List<Text> = [
+    "Your talons",
+    "Light, bent at the surface",
+    "Where it seemed to come from",
+  ]
+  for title in ["Dive 1", "Dive 2"] { expect key_on(tab, title) == sighting }
+  for title in ["Whole shift", "Whole lake"] {
+    expect key_on(tab, title) == sighting + ["Where a fish was at an earlier dive"]
+  }
 }
 
 fn key_on(tab: BrowserTab, title: Str) -> List<Text> {
