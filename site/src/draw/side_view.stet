@@ -10,6 +10,7 @@ import ../rules/vector { Vector, xy }
 import ../rules/water { Surface, bed_height, lake_length }
 import ./camera { Camera }
 import ./fish_art { FishPose, draw_fish }
+import ./numbering { Tag, badge_place, badge_radius, tags }
 import ./osprey_art { draw_osprey }
 import ./pen { Pen, down_to }
 import ./underwater { water_outline }
@@ -148,12 +149,31 @@ pub fn draw_overview(pen: Pen, shift: Shift) {
   for index, dive in shift.dives {
     draw_osprey(pen, hovering_bird(dive))
     draw_path(pen, dive, dive.launch.from)
-    badge = along_dive(dive.launch.from, dive.launch.mark, max(0.8, dive.end.y + 0.6))
-    pen.dot(badge, pen.pixels(11.0), rust)
+    badge = badge_place(dive)
+    pen.dot(badge, pen.pixels(badge_radius), rust)
     pen.label("{index + 1}", badge, :center, "#ffffff")
   }
 
   for ring in rings(shift.dives) { draw_ring(pen, ring) }
+}
+
+pub fn draw_numbers(pen: Pen, shift: Shift) {
+  claim every tag in tags(pen.camera, shift) {
+    any draw_tag(_, drawn) returned _ { identical(drawn, tag) }
+  }
+
+  for tag in tags(pen.camera, shift) { draw_tag(pen, tag) }
+}
+
+// A thin line says whose number it is, since other fish may be as near.
+fn draw_tag(pen: Pen, tag: Tag) {
+  pixel = (tag.place - tag.owner).direction() * pen.pixels(1.0)
+  pen.line(
+    [tag.owner + pixel * (ring_pixels + 1.0), tag.place - pixel * 9.0],
+    pen.pixels(1.0),
+    rust,
+  )
+  pen.label("{tag.number}", tag.place, :center, rust)
 }
 
 fn heading(launch: Launch) -> F64 {

@@ -2,6 +2,7 @@ import ../rules/day { Day }
 import ../rules/dive { Verdict }
 import ../rules/nest { Nest }
 import ../rules/pilot { dive_at, fish_at, fly_home, fly_to, wait_until }
+import ../rules/recap { four_misses_at_one_perch }
 import ./osprey_art { extremities }
 
 // The canvas on a desktop, on a phone, and on a phone on its side.
@@ -44,10 +45,27 @@ fn shift_after(seed: u32, attempts: [Attempt]) -> Shift {
   shift
 }
 
+// A number is at most 20 pixels wide and 14 high.
+fn expect_legible_numbers(camera: Camera, shift: Shift) {
+  numbers = tags(camera, shift)
+  expect numbers.map(tag => tag.number) == List.filled_by(shift.dives.size, index => index + 1)
+  for tag in numbers {
+    expect is_in_view(camera, tag.place, 9.0 / camera.scale)
+    expect (tag.place.y - camera.bottom()) * camera.scale > 6.0
+    expect tag.place.distance_to(tag.owner) * camera.scale < 50.0 + 15.0 * F64(numbers.size)
+    for other in numbers {
+      gap = (other.place - tag.place) * camera.scale
+      expect other.number == tag.number or gap.x.abs() > 19.9 or gap.y.abs() > 13.9
+      expect tag.place.distance_to(other.owner) * camera.scale > 12.0
+    }
+  }
+}
+
 fn expect_all_in_view(shift: Shift) {
   for size in canvas_sizes {
     (overview, lake) = (shift_camera(size, shift), lake_camera(size, shift))
     expect whole_shift(shift).all(fish => is_fish_in_view(lake, fish))
+    expect_legible_numbers(overview, shift)
     for ring in rings(shift.dives) {
       expect [lake, overview].all(camera => is_in_view(camera, ring.place, 1.0))
     }
@@ -123,6 +141,31 @@ test "a slanted dive into empty water has the whole osprey in its tab, with the 
   expect is_bird_in_view(camera, striking_bird(dive))
   expect is_in_view(camera, dive.end, 0.2) and is_fish_in_view(camera, dive.launch.fish[0])
   expect close_up_key(dive) == [:path]
+}
+
+test "the fish that's nearest a dive into empty water has that dive's number" {
+  shift = dive_short_of_trout()
+  numbers = tags(shift_camera(each(canvas_sizes), shift), shift)
+  expect numbers.map(tag => (tag.number, tag.owner)) == [(1, whole_shift(shift)[0].position)]
+}
+
+test "after four dives at one perch, its rings are numbered 1 to 3, and the perch 4" {
+  shift = four_misses_at_one_perch()
+  camera = shift_camera(each(canvas_sizes), shift)
+  numbers = tags(camera, shift)
+  expect numbers.map(tag => tag.owner)
+    == rings(shift.dives).map(ring => ring.place) + [whole_shift(shift)[0].position]
+  expect numbers.all(tag => tag.place.distance_to(tag.owner) * camera.scale < 30.0)
+  expect_all_in_view(shift)
+  expect overview_key(shift.dives) == [:path, :ray, :guess, :ring]
+  expect shift.dives.all(dive => close_up_key(dive) == [:path, :ray, :guess])
+}
+
+test "a dozen dives from one spot all have numbers that can be read" {
+  attempt = Attempt { along: each(30, 210), altitude: 20, aside: 0, depth: 5, feet: 10 }
+  shift = shift_after(7, List.filled(12, attempt))
+  expect shift.dives.size == 12
+  expect_all_in_view(shift)
 }
 
 type Hundredths = Int where 1 <= it <= 150

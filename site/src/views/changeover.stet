@@ -107,6 +107,7 @@ fn paint(canvas: HTMLCanvasElement, shift: Shift, subject: Subject) {
       side_view.draw_close_up(pen, shift.dives[index], revealed)
     } else {
       side_view.draw_overview(pen, shift)
+      if subject == :shift { side_view.draw_numbers(pen, shift) }
     }
 
     now = await Window.next_frame()

@@ -87,6 +87,7 @@ test "after a catch, the side view marks where the fish had swum to meet the tal
 }
 
 const dark_ink = TestColor { r: 0x22, g: 0x33, b: 0x3f, a: 255 }
+const red_ink = TestColor { r: 0xc2, g: 0x40, b: 0x2a, a: 255 }
 const amber_ink = TestColor { r: 0x94, g: 0x60, b: 0x0a, a: 255 }
 
 fn has_color_along(tab: BrowserTab, start: Vector, ink: TestColor, meters_tall: F64 = 4.2) -> Bool {
@@ -307,4 +308,15 @@ test "after a dive into empty water, no tab's key lists a ray of light" {
   for title in ["Dive 1", "Whole shift", "Whole lake"] {
     expect key_on(tab, title) == ["Your talons"]
   }
+}
+
+// The numbers are written 20 pixels, or 0.57 m, below the ring and the perch.
+test "the whole shift numbers each dive's ring or fish" {
+  set_time_limit(240s)
+  tab = dive_twice_at_perch()
+  tab.click("Whole shift")
+  wait(500ms)
+  expect has_color_along(tab, xy(1.55, -3.55), red_ink, meters_tall: 11.0)
+  expect has_color_along(tab, xy(3.65, -3.52), red_ink, meters_tall: 11.0)
+  expect not has_color_along(tab, xy(2.6, -3.55), red_ink, meters_tall: 11.0)
 }
