@@ -94,17 +94,17 @@ the last egg is shown as far as it got.
 
 Those two wide views draw each fish once, where it was at the fold of the latest dive that was after
 it or nearest to it. Only that dive draws a pale image, with its dashed line, and it has none if it
-was into empty water. Each earlier dive keeps its ray of light, and leaves a hollow ring where the fish
-was at its fold. A dotted line joins a fish's rings to it, in order. "Whole shift" also writes each
-dive's number by its fish or ring, at the nearest clear place, with a thin line to it. Numbers overlap
-only where there's no clear place within 170 pixels.
+was into empty water. Each earlier dive keeps its ray of light, and leaves a hollow ring where the
+fish was at its fold. A dotted line joins a fish's rings to it, in order. "Whole shift" also writes
+each dive's number by its fish or ring, at a clear place if there's one near, with a thin line to
+it.
 - Proved: every dive that's begun is recorded once, by the time that its shift is over.
 - Proved: a dive's record has the bird's eye and the fish's true places at the fold, and its own
   fish's true place at the end. A dive that was after a fish marks "Swam to here", where that fish was
   when it ended.
 - Proved: both wide views paint every recorded dive, and each of the lake's fish at the place that's
-  given above. They paint no other fish but pale images. Where each dive's fish was at its fold, they
-  paint either that fish or a ring.
+  given above. They paint no other fish but pale images, and no fish has two of those. Where each
+  dive's fish was at its fold, they paint either that fish or a ring.
 - Proved: each dive's number is tied to where its fish was at its fold. That the numbers are clear of
   each other and in the frame is only tested.
 - Proved: the key that's made for a tab has the talons, the ray, the dashed line and the ring each
@@ -112,7 +112,7 @@ only where there's no clear place within 170 pixels.
 - Only tested: that each changeover opens with its side view on the screen, and that no flying key
   closes it. So is which fish a dive was after or nearest to, which dives have pale images, the dotted
   lines, the rest of a dive's own tab, and the framing, which takes in every ring and the whole of
-  each osprey. That's tried on generated shifts, at the sizes of a desktop and a phone.
+  each osprey. The framing is tried on generated shifts, at the sizes of a desktop and a phone.
 
 It's also proved that no move costs an egg while the mate is sitting, that a shift ends only at the
 nest or with the last egg, that gliding clear of the water costs no grip, and that a strike in a

@@ -126,6 +126,9 @@ pub fn draw_overview(pen: Pen, shift: Shift) {
   // Apart from pale images, it paints just as many fish as the lake had.
   claim draw_fish.calls.size == shift.lake.fish.size + draw_image.calls.size
   claim draw_image.calls.size == imaged(shift.dives).size
+  claim every quarry in imaged(shift.dives) {
+    any draw_image(_, drawn) returned _ { identical(drawn, quarry) }
+  }
 
   // It paints each of the rings, and no others.
   claim draw_ring.calls.size == rings(shift.dives).size

@@ -112,8 +112,15 @@ pub proof fn leaves_a_mark(shift: Shift, index: Int) {
 
 // The fish whose pale images are shown. Only the latest dive that features a fish can have one.
 pub fn imaged(dives: [Dive]) -> List<Quarry> {
+  // No fish has two.
+  claim every later in 0..result.size {
+    every earlier in 0..later { result[earlier].id != result[later].id }
+  }
+
   var quarries = List<Quarry>()
   for index, dive in dives {
+    invariant every quarry in quarries { not is_featured(dives[index..], quarry.id) }
+
     if dive.quarry is some(quarry) and ring_of(dives, index) is none { quarries.push(quarry) }
   }
 
