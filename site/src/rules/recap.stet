@@ -104,10 +104,6 @@ pub proof fn leaves_a_mark(shift: Shift, index: Int) {
     whole_shift(shift).any(shown => identical(shown, fish))
       or rings(shift.dives).any(ring => identical(ring.place, fish.position))
   }
-
-  if ring_of(shift.dives, index) is none and featured_id(shift.dives[index]) is some(id) {
-    prove identical(whole_shift(shift)[id], shift.dives[index].launch.fish[id])
-  }
 }
 
 // The fish whose pale images are shown. Only the latest dive that features a fish can have one.
