@@ -48,7 +48,10 @@ test "a shallow strike is crossed above the fish, in the close-up and in the who
   wait(500ms)
   expect is_red_ink(color_near_middle(tab, xy(2.9, -2.35), 11.0))
   expect color_near_middle(tab, xy(2.73, -3.01), 11.0).b < 130
-  expect color_near_middle(tab, xy(2.73, -3.5), 11.0).b > 200
+
+  // Below the perch is the dive's number, with open water beside it.
+  expect is_red_ink(color_near_middle(tab, xy(2.73, -3.5), 11.0))
+  expect color_near_middle(tab, xy(2.45, -3.5), 11.0).b > 200
 }
 
 // The perch swims at 0.3 m a second, and gets 0.32 m farther along in the second of this dive.
