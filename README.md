@@ -3,7 +3,8 @@
 A game on a 2D canvas. You fly one osprey over a lake while its mate sits on three eggs. Water bends
 the view, so every fish lies deeper than it looks. Catch one, haul it home, and the pair change over.
 At each changeover, a side view shows your dives and where the fish really were. A day is five
-shifts, from dawn to dusk.
+shifts, from dawn to dusk, and a season is four days. The eggs hatch after the first, and you feed
+the chicks through the other three.
 
 It's written in Stet, whose pages are experimental. It has been tried only in Chromium.
 
@@ -24,24 +25,46 @@ It's written in Stet, whose pages are experimental. It has been tried only in Ch
 | Drop a fish | Drop it | X |
 
 Escape pauses, M mutes, and Enter goes on from a changeover. A switch times the feet and the strike
-for you. An address such as `/?lake=7` always stocks the lake in the same way. The browser keeps your
-settings and your best day, but not a day that's under way.
+for you. An address such as `/?lake=7` always stocks a new season in the same way, and each of its
+days differently.
 
 - From overhead the view lies least, but at noon that's where your shadow falls.
 - Under water your shadow starts at your talons, and runs down at the slant of the sunlight, to 2.8 m
   below the surface. It reaches nothing that's shallower. You're under water once your talons are
   below the level of still water, whatever the waves are doing.
-- So talons that come down on a fish shade it at any hour, and it bolts 0.2 s later. If they haven't
-  closed by then, the verdict is "It bolted", even if you never strike.
+- So talons that come down on a fish shade it at any hour, and it bolts 0.2 s later. If they came
+  within reach of it and never closed, the verdict is "No strike", whatever happened next. That goes
+  for a dive that's then cut short, too.
 - The feet are a brake, so the earlier you swing them, the shallower you can plunge.
 - Foam hides the fish as your head goes under, so you strike at your mark from memory.
 - Beating while a fish thrashes loosens your grip, and gliding costs height. A dropped fish is gone.
 - The mate sits for 60 seconds at dawn. After that it's 30, and one more for each 100 g that it has
-  just brought home. Once it leaves, an egg is lost every 10 seconds.
+  just eaten, which on day 1 is all that it brought home. Once it leaves, an egg or a chick is lost
+  every 10 seconds, youngest first.
 - A splash carries 3.6 m from a plunge, 6 m from a belly flop and 2.4 m from a dropped fish. A fish
   that falls on a bank, or is let go under water, makes none.
-- A fish that reaches the nest is delivered, even if the grip gives out or the last egg is lost at
-  that instant. One that's still on its way when the last egg is lost counts as dropped.
+- A fish that reaches the nest is delivered, even if the grip gives out or the last egg or chick
+  is lost at that instant. One that's still on its way then counts as dropped.
+
+### The season
+
+- Each chick needs 1,000 g on day 2, 1,500 g on day 3 and 2,000 g on day 4. One that's short at the
+  end of a day is weak, and needs its shortfall too the next day. If it gets all of that it's well
+  again, and if not it's lost. After day 4, the well chicks fledge.
+- At a feeding day's changeover, you share the fish in steps of 100 g. The eldest chick eats until its
+  need is met, then the next, and the bird eats the rest. At dusk the chicks get all that they can
+  eat. What a chick ate stays eaten if it's lost.
+- A feeding day's lake is stocked only at dawn, and a fish that's caught is gone until the next. The
+  others begin each shift calm, in the middle of their stretch of water.
+- Every day ends with its summary, even the last, and the season's end comes after that. It comes
+  early if no egg or chick is left.
+- The best season is the one with the most fledged, and then the most grams delivered, counting day 1.
+  One that ended early counts, and one that was discarded doesn't. Any day can be the best day.
+- The browser keeps your settings, your bests and the season. "Carry on" returns to the changeover,
+  summary or season's end that was open, and starts afresh a shift that was under way. A share that
+  wasn't final starts at its most again. A saved season that can't be read is dropped by itself.
+- If two tabs have the same season open, then once one of them saves it, the other goes back to the
+  title. So neither can undo a shift that the other has finished.
 
 ## The rules, and how they're checked
 
