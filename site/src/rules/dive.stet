@@ -52,7 +52,8 @@ pub fn along_dive(from: Vector, mark: Vector, y: F64) -> Vector {
 }
 
 // `fish` are the same fish as at the launch, as they are now that the talons are at `end`.
-pub fn Dive.new(launch: Launch, finish: Finish, end: Vector, fish: [Fish]) -> Dive {
+// `reached` has the id of each one that the talons came within reach of on the way.
+pub fn Dive.new(launch: Launch, finish: Finish, end: Vector, fish: [Fish], reached: [Int]) -> Dive {
   claim identical(result.launch, launch) and identical(result.end, end)
   claim if finish is :caught(id) { result.quarry?.id == id }
 
@@ -64,9 +65,14 @@ pub fn Dive.new(launch: Launch, finish: Finish, end: Vector, fish: [Fish]) -> Di
       and identical(quarry.image, apparent(launch.eye, launch.surface, quarry.at_launch.position))
   }
 
+  // Talons that came within reach of their fish and never closed made no strike, whatever it did.
+  claim if finish is :never_closed | :cut_short and result.quarry is some(quarry) {
+    if reached.has(quarry.id) { result.verdict == :no_strike }
+  }
+
   id = if finish is :caught(caught) { some(caught) } else { launch.likely_target() }
   quarry = id.map(found => launch.quarry(found, fish[found]))
-  Dive { launch, end, quarry, verdict: judge(finish, end, quarry) }
+  Dive { launch, end, quarry, verdict: judge(finish, end, quarry, reached) }
 }
 
 // Someone who aims at an image means that fish, even if another is really nearer the mark.
@@ -92,11 +98,13 @@ fn Launch.quarry(self, id: Int, at_end: Fish) -> Quarry {
   }
 }
 
-fn judge(finish: Finish, end: Vector, quarry: Quarry?) -> Verdict {
+fn judge(finish: Finish, end: Vector, quarry: Quarry?, reached: [Int]) -> Verdict {
   claim (result == :caught) == (finish is :caught(_))
 
   if finish is :caught(_) { return :caught }
   if finish == :belly_flop { return :belly_flop }
+  was_in_reach = quarry is some(sought) and reached.has(sought.id)
+  if was_in_reach and finish != :closed_on_water { return :no_strike }
   if finish == :cut_short { return :cut_short }
   target = quarry else return :no_fish
   fish = target.at_end

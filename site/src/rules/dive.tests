@@ -64,7 +64,7 @@ test "feet that come forward too early stop the plunge short, and too late is a 
 test "talons can't close in the air, and catch nothing if they never close" {
   (error, verdict, cause) = each(
     (xy(-1.0, 0.0), Verdict.no_strike, Cause.splash),
-    (xy(0.0, 0.0), Verdict.spooked(:shadow), Cause.shadow),
+    (xy(0.0, 0.0), Verdict.no_strike, Cause.shadow),
   )
   var shift = over_trout(:dawn, 11.0)
   shift.aim(true_place(shift) + error)
@@ -75,6 +75,66 @@ test "talons can't close in the air, and catch nothing if they never close" {
   wait_until(edit shift, now => now.bird.motion == :flying)
   expect verdicts(shift) == [verdict] and shift.lake.ledger.held is none
   expect shift.lake.fish[0].fright?.cause == cause
+}
+
+// The bird hovers 5.4 m up, `short` meters short of the fish, and aims just ahead of it.
+fn folding_at(hour: Hour, fish: Fish, short: F64) -> Shift {
+  var shift = Shift(hour, Nest {}, [fish])
+  for _ in 0..3 {
+    fly_to(edit shift, xy(shift.lake.fish[0].position.x - short, 5.4))
+  }
+
+  shift.aim(true_place(shift))
+  shift.fold()
+  wait_until(edit shift, now => now.bird.position.y <= 1.0)
+  shift.swing_feet()
+  shift
+}
+
+fn finish_without_striking(edit shift: Shift) {
+  wait_until(edit shift, now => now.bird.motion == :flying)
+}
+
+test "talons that pass within reach and never close are no strike, though the fish then bolts" {
+  var shift = folding_at(:dawn, fish_at(:trout, 14.0, 1.5), 3.5)
+  finish_without_striking(edit shift)
+  expect verdicts(shift) == [:no_strike]
+  expect shift.dives[0].quarry?.at_end.fright?.has_bolted() == true
+}
+
+test "a fish that's gone before the talons get there has bolted, though they never close" {
+  var shift = folding_at(:noon, fish_at(:perch, 14.0, 0.9), 0.0)
+  finish_without_striking(edit shift)
+  expect verdicts(shift) == [:spooked(:shadow)]
+}
+
+test "a fish that was within reach has still bolted, if the talons close too late" {
+  var shift = folding_at(:dawn, fish_at(:trout, 14.0, 1.5), 3.5)
+  wait_until(edit shift, now => now.lake.fish[0].fright?.has_bolted() == true)
+  expect shift.reached == [0]
+  shift.strike()
+  expect verdicts(shift) == [:spooked(:shadow)]
+}
+
+// The second dive is so slow that its shadow gets to the trout well before it could.
+test "having been within reach in one dive counts for nothing in the next" {
+  var shift = folding_at(:dawn, fish_at(:trout, 14.0, 1.5), 3.5)
+  finish_without_striking(edit shift)
+  for _ in 0..3 { fly_to(edit shift, xy(shift.lake.fish[0].position.x, 4.5)) }
+  dive_at(edit shift, true_place(shift), feet_height: 4.0)
+  expect verdicts(shift) == [:no_strike, :spooked(:shadow)]
+}
+
+test "only the fish that a dive was after makes it no strike, even when it's cut short" {
+  (reached, finish, verdict) = each(
+    (0, Finish.cut_short, Verdict.no_strike),
+    (1, Finish.cut_short, Verdict.cut_short),
+    (1, Finish.never_closed, Verdict.fell_short),
+  )
+  fish = [fish_at(:pike, 10.0, 2.0), fish_at(:perch, 10.0, 0.9)]
+  from = xy(10.0, 5.0)
+  launch = Launch { from, eye: from, mark: fish[0].position, surface: Surface {}, fish }
+  expect Dive(launch, finish, xy(10.0, -1.0), fish, [reached]).verdict == verdict
 }
 
 test "a mark is kept in the water, and within the bird's slant" {

@@ -26,6 +26,8 @@ pub type Shift {
   // The place that the bird is aiming at, or last aimed at.
   pub readonly mark: Vector = Vector {},
   pub readonly launch: Launch? = none,
+  // The ids of the fish that the talons have come within reach of, since the latest fold.
+  pub readonly reached: List<Int> = [],
   pub readonly dives: List<Dive> = [],
   pub readonly grip: Grip = Grip {},
   pub readonly falling: List<Falling> = [],
@@ -225,6 +227,7 @@ pub fn Shift.fold(edit self) {
     fish: @lake.fish,
   }
 
+  @reached = []
   @bird.fold(@mark)
 }
 
@@ -259,6 +262,7 @@ fn Shift.follow_dive(edit self) {
   }
 
   talons = @bird.position
+  if @bird.motion == :plunging { @reached = with_reached(@reached, @lake.fish, talons) }
   match @bird.motion {
     :stooping if @surface().covers(talons) => {
       @lake.splash(talons, flop_splash_range)
@@ -274,6 +278,19 @@ fn Shift.follow_dive(edit self) {
   }
 }
 
+fn with_reached(take reached: List<Int>, fish: [Fish], talons: Vector) -> List<Int> {
+  claim every id: Int {
+    result.has(id) == (reached.has(id) or (0 <= id < fish.size and fish[id].is_in_grasp(talons)))
+  }
+
+  var ids = reached
+  for id, one in fish {
+    if one.is_in_grasp(talons) and not ids.has(id) { ids.push(id) }
+  }
+
+  ids
+}
+
 fn Shift.finish_dive(edit self, finish: Finish) {
   claim identical(self, Shift {
     ..old self,
@@ -284,10 +301,10 @@ fn Shift.finish_dive(edit self, finish: Finish) {
 
   // It ends with where the talons and the fish really are now.
   claim old @launch is some(launch)
-    and identical(@dives, old @dives + [Dive(launch, finish, @bird.position, @lake.fish)])
+    and identical(@dives, old @dives + [Dive(launch, finish, @bird.position, @lake.fish, @reached)])
 
   launch = @launch.take() else panic("every dive begins with a launch")
-  @dives.push(Dive(launch, finish, @bird.position, @lake.fish))
+  @dives.push(Dive(launch, finish, @bird.position, @lake.fish, @reached))
   @bird.motion = :surfacing
 }
 
