@@ -1,5 +1,5 @@
 // The last picture of a day, in which the eggs that stayed warm have hatched.
-import ../rules/nest { Eggs, nest_position }
+import ../rules/nest { Young, nest_position }
 import ../rules/vector { Vector, xy }
 import ./camera { Camera }
 import ./landscape
@@ -11,7 +11,7 @@ pub fn portrait_camera(size: Vector) -> Camera {
   Camera.framing(size, nest_position + xy(0.0, 0.25), xy(3.6, 2.2))
 }
 
-pub fn draw(pen: Pen, chicks: Eggs, seconds: F64) {
+pub fn draw(pen: Pen, chicks: Young, seconds: F64) {
   landscape.draw(pen, :dusk, seconds)
   shore.draw_land(pen, seconds)
   for side in [-1.0, 1.0] {

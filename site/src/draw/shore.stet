@@ -84,7 +84,7 @@ fn draw_sitter(pen: Pen, nest: Nest) {
 }
 
 fn draw_deserted(pen: Pen, nest: Nest) {
-  for index in 0..nest.eggs {
+  for index in 0..nest.young {
     egg = nest_position + xy(F64(index - 1) * 0.3, 0.12)
     pen.oval(egg, xy(0.12, 0.16), "#f3e6cf")
     for spot in [xy(-0.04, 0.06), xy(0.05, 0.02), xy(0.02, 0.1)] {

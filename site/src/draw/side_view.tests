@@ -175,7 +175,7 @@ test "a dive is in the frame, however far it had got when the last egg was lost"
   aside: Aside,
   time_left: Hundredths,
 ) {
-  nest = Nest { eggs: 1, patience: 0.0, chill: 10.0 - F64(time_left) / 100.0 }
+  nest = Nest { young: 1, patience: 0.0, chill: 10.0 - F64(time_left) / 100.0 }
   var shift = Shift(:dawn, nest, Day(7).shift.lake.fish)
   dive_at(edit shift, xy(meters(aside.abs()), -2.5))
   expect shift.dives.size == 1

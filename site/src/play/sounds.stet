@@ -23,7 +23,7 @@ pub fn Beat.new(shift: Shift) -> Beat {
     newest_splash: shift.lake.splashes.last()?.radius else F64.infinity(),
     struggle: shift.struggle(),
     calls: if shift.nest.is_restless() { (shift.seconds() / 2.5).floor() } else { 0.0 },
-    is_home: shift.is_over and shift.nest.eggs > 0,
+    is_home: shift.is_over and shift.nest.young > 0,
   }
 }
 

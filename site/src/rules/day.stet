@@ -35,7 +35,7 @@ pub fn Day.grams(self) -> Int {
 
 // There's no next hour after dusk, or once there are no eggs left to sit on.
 pub fn Day.next_hour(self) -> Hour? {
-  if @shift.nest.eggs == 0 { none } else { @shift.hour.next() }
+  if @shift.nest.young == 0 { none } else { @shift.hour.next() }
 }
 
 pub fn Day.next_patience(self) -> F64 {
@@ -48,6 +48,6 @@ pub fn Day.change_over(edit self) {
 
   if not @shift.is_over { return }
   hour = @next_hour() else return
-  next = new_shift(@seed, hour, Nest { eggs: @shift.nest.eggs, patience: @next_patience() })
+  next = new_shift(@seed, hour, Nest { young: @shift.nest.young, patience: @next_patience() })
   @earlier.push(replace(edit @shift, next))
 }

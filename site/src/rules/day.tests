@@ -16,17 +16,17 @@ test "a good pilot can bring home a fish of each kind at every hour" {
     day.change_over()
   }
 
-  expect day.entries().size == 5 and day.shift.nest.eggs == 3 and day.next_hour() is none
+  expect day.entries().size == 5 and day.shift.nest.young == 3 and day.next_hour() is none
 }
 
 test "a changeover waits for the bird, happens once, and brings no egg back" {
   var day = Day(7)
   day.change_over()
-  wait_until(edit day.shift, shift => shift.nest.eggs == 2)
+  wait_until(edit day.shift, shift => shift.nest.young == 2)
   fly_home(edit day.shift)
   day.change_over()
   day.change_over()
-  expect day.shift.hour == :morning and day.shift.nest == Nest { eggs: 2, patience: 30.0 }
+  expect day.shift.hour == :morning and day.shift.nest == Nest { young: 2, patience: 30.0 }
 }
 
 test "the day ends with the last egg" {

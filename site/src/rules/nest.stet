@@ -1,18 +1,19 @@
-// The eggs, and the mate who is sitting on them.
+// The eggs or the chicks, and the mate who is sitting on them.
 import ./vector { Vector }
 
 pub const nest_position = Vector { x: -0.8, y: 3.4 }
 pub const clutch_size = 3
 
-// An egg is lost for each stretch of this length that the nest is left uncovered.
+// An egg or a chick is lost for each stretch of this length that the nest is left uncovered.
 pub const chill_seconds = 10.0
 
-pub type Eggs = Int where 0 <= it <= clutch_size
+// How many eggs or chicks are left.
+pub type Young = Int where 0 <= it <= clutch_size
 
-// `patience` is how many seconds the mate can sit, and `chill` is how long the next egg has been
-// cooling.
+// `patience` is how many seconds the mate can sit, and `chill` is how long the next of the young
+// has been cooling.
 pub data Nest {
-  eggs: Eggs = clutch_size,
+  young: Young = clutch_size,
   patience: F64 = 60.0,
   waited: F64 = 0.0,
   chill: F64 = 0.0,
@@ -27,14 +28,14 @@ pub fn Nest.seconds_left(self) -> F64 { max(@patience - @waited, 0.0) }
 pub fn Nest.is_restless(self) -> Bool { @seconds_left() < 10.0 }
 
 pub fn Nest.advance(edit self, seconds: F64) {
-  // No egg is lost while the mate is on the nest.
-  claim if @is_covered() { @eggs == old @eggs }
+  // No egg or chick is lost while the mate is on the nest.
+  claim if @is_covered() { @young == old @young }
 
   @waited += seconds
-  if @is_covered() or @eggs == 0 { return }
+  if @is_covered() or @young == 0 { return }
   @chill += seconds
   if @chill >= chill_seconds {
     @chill -= chill_seconds
-    @eggs -= 1
+    @young -= 1
   }
 }

@@ -59,10 +59,10 @@ pub type Shift {
       entry.fate == :dropped or is_at_nest(@bird)
     }
   }
-  // No move costs an egg while the mate is sitting, or changes how long it can sit.
+  // No move costs an egg or a chick while the mate is sitting, or changes how long it can sit.
   claim every pub method {
     identical(@nest.patience, old @nest.patience)
-      and if @nest.waited < @nest.patience { @nest.eggs == old @nest.eggs }
+      and if @nest.waited < @nest.patience { @nest.young == old @nest.young }
   }
   // No press of the player's makes a splash or frightens a fish. Only time passing does.
   claim every pub method except [advance] {
@@ -131,13 +131,13 @@ pub fn Shift.advance(edit self, seconds: F64, steer: Vector) {
   }
 
   // A fish that's brought to the nest is delivered. Until then it stays in the talons, unless the
-  // grip gives out or the last egg is lost.
+  // grip gives out or the last of the young is lost.
   spec record = old @lake.ledger.entries
   claim if old @lake.ledger.held is some(fish) {
     if is_at_nest(@bird) {
       @lake.ledger.entries == record + [Entry { fish, fate: :delivered }]
     } else if @lake.ledger.held is none {
-      @grip.hold <= 0.0 or @nest.eggs == 0
+      @grip.hold <= 0.0 or @nest.young == 0
     } else {
       @lake.ledger.held == fish
     }
@@ -146,8 +146,8 @@ pub fn Shift.advance(edit self, seconds: F64, steer: Vector) {
   // Gliding clear of the water costs no grip.
   claim if steer == Vector {} and @bird.position.y >= 0.15 { identical(@grip.hold, old @grip.hold) }
 
-  // A shift ends at the nest or with the last egg, and not otherwise.
-  claim if not old @is_over { @is_over == (is_at_nest(@bird) or @nest.eggs == 0) }
+  // A shift ends at the nest or with the last of the young, and not otherwise.
+  claim if not old @is_over { @is_over == (is_at_nest(@bird) or @nest.young == 0) }
 
   if @is_over { return }
   @lake.advance(seconds, @shadow())
@@ -158,8 +158,8 @@ pub fn Shift.advance(edit self, seconds: F64, steer: Vector) {
   if not @is_home() { @haul(seconds, steer != Vector {}) }
   @follow_falling(seconds)
   prove if is_at_nest(@bird) { @lake.ledger == old @lake.ledger }
-  if @nest.eggs == 0 and @bird.is_diving() { @finish_dive(:cut_short) }
-  if @is_home() { @end(:delivered) } else if @nest.eggs == 0 { @end(:dropped) }
+  if @nest.young == 0 and @bird.is_diving() { @finish_dive(:cut_short) }
+  if @is_home() { @end(:delivered) } else if @nest.young == 0 { @end(:dropped) }
 }
 
 spec fn dives_begun(shift: Shift) -> Int {

@@ -10,7 +10,7 @@ test "flying back to the nest ends the shift, and stops its clock" {
   fly(edit shift, 1.0)
   expect not shift.is_over
   fly(edit shift, 5.0, steer: xy(-1.0, -0.4))
-  expect shift.is_over and shift.nest.eggs == 3 and shift.seconds() < 3.0
+  expect shift.is_over and shift.nest.young == 3 and shift.seconds() < 3.0
 }
 
 test "once the mate has left, an egg is lost every ten seconds" {
@@ -18,11 +18,11 @@ test "once the mate has left, an egg is lost every ten seconds" {
   fly(edit shift, 4.5)
   expect shift.nest.is_covered()
   fly(edit shift, 10.0)
-  expect not shift.nest.is_covered() and shift.nest.eggs == 3
+  expect not shift.nest.is_covered() and shift.nest.young == 3
   fly(edit shift, 1.0)
-  expect shift.nest.eggs == 2 and not shift.is_over
+  expect shift.nest.young == 2 and not shift.is_over
   fly(edit shift, 20.0)
-  expect shift.nest.eggs == 0 and shift.is_over
+  expect shift.nest.young == 0 and shift.is_over
 }
 
 test "the afternoon's waves push an image sideways, much more than the dawn's" {
@@ -109,9 +109,9 @@ test "a fish that reaches the nest just as the grip gives out is delivered" {
 
 test "a fish that reaches the nest just as the last egg is lost is delivered" {
   var shift = about_to_land()
-  shift.nest = Nest { eggs: 1, patience: 0.0, chill: 9.999 }
+  shift.nest = Nest { young: 1, patience: 0.0, chill: 9.999 }
   shift.advance(0.01, xy(-1.0, 0.0))
-  expect fates(shift) == [:delivered] and shift.nest.eggs == 0
+  expect fates(shift) == [:delivered] and shift.nest.young == 0
 }
 
 test "a fish that's still aloft when the last egg is lost counts as dropped" {
@@ -171,7 +171,8 @@ test "a fish that falls on either bank makes no splash" {
 
 // The bird starts 4.5 m up, and takes more than half a second to reach the water.
 test "a dive that's cut short by the last egg is still recorded, where it had got to" {
-  var shift = Shift(:dawn, Nest { eggs: 1, patience: 0.0, chill: 9.7 }, [fish_at(:perch, 9.0, 1.0)])
+  var shift =
+    Shift(:dawn, Nest { young: 1, patience: 0.0, chill: 9.7 }, [fish_at(:perch, 9.0, 1.0)])
   shift.aim(xy(9.0, -1.0))
   shift.fold()
   fly(edit shift, 1.0)
@@ -180,7 +181,7 @@ test "a dive that's cut short by the last egg is still recorded, where it had go
 }
 
 test "a hover that's let go after the last egg is lost starts no dive" {
-  var shift = Shift(:dawn, Nest { eggs: 1, patience: 0.0, chill: 9.7 }, [])
+  var shift = Shift(:dawn, Nest { young: 1, patience: 0.0, chill: 9.7 }, [])
   shift.aim(xy(9.0, -1.0))
   fly(edit shift, 1.0)
   shift.fold()

@@ -45,7 +45,7 @@ fn key_for(subject: Subject, shift: Shift) -> List<Mark> {
 fn describe(entry: Entry) -> Text { "a {kilograms(entry.fish.grams)} {entry.fish.species.name}" }
 
 fn outcome(shift: Shift) -> Text {
-  if shift.nest.eggs == 0 { return "The eggs have gone cold" }
+  if shift.nest.young == 0 { return "The eggs have gone cold" }
   match shift.lake.ledger.entries.first_where(entry => entry.fate == :delivered) {
     some(entry) => "{shift.hour.flier()} brings home {describe(entry)}"
     none => "{shift.hour.flier()} comes home with nothing"

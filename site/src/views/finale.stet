@@ -8,7 +8,7 @@ import ../draw/pen { Pen, size_of }
 import ../game
 import ../rules/day { Day }
 import ../rules/ledger { Entry }
-import ../rules/nest { Eggs }
+import ../rules/nest { Young }
 import ../rules/shift { Shift }
 import ../rules/species { kilograms }
 import ../saved
@@ -46,7 +46,7 @@ fn rows_for(shift: Shift) -> List<Row> {
   })
 }
 
-table hatching(eggs: Eggs) -> Str {
+table hatching(eggs: Young) -> Str {
   0 => "No egg will hatch"
   1 => "One egg hatches"
   2 => "Two eggs hatch"
@@ -60,7 +60,7 @@ table praise(grams: Int) -> Str {
   else        => "A feast. The water can't fool you any more."
 }
 
-fn paint(canvas: HTMLCanvasElement, chicks: Eggs) {
+fn paint(canvas: HTMLCanvasElement, chicks: Young) {
   loop {
     now = await Window.next_frame()
     pen = Pen.on(canvas, family.portrait_camera(size_of(canvas))) else return
@@ -69,7 +69,7 @@ fn paint(canvas: HTMLCanvasElement, chicks: Eggs) {
 }
 
 pub view Finale(today: Day) {
-  live chicks = today.shift.nest.eggs
+  live chicks = today.shift.nest.young
 
   <dialog.AlertDialog
     class="report finale"

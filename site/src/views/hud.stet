@@ -27,7 +27,7 @@ view NestGauge() {
   live sitter = game.today.shift.hour.sitter()
 
   <div class="panel nest-gauge" class.urgent={@home.is_restless()}>
-    <Eggs count={@home.eggs}/>
+    <Eggs count={@home.young}/>
     if @home.is_covered() {
       <p role="timer">
         "{@sitter} can sit for " <strong>{whole_seconds(@home.seconds_left())}</strong>
