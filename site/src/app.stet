@@ -14,7 +14,7 @@ import ./views/stage { Stage }
 import ./views/title { Pause, Title }
 
 // No handler can swap the shift for a fresh one, which would lose its record.
-claim never uses Shift.new except [Day.new, Day.change_over, new_preview]
+claim never uses Shift.new except [Day.new, Day.feeding, Day.change_over, new_preview]
 
 var listener = shortcuts.Listener()
 

@@ -84,7 +84,7 @@ pub fn leave_nest() {
   if @today.next_hour() is none {
     @screen = :finale
   } else {
-    @today.change_over()
+    @today.change_over(0)
     take_off()
   }
 }

@@ -1,4 +1,7 @@
-import ./pilot { catch_fish, fly_home, wait_until }
+import ./brood { needs }
+import ./pilot {
+  id_of, bring_home, catch_fish, fly_home, fly_with_fish, miss_fish, take_fish, wait_until,
+}
 import ./vector { xy }
 
 test "a good pilot can bring home a fish of each kind at every hour" {
@@ -13,7 +16,7 @@ test "a good pilot can bring home a fish of each kind at every hour" {
 
     fly_home(edit day.shift)
     expect day.grams() == grams
-    day.change_over()
+    day.change_over(0)
   }
 
   expect day.entries().size == 5 and day.shift.nest.young == 3 and day.next_hour() is none
@@ -21,19 +24,114 @@ test "a good pilot can bring home a fish of each kind at every hour" {
 
 test "a changeover waits for the bird, happens once, and brings no egg back" {
   var day = Day(7)
-  day.change_over()
+  day.change_over(0)
   wait_until(edit day.shift, shift => shift.nest.young == 2)
   fly_home(edit day.shift)
-  day.change_over()
-  day.change_over()
+  day.change_over(0)
+  day.change_over(0)
   expect day.shift.hour == :morning and day.shift.nest == Nest { young: 2, patience: 30.0 }
 }
 
 test "the day ends with the last egg" {
   var day = Day(7)
   wait_until(edit day.shift, shift => shift.is_over)
-  day.change_over()
+  day.change_over(0)
   expect day.shift.hour == :dawn and day.next_hour() is none
+}
+
+// On day 2, lake 55 has perch of 600, 500, 600 and 400 g, trout of 1,300, 1,000, 900 and 900 g, and
+// pike of 2,000, 2,200 and 2,000 g.
+fn second_day() -> Day { Day.feeding(55, 2, Brood()) }
+
+fn deliver(edit day: Day, grams: Int) { bring_home(edit day.shift, id_of(day.shift, grams)) }
+
+fn weights(day: Day) -> List<Int> { day.shift.lake.fish.map(fish => Int(fish.grams)) }
+
+test "the share decides both what the chicks still need, and how long the bird sits" {
+  var day = second_day()
+  expect needs(day.brood) == [1000, 1000, 1000] and day.shift.nest.patience == 60.0
+  deliver(edit day, 1300)
+  expect day.largest_share() == 1300
+  expect needs(day.brood_after(1300)) == [0, 700, 1000] and day.next_patience(1300) == 30.0
+  day.change_over(800)
+  expect needs(day.brood) == [200, 1000, 1000] and day.shift.nest.patience == 35.0
+}
+
+test "the bird eats what the chicks can't, and a dropped fish feeds nobody" {
+  (is_dropped, share, left, patience) = each((false, 400, 0, 46.0), (true, 0, 400, 30.0))
+  var day = second_day()
+  for grams in [1300, 2200] {
+    deliver(edit day, grams)
+    day.change_over(1300)
+  }
+
+  expect day.shift.hour == :noon and needs(day.brood) == [0, 0, 400]
+  take_fish(edit day.shift, id_of(day.shift, 2000))
+  if is_dropped { day.shift.let_go() }
+  fly_home(edit day.shift)
+  expect day.largest_share() == share
+  day.change_over(2000)
+  expect needs(day.brood) == [0, 0, left] and day.shift.nest.patience == patience
+}
+
+fn after_dropping_pike_and_delivering_perch(take dawn: Day) -> Day {
+  var day = dawn
+  take_fish(edit day.shift, 5)
+  day.shift.let_go()
+  bring_home(edit day.shift, 0)
+  day.change_over(0)
+  day
+}
+
+test "a caught fish is gone until the next dawn, but day 1 is stocked for every shift" {
+  morning = after_dropping_pike_and_delivering_perch(second_day())
+  expect weights(morning) == [500, 1300, 600, 1000, 900, 400, 2200, 900, 2000]
+  expect weights(Day.feeding(55, 3, morning.brood)).size == 11
+  expect weights(after_dropping_pike_and_delivering_perch(Day(55))).size == 11
+}
+
+test "a fish that was scared off begins the next shift calm, in its usual water" {
+  var day = second_day()
+  homes = day.shift.lake.fish.map(fish => fish.home)
+  miss_fish(edit day.shift, 0)
+  fly_home(edit day.shift)
+  expect day.shift.lake.fish.map(fish => fish.position) != homes
+  day.change_over(0)
+  expect day.shift.lake.fish.map(fish => fish.position) == homes
+  expect not day.shift.lake.fish.any(fish => fish.is_fleeing())
+}
+
+test "a lake is always stocked in the same way, but differently on each day" (seed: u32) {
+  dawns = [Day(seed)] + [2, 3, 4].map(number => Day.feeding(seed, number, Brood()))
+  expect Day.feeding(seed, 3, Brood()) == dawns[2]
+  for day in dawns {
+    expect dawns.count(other => other.shift.lake.fish == day.shift.lake.fish) == 1
+  }
+}
+
+// The mate can sit for 30 s, and the bird has a 1,300 g trout.
+fn out_with_trout_until(seconds: F64) -> Day {
+  var day = second_day()
+  fly_home(edit day.shift)
+  day.change_over(0)
+  take_fish(edit day.shift, 2)
+  fly_with_fish(edit day.shift, seconds)
+  day
+}
+
+test "a bird that's home at 45 s has lost the youngest, and its fish goes to the other two" {
+  var day = out_with_trout_until(41.0)
+  fly_home(edit day.shift)
+  expect day.shift.seconds().is_near(45.0, 2.0)
+  day.change_over(1300)
+  expect needs(day.brood) == [0, 700] and day.brood.chilled.map(chick => chick.name) == [:cedar]
+  expect day.shift.nest.young == 2
+}
+
+test "a bird that's still out at 60 s has lost all three chicks, and its fish" {
+  day = out_with_trout_until(61.0)
+  expect day.shift.is_over and day.shift.seconds().is_near(60.0, 0.02) and day.next_hour() is none
+  expect day.entries().map(entry => entry.fate) == [:dropped] and day.brood_now().chicks.is_empty()
 }
 
 type Axis = Int where -1 <= it <= 1
@@ -69,6 +167,6 @@ fn make_move(edit day: Day, move: Move) {
     :let_go => day.shift.let_go()
     :hunt(id) => catch_fish(edit day.shift, id)
     :home => fly_home(edit day.shift)
-    :swap => day.change_over()
+    :swap => day.change_over(0)
   }
 }

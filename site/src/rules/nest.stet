@@ -19,7 +19,7 @@ pub data Nest {
   chill: F64 = 0.0,
 }
 
-// The bird that brought the fish eats it as it sits, and the better it's fed, the longer it stays.
+// The bird that brought the fish sits next, and the more of it that it ate, the longer it stays.
 pub fn patience_after(grams: Int) -> F64 { 30.0 + F64(grams) / 100.0 }
 
 pub fn Nest.is_covered(self) -> Bool { @waited < @patience }

@@ -1,6 +1,7 @@
 // A pilot for the tests, who uses only the moves that a player has.
 import ./fish { Fish }
 import ./grip { Struggle }
+import ./ledger { Fate }
 import ./nest { nest_position }
 import ./shift { Shift }
 import ./species { Species }
@@ -65,4 +66,31 @@ pub fn fly_home(edit shift: Shift, is_careful: Bool = true) {
     is_gliding = is_careful and shift.struggle() == Struggle.thrashing
     shift.advance(step, if is_gliding { Vector {} } else { steer_to(shift, nest_position) })
   }
+}
+
+// Dives until it has that fish.
+pub fn take_fish(edit shift: Shift, id: Int) {
+  for _ in 0..3 {
+    if shift.lake.ledger.held is none { catch_fish(edit shift, id) }
+  }
+
+  expect shift.lake.ledger.held?.id == id
+}
+
+pub fn bring_home(edit shift: Shift, id: Int) {
+  take_fish(edit shift, id)
+  fly_home(edit shift)
+  expect shift.lake.ledger.entries.last()?.fate == Fate.delivered
+}
+
+// Stays aloft with a fish in the talons, until `seconds` into the shift.
+pub fn fly_with_fish(edit shift: Shift, seconds: F64) {
+  while shift.seconds() < seconds and not shift.is_over {
+    shift.advance(step, if shift.struggle() == Struggle.limp { xy(0.0, 1.0) } else { Vector {} })
+  }
+}
+
+// The fish of that weight that's nearest to the nest.
+pub fn id_of(shift: Shift, grams: Int) -> Int {
+  shift.lake.fish.find_where(fish => fish.grams == grams) else panic("no fish weighs that")
 }

@@ -21,6 +21,13 @@ pub fn stock(edit rng: random.Rng) -> List<Fish> {
   fish
 }
 
+// The fish that haven't been caught, each calm and back in its own stretch of water.
+pub fn survivors(fish: [Fish]) -> List<Fish> {
+  fish
+    .filter(one => not one.is_caught)
+    .map(one => Fish { ..one, position: one.home, facing: one.heading, fright: none })
+}
+
 fn spawn(edit rng: random.Rng, species: Species, x: F64) -> Fish {
   depth = species.shallowest + rng.float() * (species.deepest - species.shallowest)
   heading = if rng.chance(0.5) { 1.0 } else { -1.0 }

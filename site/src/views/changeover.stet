@@ -162,7 +162,7 @@ view Handover() {
   <footer>
     if game.today.next_hour() is some(next) {
       <p>
-        "{next.sitter()} takes the eggs, and can sit for {game.today.next_patience()} s. Each 100 g brought home adds a second."
+        "{next.sitter()} takes the eggs, and can sit for {game.today.next_patience(0)} s. Each 100 g brought home adds a second."
       </p>
       <button class="primary" on.click={game.leave_nest()}>"Fly as {next.flier()}"</button>
     } else {

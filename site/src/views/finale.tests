@@ -36,7 +36,7 @@ test "a whole day ends with each catch listed once, and the best day is kept" {
     tab.click(button)
     wait(300ms)
     pilot.fly_home(edit twin.shift)
-    twin.change_over()
+    twin.change_over(0)
   }
 
   expect tab.texts(css("td")).chunks(3).map(cells => cells.join(" | ")) == [
