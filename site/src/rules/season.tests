@@ -1,0 +1,185 @@
+import ./brood { Health, needs }
+import ./pilot { bring_home, catch_fish, fly_home, id_of, wait_until }
+
+// Brings home a fish of that weight, or nothing for 0, and stops at the changeover.
+pub fn fly_shift(edit season: Season, grams: Int) {
+  if grams > 0 {
+    bring_home(edit season.shift(), id_of(season.shift(), grams))
+  }
+
+  fly_home(edit season.shift())
+}
+
+// Gives the chicks each of `shares` from the heaviest fish that's left, and stops at the summary.
+pub fn fly_day(edit season: Season, shares: [Size] = []) {
+  if season.phase == :summary { season.go_on(0) }
+  for turn in 0..5 {
+    share = shares.get(turn) else 0
+    heaviest = season.shift().lake.fish.map(fish => Int(fish.grams)).max() else 0
+    fly_shift(edit season, if share > 0 { heaviest } else { 0 })
+    expect season.today.largest_share() >= share
+    season.go_on(share)
+  }
+
+  expect season.phase == :summary
+}
+
+// Lake 55, at the summary of a day after the last of `days`. Nothing is caught on day 1.
+pub fn season_after(days: [List<Size>]) -> Season {
+  var season = Season(55)
+  fly_day(edit season)
+  for shares in days { fly_day(edit season, shares) }
+  season
+}
+
+pub fn second_dawn() -> Season {
+  var season = season_after([])
+  season.go_on(0)
+  season
+}
+
+fn healths(season: Season) -> List<Health> {
+  season.latest_report().brood.chicks.map(chick => chick.health())
+}
+
+test "the eggs that stay warm are the chicks of day 2" {
+  var season = Season(55)
+  wait_until(edit season.shift(), shift => shift.nest.young == 2)
+  fly_day(edit season)
+  season.go_on(0)
+  expect season.today.number == 2 and needs(season.today.brood) == [1000, 1000]
+  expect season.shift().nest.young == 2 and season.shift().nest.patience == 60.0
+}
+
+test "a weak chick gets well on its whole need, and is lost on 100 g less" {
+  (last_share, needs_on_day_4) = each((1700, [2000, 2000, 2000][..]), (1600, [2000, 2000][..]))
+  var season = season_after([[1200, 1200]])
+  season.go_on(0)
+  expect needs(season.today.brood) == [1500, 1500, 2100]
+  fly_day(edit season, [1700, 1700, last_share])
+  season.go_on(0)
+  expect needs(season.today.brood) == needs_on_day_4 and season.score() is none
+  expect season.shift().nest.young == needs_on_day_4.size
+}
+
+test "after day 4 the well chicks fledge, and the weak ones don't" {
+  (last_share, fledged) = each((900, 3), (800, 2))
+  var season = season_after([[1500, 1500], [1500, 1500, 1500], [1700, 1700, 1700, last_share]])
+  expect season.score()?.fledged == fledged and season.meals().chicks == 12_600 + last_share
+  season.go_on(0)
+  expect season.phase == :ending and season.score()?.fledged == fledged
+}
+
+test "flying straight home hatches three eggs, and loses all three chicks when day 3 ends" {
+  var season = season_after([[]])
+  expect healths(season) == [:weak, :weak, :weak] and season.score() is none
+  fly_day(edit season)
+  expect healths(season) == [:lost, :lost, :lost]
+  season.go_on(0)
+  expect season.phase == :ending and season.score() == Score { fledged: 0, grams: 0 }
+}
+
+test "at dusk the chicks get all that they can eat, whatever share is asked for" {
+  var season = second_dawn()
+  for (grams, share) in [(2200, 2200), (0, 0), (0, 0), (0, 0), (1300, 0)] {
+    fly_shift(edit season, grams)
+    season.go_on(share)
+  }
+
+  expect season.meals() == Meals { chicks: 3000, parents: 500 }
+}
+
+test "day 1's fish count in the score, but not among the meals" {
+  var season = Season(7)
+  fly_shift(edit season, 600)
+  season.go_on(600)
+  wait_until(edit season.shift(), shift => shift.is_over)
+  for _ in 0..3 { season.go_on(0) }
+  expect season.phase == :ending and season.score() == Score { fledged: 0, grams: 600 }
+  expect season.meals() == Meals { chicks: 0, parents: 0 }
+}
+
+test "a lake can be fished empty, and the day still goes on" {
+  var season = second_dawn()
+  while not season.shift().lake.fish.is_empty() {
+    for id in 0..min(4, season.shift().lake.fish.size) {
+      if season.shift().nest.is_restless() { break }
+      catch_fish(edit season.shift(), id)
+      season.shift().let_go()
+    }
+
+    fly_shift(edit season, 0)
+    season.go_on(0)
+    expect season.phase == :fishing
+  }
+
+  fly_shift(edit season, 0)
+  expect season.today.entries().size == 11 and season.today.grams() == 0
+}
+
+type FishId = Int where 0 <= it <= 10
+type Hundreds = Int where 0 <= it <= 25
+
+// One shift, with a dive at a fish if there's one of that id.
+pub data Turn { fish: FishId, is_dropped: Bool, is_late: Bool, share: Hundreds }
+
+pub fn take_turn(edit season: Season, turn: Turn) {
+  if season.phase != :fishing { return }
+  edit shift = season.shift()
+  if turn.is_late { wait_until(edit shift, now => now.nest.chill > 5.0) }
+  if turn.fish < shift.lake.fish.size { catch_fish(edit shift, turn.fish) }
+  if turn.is_dropped { shift.let_go() }
+  fly_home(edit shift)
+}
+
+// The ticket's rules, written out plainly. A chick is (what it still needs, whether it's weak).
+type Model {
+  chicks: List<(Int, Bool)> = [(1000, false), (1000, false), (1000, false)],
+  ate: Int = 0,
+}
+
+fn Model.feed(edit self, grams: Int) -> Int {
+  var eaten = 0
+  for _ in 0..grams / 100 {
+    eldest = @chicks.find_where(chick => chick.0 > 0) else break
+    @chicks[eldest].0 -= 100
+    eaten += 100
+  }
+
+  @ate += eaten
+  eaten
+}
+
+fn Model.sleep(edit self, tomorrow: Int) {
+  @chicks.retain(((short, is_weak)) => short == 0 or not is_weak)
+  @chicks = @chicks.map(((short, _)) => (500 * tomorrow + short, short > 0))
+}
+
+test "any season goes as a plain model of hunger says" (first: Turn, others: List<Turn>) {
+  set_time_limit(240s)
+  turns = [first] + others
+  var season = second_dawn(), model = Model {}, delivered = 0
+  for count in 0..15 {
+    turn = turns[count % turns.size]
+    take_turn(edit season, turn)
+    model.chicks.truncate(season.shift().nest.young)
+    grams = delivered_grams(season.shift().lake.ledger.entries)
+    eaten = model.feed(if count % 5 == 4 { grams } else { min(grams, turn.share * 100) })
+    delivered += grams
+    season.go_on(turn.share * 100)
+    if season.phase == :summary {
+      model.sleep(count / 5 + 3)
+      season.go_on(0)
+    }
+
+    expect (season.phase == :ending) == (model.chicks.is_empty() or count == 14)
+    if season.phase == :ending { break }
+    expect needs(season.today.brood) == model.chicks.map(chick => chick.0)
+    expect season.shift().nest.patience
+      == F64(if count % 5 == 4 { 60 } else { 30 + (grams - eaten) / 100 })
+  }
+
+  expect season.meals() == Meals { chicks: model.ate, parents: delivered - model.ate }
+  expect season.score()
+    == Score { fledged: model.chicks.count(chick => not chick.1), grams: delivered }
+}
