@@ -84,7 +84,7 @@ dd { font-weight: 600; }
   .tally { flex: 1; gap: 0.8rem; justify-content: space-between; }
 }
 
-/* The changeover, the pause and the finale share this frame. */
+/* The changeover, the pause, the summaries and the season's end share this frame. */
 dialog.report {
   width: min(62rem, 100vw - 1.2rem);
   max-width: none;
@@ -198,6 +198,13 @@ dialog.pause { width: min(34rem, 100vw - 1.2rem); }
 dialog.finale { width: min(38rem, 100vw - 1.2rem); }
 .finale tr, .finale th { --row-background: var(--night); background: var(--night); }
 .finale .tally { margin-right: auto; }
+.fortunes { display: grid; gap: 0.25rem; padding: 0; list-style: none; }
+.fortunes:empty { display: none; }
+.fortunes li { margin: 0; padding-left: 3.4rem; text-indent: -3.4rem; }
+.fortunes strong { display: inline-block; width: 3.1rem; text-indent: 0; color: var(--gold); }
+.fortunes .weak { --gold: var(--alarm); }
+.fortunes .lost { --gold: var(--mist); color: var(--mist); }
+.ending .tally { flex-wrap: wrap; row-gap: 0.4rem; }
 .portrait { width: 100%; height: clamp(8rem, 26dvh, 14rem); border-radius: 0.6rem; }
 
 /* A phone on its side has little height to spare. */

@@ -8,9 +8,10 @@ import ./play/preview { new_preview }
 import ./rules/day { Day }
 import ./rules/shift { Shift }
 import ./views/changeover { Changeover }
-import ./views/finale { Finale }
+import ./views/ending { Ending }
 import ./views/hud { Hud }
 import ./views/stage { Stage }
+import ./views/summary { Summary }
 import ./views/title { Pause, Title }
 
 // No handler can swap the shift for a fresh one, which would lose its record.
@@ -43,8 +44,9 @@ view Page() {
       :title => <Title/>
       :flying => <tooltips.Tooltips/>
       :paused => <Pause/>
-      :changeover => <Changeover shift={game.today.shift}/>
-      :finale => <Finale today={game.today}/>
+      :changeover => <Changeover shift={game.season.today.shift}/>
+      :summary => <Summary report={game.season.latest_report()}/>
+      :ending => <Ending season={game.season}/>
     }
   </main>
 }

@@ -6,24 +6,24 @@ import ./play/controls { Controls, Key, Pointer }
 import ./play/framing { Framing }
 import ./play/pacing
 import ./play/preview { drift, new_preview }
-import ./rules/day { Day }
+import ./rules/season { Season }
 import ./rules/vector { Vector, xy }
 import ./saved
 import ./speaker
 
-pub type Screen = title | flying | paused | changeover | finale
+pub type Screen = title | flying | paused | changeover | summary | ending
 
 pub var screen = Screen.title
-pub var today = new_day()
+pub var season = new_season()
 pub var backdrop = new_preview()
 pub var device = Device.pointer
 var input = Controls()
 var frame = Framing {}
 var canvas_size = xy(1.0, 1.0)
 
-// An address such as /?lake=7 always stocks the lake in the same way.
-fn new_day() -> Day {
-  Day(u32.wrap(router.query("lake")?.to_int() else Random.below(1_000_000)))
+// An address such as /?lake=7 always stocks a season in the same way.
+fn new_season() -> Season {
+  Season(u32.wrap(router.query("lake")?.to_int() else Random.below(1_000_000)))
 }
 
 pub fn current_camera() -> Camera { @frame.camera(@canvas_size) }
@@ -38,16 +38,20 @@ pub fn tick(seconds: F64, size: Vector) {
 }
 
 fn fly(seconds: F64) {
-  steer = @input.apply(edit @today.shift, seconds, current_camera())
-  pacing.run(edit @today.shift, seconds, steer, saved.is_assisted)
-  @frame.follow(@today.shift, seconds, not Window.matches_media("(prefers-reduced-motion: reduce)"))
-  speaker.follow(@today.shift)
-  if @today.shift.is_over { land() }
+  steer = @input.apply(edit @season.shift(), seconds, current_camera())
+  pacing.run(edit @season.shift(), seconds, steer, saved.is_assisted)
+  @frame.follow(
+    @season.shift(),
+    seconds,
+    not Window.matches_media("(prefers-reduced-motion: reduce)"),
+  )
+  speaker.follow(@season.shift())
+  if @season.shift().is_over { land() }
 }
 
 fn land() {
   @screen = :changeover
-  if @today.next_hour() is none { saved.record_day(@today.grams()) }
+  if @season.today.next_hour() is none { saved.record_day(@season.today.grams()) }
 }
 
 fn take_off() {
@@ -58,9 +62,17 @@ fn take_off() {
 
 pub fn show_title() { @screen = :title }
 
-pub fn start_day() {
+fn show_season() {
+  match @season.phase {
+    :fishing => if @season.shift().is_over { @screen = :changeover } else { take_off() }
+    :summary => @screen = :summary
+    :ending => @screen = :ending
+  }
+}
+
+pub fn start_season() {
   speaker.switch_on()
-  @today = new_day()
+  @season = new_season()
   take_off()
 }
 
@@ -80,37 +92,35 @@ task pause_when_away {
   }
 }
 
-pub fn leave_nest() {
-  if @today.next_hour() is none {
-    @screen = :finale
-  } else {
-    @today.change_over(0)
-    take_off()
-  }
+// Goes on from a changeover, where the chicks get `share` if there's a choice, or from a summary.
+pub fn go_on(share: Size = 0) {
+  @season.go_on(share)
+  if @season.score() is some(score) { saved.record_season(score) }
+  show_season()
 }
 
 pub fn press_key(key: Key) {
   @device = :keyboard
-  @input.press_key(edit @today.shift, key)
+  @input.press_key(edit @season.shift(), key)
 }
 
-pub fn release_key(key: Key) { @input.release_key(edit @today.shift, key) }
+pub fn release_key(key: Key) { @input.release_key(edit @season.shift(), key) }
 
 pub fn press_pointer(pointer: Pointer) {
   if @screen != :flying { return }
   @device = :pointer
-  @input.press_pointer(edit @today.shift, pointer, current_camera())
+  @input.press_pointer(edit @season.shift(), pointer, current_camera())
 }
 
 pub fn move_pointer(pointer: Pointer) { @input.move_pointer(pointer) }
 
 pub fn release_pointer(pointer: Pointer) {
-  @input.release_pointer(edit @today.shift, pointer, current_camera())
+  @input.release_pointer(edit @season.shift(), pointer, current_camera())
 }
 
-pub fn release_all() { @input.cancel(edit @today.shift) }
+pub fn release_all() { @input.cancel(edit @season.shift()) }
 
 // Drops the fish, or breaks off a hover.
 pub fn give_up() {
-  if @today.shift.bird.motion == :hovering { release_all() } else { @today.shift.let_go() }
+  if @season.shift().bird.motion == :hovering { release_all() } else { @season.shift().let_go() }
 }

@@ -58,7 +58,8 @@ pub fn Report.next_day(self) -> DayNumber? {
 }
 
 pub fn Report.fledged(self) -> Int {
-  claim result == if @day == 4 { @brood.chicks.count(chick => chick.eaten == chick.need) } else { 0 }
+  claim result
+    == if @day == 4 { @brood.chicks.count(chick => chick.eaten == chick.need) } else { 0 }
 
   if @day == last_day { @brood.chicks.count(chick => chick.health() == :well) } else { 0 }
 }

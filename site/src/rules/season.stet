@@ -65,8 +65,11 @@ expect Score { fledged: 1, grams: 200 } > Score { fledged: 1, grams: 100 }
 // A season has no score until it's finished.
 pub fn Season.score(self) -> Score? {
   if @phase == :fishing or @latest_report().next_day() is not none { return none }
-  Score { fledged: @latest_report().fledged(), grams: @reports.sum(report => report.grams()) }
+  Score { fledged: @latest_report().fledged(), grams: @grams() }
 }
+
+// All that was delivered on the days that are over.
+pub fn Season.grams(self) -> Int { @reports.sum(report => report.grams()) }
 
 // The grams that were eaten on the feeding days that are over.
 pub data Meals { chicks: Int, parents: Int }

@@ -11,4 +11,6 @@ pub type Grams = u16
 
 pub fn kilograms(grams: Int) -> Text { "{(F64(grams) / 1000.0).to_fixed(1)} kg" }
 
+pub fn in_grams(grams: Int) -> Text { "{grams.with_commas()} g" }
+
 expect kilograms(1300) == "1.3 kg" and kilograms(0) == "0.0 kg"

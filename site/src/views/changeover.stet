@@ -58,14 +58,16 @@ fn summary(shift: Shift) -> Text {
   "{shift.hour.title} · {shift.dives.size.with_noun("dive", "dives")}{losses}"
 }
 
+fn leave_nest() { game.go_on(game.season.today.largest_share()) }
+
 pub view Changeover(shift: Shift) {
   var subject: Subject = if shift.dives.is_empty() { :lake } else { :dive(shift.dives.size - 1) }
 
-  <dialog.AlertDialog class="report" aria-label="Changeover" on.close={game.leave_nest()}>
+  <dialog.AlertDialog class="report" aria-label="Changeover" on.close={leave_nest()}>
     <hgroup>
       <p class="eyebrow">{summary(shift)}</p>
       // On the button, the focus would scroll past the side view, and a stray Space would skip it.
-      <h2 tabindex="-1" autofocus on.keydown.enter.prevent={game.leave_nest()}>{outcome(shift)}</h2>
+      <h2 tabindex="-1" autofocus on.keydown.enter.prevent={leave_nest()}>{outcome(shift)}</h2>
     </hgroup>
     <tabs.Tabs
       id="dives"
@@ -160,13 +162,13 @@ view Legend(marks: List<Mark>) {
 
 view Handover() {
   <footer>
-    if game.today.next_hour() is some(next) {
+    if game.season.today.next_hour() is some(next) {
       <p>
-        "{next.sitter()} takes the eggs, and can sit for {game.today.next_patience(0)} s. Each 100 g brought home adds a second."
+        "{next.sitter()} takes the eggs, and can sit for {game.season.today.next_patience(game.season.today.largest_share())} s. Each 100 g brought home adds a second."
       </p>
-      <button class="primary" on.click={game.leave_nest()}>"Fly as {next.flier()}"</button>
+      <button class="primary" on.click={leave_nest()}>"Fly as {next.flier()}"</button>
     } else {
-      <button class="primary" on.click={game.leave_nest()}>"See the day's catch"</button>
+      <button class="primary" on.click={leave_nest()}>"See the day's catch"</button>
     }
   </footer>
 }

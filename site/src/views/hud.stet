@@ -23,8 +23,8 @@ pub view Hud() {
 fn whole_seconds(seconds: F64) -> Text { "{seconds.ceil().to_fixed(0)} s" }
 
 view NestGauge() {
-  live home = game.today.shift.nest
-  live sitter = game.today.shift.hour.sitter()
+  live home = game.season.today.shift.nest
+  live sitter = game.season.today.shift.hour.sitter()
 
   <div class="panel nest-gauge" class.urgent={@home.is_restless()}>
     <Eggs count={@home.young}/>
@@ -54,12 +54,12 @@ view Bar(share: F64) {
 }
 
 view Tally() {
-  live hour = game.today.shift.hour
-  live distance = game.today.shift.bird.position.distance_to(nest_position)
+  live hour = game.season.today.shift.hour
+  live distance = game.season.today.shift.bird.position.distance_to(nest_position)
 
   <dl class="panel tally">
     <div><dt>"Shift {Int(@hour) + 1} of 5"</dt><dd>{@hour.title}</dd></div>
-    <div><dt>"Delivered"</dt><dd>{kilograms(game.today.grams())}</dd></div>
+    <div><dt>"Delivered"</dt><dd>{kilograms(game.season.today.grams())}</dd></div>
     <div><dt>"Nest"</dt><dd>"← {@distance.to_fixed(0)} m"</dd></div>
   </dl>
 }
@@ -89,23 +89,23 @@ view Switches() {
 }
 
 view GripGauge() {
-  if game.today.shift.lake.ledger.held is some(fish) {
-    <div class="panel grip" class.urgent={game.today.shift.grip.hold < 0.4}>
+  if game.season.today.shift.lake.ledger.held is some(fish) {
+    <div class="panel grip" class.urgent={game.season.today.shift.grip.hold < 0.4}>
       <p>"Grip on a " <strong>"{kilograms(fish.grams)} {fish.species.name}"</strong></p>
       <button class="small" on.click={game.give_up()}>"Drop it"</button>
-      <Bar share={game.today.shift.grip.hold}/>
+      <Bar share={game.season.today.shift.grip.hold}/>
     </div>
   }
 }
 
 view Coach() {
-  live cue = cue_for(game.today.shift)
+  live cue = cue_for(game.season.today.shift)
 
   <p class="panel coach" class.urgent={@cue == :glide} role="status">
-    if fresh_verdict(game.today.shift) is some(verdict) {
+    if fresh_verdict(game.season.today.shift) is some(verdict) {
       <strong>{headline(verdict)}</strong>
       <span>{lesson(verdict)}</span>
-    } else if saved.is_assisted and game.today.shift.bird.is_diving() {
+    } else if saved.is_assisted and game.season.today.shift.bird.is_diving() {
       <strong>"Diving…"</strong>
     } else {
       <strong>{@cue.call}</strong>

@@ -19,7 +19,7 @@ fn animate(canvas: HTMLCanvasElement) {
     if game.screen == :title {
       scene.draw_explained(pen, game.backdrop)
     } else {
-      scene.draw(pen, game.today.shift)
+      scene.draw(pen, game.season.today.shift)
     }
   }
 }

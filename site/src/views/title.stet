@@ -14,7 +14,9 @@ pub view Title() {
       </p>
       <Steps/>
       <div class="row">
-        <button class="primary" autofocus on.click={game.start_day()}>"Take the dawn shift"</button>
+        <button class="primary" autofocus on.click={game.start_season()}>
+          "Take the dawn shift"
+        </button>
         <AssistSwitch/>
       </div>
     </div>

@@ -48,8 +48,14 @@ test "a whole day ends with each catch listed once, and the best day is kept" {
   expect tab.texts(css("h2")) == ["All three eggs hatch"]
   expect tab.texts(css("dd")) == ["1.6 kg", "5", "1.6 kg"]
 
-  tab.click("Fish another day")
+  expect tab.texts(css(".fortunes li"))
+    == ["Ash", "Birch", "Cedar"].map(name => "{name} Hatched. Needs 1,000 g tomorrow.")
+
+  tab.click("On to day 2")
   expect tab.texts(css("dd"))[..2] == ["Dawn", "0.0 kg"]
+  tab.reload()
+  tab.click("Take the dawn shift")
+  wait(300ms)
   fly_home(tab)
   tab.click("Fly as Isla")
   wait(61s)
@@ -57,4 +63,9 @@ test "a whole day ends with each catch listed once, and the best day is kept" {
   tab.click("See the day's catch")
   expect tab.is_visible("No egg will hatch") and tab.is_visible("No fish were caught.")
   expect tab.texts(css("dd")) == ["0.0 kg", "0", "1.6 kg"]
+  tab.click("See the season")
+  expect tab.texts(css("h2")) == ["No chick fledges"]
+  expect tab.texts(css("dd")) == ["0.0 kg", "0 g", "0 g", "0 fledged, 0.0 kg", "1.6 kg"]
+  tab.click("Fly another season")
+  expect tab.texts(css(".tally dd"))[..2] == ["Dawn", "0.0 kg"]
 }
