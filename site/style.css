@@ -168,6 +168,7 @@ dialog::backdrop { background: #08121c60; backdrop-filter: none; }
 }
 .title h1 { font: 700 clamp(2rem, 6vw, 3.1rem) / 1 var(--font-heading); }
 .title .row { --gap: 1.1rem; }
+#whereabouts { flex-basis: 100%; margin-bottom: -0.6rem; font-size: 1rem; }
 .title h1 + p { font-size: 1.05rem; }
 
 .steps {

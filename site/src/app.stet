@@ -1,4 +1,5 @@
 // The Osprey's Shift, a game about diving at fish that lie deeper than they look.
+import widgets/dialog
 import widgets/shortcuts
 import widgets/tooltips
 import ./commands
@@ -48,5 +49,6 @@ view Page() {
       :summary => <Summary report={game.season.latest_report()}/>
       :ending => <Ending season={game.season}/>
     }
+    <dialog.ConfirmDialog/>
   </main>
 }

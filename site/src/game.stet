@@ -50,8 +50,8 @@ fn fly(seconds: F64) {
 }
 
 fn land() {
-  @screen = :changeover
   if @season.today.next_hour() is none { saved.record_day(@season.today.grams()) }
+  keep_and_show()
 }
 
 fn take_off() {
@@ -61,6 +61,12 @@ fn take_off() {
 }
 
 pub fn show_title() { @screen = :title }
+
+// The season is saved only as a shift begins or ends, so one that's under way leaves no trace.
+fn keep_and_show() {
+  saved.keep_season(@season)
+  show_season()
+}
 
 fn show_season() {
   match @season.phase {
@@ -73,7 +79,14 @@ fn show_season() {
 pub fn start_season() {
   speaker.switch_on()
   @season = new_season()
-  take_off()
+  keep_and_show()
+}
+
+pub fn carry_on() {
+  speaker.switch_on()
+  @season = saved.season else return
+  @frame = Framing {}
+  show_season()
 }
 
 pub fn pause() {
@@ -96,7 +109,7 @@ task pause_when_away {
 pub fn go_on(share: Size = 0) {
   @season.go_on(share)
   if @season.score() is some(score) { saved.record_season(score) }
-  show_season()
+  keep_and_show()
 }
 
 pub fn press_key(key: Key) {

@@ -1,17 +1,46 @@
-// Steps that the page tests share. They all play lake 7, in a window where a meter is 60 pixels.
+// Steps that the page tests share. They play in a window where a meter is 60 pixels.
+import json
 import test_tabs { BrowserTab, TestColor, becomes_true, css, open_blank_tab, wait }
+import ./rules/season { Season }
 import ./rules/vector { Vector, xy }
 
-pub fn open_lake(is_assisted: Bool = false) -> BrowserTab {
+pub const season_key = "ospreys-shift-season"
+
+pub fn open_title() -> BrowserTab {
   tab = open_blank_tab()
   tab.resize(1200, 660)
   tab.set_frame_rate(10)
   tab.set_reduced_motion(true)
   tab.visit("/?lake=7")
+  tab
+}
+
+pub fn open_lake(is_assisted: Bool = false) -> BrowserTab {
+  tab = open_title()
   if is_assisted { tab.click("Time feet and strike for me") }
   tab.click("Take the dawn shift")
   wait(300ms)
   tab
+}
+
+// Carries on a season that was played without a page, with help for the feet and the strike.
+pub fn open_season(season: Season, width: Int = 1200, height: Int = 660) -> BrowserTab {
+  tab = open_title()
+  tab.click("Time feet and strike for me")
+  tab.resize(width, height)
+  tab.store(:local, season_key, json.encode(season))
+  reload_and_carry_on(tab)
+  tab
+}
+
+pub fn reload_and_carry_on(tab: BrowserTab) {
+  tab.reload()
+  tab.click("Carry on")
+  wait(300ms)
+}
+
+pub fn saved_season(tab: BrowserTab) -> Season {
+  json.try_decode<Season>(tab.stored(:local, season_key) else "") else panic("no season is saved")
 }
 
 // While the bird is near the nest, the top left corner of the canvas is at (-3.6, 7.4).

@@ -1,7 +1,8 @@
 // What the browser keeps from one visit to the next.
 import json { Json }
 import storage
-import ./rules/season { Score }
+import ./game
+import ./rules/season { Score, Season }
 
 data Saved {
   is_assisted: Bool = false,
@@ -14,6 +15,12 @@ Saved is Json
 
 live slot = storage.slot("ospreys-shift", Saved {})
 
+// The season has a slot of its own, so that one that can't be read takes nothing else with it. If
+// another tab saves it, this one is out of date, and mustn't go on to save over that.
+live season_slot =
+  storage.slot<Season?>("ospreys-shift-season", none, on.outside_change: game.show_title())
+
+pub live season = @season_slot.value
 pub live is_assisted = @slot.value.is_assisted
 pub live is_muted = @slot.value.is_muted
 pub live best_grams = @slot.value.best_grams
@@ -29,3 +36,5 @@ pub fn record_day(grams: Int) {
 pub fn record_season(score: Score) {
   @slot.change(it => it.best_season = max(it.best_season else score, score))
 }
+
+pub fn keep_season(take latest: Season) { @season_slot.set(latest) }

@@ -1,5 +1,6 @@
 // The chicks, and what they and their parents eat in a day. Weights are in grams.
-import ./nest { Young }
+import json { Json }
+import ./nest { Young, clutch_size }
 
 pub const last_day = 4
 pub type DayNumber = Int where 1 <= it <= last_day
@@ -28,6 +29,8 @@ pub type Chick {
 }
   // No chick eats beyond its need.
   claim @eaten <= @need
+
+pub Chick is Json
 
 pub fn Chick.hunger(self) -> Size { @need - @eaten }
 
@@ -64,6 +67,9 @@ pub type Brood {
   pub readonly chilled: List<Chick> = [],
   pub readonly parents_ate: Size = 0,
 }
+  claim @chicks.size + @chilled.size <= clutch_size
+
+pub Brood is Json
 
 pub fn Brood.new() -> Brood {
   Brood { chicks: Name.all.map(name => Chick { name, need: 0 }) }

@@ -1,4 +1,5 @@
 // One day of a season, which is one shift for each hour.
+import json { Json }
 import random
 import ./brood { Brood, DayNumber }
 import ./fish { Fish }
@@ -20,6 +21,8 @@ pub type Day {
   claim every shift in @earlier { shift.lake.ledger.held is none }
   // Every gram that those shifts delivered has been eaten exactly once, and nothing else has.
   claim @brood.chicks_ate() + @brood.parents_ate == delivered_grams(entries_of(@earlier))
+
+pub Day is Json
 
 pub spec fn entries_of(shifts: [Shift]) -> [Entry] {
   shifts.flat_map(shift => shift.lake.ledger.entries)

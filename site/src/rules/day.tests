@@ -155,6 +155,7 @@ test "whatever the player does, the catches and the records match" (seed: u32, m
   fly_home(edit day.shift)
   catches = day.shifts().sum(shift => shift.dives.count(dive => dive.verdict == :caught))
   expect day.entries().size == catches
+  expect json.try_decode<Day>(json.encode(day)) == day
 }
 
 fn make_move(edit day: Day, move: Move) {

@@ -1,4 +1,5 @@
 // The record of a dive: what the bird saw when it folded, and what was really there.
+import json { Json }
 import ./fish { Fish, grasp_height }
 import ./frights { Cause }
 import ./optics { apparent, crossing }
@@ -34,6 +35,8 @@ pub type Dive {
 }
   // The fish that a dive was after is one of those at its launch.
   claim if @quarry is some(quarry) { 0 <= quarry.id < @launch.fish.size }
+
+pub Dive is Json
 
 const widest_slant = 1.3
 const quarry_range = 2.0

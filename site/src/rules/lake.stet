@@ -1,5 +1,6 @@
 // The fish in the lake, and those that have been taken out of it. Other files can change a Lake
 // only through the methods here, so the claims on these cover the whole game.
+import json { Json }
 import ./fish { Fish }
 import ./frights { Cause, Shadow, Splash, is_reached, splash_speed, spread }
 import ./ledger { Catch, Entry, Fate, Ledger }
@@ -15,6 +16,15 @@ pub type Lake {
   claim every id: Int {
     @ledger.mentions_of(id) == if 0 <= id < @fish.size and @fish[id].is_caught { 1 } else { 0 }
   }
+  // These say the same in a way that can be tested, as a saved season is read.
+  // allow(slow-guard): a lake has 11 fish.
+  claim every id, fish in @fish {
+    @ledger.mentions_of(id) == if fish.is_caught { 1 } else { 0 }
+  }
+  claim @ledger.entries.all(entry => 0 <= entry.fish.id < @fish.size)
+  claim if @ledger.held is some(fish) { 0 <= fish.id < @fish.size }
+
+pub Lake is Json
 
 pub fn Lake.new(stock: [Fish]) -> Lake {
   claim every fish in result.fish { not fish.is_fleeing() }

@@ -1,4 +1,5 @@
 // The record of what has been caught, and of what became of it.
+import json { Json }
 import ./species { Grams, Species }
 
 pub data Catch { id: Int, species: Species, grams: Grams }
@@ -8,6 +9,11 @@ pub data Entry { fish: Catch, fate: Fate }
 pub type Ledger { pub readonly held: Catch?, pub readonly entries: List<Entry> }
   // No fish is recorded twice, or recorded while it's still in the talons.
   claim every id: Int { mentions(@held, @entries, id) <= 1 }
+  // This says the same in a way that can be tested, as a saved season is read.
+  // allow(slow-guard): a lake has 11 fish.
+  claim every entry in @entries { mentions(@held, @entries, entry.fish.id) == 1 }
+
+pub Ledger is Json
 
 spec fn mentions(held: Catch?, entries: [Entry], id: Int) -> Int {
   entries.count(entry => entry.fish.id == id) + (if held?.id == id { 1 } else { 0 })

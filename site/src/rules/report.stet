@@ -1,4 +1,5 @@
 // What's kept of a day once it's over.
+import json { Json }
 import ./brood { Brood, DayNumber, last_day }
 import ./day { Day, entries_of }
 import ./hours { Hour }
@@ -16,6 +17,8 @@ pub type Report {
 }
   // Every gram that was delivered has been eaten exactly once, and nothing else has.
   claim @brood.chicks_ate() + @brood.parents_ate == delivered_grams(@lines.map(line => line.entry))
+
+pub Report is Json
 
 // There's no choice about the last meal, of which the chicks get all that they can eat.
 pub fn Report.new(day: Day) -> Report {

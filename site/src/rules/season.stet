@@ -1,4 +1,5 @@
 // A whole game, from the eggs to the fledglings.
+import json { Json }
 import ./day { Day }
 import ./ledger { Entry, delivered_grams }
 import ./report { Report }
@@ -15,6 +16,8 @@ pub type Season {
   // Each day that's over has been reported once, in order.
   claim @reports.size == @today.number - (if @phase == :fishing { 1 } else { 0 })
   claim every index, report in @reports { report.day == index + 1 }
+
+pub Season is Json
 
 pub fn Season.new(seed: u32) -> Season { Season { today: Day(seed) } }
 

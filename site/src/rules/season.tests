@@ -155,19 +155,31 @@ fn Model.sleep(edit self, tomorrow: Int) {
   @chicks = @chicks.map(((short, _)) => (500 * tomorrow + short, short > 0))
 }
 
-test "any season goes as a plain model of hunger says" (first: Turn, others: List<Turn>) {
+fn reloaded(season: Season) -> Season {
+  read_back = json.try_decode<Season>(json.encode(season)) else panic("it can't be read")
+  expect read_back == season
+  read_back
+}
+
+test "any season goes as a plain model of hunger says, however often it's reloaded" (
+  first: Turn,
+  others: List<Turn>,
+) {
   set_time_limit(240s)
   turns = [first] + others
   var season = second_dawn(), model = Model {}, delivered = 0
   for count in 0..15 {
     turn = turns[count % turns.size]
+    season = reloaded(season)
     take_turn(edit season, turn)
+    season = reloaded(season)
     model.chicks.truncate(season.shift().nest.young)
     grams = delivered_grams(season.shift().lake.ledger.entries)
     eaten = model.feed(if count % 5 == 4 { grams } else { min(grams, turn.share * 100) })
     delivered += grams
     season.go_on(turn.share * 100)
     if season.phase == :summary {
+      season = reloaded(season)
       model.sleep(count / 5 + 3)
       season.go_on(0)
     }

@@ -1,4 +1,5 @@
 // One turn at fishing, from leaving the nest to the changeover.
+import json { Json }
 import ./dive { Dive, Finish, Launch, reachable_mark }
 import ./fish { Fish }
 import ./frights { Cause, Shadow, is_reached, spread }
@@ -70,6 +71,8 @@ pub type Shift {
       and @lake.fish.size == old @lake.fish.size
       and every id, before in old @lake.fish { @lake.fish[id].is_fleeing() == before.is_fleeing() }
   }
+
+pub Shift is Json
 
 const landing_range = 1.2
 const lowest_hover = 1.4

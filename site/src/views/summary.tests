@@ -54,7 +54,8 @@ test "a whole day ends with each catch listed once, and the best day is kept" {
   tab.click("On to day 2")
   expect tab.texts(css("dd"))[..2] == ["Dawn", "0.0 kg"]
   tab.reload()
-  tab.click("Take the dawn shift")
+  tab.click("New season")
+  tab.click("Discard it")
   wait(300ms)
   fly_home(tab)
   tab.click("Fly as Isla")

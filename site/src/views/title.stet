@@ -3,7 +3,30 @@ import widgets/dialog
 import widgets/shortcuts
 import ../commands
 import ../game
+import ../rules/season { Season }
 import ../saved
+
+fn whereabouts(season: Season) -> Text {
+  when = "Day {season.today.number}, {season.today.shift.hour.name}"
+  match season.phase {
+    :fishing => if season.today.shift.is_over { "{when}, at the changeover" } else { when }
+    :summary => "{when}, at the day's summary"
+    :ending => "{when}, at the season's end"
+  }
+}
+
+action ask_to_start_over() {
+  skip if running
+
+  is_sure = await dialog.confirm(
+    "Discard your season?",
+    detail: "A new one starts from day 1. Your settings and your bests are kept.",
+    accept: "Discard it",
+    decline: "Keep it",
+    is_destructive: true,
+  )
+  if is_sure { game.start_season() }
+}
 
 pub view Title() {
   <div class="title">
@@ -14,9 +37,22 @@ pub view Title() {
       </p>
       <Steps/>
       <div class="row">
-        <button class="primary" autofocus on.click={game.start_season()}>
-          "Take the dawn shift"
-        </button>
+        if saved.season is some(season) {
+          <p id="whereabouts" class="eyebrow">{whereabouts(season)}</p>
+          <button
+            class="primary"
+            autofocus
+            aria-describedby="whereabouts"
+            on.click={game.carry_on()}
+          >
+            "Carry on"
+          </button>
+          <button on.click={ask_to_start_over()}>"New season"</button>
+        } else {
+          <button class="primary" autofocus on.click={game.start_season()}>
+            "Take the dawn shift"
+          </button>
+        }
         <AssistSwitch/>
       </div>
     </div>

@@ -59,6 +59,6 @@ test "M mutes the sound, and it stays muted on the next visit" {
   expect tab.attribute("Mute", "aria-pressed") == "false"
   tab.press("m")
   tab.reload()
-  tab.click("Take the dawn shift")
+  tab.click("Carry on")
   expect tab.attribute("Mute", "aria-pressed") == "true"
 }

@@ -1,0 +1,113 @@
+import test_tabs { BrowserTab, css, role, wait }
+import ./player {
+  fly_home, hold_at, open_lake, open_season, open_title, reload_and_carry_on, saved_season,
+  season_key, wait_for_call,
+}
+import ./rules/season { fly_shift, season_after, second_dawn }
+import ./rules/vector { xy }
+
+with test_tabs
+
+fn whereabouts(tab: BrowserTab) -> List<Text> { tab.texts(css("#whereabouts")) }
+
+test "a finished shift outlasts a reload, with its changeover, and one under way starts afresh" {
+  set_time_limit(240s)
+  tab = open_lake(is_assisted: true)
+  hold_at(tab, xy(9.2, -1.0))
+  tab.pointer_up()
+  wait_for_call(tab, "Haul it home")
+  tab.reload()
+  expect whereabouts(tab) == ["Day 1, dawn"] and saved_season(tab) == Season(7)
+
+  tab.click("Carry on")
+  wait(300ms)
+  hold_at(tab, xy(9.2, -1.0))
+  tab.pointer_up()
+  wait_for_call(tab, "Haul it home")
+  fly_home(tab)
+  changeover = tab.screen()
+  tab.reload()
+  expect whereabouts(tab) == ["Day 1, dawn, at the changeover"]
+  tab.click("Carry on")
+  expect tab.screen() == changeover and tab.is_visible("Bram brings home a 0.6 kg perch")
+
+  tab.click("Fly as Isla")
+  wait(3s)
+  reload_and_carry_on(tab)
+  expect tab.texts(role(:timer)) == ["Bram can sit for 36 s"]
+  expect tab.texts(css(".tally dd"))[..2] == ["Morning", "0.6 kg"]
+}
+
+test "carrying on returns to a summary, or to the season's end" {
+  set_time_limit(120s)
+  tab = open_season(season_after([[], []]))
+  tab.press("escape")
+  expect whereabouts(tab) == ["Day 3, dusk, at the day's summary"]
+  tab.click("Carry on")
+  expect tab.texts(css("h2")) == ["All three chicks are lost"]
+  tab.click("See the season")
+  reload_and_carry_on(tab)
+  expect tab.texts(css("h2")) == ["No chick fledges"]
+}
+
+test "a new season asks before it discards the old one" {
+  set_time_limit(120s)
+  tab = open_season(second_dawn())
+  tab.reload()
+  tab.click("New season")
+  tab.click("Keep it")
+  expect whereabouts(tab) == ["Day 2, dawn"] and saved_season(tab) == second_dawn()
+  tab.click("New season")
+  tab.click("Discard it")
+  expect tab.texts(role(:timer)) == ["Isla can sit for 60 s"] and saved_season(tab) == Season(7)
+}
+
+// A season whose record has a fish that's still in the lake.
+fn forged_season() -> Text {
+  var played = second_dawn()
+  fly_shift(edit played, 1300)
+  json.encode(played).replace(`"is_caught":true`, `"is_caught":false`)
+}
+
+test "with no season that can be read, the settings and the best day are still kept" {
+  set_time_limit(240s)
+  whole = json.encode(second_dawn())
+  text: Text? = each(
+    none,
+    "{whole.first_bytes(whole.size / 2)}",
+    whole.replace(`"number":2`, `"number":3`),
+    whole.replace(`"parents_ate":0`, `"parents_ate":100`),
+    forged_season(),
+  )
+  tab = open_title()
+  tab.store(:local, "ospreys-shift", `{"is_assisted":true,"is_muted":true,"best_grams":4200}`)
+  tab.store(:local, season_key, text)
+  tab.reload()
+  expect not tab.is_visible("Carry on") and tab.is_checked("Time feet and strike for me")
+  tab.click("Take the dawn shift")
+  expect tab.attribute("Mute", "aria-pressed") == "true" and saved_season(tab) == Season(7)
+
+  tab.store(:local, season_key, json.encode(season_after([])))
+  reload_and_carry_on(tab)
+  expect tab.texts(css("dd")).last() == "4.2 kg"
+}
+
+test "a tab that falls behind another goes back to the title, and can't undo its shift" {
+  set_time_limit(120s)
+  var played = second_dawn()
+  fly_shift(edit played, 1300)
+  (first, second) = (open_season(played), open_title())
+  second.click("Carry on")
+  second.click("Fly as Isla")
+  wait(300ms)
+  expect whereabouts(first) == ["Day 2, morning"] and not first.is_visible("Fly as Isla")
+  expect saved_season(first).today.grams() == 1300 and second.count(role(:timer)) == 1
+}
+
+test "a browser that can't save still plays the season" {
+  set_time_limit(120s)
+  tab = open_season(season_after([]))
+  tab.set_storage_full(true)
+  tab.click("On to day 2")
+  expect tab.texts(role(:timer)) == ["Isla can sit for 60 s"]
+}
