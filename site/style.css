@@ -62,6 +62,15 @@ p, dl, dd, h1, h2 { margin: 0; }
 }
 .egg.lost { background: none; border: 1px dashed var(--mist); }
 
+.nest-gauge > p:first-child { grid-column: 1 / -1; }
+
+.needs { grid-column: 1 / -1; display: flex; gap: 1rem; margin: 0; padding: 0; list-style: none; }
+.needs li { display: grid; margin: 0; white-space: nowrap; }
+.needs small { font-size: 0.75rem; color: var(--mist); }
+.needs .weak small { color: var(--alarm); }
+.needs li strong { color: #f7f3e8; }
+.needs .fed strong { color: #9be3a8; }
+
 .tally { display: flex; gap: 1.3rem; white-space: nowrap; }
 dt { font-size: 0.75rem; color: var(--mist); }
 dd { font-weight: 600; }

@@ -55,6 +55,13 @@ pub fn hold_at(tab: BrowserTab, place: Vector) {
   tab.pointer_down()
 }
 
+pub fn needs_shown(tab: BrowserTab) -> List<Text> { tab.texts(css(".needs strong")) }
+
+// Labels that are only read out count too.
+pub fn speaks_of_eggs(tab: BrowserTab) -> Bool {
+  tab.screen().lower_ascii().contains("egg") or tab.count(css("[aria-label*=egg]")) > 0
+}
+
 pub fn call(tab: BrowserTab) -> Text { tab.texts(css(".coach strong")).join("") }
 
 pub fn wait_for_call(tab: BrowserTab, wanted: Str) {

@@ -4,29 +4,31 @@ import ../rules/shift { Shift }
 
 pub type Device = pointer | keyboard
 
-pub table Cue | call: Str           | by_pointer: Str                                 | by_keyboard: Str {
-  search      | "Find a fish"       | "Hold the sky to fly. Hold the water to hover." | "Arrows fly. Hold Space to hover."
-  aim         | "Aim below it"      | "Drag the ring, then let go to fold."           | "Arrows move the ring. Let go to fold."
-  feet        | "Feet forward!"     | "Press as you reach the gold line."             | "Press Space as you reach the gold line."
-  strike      | "Strike!"           | "Press as the rings meet."                      | "Press Space as the rings meet."
-  haul        | "Haul it home"      | "Hold the sky, up and to the left."             | "Hold ↑ and ←."
-  land        | "Land on the nest"  | "Hold on the nest to fly to it."                | "Steer onto it with the arrows."
-  hurry       | "The eggs need you" | "Fly back to the nest, even with nothing."      | "Fly back to the nest, even with nothing."
-  glide       | "It's thrashing!"   | "Let go and glide until it tires."              | "Let go of the arrows until it tires."
+pub table Cue | call: Str             | by_pointer: Str                                 | by_keyboard: Str {
+  search      | "Find a fish"         | "Hold the sky to fly. Hold the water to hover." | "Arrows fly. Hold Space to hover."
+  aim         | "Aim below it"        | "Drag the ring, then let go to fold."           | "Arrows move the ring. Let go to fold."
+  feet        | "Feet forward!"       | "Press as you reach the gold line."             | "Press Space as you reach the gold line."
+  strike      | "Strike!"             | "Press as the rings meet."                      | "Press Space as the rings meet."
+  haul        | "Haul it home"        | "Hold the sky, up and to the left."             | "Hold ↑ and ←."
+  land        | "Land on the nest"    | "Hold on the nest to fly to it."                | "Steer onto it with the arrows."
+  hurry       | "The eggs need you"   | "Fly back to the nest, even with nothing."      | "Fly back to the nest, even with nothing."
+  shelter     | "The chicks need you" | "Fly back to the nest, even with nothing."      | "Fly back to the nest, even with nothing."
+  glide       | "It's thrashing!"     | "Let go and glide until it tires."              | "Let go of the arrows until it tires."
 }
 
 pub fn Cue.advice(self, device: Device) -> Text {
   if device == :pointer { @by_pointer } else { @by_keyboard }
 }
 
-pub fn cue_for(shift: Shift) -> Cue {
+pub fn cue_for(shift: Shift, is_feeding: Bool = false) -> Cue {
   if shift.struggle() is some(struggle) {
     if struggle != :limp { return :glide }
     return if shift.bird.position.x < 3.0 { :land } else { :haul }
   }
 
   match shift.bird.motion {
-    :flying | :surfacing => if shift.nest.is_restless() { :hurry } else { :search }
+    :flying | :surfacing if not shift.nest.is_restless() => :search
+    :flying | :surfacing => if is_feeding { :shelter } else { :hurry }
     :hovering => :aim
     :stooping => :feet
     :reaching | :plunging => :strike
@@ -46,18 +48,19 @@ pub table headline(verdict: Verdict) -> Str {
   :wide       => "Wide"
 }
 
-pub table lesson(verdict: Verdict) -> Str {
-  :caught           => "Your talons closed where the fish really was."
-  :belly_flop       => "Swing your feet forward before you hit the water."
-  :cut_short        => "The last egg went cold before you could strike."
-  :no_fish          => "There was no fish near your mark."
-  :spooked(:shadow) => "Your shadow reached it. Dive from higher up, or at another slant."
-  :spooked(:splash) => "A splash reached it before you did."
-  :fell_short       => "You ran out of speed. Fold from higher up, or swing your feet later."
-  :no_strike        => "You got deep enough, but never closed your talons."
-  :above            => "Your talons closed above it. A fish lies deeper than it looks."
-  :below            => "Your talons had gone past it when they closed."
-  :wide             => "The depth was right. Aim a little ahead of a swimming fish."
+pub table lesson(verdict: Verdict, is_feeding: Bool) -> Str {
+  :caught           | _     => "Your talons closed where the fish really was."
+  :belly_flop       | _     => "Swing your feet forward before you hit the water."
+  :cut_short        | true  => "The last chick was lost before you could strike."
+  :cut_short        | false => "The last egg went cold before you could strike."
+  :no_fish          | _     => "There was no fish near your mark."
+  :spooked(:shadow) | _     => "Your shadow reached it. Dive from higher up, or at another slant."
+  :spooked(:splash) | _     => "A splash reached it before you did."
+  :fell_short       | _     => "You ran out of speed. Fold from higher up, or swing your feet later."
+  :no_strike        | _     => "You got deep enough, but never closed your talons."
+  :above            | _     => "Your talons closed above it. A fish lies deeper than it looks."
+  :below            | _     => "Your talons had gone past it when they closed."
+  :wide             | _     => "The depth was right. Aim a little ahead of a swimming fish."
 }
 
 // The verdict on the latest dive, for as long as it's worth showing.

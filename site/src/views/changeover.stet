@@ -45,7 +45,14 @@ fn key_for(subject: Subject, shift: Shift) -> List<Mark> {
 fn describe(entry: Entry) -> Text { "a {kilograms(entry.fish.grams)} {entry.fish.species.name}" }
 
 fn outcome(shift: Shift) -> Text {
-  if shift.nest.young == 0 { return "The eggs have gone cold" }
+  if shift.nest.young == 0 {
+    return if game.season.today.is_feeding() {
+      "The chicks are lost to the cold"
+    } else {
+      "The eggs have gone cold"
+    }
+  }
+
   match shift.lake.ledger.entries.first_where(entry => entry.fate == :delivered) {
     some(entry) => "{shift.hour.flier()} brings home {describe(entry)}"
     none => "{shift.hour.flier()} comes home with nothing"
@@ -129,7 +136,7 @@ fn ending(dive: Dive) -> Text {
 
 view Findings(dive: Dive) {
   <h3>{headline(dive.verdict)}</h3>
-  <p>{lesson(dive.verdict)}</p>
+  <p>{lesson(dive.verdict, game.season.today.is_feeding())}</p>
   <dl>
     if dive.quarry is some(quarry) {
       <div>
@@ -164,7 +171,7 @@ view Handover() {
   <footer>
     if game.season.today.next_hour() is some(next) {
       <p>
-        "{next.sitter()} takes the eggs, and can sit for {game.season.today.next_patience(game.season.today.largest_share())} s. Each 100 g brought home adds a second."
+        "{next.sitter()} takes the {if game.season.today.is_feeding() { "nest" } else { "eggs" }}, and can sit for {game.season.today.next_patience(game.season.today.largest_share())} s. Each 100 g brought home adds a second."
       </p>
       <button class="primary" on.click={leave_nest()}>"Fly as {next.flier()}"</button>
     } else {

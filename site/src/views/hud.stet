@@ -5,6 +5,7 @@ import ../play/coach { cue_for, fresh_verdict, headline, lesson }
 import ../rules/nest { clutch_size, chill_seconds, nest_position }
 import ../rules/species { kilograms }
 import ../saved
+import ./needs { Needs }
 
 pub view Hud() {
   <header class="hud">
@@ -25,9 +26,10 @@ fn whole_seconds(seconds: F64) -> Text { "{seconds.ceil().to_fixed(0)} s" }
 view NestGauge() {
   live home = game.season.today.shift.nest
   live sitter = game.season.today.shift.hour.sitter()
+  live is_feeding = game.season.today.is_feeding()
 
   <div class="panel nest-gauge" class.urgent={@home.is_restless()}>
-    <Eggs count={@home.young}/>
+    if not @is_feeding { <Eggs count={@home.young}/> }
     if @home.is_covered() {
       <p role="timer">
         "{@sitter} can sit for " <strong>{whole_seconds(@home.seconds_left())}</strong>
@@ -35,11 +37,13 @@ view NestGauge() {
       <Bar share={@home.seconds_left() / @home.patience}/>
     } else {
       <p role="timer">
-        "{@sitter} has left! An egg chills in "
+        "{@sitter} has left! "
+        if @is_feeding { "A chick is lost in " } else { "An egg chills in " }
         <strong>{whole_seconds(chill_seconds - @home.chill)}</strong>
       </p>
       <Bar share={1.0 - @home.chill / chill_seconds}/>
     }
+    if @is_feeding { <Needs chicks={game.season.today.brood_now().chicks}/> }
   </div>
 }
 
@@ -58,7 +62,9 @@ view Tally() {
   live distance = game.season.today.shift.bird.position.distance_to(nest_position)
 
   <dl class="panel tally">
-    <div><dt>"Shift {Int(@hour) + 1} of 5"</dt><dd>{@hour.title}</dd></div>
+    <div>
+      <dt>"Day {game.season.today.number}, shift {Int(@hour) + 1} of 5"</dt><dd>{@hour.title}</dd>
+    </div>
     <div><dt>"Delivered"</dt><dd>{kilograms(game.season.today.grams())}</dd></div>
     <div><dt>"Nest"</dt><dd>"← {@distance.to_fixed(0)} m"</dd></div>
   </dl>
@@ -99,12 +105,13 @@ view GripGauge() {
 }
 
 view Coach() {
-  live cue = cue_for(game.season.today.shift)
+  live is_feeding = game.season.today.is_feeding()
+  live cue = cue_for(game.season.today.shift, is_feeding: @is_feeding)
 
   <p class="panel coach" class.urgent={@cue == :glide} role="status">
     if fresh_verdict(game.season.today.shift) is some(verdict) {
       <strong>{headline(verdict)}</strong>
-      <span>{lesson(verdict)}</span>
+      <span>{lesson(verdict, @is_feeding)}</span>
     } else if saved.is_assisted and game.season.today.shift.bird.is_diving() {
       <strong>"Diving…"</strong>
     } else {

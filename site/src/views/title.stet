@@ -33,7 +33,7 @@ pub view Title() {
     <div class="panel">
       <h1>"The Osprey's Shift"</h1>
       <p>
-        "Every fish lies deeper than it looks. Catch one, and haul it home before your mate has to leave the eggs."
+        "Every fish lies deeper than it looks. Catch one, and haul it home before your mate has to leave the nest. In four days, the chicks should fly."
       </p>
       <Steps/>
       <div class="row">
