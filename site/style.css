@@ -121,6 +121,12 @@ dialog::backdrop { background: #08121c60; backdrop-filter: none; }
 .report footer p { flex: 1 1 11rem; color: var(--mist); }
 .eyebrow { color: var(--gold); font-size: 0.85rem; letter-spacing: 0.03em; }
 
+.sharing { flex: 1 1 100%; display: flex; flex-wrap: wrap; gap: 0.4rem 1.3rem; align-items: center; }
+.sharing label { flex: 1 1 14rem; gap: 0.1rem; margin: 0; font-variant-numeric: tabular-nums; }
+.sharing label strong { color: var(--gold); }
+.sharing input { width: 100%; }
+.sharing .needs { flex: 0 1 17rem; }
+
 .study {
   display: grid;
   grid-template-columns: minmax(0, 1fr) 17rem;
@@ -128,6 +134,12 @@ dialog::backdrop { background: #08121c60; backdrop-filter: none; }
   padding: 0;
 }
 .side-view { width: 100%; height: clamp(13rem, 100dvh - 17rem, 28rem); border-radius: 0.6rem; }
+
+
+/* On a feeding day, the side view leaves room for the sharing below it. */
+@media (min-width: 701px) and (min-height: 481px) {
+  .feeding .side-view { height: clamp(13rem, 100dvh - 20.5rem, 28rem); }
+}
 
 .findings { display: flex; flex-direction: column; gap: 0.5rem; }
 .findings ol { margin: 0; padding-left: 1.6rem; font: 700 1.15rem var(--font-heading); }

@@ -7,11 +7,13 @@ import ../draw/pen { Pen, size_of }
 import ../draw/side_view { Mark }
 import ../game
 import ../play/coach { headline, lesson }
+import ../rules/day { Day }
 import ../rules/dive { Dive }
 import ../rules/ledger { Entry }
 import ../rules/shift { Shift }
 import ../rules/species { kilograms }
 import ../rules/vector { Vector }
+import ./handover { Handover }
 
 type Subject = dive(index: Int) | shift | lake
 
@@ -59,22 +61,34 @@ fn outcome(shift: Shift) -> Text {
   }
 }
 
+// The chicks that this shift has lost.
+fn chilled(today: Day) -> Text {
+  lost = today.brood.chicks.filter(chick => today.brood_now().chilled.has(chick))
+  if today.is_feeding() { lost.map(chick => " · lost {chick.name.title}").join("") } else { "" }
+}
+
 fn summary(shift: Shift) -> Text {
   dropped = shift.lake.ledger.entries.filter(entry => entry.fate == :dropped)
   losses = dropped.map(entry => " · dropped {describe(entry)}").join("")
-  "{shift.hour.title} · {shift.dives.size.with_noun("dive", "dives")}{losses}"
+  "{shift.hour.title} · {shift.dives.size.with_noun("dive", "dives")}{losses}{chilled(game.season.today)}"
 }
-
-fn leave_nest() { game.go_on(game.season.today.largest_share()) }
 
 pub view Changeover(shift: Shift) {
   var subject: Subject = if shift.dives.is_empty() { :lake } else { :dive(shift.dives.size - 1) }
+  var share: Size = game.season.today.largest_share()
 
-  <dialog.AlertDialog class="report" aria-label="Changeover" on.close={leave_nest()}>
+  <dialog.AlertDialog
+    class="report"
+    class.feeding={game.season.today.is_feeding()}
+    aria-label="Changeover"
+    on.close={game.go_on(@share)}
+  >
     <hgroup>
       <p class="eyebrow">{summary(shift)}</p>
       // On the button, the focus would scroll past the side view, and a stray Space would skip it.
-      <h2 tabindex="-1" autofocus on.keydown.enter.prevent={leave_nest()}>{outcome(shift)}</h2>
+      <h2 tabindex="-1" autofocus on.keydown.enter.prevent={game.go_on(@share)}>
+        {outcome(shift)}
+      </h2>
     </hgroup>
     <tabs.Tabs
       id="dives"
@@ -102,7 +116,7 @@ pub view Changeover(shift: Shift) {
         if not shift.dives.is_empty() { <Legend marks={key_for(@subject, shift)}/> }
       </div>
     </tabs.Panel>
-    <Handover/>
+    <Handover share={edit @share}/>
   </dialog.AlertDialog>
 }
 
@@ -165,17 +179,4 @@ view Legend(marks: List<Mark>) {
   <ul class="legend">
     for mark in marks { <li class={mark.name}>{mark.meaning}</li> }
   </ul>
-}
-
-view Handover() {
-  <footer>
-    if game.season.today.next_hour() is some(next) {
-      <p>
-        "{next.sitter()} takes the {if game.season.today.is_feeding() { "nest" } else { "eggs" }}, and can sit for {game.season.today.next_patience(game.season.today.largest_share())} s. Each 100 g brought home adds a second."
-      </p>
-      <button class="primary" on.click={leave_nest()}>"Fly as {next.flier()}"</button>
-    } else {
-      <button class="primary" on.click={leave_nest()}>"See the day's catch"</button>
-    }
-  </footer>
 }
