@@ -65,10 +65,10 @@ p, dl, dd, h1, h2 { margin: 0; }
 .nest-gauge > p:first-child { grid-column: 1 / -1; }
 
 .needs { grid-column: 1 / -1; display: flex; gap: 1rem; margin: 0; padding: 0; list-style: none; }
-.needs li { display: grid; margin: 0; white-space: nowrap; }
+.needs li { display: grid; align-content: end; margin: 0; }
 .needs small { font-size: 0.75rem; color: var(--mist); }
 .needs .weak small { color: var(--alarm); }
-.needs li strong { color: #f7f3e8; }
+.needs li strong { color: #f7f3e8; white-space: nowrap; }
 .needs .fed strong { color: #9be3a8; }
 
 .tally { display: flex; gap: 1.3rem; white-space: nowrap; }
@@ -219,6 +219,20 @@ dialog.pause { width: min(34rem, 100vw - 1.2rem); }
 
 dialog.finale { width: min(38rem, 100vw - 1.2rem); }
 .finale tr, .finale th { --row-background: var(--night); background: var(--night); }
+.finale table { table-layout: auto; width: 100% !important; min-width: 0 !important; }
+.finale col { width: auto !important; }
+.finale td, .finale th { width: auto; height: auto; padding-block: 0.35rem; white-space: normal; }
+.finale :is(td, th):not(:first-child) { padding-left: 0; }
+
+/* A long list of catches scrolls under the way on. The shadow covers the dialog's padding. */
+dialog.finale footer {
+  position: sticky;
+  bottom: 0;
+  z-index: 5;
+  padding-top: 0.4rem;
+  background: var(--night);
+  box-shadow: 0 2rem 0 var(--night);
+}
 .finale .tally { margin-right: auto; }
 .fortunes { display: grid; gap: 0.25rem; padding: 0; list-style: none; }
 .fortunes:empty { display: none; }
@@ -234,8 +248,10 @@ dialog.finale { width: min(38rem, 100vw - 1.2rem); }
   :root { font-size: 13px; --font-size: 12px; }
   .title { top: 0.9rem; }
   .title .panel { gap: 0.6rem; padding: 1rem 1.2rem; }
+  .gauges:has(.needs) { order: 0; width: auto; }
   .prompts { bottom: 0.3rem; }
   .coach { padding-block: 0.2rem; }
   dialog.report { padding: 1rem 1.3rem; }
+  dialog.finale footer { position: static; }
   .side-view { height: 13rem; }
 }

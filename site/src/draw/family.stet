@@ -1,17 +1,21 @@
-// The last picture of a day, in which the eggs that stayed warm have hatched.
-import ../rules/nest { Young, nest_position }
+// The pictures of the nest at the end of a day, and at the end of the season.
+import math { tau }
+import ../rules/nest { nest_position }
+import ../rules/osprey { Osprey }
+import ../rules/posture { Posture }
 import ../rules/vector { Vector, xy }
 import ./camera { Camera }
+import ./chick_art { ChickPose, draw_chicks }
 import ./landscape
-import ./osprey_art { draw_perched }
-import ./pen { Pen, points }
+import ./osprey_art { draw_osprey, draw_perched }
+import ./pen { Pen }
 import ./shore
 
 pub fn portrait_camera(size: Vector) -> Camera {
   Camera.framing(size, nest_position + xy(0.0, 0.25), xy(3.6, 2.2))
 }
 
-pub fn draw(pen: Pen, chicks: Young, seconds: F64) {
+pub fn draw(pen: Pen, chicks: [ChickPose], seconds: F64) {
   landscape.draw(pen, :dusk, seconds)
   shore.draw_land(pen, seconds)
   for side in [-1.0, 1.0] {
@@ -28,25 +32,31 @@ pub fn draw(pen: Pen, chicks: Young, seconds: F64) {
     )
   }
 
-  for index in 0..chicks {
-    across = (F64(index) - F64(chicks - 1) / 2.0) * 0.34
-    bob = (seconds * 3.0 + F64(index) * 2.0).sin()
-    facing = if across < 0.0 { -1.0 } else { 1.0 }
-    pen.placed(
-      nest_position + xy(across, 0.02 * bob),
-      xy(facing, 1.0),
-      0.15 + 0.1 * bob,
-      () => draw_chick(pen),
-    )
-  }
-
+  draw_chicks(pen, chicks, seconds)
   shore.draw_sticks(pen)
 }
 
-fn draw_chick(pen: Pen) {
-  pen.oval(xy(0.0, 0.03), xy(0.13, 0.18), "#a8977f")
-  pen.polygon(points([(0.09, 0.29), (0.19, 0.24), (0.09, 0.22)]), "#22252c")
-  pen.dot(xy(0.02, 0.25), 0.1, "#f0e6d2")
-  pen.oval(xy(0.02, 0.26), xy(0.08, 0.024), "#7b6651")
-  pen.dot(xy(0.06, 0.265), 0.016, "#111111")
+const circuit_center = nest_position + xy(3.6, 0.7)
+
+pub fn flight_camera(size: Vector) -> Camera {
+  Camera.framing(size, nest_position + xy(2.5, 0.8), xy(9.0, 3.8))
+}
+
+// The fledglings circle beside the nest, evenly spaced.
+pub fn draw_fledglings(pen: Pen, count: Size, seconds: F64) {
+  claim draw_osprey.calls.size == count
+
+  for index in 0..count {
+    turn = seconds * 0.7 + tau * F64(index) / F64(count)
+    place = circuit_center + xy(2.2 * turn.cos(), 0.7 * turn.sin())
+    pen.placed(place, xy(0.7, 0.7), 0.0, () => draw_osprey(pen, Osprey {
+      position: Vector {},
+      posture: Posture {
+        facing: (-3.0 * turn.sin()).clamp(-1.0, 1.0),
+        pitch: 0.2 * turn.cos(),
+        effort: 0.8,
+      },
+      wingbeats: seconds * 2.0 + F64(index) * 0.3,
+    }))
+  }
 }

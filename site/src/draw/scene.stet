@@ -2,6 +2,7 @@
 import ../rules/grip { Struggle }
 import ../rules/shift { Shift }
 import ../rules/vector { Vector, xy }
+import ./chick_art { ChickPose }
 import ./fish_art { FishPose, draw_fish }
 import ./guides
 import ./landscape
@@ -11,7 +12,7 @@ import ./shore
 import ./spray
 import ./underwater
 
-pub fn draw(pen: Pen, shift: Shift) {
+pub fn draw(pen: Pen, shift: Shift, chicks: List<ChickPose>? = none) {
   // A fish is painted only where it's glimpsed, unless it's falling or in the talons.
   claim before draw_fish(_, species, pose) {
     shift.glimpses().any(seen => seen.species == species and identical(seen.image, pose.place))
@@ -45,7 +46,7 @@ pub fn draw(pen: Pen, shift: Shift) {
   landscape.draw(pen, shift.hour, shift.seconds())
   underwater.draw(pen, shift)
   spray.draw_veil(pen, shift)
-  shore.draw(pen, shift.nest)
+  shore.draw(pen, shift.nest, chicks)
   guides.draw(pen, shift.bird, shift.mark)
   for fish in shift.falling {
     draw_fish(pen, fish.species, FishPose {

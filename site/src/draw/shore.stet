@@ -4,12 +4,19 @@ import ../rules/osprey { Osprey }
 import ../rules/posture { Posture }
 import ../rules/vector { Vector, xy }
 import ../rules/water { lake_length }
+import ./chick_art { ChickPose, draw_chicks }
 import ./osprey_art { draw_osprey, draw_perched }
 import ./pen { Pen, noise, points }
 
-pub fn draw(pen: Pen, nest: Nest) {
+// There are no `chicks` until the eggs have hatched.
+pub fn draw(pen: Pen, nest: Nest, chicks: List<ChickPose>?) {
   draw_land(pen, nest.waited)
-  if nest.is_covered() { draw_sitter(pen, nest) } else { draw_deserted(pen, nest) }
+  if chicks is none and not nest.is_covered() { draw_eggs(pen, nest) }
+
+  // The mate stands over the chicks, so that they can be seen.
+  height = if chicks?.first() is some(chick) { 0.32 + 0.13 * F64(chick.day) } else { 0.15 }
+  if nest.is_covered() { draw_sitter(pen, nest, height) } else { draw_deserter(pen, nest) }
+  if chicks is some(hatched) { draw_chicks(pen, hatched, nest.waited) }
   draw_sticks(pen)
 }
 
@@ -77,13 +84,19 @@ pub fn draw_sticks(pen: Pen) {
 }
 
 // The mate fidgets through its last ten seconds.
-fn draw_sitter(pen: Pen, nest: Nest) {
+fn draw_sitter(pen: Pen, nest: Nest, height: F64) {
   unrest = max(1.0 - nest.seconds_left() / 10.0, 0.0)
   rise = 0.01 * (nest.waited * 2.0).sin() + 0.1 * unrest * (nest.waited * 5.0).sin().abs()
-  draw_perched(pen, nest_position + xy(0.0, 0.15 + rise), 1.0, 0.2 + 2.0 * rise)
+  if height > 0.2 {
+    for x in [-0.14, 0.14] {
+      pen.line([nest_position + xy(x, height), nest_position + xy(x, -0.05)], 0.07, "#ddd2bf")
+    }
+  }
+
+  draw_perched(pen, nest_position + xy(0.0, height + rise), 1.0, 0.2 + 2.0 * rise)
 }
 
-fn draw_deserted(pen: Pen, nest: Nest) {
+fn draw_eggs(pen: Pen, nest: Nest) {
   for index in 0..nest.young {
     egg = nest_position + xy(F64(index - 1) * 0.3, 0.12)
     pen.oval(egg, xy(0.12, 0.16), "#f3e6cf")
@@ -91,7 +104,9 @@ fn draw_deserted(pen: Pen, nest: Nest) {
       pen.dot(egg + spot, 0.02, "#9c5a38")
     }
   }
+}
 
+fn draw_deserter(pen: Pen, nest: Nest) {
   away = nest.waited - nest.patience
   draw_osprey(pen, Osprey {
     position: nest_position + xy(-1.2 * away * away, 1.5 * away - 0.3),

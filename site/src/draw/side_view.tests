@@ -5,8 +5,9 @@ import ../rules/pilot { dive_at, fish_at, fly_home, fly_to, wait_until }
 import ../rules/recap { four_misses_at_one_perch }
 import ./osprey_art { extremities }
 
-// The canvas on a desktop, on a phone, and on a phone on its side.
-const canvas_sizes = [xy(649.0, 388.0), xy(291.0, 256.0), xy(451.0, 169.0)]
+// The canvas on a desktop, on one with the sharing below it, on a phone, and on a phone on its
+// side.
+const canvas_sizes = [xy(649.0, 388.0), xy(649.0, 332.0), xy(291.0, 256.0), xy(451.0, 169.0)]
 
 fn is_in_view(camera: Camera, place: Vector, margin: F64) -> Bool {
   camera.left() + margin <= place.x <= camera.right() - margin

@@ -60,7 +60,7 @@ pub fn Report.next_day(self) -> DayNumber? {
   @day + 1
 }
 
-pub fn Report.fledged(self) -> Int {
+pub fn Report.fledged(self) -> Size {
   claim result
     == if @day == 4 { @brood.chicks.count(chick => chick.eaten == chick.need) } else { 0 }
 

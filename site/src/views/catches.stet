@@ -51,6 +51,6 @@ pub view Catches(reports: List<Report>, shows_day: Bool = false) {
     label="Catches"
     empty="No fish were caught."
     cards={false}
-    style.max-height="18rem"
+    style.max-height="none"
   />
 }

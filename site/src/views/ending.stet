@@ -1,5 +1,9 @@
 // The end of the season, with every catch and who ate it.
+import browser
 import widgets/dialog
+import ../draw/chick_art { nestlings }
+import ../draw/family
+import ../draw/pen { Pen, size_of }
 import ../game
 import ../rules/season { Season }
 import ../rules/species { in_grams, kilograms }
@@ -13,6 +17,16 @@ table fledging(chicks: Int) -> Str {
   else => "All three chicks fledge"
 }
 
+fn paint(canvas: HTMLCanvasElement, season: Season) {
+  (left_behind, fledged) = (nestlings(season) else [], season.latest_report().fledged())
+  loop {
+    now = await Window.next_frame()
+    pen = Pen.on(canvas, family.flight_camera(size_of(canvas))) else return
+    family.draw(pen, left_behind, now / 1000.0)
+    family.draw_fledglings(pen, fledged, now / 1000.0)
+  }
+}
+
 pub view Ending(season: Season) {
   live fledged = season.latest_report().fledged()
 
@@ -21,6 +35,12 @@ pub view Ending(season: Season) {
     aria-label="The season's end"
     on.close={game.show_title()}
   >
+    <canvas
+      class="portrait"
+      role="img"
+      aria-label="The nest, with {@fledged.with_noun("fledgling", "fledglings")} flying"
+      on.mount={await paint(element, season)}
+    ></canvas>
     <hgroup>
       <p class="eyebrow">"The season is over"</p>
       <h2 tabindex="-1" autofocus>{fledging(@fledged)}</h2>

@@ -1,5 +1,6 @@
 // The canvas that the game is played on.
 import browser
+import ../draw/chick_art { nestlings }
 import ../draw/pen { Pen, size_of }
 import ../draw/scene
 import ../game
@@ -19,7 +20,7 @@ fn animate(canvas: HTMLCanvasElement) {
     if game.screen == :title {
       scene.draw_explained(pen, game.backdrop)
     } else {
-      scene.draw(pen, game.season.today.shift)
+      scene.draw(pen, game.season.today.shift, chicks: nestlings(game.season))
     }
   }
 }

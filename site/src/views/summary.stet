@@ -1,11 +1,11 @@
 // The end of a day, with how each chick fared and the record of every fish that was caught.
 import browser
 import widgets/dialog
+import ../draw/chick_art { ChickPose, nestlings }
 import ../draw/family
 import ../draw/pen { Pen, size_of }
 import ../game
 import ../rules/brood { Chick, last_day }
-import ../rules/nest { Young }
 import ../rules/report { Report }
 import ../rules/species { in_grams, kilograms }
 import ../saved
@@ -65,7 +65,7 @@ fn outlook(chick: Chick, report: Report) -> Text? {
   "Needs {in_grams(tomorrow.need)} tomorrow."
 }
 
-fn paint(canvas: HTMLCanvasElement, chicks: Young) {
+fn paint(canvas: HTMLCanvasElement, chicks: List<ChickPose>) {
   loop {
     now = await Window.next_frame()
     pen = Pen.on(canvas, family.portrait_camera(size_of(canvas))) else return
@@ -74,7 +74,7 @@ fn paint(canvas: HTMLCanvasElement, chicks: Young) {
 }
 
 pub view Summary(report: Report) {
-  live chicks = report.brood.chicks.count(chick => chick.health() != :lost)
+  live chicks = nestlings(game.season) else []
 
   <dialog.AlertDialog
     class="report finale"
@@ -84,7 +84,7 @@ pub view Summary(report: Report) {
     <canvas
       class="portrait"
       role="img"
-      aria-label="The nest, with {@chicks.with_noun("chick", "chicks")}"
+      aria-label="The nest, with {@chicks.size.with_noun("chick", "chicks")}"
       on.mount={await paint(element, @chicks)}
     ></canvas>
     <hgroup>

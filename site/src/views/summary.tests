@@ -1,7 +1,8 @@
 import test_tabs { BrowserTab, css, wait }
-import ../player { fly_home, hold_at, open_lake, wait_for_call }
+import ../player { fly_home, hold_at, open_lake, open_season, wait_for_call }
 import ../rules/day { Day }
 import ../rules/pilot
+import ../rules/season { season_after }
 import ../rules/vector { xy }
 
 with test_tabs
@@ -69,4 +70,37 @@ test "a whole day ends with each catch listed once, and the best day is kept" {
   expect tab.texts(css("dd")) == ["0.0 kg", "0 g", "0 g", "0 fledged, 0.0 kg", "1.6 kg"]
   tab.click("Fly another season")
   expect tab.texts(css(".tally dd"))[..2] == ["Dawn", "0.0 kg"]
+}
+
+test "a feeding day's summary tells how each chick fared, and what it needs tomorrow" {
+  set_time_limit(240s)
+  (season, news, youngest, button) = each(
+    (
+      season_after([[1200, 1200]]),
+      "One chick is weak",
+      "Ate 400 of 1,000 g, and is weak. Needs 2,100 g tomorrow.",
+      "On to day 3",
+    ),
+    (
+      season_after([[1200, 1200], [1700, 1700, 1700]]),
+      "Every chick is fed",
+      "Ate 2,100 of 2,100 g, and is well again. Needs 2,000 g tomorrow.",
+      "On to day 4",
+    ),
+    (
+      season_after([[1200, 1200], [1700, 1700, 1600]]),
+      "One chick is lost",
+      "Ate 2,000 of 2,100 g, was short again, and is lost.",
+      "On to day 4",
+    ),
+    (
+      season_after([[1500, 1500], [1500, 1500, 1500], [1700, 1700, 1700, 900]]),
+      "Every chick is fed",
+      "Ate 2,000 of 2,000 g, and is well. Ready to fledge.",
+      "See the season",
+    ),
+  )
+  tab = open_season(season)
+  expect tab.texts(css("h2")) == ["{news}"] and tab.is_visible(button)
+  expect tab.texts(css(".fortunes li")).last() == "Cedar {youngest}"
 }
