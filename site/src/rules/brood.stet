@@ -77,7 +77,7 @@ pub fn Brood.new() -> Brood {
 
 pub fn Brood.on_waking(self, day: DayNumber) -> Brood {
   claim result.chicks == @chicks.filter_map(chick => chick.on_waking(day))
-  claim result.chicks_ate() == 0 and result.parents_ate == 0
+  claim result.eaten_in_all() == 0
 
   Brood { chicks: @chicks.filter_map(chick => chick.on_waking(day)) }
 }
@@ -86,13 +86,21 @@ pub fn Brood.chicks_ate(self) -> Int {
   @chicks.sum(chick => chick.eaten) + @chilled.sum(chick => chick.eaten)
 }
 
+pub spec fn eaten_by(chicks: [Chick]) -> Int { chicks.sum(chick => chick.eaten) }
+
+spec fn wanted_by(chicks: [Chick]) -> Int { chicks.sum(chick => chick.need - chick.eaten) }
+
+pub spec fn Brood.eaten_in_all(self) -> Int {
+  eaten_by(@chicks) + eaten_by(@chilled) + @parents_ate
+}
+
 // Loses the youngest chicks, until no more than `young` are left.
 pub fn Brood.chill_to(edit self, young: Young) {
   claim @chicks.size == min(young, old @chicks.size)
   claim @chicks + @chilled == old @chicks + old @chilled
 
   // What a lost chick ate stays eaten.
-  claim @chicks_ate() == old @chicks_ate() and @parents_ate == old @parents_ate
+  claim @eaten_in_all() == old @eaten_in_all() and @parents_ate == old @parents_ate
 
   if young >= @chicks.size { return }
   @chilled = @chicks[young..] + @chilled
@@ -101,14 +109,16 @@ pub fn Brood.chill_to(edit self, young: Young) {
 
 // All that the chicks can eat of a fish.
 pub fn Brood.largest_share(self, fish: Size) -> Size {
+  claim result == min(fish, wanted_by(@chicks))
+
   min(fish, @chicks.sum(chick => chick.hunger()))
 }
 
 // Gives the chicks `share` of a fish, or as much of that as they can eat, and a parent the rest.
 pub fn Brood.eat(edit self, fish: Size, share: Size) {
   // Every gram is eaten exactly once.
-  spec given = min(min(share, fish), (old @chicks).sum(chick => chick.need - chick.eaten))
-  claim @chicks_ate() == old @chicks_ate() + given
+  spec given = min(min(share, fish), wanted_by(old @chicks))
+  claim eaten_by(@chicks) == eaten_by(old @chicks) + given
   claim @parents_ate == old @parents_ate + fish - given
 
   // A meal changes nothing about a chick but what it has eaten, and takes none of that away.
@@ -127,7 +137,11 @@ pub fn Brood.eat(edit self, fish: Size, share: Size) {
   portion = min(share, @largest_share(fish))
   @parents_ate += fish - portion
   var left = portion
-  for edit chick in @chicks {
+  for done, edit chick in @chicks {
+    invariant left == max(portion - wanted_by((old @chicks)[..done]), 0)
+    invariant eaten_by(@chicks[..done]) == eaten_by((old @chicks)[..done]) + portion - left
+    invariant left == 0 or @chicks[..done].all(elder => elder.eaten == elder.need)
+
     bite = min(left, chick.hunger())
     chick.eaten += bite
     left -= bite

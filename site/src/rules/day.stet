@@ -4,7 +4,7 @@ import random
 import ./brood { Brood, DayNumber }
 import ./fish { Fish }
 import ./hours { Hour }
-import ./ledger { Entry, delivered_grams }
+import ./ledger { Entry, delivered_grams, weight_delivered }
 import ./nest { Nest, patience_after }
 import ./shift { Shift }
 import ./stocking { stock, survivors }
@@ -20,7 +20,7 @@ pub type Day {
   // Every fish from an earlier shift has been recorded.
   claim every shift in @earlier { shift.lake.ledger.held is none }
   // Every gram that those shifts delivered has been eaten exactly once, and nothing else has.
-  claim @brood.chicks_ate() + @brood.parents_ate == delivered_grams(entries_of(@earlier))
+  claim @brood.eaten_in_all() == weight_delivered(entries_of(@earlier))
 
 pub Day is Json
 
@@ -82,6 +82,9 @@ pub fn Day.largest_share(self) -> Size { @brood_now().largest_share(@meal()) }
 
 // The brood once the chicks have had `share` of this shift's fish.
 pub fn Day.brood_after(self, share: Size) -> Brood {
+  claim result.eaten_in_all()
+    == @brood.eaten_in_all() + weight_delivered(@shift.lake.ledger.entries)
+
   var brood = @brood_now()
   brood.eat(@meal(), share)
   brood

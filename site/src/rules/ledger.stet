@@ -51,3 +51,8 @@ pub fn delivered_grams(entries: [Entry]) -> Int {
 
   entries.sum(entry => if entry.fate == :delivered { Int(entry.fish.grams) } else { 0 })
 }
+
+// The same for claims, where a sum can't overflow.
+pub spec fn weight_delivered(entries: [Entry]) -> Int {
+  entries.sum(entry => if entry.fate == :delivered { Int(entry.fish.grams) } else { 0 })
+}

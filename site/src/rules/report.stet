@@ -3,7 +3,7 @@ import json { Json }
 import ./brood { Brood, DayNumber, last_day }
 import ./day { Day, entries_of }
 import ./hours { Hour }
-import ./ledger { Entry, delivered_grams }
+import ./ledger { Entry, delivered_grams, weight_delivered }
 import ./shift { Shift }
 
 pub data Line { hour: Hour, entry: Entry }
@@ -16,7 +16,7 @@ pub type Report {
   pub readonly brood: Brood,
 }
   // Every gram that was delivered has been eaten exactly once, and nothing else has.
-  claim @brood.chicks_ate() + @brood.parents_ate == delivered_grams(@lines.map(line => line.entry))
+  claim @brood.eaten_in_all() == weight_delivered(@lines.map(line => line.entry))
 
 pub Report is Json
 

@@ -1,7 +1,7 @@
 // A whole game, from the eggs to the fledglings.
 import json { Json }
 import ./day { Day }
-import ./ledger { Entry, delivered_grams }
+import ./ledger { Entry, weight_delivered }
 import ./report { Report }
 import ./shift { Shift }
 
@@ -80,7 +80,7 @@ pub data Meals { chicks: Int, parents: Int }
 pub fn Season.meals(self) -> Meals {
   // They're all that was delivered on those days.
   claim result.chicks + result.parents
-    == @reports.filter(report => report.day > 1).sum(report => delivered_grams(report.entries()))
+    == @reports.filter(report => report.day > 1).sum(report => weight_delivered(report.entries()))
 
   var meals = Meals { chicks: 0, parents: 0 }
   for report in @reports {

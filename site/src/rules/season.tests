@@ -1,4 +1,5 @@
 import ./brood { Health, needs }
+import ./ledger { delivered_grams }
 import ./pilot { bring_home, catch_fish, fly_home, id_of, wait_until }
 
 // Brings home a fish of that weight, or nothing for 0, and stops at the changeover.
