@@ -46,12 +46,14 @@ fn fly(seconds: F64) {
     not Window.matches_media("(prefers-reduced-motion: reduce)"),
   )
   speaker.follow(@season.shift())
-  if @season.shift().is_over { land() }
+  if not @season.shift().is_over { return }
+  saved.keep_season(@season)
+  land()
 }
 
 fn land() {
+  @screen = :changeover
   if @season.today.next_hour() is none { saved.record_day(@season.today.grams()) }
-  keep_and_show()
 }
 
 fn take_off() {
@@ -62,15 +64,9 @@ fn take_off() {
 
 pub fn show_title() { @screen = :title }
 
-// The season is saved only as a shift begins or ends, so one that's under way leaves no trace.
-fn keep_and_show() {
-  saved.keep_season(@season)
-  show_season()
-}
-
 fn show_season() {
   match @season.phase {
-    :fishing => if @season.shift().is_over { @screen = :changeover } else { take_off() }
+    :fishing => if @season.is_flying() { take_off() } else { @screen = :changeover }
     :summary => @screen = :summary
     :ending => @screen = :ending
   }
@@ -79,7 +75,8 @@ fn show_season() {
 pub fn start_season() {
   speaker.switch_on()
   @season = new_season()
-  keep_and_show()
+  saved.keep_season(@season)
+  take_off()
 }
 
 pub fn carry_on() {
@@ -107,9 +104,11 @@ task pause_when_away {
 
 // Goes on from a changeover, where the chicks get `share` if there's a choice, or from a summary.
 pub fn go_on(share: Size = 0) {
+  if @season.is_flying() { return }
   @season.go_on(share)
+  saved.keep_season(@season)
   if @season.score() is some(score) { saved.record_season(score) }
-  keep_and_show()
+  show_season()
 }
 
 pub fn press_key(key: Key) {

@@ -37,4 +37,9 @@ pub fn record_season(score: Score) {
   @slot.change(it => it.best_season = max(it.best_season else score, score))
 }
 
-pub fn keep_season(take latest: Season) { @season_slot.set(latest) }
+pub fn keep_season(take latest: Season) {
+  // A shift that's half flown is never saved, so after a reload it starts afresh.
+  proved require latest.is_between_shifts()
+
+  @season_slot.set(latest)
+}

@@ -23,6 +23,18 @@ pub fn Season.new(seed: u32) -> Season { Season { today: Day(seed) } }
 
 pub fn Season.shift(self) -> edit Shift { @today.shift }
 
+pub fn Season.is_flying(self) -> Bool { @phase == :fishing and not @today.shift.is_over }
+
+// Whether it has no trace of a shift that's under way.
+pub spec fn Season.is_between_shifts(self) -> Bool {
+  shift = @today.shift
+  is_untouched = shift.dives.is_empty()
+    and shift.lake.ledger.held is none
+    and shift.lake.ledger.entries.is_empty()
+    and shift.nest.waited == 0.0
+  not @is_flying() or is_untouched
+}
+
 spec fn entries(season: Season) -> [Entry] {
   season.reports.flat_map(report => report.entries())
     + (if season.phase == :fishing { season.today.entries() } else { [] })
@@ -41,8 +53,8 @@ pub fn Season.go_on(edit self, share: Size) {
       and @today.brood == report.brood.on_waking(@today.number)
   }
 
+  if @is_flying() { return }
   match @phase {
-    :fishing if not @today.shift.is_over => return
     :fishing if @today.next_hour() is not none => @today.change_over(share)
     :fishing => {
       @reports.push(Report(@today))
