@@ -3,6 +3,7 @@ import ./player {
   fly_home, hold_at, open_lake, open_season, open_title, reload_and_carry_on, saved_season,
   season_key, wait_for_call,
 }
+import ./rules/pilot { dive_at, fly_to }
 import ./rules/season { fly_shift, season_after, second_dawn }
 import ./rules/vector { xy }
 
@@ -110,4 +111,34 @@ test "a browser that can't save still plays the season" {
   tab.set_storage_full(true)
   tab.click("On to day 2")
   expect tab.texts(role(:timer)) == ["Isla can sit for 60 s"]
+}
+
+// Day 2 at its last changeover, with as many dives as there's time for in each shift.
+fn crowded_day() -> Season {
+  var played = second_dawn()
+  for _ in 0..5 {
+    played.go_on(0)
+    fly_to(edit played.shift(), xy(7.0, 2.0))
+    while played.shift().nest.chill < 6.0 {
+      played.shift().advance(0.01, xy(0.0, 1.0))
+      if played.shift().can_aim() {
+        dive_at(edit played.shift(), xy(7.0, -0.3), feet_height: -1.0)
+      }
+    }
+
+    fly_shift(edit played, 0)
+  }
+
+  played
+}
+
+test "a day that's crowded with dives fits in the browser's storage, and can be carried on" {
+  set_time_limit(240s)
+  played = crowded_day()
+  dives = played.today.shifts().sum(shift => shift.dives.size)
+  expect dives > 150 and json.encode(played).size < 1_000_000
+  tab = open_season(played)
+  tab.click("See the day's catch")
+  reload_and_carry_on(tab)
+  expect tab.texts(css("dd"))[1] == "{dives}"
 }

@@ -2,6 +2,7 @@ import ./brood { needs }
 import ./pilot {
   id_of, bring_home, catch_fish, fly_home, fly_with_fish, miss_fish, take_fish, wait_until,
 }
+import ./recap { whole_shift }
 import ./vector { xy }
 
 test "a good pilot can bring home a fish of each kind at every hour" {
@@ -86,6 +87,7 @@ fn after_dropping_pike_and_delivering_perch(take dawn: Day) -> Day {
 test "a caught fish is gone until the next dawn, but day 1 is stocked for every shift" {
   morning = after_dropping_pike_and_delivering_perch(second_day())
   expect weights(morning) == [500, 1300, 600, 1000, 900, 400, 2200, 900, 2000]
+  expect whole_shift(morning.shift).size == 9
   expect weights(Day.feeding(55, 3, morning.brood)).size == 11
   expect weights(after_dropping_pike_and_delivering_perch(Day(55))).size == 11
 }

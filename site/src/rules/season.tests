@@ -100,7 +100,8 @@ test "day 1's fish count in the score, but not among the meals" {
   expect season.meals() == Meals { chicks: 0, parents: 0 }
 }
 
-test "a lake can be fished empty, and the day still goes on" {
+// Day 2, at the start of a shift, after every fish has been caught and dropped.
+pub fn with_empty_lake() -> Season {
   var season = second_dawn()
   while not season.shift().lake.fish.is_empty() {
     for id in 0..min(4, season.shift().lake.fish.size) {
@@ -114,6 +115,11 @@ test "a lake can be fished empty, and the day still goes on" {
     expect season.phase == :fishing
   }
 
+  season
+}
+
+test "a lake can be fished empty, and the day still goes on" {
+  var season = with_empty_lake()
   fly_shift(edit season, 0)
   expect season.today.entries().size == 11 and season.today.grams() == 0
 }

@@ -1,5 +1,8 @@
 import test_tabs { BrowserTab, TestColor, css, role, wait }
-import ../player { dive_by_hand, fly_home, fly_home_by_keys, hold_at, open_lake, wait_for_call }
+import ../player {
+  dive_by_hand, fly_home, fly_home_by_keys, hold_at, open_lake, open_season, wait_for_call,
+}
+import ../rules/season { with_empty_lake }
 import ../rules/vector { Vector, xy }
 
 with test_tabs
@@ -322,4 +325,17 @@ test "the whole shift numbers each dive's ring or fish" {
   expect has_color_along(tab, xy(1.55, -3.55), red_ink, meters_tall: 11.0)
   expect has_color_along(tab, xy(3.65, -3.52), red_ink, meters_tall: 11.0)
   expect not has_color_along(tab, xy(2.6, -3.55), red_ink, meters_tall: 11.0)
+}
+
+test "a dive into a lake that has been fished empty still has each of its side views" {
+  set_time_limit(120s)
+  tab = open_season(with_empty_lake())
+  tab.press("space")
+  wait_for_call(tab, "Empty water")
+  fly_home(tab)
+  for title in ["Dive 1", "Whole shift", "Whole lake"] {
+    expect key_on(tab, title) == ["Your talons"]
+    wait(300ms)
+    expect is_water(color_near_middle(tab, xy(1.0, -3.7), 11.0))
+  }
 }

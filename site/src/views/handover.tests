@@ -153,6 +153,7 @@ test "a reload neither makes a share final nor serves it twice" {
   tab.click("See the day's catch")
   reload_and_carry_on(tab)
   expect tab.texts(css("td")) == ["1.3 kg trout", "Bram, dawn", "delivered"]
+  expect tab.texts(css("dd")) == ["1.3 kg", "1", "1.3 kg"]
   expect tab.texts(css(".fortunes li"))[0]
     == "Ash Ate 800 of 1,000 g, and is weak. Needs 1,700 g tomorrow."
 }
