@@ -23,6 +23,7 @@ It's written in Stet, whose pages are experimental. It has been tried only in Ch
 | Strike | Press as the rings meet | Space |
 | Break off a hover | Let go in the sky | X |
 | Drop a fish | Drop it | X |
+| Share a fish | Drag the slider | Tab to the slider, and use the arrows |
 
 Escape pauses, M mutes, and Enter goes on from a changeover. A switch times the feet and the strike
 for you. An address such as `/?lake=7` always stocks a new season in the same way, and each of its
@@ -63,15 +64,17 @@ days differently.
 - The browser keeps your settings, your bests and the season. "Carry on" returns to the changeover,
   summary or season's end that was open, and starts afresh a shift that was under way. A share that
   wasn't final starts at its most again. A saved season that can't be read is dropped by itself.
+- The title's "New season" always asks first. "Fly another season", at a season's end, doesn't.
 - If two tabs have the same season open, then once one of them saves it, the other goes back to the
   title. So neither can undo a shift that the other has finished.
 
 ## The rules, and how they're checked
 
-A proof about painting stops at the call that's given a place to paint at. What that call puts on the
-canvas, and whether something then covers it, is only tested, by reading pixels on lake 7. So is that
-the page paints the shift that's being played. The proofs take Stet's model of a page on trust. No
-rule relies on a check at run time.
+A proof about painting stops at the call that's given a place to paint at. What that call puts on
+the canvas, and whether something then covers it, is only tested, by reading pixels on two lakes.
+So is that the page paints the shift that's being played. The proofs take Stet's model of a page
+on trust. No rule relies on a check at run time, except that a saved season is checked against the
+rules of its types as it's read.
 
 **A fish's apparent position follows from the bird's viewpoint and the water's surface.**
 - Proved: each uncaught fish is seen once, at the place that one function gives for this bird's eye,
@@ -103,9 +106,10 @@ rule relies on a check at run time.
   the talons, and no move changes a record that has been made.
 - Proved: a fish that's flown to within 1.2 m of the nest is recorded as delivered, and no other fish
   is. One that's let go is recorded as dropped. As a shift moves on, a fish is lost only if the grip
-  gives out or the last egg is lost.
+  gives out or the last egg or chick is lost.
 - Proved: the score is the weight of the delivered fish. A changeover neither loses a record nor
-  repeats one, and the final list is made with one row for each record, with its fate.
+  repeats one, and nor does the end of a day. The lists of catches are made with one row for each
+  record, with its fate.
 - Only tested: that a fish can be caught and flown home at every hour, that the catches among the
   dives match the records, and the words and figures that the page shows.
 
@@ -113,7 +117,7 @@ rule relies on a check at run time.
 shows the fish that it was after, or else the nearest one, as it was when the bird folded. "Whole
 shift" frames all of the dives with those fish. "Whole lake" widens that to take in the other fish, as
 they were at the last dive, or at the end if there was none. A dive that's cut short by the loss of
-the last egg is shown as far as it got.
+the last egg or chick is shown as far as it got.
 
 Those two wide views draw each fish once, where it was at the fold of the latest dive that was after
 it or nearest to it. Only that dive draws a pale image, with its dashed line, and it has none if it
@@ -137,17 +141,44 @@ it.
   lines, the rest of a dive's own tab, and the framing, which takes in every ring and the whole of
   each osprey. The framing is tried on generated shifts, at the sizes of a desktop and a phone.
 
-It's also proved that no move costs an egg while the mate is sitting, that a shift ends only at the
-nest or with the last egg, that gliding clear of the water costs no grip, and that a strike in a
-plunge catches a fish exactly when its true place is within reach of the talons. How far they reach,
-the flight, the controls and the verdicts on dives are only tested. Of the sound, tests cover only
-when some of it is played.
+**Every gram that's delivered on a feeding day is eaten exactly once, by a chick or a parent.**
+- Proved: after each changeover and at each day's end, the parents and the chicks, lost ones included,
+  have eaten just the weight of that day's delivered fish. A dropped fish adds nothing, and no chick
+  eats beyond its need. The season's two totals add up to what the feeding days delivered.
+- Proved: the chicks get the share, or all that they can eat if that's less, and none gets a bite
+  while an elder one is left hungry. At a day's last meal, a parent eats only once every chick is
+  full. After a changeover, the bird sits for 30 seconds, and one more for each 100 g that it ate.
+- Proved: a chick is well exactly when it has had its whole need, and hunger takes it only if it was
+  already weak. It wakes with the day's need and its shortfall. The cold takes the youngest first, and
+  just the well chicks of day 4 fledge. On a feeding day, the next shift's lake has just the fish that
+  weren't caught, at the same weights.
+- Only tested: that those steps add up to a season, which is compared with a plain model over
+  generated seasons. So are the steps of 100 g, that the page shows and passes on the share that's
+  chosen, where the fish begin a shift, the stocking, the bests, the words, and the pictures of the
+  chicks.
+
+**A reload never loses or repeats a finished shift, its records or a meal.**
+- Proved: no season is saved with a dive, a catch or a second of a shift that's under way. Each day
+  that's over is reported once, in order, and going on never rewrites one.
+- Only tested: that the season is saved whenever a shift ends or the player goes on, that it reads
+  back the same, and what "Carry on", a damaged save and a second tab do. If the browser can't save,
+  the game goes on, and a reload returns to the last save. A day of 205 dives takes 0.5 MB.
+
+It's also proved that no move costs an egg or a chick while the mate is sitting, that a shift ends
+only at the nest or with the last of them, that gliding clear of the water costs no grip, and that a
+strike in a plunge catches a fish exactly when its true place is within reach of the talons. So is
+that a dive that's spent or cut short is "No strike" if its fish was noted as within reach. The
+noting, how far the talons reach, the flight, the controls and the other verdicts are only tested.
+Of the sound, tests cover only when some of it is played.
 
 ## The code
 
 In site/src, rules/ is the game, and has no vars or views. play/ has the controls, the slow motion
-and the coaching, draw/ paints, views/ has the markup, and game.stet holds the state.
+and the coaching, draw/ paints, views/ has the markup, and game.stet holds the state. saved.stet
+keeps it in the browser. A save has the whole of today's shifts, so changing a type in rules/ may need
+`stet accept`.
 
 The page uses Stet's look, dialog, tabs, tooltips, shortcuts, icons and data table. It leaves out
-toasts, since a dive's prompts have to replace each other at once and in one place. The keys that fly
-the bird don't go through shortcuts, which hears a press but not a release.
+toasts, since a dive's prompts have to replace each other at once and in one place. The keys that
+fly the bird don't go through shortcuts, which hears a press but not a release. The share has one
+thumb, so it's the browser's own slider.

@@ -85,6 +85,10 @@ pub fn Day.brood_after(self, share: Size) -> Brood {
   claim result.eaten_in_all()
     == @brood.eaten_in_all() + weight_delivered(@shift.lake.ledger.entries)
 
+  // The bird eats all but the share, and only the chicks that are left eat that.
+  claim result.parents_ate == @brood.parents_ate + @meal() - min(share, @largest_share())
+  claim result.chicks.size == min(@shift.nest.young, @brood.chicks.size)
+
   var brood = @brood_now()
   brood.eat(@meal(), share)
   brood
