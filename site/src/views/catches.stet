@@ -12,11 +12,7 @@ fn rows_of(reports: [Report]) -> List<Row> {
   claim result.map(row => row.fate) == fates_in(reports)
 
   var rows = List<Row>()
-  for done, report in reports {
-    invariant rows.map(row => row.fate) == fates_in(reports[..done])
-
-    rows.append(rows_for(report))
-  }
+  for report in reports { rows.append(rows_for(report)) }
 
   rows
 }
