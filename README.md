@@ -38,7 +38,7 @@ days differently.
   for a dive that's then cut short, too.
 - The feet are a brake, so the earlier you swing them, the shallower you can plunge.
 - Foam hides the fish as your head goes under, so you strike at your mark from memory.
-- Beating while a fish thrashes loosens your grip, and gliding costs height. A dropped fish is gone.
+- Beating while a fish thrashes loosens your grip, and gliding costs height.
 - The mate sits for 60 seconds at dawn. After that it's 30, and one more for each 100 g that it has
   just eaten, which on day 1 is all that it brought home. Once it leaves, an egg or a chick is lost
   every 10 seconds, youngest first.
@@ -46,6 +46,25 @@ days differently.
   that falls on a bank, or is let go under water, makes none.
 - A fish that reaches the nest is delivered, even if the grip gives out or the last egg or chick
   is lost at that instant. One that's still on its way then counts as dropped.
+
+### A second chance
+
+- A fish that falls back into the lake lies stunned where it came down, belly up and 0.5 m below the
+  level of still water. Nothing frightens it. It fades a little in its last 3 seconds, and is gone 10
+  seconds after it came down. Those are the mate's seconds, so a pause stops them.
+- Until then you can catch it like any other fish, and you get a fresh grip. If it falls in again, it
+  lies there for another 10 seconds.
+- A fish that comes down on a bank or less than 3 m from a shore, or is let go under water, is gone at
+  once. None is there in a later shift.
+- A fish still has just one record, which is made when its fate is settled. So one that's caught again
+  and brought home is delivered, and isn't listed as dropped too. It's recorded as dropped once it's
+  gone, or if it's still falling or stunned when the shift ends.
+- While you fly with empty talons, the prompt names the stunned fish that has the least time, and
+  counts its seconds, unless there's a warning about the nest. The verdict on a miss stays beside it.
+- If the fish is gone before the dive ends, the verdict is "Too late", unless it's "Belly flop", "No
+  strike" or "Cut short".
+- A side view shows a stunned fish belly up. One that was still falling at the fold is shown in the
+  air, where nothing bent the view of it.
 
 ### The season
 
