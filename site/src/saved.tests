@@ -63,6 +63,21 @@ test "a new season asks before it discards the old one" {
   expect tab.texts(role(:timer)) == ["Isla can sit for 60 s"] and saved_season(tab) == Season(7)
 }
 
+// This was saved before a dropped fish had a second chance. One of the lake's two perch was still
+// falling as the bird landed, and had been recorded as it was let go.
+const saved_mid_fall: [u8] = embed "saved_mid_fall.json"
+
+test "an older save with a fish in mid-fall carries on, and that fish is recorded once" {
+  set_time_limit(120s)
+  tab = open_title()
+  tab.store(:local, season_key, saved_mid_fall.utf8_lossy())
+  reload_and_carry_on(tab)
+  expect tab.texts(css(".eyebrow")) == ["Dawn · 1 dive · dropped a 0.6 kg perch"]
+  tab.click("Fly as Isla")
+  morning = saved_season(tab).today
+  expect morning.entries().size == 1 and morning.shift.lake.fish.map(fish => fish.grams) == [500]
+}
+
 // A season whose record has a fish that's still in the lake.
 fn forged_season() -> Text {
   var played = second_dawn()

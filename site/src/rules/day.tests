@@ -111,6 +111,23 @@ test "a lake is always stocked in the same way, but differently on each day" (se
   }
 }
 
+// These figures were taken before a dropped fish had a second chance. Each is the grams so far, the
+// length of the shift, and the sum of every swimming fish's distance and depth.
+test "a day on which no fish is dropped plays as it always has" {
+  var day = second_day()
+  for (id, grams, seconds, spread) in [
+    (0, 600, 14.66, 244.812996), (3, 1600, 15.46, 210.520212), (6, 3800, 24.68, 179.020858),
+    (2, 4400, 13.51, 162.065069), (1, 5700, 13.55, 154.173678),
+  ] {
+    miss_fish(edit day.shift, id + 1)
+    bring_home(edit day.shift, id)
+    swimming = day.shift.lake.fish.filter(fish => not fish.is_caught)
+    expect day.grams() == grams and day.shift.seconds().is_near(seconds, 1e-6)
+    expect swimming.sum(fish => fish.position.x - fish.position.y).is_near(spread, 1e-6)
+    day.change_over(0)
+  }
+}
+
 // The mate can sit for 30 s, and the bird has a 1,300 g trout.
 fn out_with_trout_until(seconds: F64) -> Day {
   var day = second_day()
