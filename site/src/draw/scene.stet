@@ -16,13 +16,16 @@ pub fn draw(pen: Pen, shift: Shift, chicks: List<ChickPose>? = none) {
   // A fish is painted only where it's glimpsed, unless it's falling or in the talons.
   claim before draw_fish(_, species, pose) {
     shift.glimpses().any(seen => seen.species == species and identical(seen.image, pose.place))
-      or shift.falling.any(fish => identical(fish.position, pose.place))
+      or shift.lake.fish.any(fish => fish.is_falling() and identical(fish.position, pose.place))
       or (shift.lake.ledger.held?.species == species and identical(carried_at(shift), pose.place))
   }
 
   // And no fish is left unpainted.
   claim every seen in shift.glimpses() { is_painted_at(seen.image) }
-  claim every fish in shift.falling { is_painted_at(fish.position) }
+  claim every fish in shift.lake.fish {
+    if fish.is_falling() { is_painted_at(fish.position) }
+  }
+
   claim if shift.lake.ledger.held is not none { is_painted_at(carried_at(shift)) }
 
   // The waves that are painted are the ones that bend the view.
@@ -48,11 +51,12 @@ pub fn draw(pen: Pen, shift: Shift, chicks: List<ChickPose>? = none) {
   spray.draw_veil(pen, shift)
   shore.draw(pen, shift.nest, chicks)
   guides.draw(pen, shift.bird, shift.mark)
-  for fish in shift.falling {
+  for fish in shift.lake.fish {
+    some(:falling(velocity)) = fish.plight else continue
     draw_fish(pen, fish.species, FishPose {
       place: fish.position,
       facing: 1.0,
-      angle: fish.velocity.y * 0.3,
+      angle: velocity.y * 0.3,
     })
   }
 

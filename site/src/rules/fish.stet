@@ -1,10 +1,14 @@
 // One fish. It knows where it really is, and nothing about where it appears to be.
 import ./frights { Cause, Shadow, Splash, is_reached }
+import ./osprey { gravity }
 import ./species { Grams, Species }
-import ./vector { Vector }
+import ./vector { Vector, xy }
 import ./water { lake_length }
 
 pub data Fright { cause: Cause, from_x: F64, seconds: F64 = 0.0 }
+
+// What's happening to a fish that has been dropped, and isn't gone yet.
+pub type Plight = falling(velocity: Vector)
 
 pub data Fish {
   species: Species,
@@ -15,7 +19,9 @@ pub data Fish {
   heading: F64 = 1.0,
   facing: F64 = 1.0,
   fright: Fright? = none,
+  // A fish that has once been caught never swims again, even if it's dropped.
   is_caught: Bool = false,
+  plight: Plight? = none,
 }
 
 const patrol_range = 2.2
@@ -29,10 +35,17 @@ pub fn Fright.has_bolted(self) -> Bool { @seconds >= flinch_seconds }
 
 pub fn Fish.is_fleeing(self) -> Bool { @fright is not none }
 
+pub fn Fish.is_falling(self) -> Bool { @plight is some(:falling(_)) }
+
 pub fn Fish.advance(edit self, seconds: F64, shadow: Shadow, splashes: [Splash]) {
   // A calm fish takes flight if a shadow or a splash reaches it, and not otherwise.
-  claim if not old @is_fleeing() { @is_fleeing() == is_reached(old @position, shadow, splashes) }
+  claim if not old @is_caught and not old @is_fleeing() {
+    @is_fleeing() == is_reached(old @position, shadow, splashes)
+  }
+
+  claim if old @is_caught { identical(self, old self) }
   claim @is_caught == old @is_caught and @species == old @species and @grams == old @grams
+  claim identical(@plight, old @plight)
 
   // What it's said to flee from is what reached it.
   claim if not old @is_fleeing() and @fright is some(fright) {
@@ -42,6 +55,7 @@ pub fn Fish.advance(edit self, seconds: F64, shadow: Shadow, splashes: [Splash])
     }
   }
 
+  if @is_caught { return }
   if @fright is some(fright) {
     @flee(seconds, fright)
   } else {
@@ -81,6 +95,15 @@ fn Fish.patrol(edit self, seconds: F64) {
   @facing = (@facing + @heading * 3.0 * seconds).clamp(-1.0, 1.0)
   @position.x += @facing * @species.pace * seconds
   @position.y += (@home.y - @position.y).clamp(-0.2, 0.2) * seconds
+}
+
+// Moves a dropped fish on. If it has just come down in the water, this returns where.
+pub fn Fish.drift(edit self, seconds: F64) -> Vector? {
+  :falling(velocity) = try @plight
+  faster = xy(velocity.x, velocity.y - gravity * seconds)
+  @position += faster * seconds
+  @plight = if @position.y <= 0.0 { none } else { :falling(faster) }
+  if @position.y <= 0.0 and 0.0 < @position.x < lake_length { @position } else { none }
 }
 
 pub const grasp_height = 0.24

@@ -12,26 +12,32 @@ pub type Lake {
   pub readonly splashes: List<Splash>,
   pub readonly ledger: Ledger,
 }
-  // The ledger has each caught fish exactly once, and has no other fish.
+  // The ledger has each caught fish exactly once, unless it has been dropped and isn't gone yet. It
+  // has no other fish.
   claim every id: Int {
-    @ledger.mentions_of(id) == if 0 <= id < @fish.size and @fish[id].is_caught { 1 } else { 0 }
+    @ledger.mentions_of(id) == if 0 <= id < @fish.size and is_in_ledger(@fish[id]) { 1 } else { 0 }
   }
+  claim every fish in @fish { fish.is_caught or fish.plight is none }
   // These say the same in a way that can be tested, as a saved season is read.
   // allow(slow-guard): a lake has 11 fish.
   claim every id, fish in @fish {
-    @ledger.mentions_of(id) == if fish.is_caught { 1 } else { 0 }
+    @ledger.mentions_of(id) == if is_in_ledger(fish) { 1 } else { 0 }
   }
   claim @ledger.entries.all(entry => 0 <= entry.fish.id < @fish.size)
   claim if @ledger.held is some(fish) { 0 <= fish.id < @fish.size }
 
 pub Lake is Json
 
+const drop_splash_range = 2.4
+
+spec fn is_in_ledger(fish: Fish) -> Bool { fish.is_caught and fish.plight is none }
+
 pub fn Lake.new(stock: [Fish]) -> Lake {
-  claim every fish in result.fish { not fish.is_fleeing() }
+  claim every fish in result.fish { not fish.is_fleeing() and not fish.is_caught }
   claim result.ledger.held is none and result.splashes.is_empty()
 
   Lake {
-    fish: stock.map(fish => Fish { ..fish, fright: none, is_caught: false }),
+    fish: stock.map(fish => Fish { ..fish, fright: none, is_caught: false, plight: none }),
     splashes: [],
     ledger: Ledger(),
   }
@@ -41,7 +47,8 @@ pub fn Lake.advance(edit self, seconds: F64, shadow: Shadow) {
   claim @fish.size == old @fish.size and @ledger == old @ledger
   claim every id, before in old @fish {
     if not before.is_fleeing() {
-      @fish[id].is_fleeing() == is_reached(before.position, shadow, old @splashes)
+      @fish[id].is_fleeing()
+        == (not before.is_caught and is_reached(before.position, shadow, old @splashes))
     }
   }
 
@@ -88,12 +95,43 @@ pub fn Lake.snatch(edit self, talons: Vector) -> Int? {
 
   if @ledger.held is not none { return none }
   id = try @fish.find_where(fish => fish.is_in_grasp(talons))
-  @ledger.hold(Catch { id, species: @fish[id].species, grams: @fish[id].grams })
+  @ledger.hold(catch_of(id, @fish[id]))
   @fish[id].is_caught = true
   id
 }
 
-// Records the fish in the talons. One that's dropped makes for deep water, and isn't seen again.
+fn catch_of(id: Int, fish: Fish) -> Catch { Catch { id, species: fish.species, grams: fish.grams } }
+
+// Lets the fish in the talons fall. It's recorded once it's gone.
+pub fn Lake.release(edit self, talons: Vector, velocity: Vector) {
+  held = @ledger.held else return
+  @ledger.release()
+  @fish[held.id].position = talons
+  @fish[held.id].plight = :falling(velocity)
+}
+
+pub fn Lake.follow_dropped(edit self, seconds: F64) {
+  for id in 0..@fish.size {
+    if @fish[id].plight is not none { @follow_one(id, seconds) }
+  }
+}
+
+fn Lake.follow_one(edit self, id: Int, seconds: F64) {
+  landing = @fish[id].drift(seconds)
+  if @fish[id].plight is none { @ledger.write_off(catch_of(id, @fish[id])) }
+  if landing is some(place) { @splash(place, drop_splash_range) }
+}
+
+// Records each dropped fish that isn't gone yet, as the shift ends.
+pub fn Lake.abandon_dropped(edit self) {
+  for id in 0..@fish.size {
+    if @fish[id].plight is none { continue }
+    @fish[id].plight = none
+    @ledger.write_off(catch_of(id, @fish[id]))
+  }
+}
+
+// Records the fish in the talons, which isn't seen again.
 pub fn Lake.settle(edit self, fate: Fate) {
   claim identical(@fish, old @fish) and @ledger.held is none
   claim if old @ledger.held is some(fish) {

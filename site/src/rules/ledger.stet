@@ -43,6 +43,21 @@ pub fn Ledger.settle(edit self, fate: Fate) {
   @held = none
 }
 
+// Empties the talons without making a record, since what becomes of the fish isn't known yet.
+pub fn Ledger.release(edit self) {
+  claim @held is none and @entries == old @entries
+
+  @held = none
+}
+
+// Records a fish that was released, now that it's gone for good.
+pub fn Ledger.write_off(edit self, fish: Catch) {
+  proved require @mentions_of(fish.id) == 0
+  claim @held == old @held and @entries == old @entries + [Entry { fish, fate: :dropped }]
+
+  @entries.push(Entry { fish, fate: :dropped })
+}
+
 pub fn delivered_grams(entries: [Entry]) -> Int {
   // A fish that fell back in the lake feeds nobody.
   claim if entries.all(entry => entry.fate == :dropped) { result == 0 }

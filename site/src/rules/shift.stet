@@ -1,7 +1,7 @@
 // One turn at fishing, from leaving the nest to the changeover.
 import json { Json }
 import ./dive { Dive, Finish, Launch, reachable_mark }
-import ./fish { Fish }
+import ./fish { Fish, Plight }
 import ./frights { Cause, Shadow, is_reached, spread }
 import ./grip { Grip, Struggle }
 import ./hours { Hour }
@@ -9,15 +9,12 @@ import ./lake { Lake }
 import ./ledger { Entry, Fate, delivered_grams }
 import ./nest { Nest, nest_position }
 import ./optics { apparent }
-import ./osprey { Osprey, gravity }
+import ./osprey { Osprey }
 import ./sight
 import ./species { Species }
 import ./splash_causes { fallen, is_drop_splash, is_entry_splash, is_landing }
 import ./vector { Vector, xy }
 import ./water { Surface, lake_length }
-
-// A dropped fish, on its way back to the water.
-pub data Falling { species: Species, position: Vector, velocity: Vector }
 
 pub type Shift {
   pub readonly hour: Hour,
@@ -31,11 +28,12 @@ pub type Shift {
   pub readonly reached: List<Int> = [],
   pub readonly dives: List<Dive> = [],
   pub readonly grip: Grip = Grip {},
-  pub readonly falling: List<Falling> = [],
   pub readonly is_over: Bool = false,
 }
-  // However a shift ends, it leaves no fish unrecorded in the talons.
-  claim if @is_over { @lake.ledger.held is none }
+  // However a shift ends, it leaves no fish unrecorded, in the talons or out of them.
+  claim if @is_over {
+    @lake.ledger.held is none and @lake.fish.all(fish => fish.plight is none)
+  }
   // No splash ever reaches a fish that's more than 6 m from where it began.
   claim every splash in @lake.splashes { splash.radius <= splash.range <= 6.0 }
   // Every dive that's begun ends up in the record, once, however the shift ends.
@@ -54,10 +52,10 @@ pub type Shift {
     @lake.ledger.entries.starts_with(old @lake.ledger.entries)
       and if old @is_over { @is_over and @lake.ledger == old @lake.ledger }
   }
-  // A fish is delivered only at the nest.
+  // A fish is delivered only at the nest, and only from the talons.
   claim every pub method {
     every entry in @lake.ledger.entries[(old @lake.ledger.entries).size..] {
-      entry.fate == :dropped or is_at_nest(@bird)
+      entry.fate == :dropped or (is_at_nest(@bird) and old @lake.ledger.held == entry.fish)
     }
   }
   // No move costs an egg or a chick while the mate is sitting, or changes how long it can sit.
@@ -72,13 +70,12 @@ pub type Shift {
       and every id, before in old @lake.fish { @lake.fish[id].is_fleeing() == before.is_fleeing() }
   }
 
-pub Shift is Json
+pub Shift is Json { removed = ["falling"] }
 
 const landing_range = 1.2
 const lowest_hover = 1.4
 const plunge_splash_range = 3.6
 const flop_splash_range = 6.0
-const drop_splash_range = 2.4
 const dragging_height = 0.15
 
 pub fn Shift.new(hour: Hour, nest: Nest, fish: [Fish]) -> Shift {
@@ -112,7 +109,9 @@ pub fn Shift.advance(edit self, seconds: F64, steer: Vector) {
   claim every id, before in old @lake.fish {
     if not before.is_fleeing() {
       @lake.fish[id].is_fleeing()
-        == (not old @is_over and is_reached(before.position, shadow, old @lake.splashes))
+        == (not old @is_over
+          and not before.is_caught
+          and is_reached(before.position, shadow, old @lake.splashes))
     }
   }
 
@@ -135,10 +134,9 @@ pub fn Shift.advance(edit self, seconds: F64, steer: Vector) {
 
   // A fish that's brought to the nest is delivered. Until then it stays in the talons, unless the
   // grip gives out or the last of the young is lost.
-  spec record = old @lake.ledger.entries
   claim if old @lake.ledger.held is some(fish) {
     if is_at_nest(@bird) {
-      @lake.ledger.entries == record + [Entry { fish, fate: :delivered }]
+      @lake.ledger.entries.last() == Entry { fish, fate: :delivered }
     } else if @lake.ledger.held is none {
       @grip.hold <= 0.0 or @nest.young == 0
     } else {
@@ -159,8 +157,7 @@ pub fn Shift.advance(edit self, seconds: F64, steer: Vector) {
   @follow_dive()
   prove @lake.ledger == old @lake.ledger and not @is_over
   if not @is_home() { @haul(seconds, steer != Vector {}) }
-  @follow_falling(seconds)
-  prove if is_at_nest(@bird) { @lake.ledger == old @lake.ledger }
+  @lake.follow_dropped(seconds)
   if @nest.young == 0 and @bird.is_diving() { @finish_dive(:cut_short) }
   if @is_home() { @end(:delivered) } else if @nest.young == 0 { @end(:dropped) }
 }
@@ -177,11 +174,10 @@ fn Shift.end(edit self, fate: Fate) {
   proved require not @bird.is_diving()
   claim identical(self, Shift { ..old self, lake: @lake, is_over: true })
   claim if old @lake.ledger.held is some(fish) {
-    @lake.ledger.entries == old @lake.ledger.entries + [Entry { fish, fate }]
-  } else {
-    @lake.ledger == old @lake.ledger
+    @lake.ledger.entries.last() == Entry { fish, fate }
   }
 
+  @lake.abandon_dropped()
   @lake.settle(fate)
   @is_over = true
 }
@@ -318,15 +314,9 @@ fn Shift.load(self) -> F64 { F64(@lake.ledger.held?.grams else 0) / 1000.0 }
 pub fn Shift.struggle(self) -> Struggle? { @lake.ledger.held.map(_ => @grip.struggle()) }
 
 fn Shift.haul(edit self, seconds: F64, is_beating: Bool) {
-  claim identical(self, Shift { ..old self, lake: @lake, grip: @grip, falling: @falling })
-  claim identical(@lake.fish, old @lake.fish) and identical(@lake.splashes, old @lake.splashes)
-  claim if old @lake.ledger.held is some(fish) and @lake.ledger.held is none {
-    @grip.hold <= 0.0
-      and @lake.ledger.entries == old @lake.ledger.entries + [Entry { fish, fate: :dropped }]
-  } else {
-    @lake.ledger == old @lake.ledger
-  }
-
+  claim identical(self, Shift { ..old self, lake: @lake, grip: @grip })
+  claim identical(@lake.splashes, old @lake.splashes)
+  claim identical(@lake, old @lake) or (@lake.ledger.held is none and @grip.hold <= 0.0)
   claim if not is_beating and @bird.position.y >= 0.15 { identical(@grip.hold, old @grip.hold) }
 
   if @lake.ledger.held is none or @bird.motion != :flying { return }
@@ -336,51 +326,23 @@ fn Shift.haul(edit self, seconds: F64, is_beating: Bool) {
 
 pub fn Shift.let_go(edit self) {
   claim @lake.ledger.held is none
-  claim if old @lake.ledger.held is some(fish) {
-    @lake.ledger.entries == old @lake.ledger.entries + [Entry { fish, fate: :dropped }]
-  }
-
   claim delivered_grams(@lake.ledger.entries) == delivered_grams(old @lake.ledger.entries)
 
   // It starts to fall from the talons, as fast as the bird is going. One that's let go under
-  // water has nowhere to fall.
-  claim identical(
-    @falling,
-    old @falling + match old @lake.ledger.held {
-      some(fish) if @bird.position.y >= 0.0 => [
-        Falling { species: fish.species, position: @bird.position, velocity: @bird.velocity },
-      ]
-      else => []
-    },
-  )
+  // water has nowhere to fall, and is gone at once.
+  claim match old @lake.ledger.held {
+    some(fish) if @bird.position.y >= 0.0 => identical(@lake.fish[fish.id].position, @bird.position)
+      and identical(@lake.fish[fish.id].plight, some(Plight.falling(@bird.velocity)))
+      and @lake.ledger.entries == old @lake.ledger.entries
+    some(fish) => @lake.ledger.entries
+        == old @lake.ledger.entries + [Entry { fish, fate: :dropped }]
+      and identical(@lake.fish, old @lake.fish)
+    none => identical(self, old self)
+  }
 
-  fish = @lake.ledger.held else return
-  @lake.settle(:dropped)
   if @bird.position.y >= 0.0 {
-    @falling.push(Falling {
-      species: fish.species,
-      position: @bird.position,
-      velocity: @bird.velocity,
-    })
+    @lake.release(@bird.position, @bird.velocity)
+  } else {
+    @lake.settle(:dropped)
   }
-}
-
-fn Shift.follow_falling(edit self, seconds: F64) {
-  claim identical(self, Shift { ..old self, lake: @lake, falling: @falling })
-  claim identical(@lake.fish, old @lake.fish) and @lake.ledger == old @lake.ledger
-  claim every splash in @lake.splashes {
-    (old @lake.splashes).any(earlier => identical(splash, earlier))
-      or (old @falling).any(
-        fish => is_landing(splash, fallen(fish.position, fish.velocity, seconds))
-      )
-  }
-
-  for edit fish in @falling {
-    fish.velocity.y -= gravity * seconds
-    fish.position += fish.velocity * seconds
-  }
-
-  landed = @falling.find_where(fish => fish.position.y <= 0.0) else return
-  place = @falling.remove(landed).position
-  if 0.0 < place.x < lake_length { @lake.splash(place, drop_splash_range) }
 }

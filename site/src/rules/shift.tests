@@ -72,9 +72,11 @@ test "a fish that's let go twice is recorded once, and splashes where it lands" 
   fly(edit shift, 2.0, steer: xy(0.0, 1.0))
   shift.let_go()
   shift.let_go()
-  expect fates(shift) == [:dropped] and shift.lake.splashes.is_empty()
+  expect fates(shift) == [] and shift.lake.splashes.is_empty()
   fly(edit shift, 1.2)
-  expect shift.falling.is_empty() and shift.lake.splashes.size == 1
+  expect not shift.lake.fish[0].is_falling() and shift.lake.splashes.size == 1
+  fly_home(edit shift)
+  expect fates(shift) == [:dropped]
 }
 
 test "a laden bird can't dive" {
@@ -165,8 +167,15 @@ test "a dropped fish splashes where it falls, far from the bird" {
 test "a fish that falls on either bank makes no splash" {
   (x, speed) = each((2.0, -4.0), (39.0, 4.0))
   var shift = dropping(x, speed)
-  wait_until(edit shift, now => now.falling.is_empty())
-  expect not shift.is_over and shift.lake.splashes.is_empty()
+  wait_until(edit shift, now => not now.lake.fish[0].is_falling())
+  expect not shift.is_over and shift.lake.splashes.is_empty() and fates(shift) == [:dropped]
+}
+
+test "a fish that's still falling as the bird lands is recorded as dropped" {
+  var shift = about_to_land()
+  shift.let_go()
+  shift.advance(0.01, xy(-1.0, 0.0))
+  expect shift.is_over and fates(shift) == [:dropped]
 }
 
 // The bird starts 4.5 m up, and takes more than half a second to reach the water.

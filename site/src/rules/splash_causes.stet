@@ -1,5 +1,6 @@
 // What may start a splash, for the claims in shift.stet. The ranges and the fall are spelled out
 // again here, so that a slip in the code can't change them too.
+import ./fish { Fish }
 import ./frights { Splash }
 import ./osprey { Motion, gravity }
 import ./shift { Shift }
@@ -23,9 +24,14 @@ pub spec fn is_entry_splash(
 // that in the same step.
 pub spec fn is_drop_splash(splash: Splash, before: Shift, after: Shift, seconds: F64) -> Bool {
   has_slipped = before.lake.ledger.held is not none and after.grip.hold <= 0.0
-  before.falling.any(fish => is_landing(splash, fallen(fish.position, fish.velocity, seconds)))
+  before.lake.fish.any(fish => is_landing_of(splash, fish, seconds))
     or (has_slipped
       and is_landing(splash, fallen(after.bird.position, after.bird.velocity, seconds)))
+}
+
+pub spec fn is_landing_of(splash: Splash, fish: Fish, seconds: F64) -> Bool {
+  fish.plight is some(:falling(velocity))
+    and is_landing(splash, fallen(fish.position, velocity, seconds))
 }
 
 pub spec fn fallen(from: Vector, velocity: Vector, seconds: F64) -> Vector {
