@@ -3,6 +3,7 @@ import ./pilot {
   id_of, bring_home, catch_fish, fly_home, fly_with_fish, miss_fish, take_fish, wait_until,
 }
 import ./recap { whole_shift }
+import ./shift { catch_again, drop_at }
 import ./vector { xy }
 
 test "a good pilot can bring home a fish of each kind at every hour" {
@@ -92,6 +93,36 @@ test "a caught fish is gone until the next dawn, but day 1 is stocked for every 
   expect weights(after_dropping_pike_and_delivering_perch(Day(55))).size == 11
 }
 
+test "a dropped pike feeds nobody and isn't there in the morning, gone or still stunned" {
+  is_gone = each(true, false)
+  var day = second_day()
+  take_fish(edit day.shift, 5)
+  drop_at(edit day.shift, if is_gone { 21.0 } else { 4.0 })
+  if is_gone {
+    wait_until(edit day.shift, shift => not shift.lake.fish[5].is_stunned())
+  }
+
+  take_fish(edit day.shift, 0)
+  expect day.shift.lake.fish[5].is_stunned() != is_gone
+  fly_home(edit day.shift)
+  expect day.entries().map(entry => (entry.fish.grams, entry.fate))
+    == [(2000, :dropped), (600, :delivered)]
+  expect day.largest_share() == 600
+  day.change_over(2600)
+  expect needs(day.brood) == [400, 1000, 1000]
+  expect weights(day) == [500, 1300, 600, 1000, 900, 400, 2200, 900, 2000]
+}
+
+test "a pike that's caught again feeds the chicks once" {
+  var day = second_day()
+  take_fish(edit day.shift, 5)
+  drop_at(edit day.shift, 21.0)
+  catch_again(edit day.shift, 5)
+  fly_home(edit day.shift)
+  day.change_over(3000)
+  expect day.entries().size == 1 and needs(day.brood) == [0, 0, 1000] and weights(day).size == 10
+}
+
 test "a fish that was scared off begins the next shift calm, in its usual water" {
   var day = second_day()
   homes = day.shift.lake.fish.map(fish => fish.home)
@@ -164,6 +195,7 @@ type Move =
   | strike
   | let_go
   | hunt(FishId)
+  | retrieve
   | home
   | swap
 
@@ -172,8 +204,13 @@ test "whatever the player does, the catches and the records match" (seed: u32, m
   var day = Day(seed)
   for move in moves { make_move(edit day, move) }
   fly_home(edit day.shift)
-  catches = day.shifts().sum(shift => shift.dives.count(dive => dive.verdict == :caught))
-  expect day.entries().size == catches
+  for shift in day.shifts() {
+    catches = shift.dives.filter(dive => dive.verdict == :caught).filter_map(dive => dive.quarry)
+    first_catches = catches.filter(quarry => not quarry.at_launch.is_caught)
+    expect shift.lake.ledger.entries.map(entry => (entry.fish.id, entry.fish.grams)).sorted()
+      == first_catches.map(quarry => (quarry.id, quarry.at_launch.grams)).sorted()
+  }
+
   expect json.try_decode<Day>(json.encode(day)) == day
 }
 
@@ -186,6 +223,13 @@ fn make_move(edit day: Day, move: Move) {
     :strike => day.shift.strike()
     :let_go => day.shift.let_go()
     :hunt(id) => catch_fish(edit day.shift, id)
+    :retrieve => {
+      day.shift.let_go()
+      wait_until(edit day.shift, shift => not shift.lake.fish.any(fish => fish.is_falling()))
+      if day.shift.lake.fish.find_where(fish => fish.is_stunned()) is some(id) {
+        catch_again(edit day.shift, id)
+      }
+    }
     :home => fly_home(edit day.shift)
     :swap => day.change_over(0)
   }

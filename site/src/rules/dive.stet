@@ -84,7 +84,7 @@ fn Launch.likely_target(self) -> Int? {
   for id, fish in @fish {
     image = apparent(@eye, @surface, fish.position)
     gap = min(@mark.distance_to(fish.position), @mark.distance_to(image))
-    if not fish.is_caught and gap < nearest { (target, nearest) = (some(id), gap) }
+    if fish.is_in_water() and gap < nearest { (target, nearest) = (some(id), gap) }
   }
 
   target

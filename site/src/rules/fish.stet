@@ -8,7 +8,7 @@ import ./water { lake_length }
 pub data Fright { cause: Cause, from_x: F64, seconds: F64 = 0.0 }
 
 // What's happening to a fish that has been dropped, and isn't gone yet.
-pub type Plight = falling(velocity: Vector)
+pub type Plight = falling(velocity: Vector) | stunned(seconds_left: F64)
 
 pub data Fish {
   species: Species,
@@ -30,12 +30,27 @@ const fright_seconds = 2.0
 const bolt_speed = 4.8
 const deepest_refuge = 2.55
 const shore_margin = 5.5
+const stun_seconds = 10.0
+const stunned_depth = 0.5
+
+// A fish that comes down nearer than this to a shore is gone at once.
+const shallows_width = 3.0
 
 pub fn Fright.has_bolted(self) -> Bool { @seconds >= flinch_seconds }
 
 pub fn Fish.is_fleeing(self) -> Bool { @fright is not none }
 
 pub fn Fish.is_falling(self) -> Bool { @plight is some(:falling(_)) }
+
+// The seconds until it's gone, if it's lying stunned.
+pub fn Fish.stun_left(self) -> F64? {
+  if @plight is some(:stunned(seconds_left)) { seconds_left } else { none }
+}
+
+pub fn Fish.is_stunned(self) -> Bool { @stun_left() is not none }
+
+// Whether it's there to be seen and caught.
+pub fn Fish.is_in_water(self) -> Bool { not @is_caught or @is_stunned() }
 
 pub fn Fish.advance(edit self, seconds: F64, shadow: Shadow, splashes: [Splash]) {
   // A calm fish takes flight if a shadow or a splash reaches it, and not otherwise.
@@ -99,11 +114,37 @@ fn Fish.patrol(edit self, seconds: F64) {
 
 // Moves a dropped fish on. If it has just come down in the water, this returns where.
 pub fn Fish.drift(edit self, seconds: F64) -> Vector? {
-  :falling(velocity) = try @plight
+  match try @plight {
+    :falling(velocity) => @fall(velocity, seconds)
+    :stunned(before) => {
+      left = before - seconds
+      @plight = if left > 0.0 { :stunned(left) } else { none }
+      none
+    }
+  }
+}
+
+fn Fish.fall(edit self, velocity: Vector, seconds: F64) -> Vector? {
   faster = xy(velocity.x, velocity.y - gravity * seconds)
-  @position += faster * seconds
-  @plight = if @position.y <= 0.0 { none } else { :falling(faster) }
-  if @position.y <= 0.0 and 0.0 < @position.x < lake_length { @position } else { none }
+  place = @position + faster * seconds
+  @position = place
+  @plight = :falling(faster)
+  if not (place.y <= 0.0) { return none }
+  if shallows_width <= place.x <= lake_length - shallows_width {
+    @stun(place.x)
+  } else {
+    @plight = none
+  }
+
+  if 0.0 < place.x < lake_length { place } else { none }
+}
+
+// It faces the way that it did as it fell, even if it was caught halfway through a turn.
+fn Fish.stun(edit self, x: F64) {
+  @position = xy(x, -stunned_depth)
+  (@heading, @facing) = (1.0, 1.0)
+  @fright = none
+  @plight = :stunned(stun_seconds)
 }
 
 pub const grasp_height = 0.24
@@ -111,5 +152,5 @@ pub const grasp_height = 0.24
 // Whether talons that close at `talons` get a hold on this fish.
 pub fn Fish.is_in_grasp(self, talons: Vector) -> Bool {
   gap = talons - @position
-  not @is_caught and gap.x.abs() <= @species.length / 2.0 + 0.1 and gap.y.abs() <= grasp_height
+  @is_in_water() and gap.x.abs() <= @species.length / 2.0 + 0.1 and gap.y.abs() <= grasp_height
 }

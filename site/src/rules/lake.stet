@@ -97,6 +97,7 @@ pub fn Lake.snatch(edit self, talons: Vector) -> Int? {
   id = try @fish.find_where(fish => fish.is_in_grasp(talons))
   @ledger.hold(catch_of(id, @fish[id]))
   @fish[id].is_caught = true
+  @fish[id].plight = none
   id
 }
 

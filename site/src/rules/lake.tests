@@ -22,7 +22,7 @@ test "a fish is caught where it is, and not where it seems to be from overhead" 
   expect lake.snatch(xy(10.0, -1.5)) == 0
 }
 
-test "full talons catch nothing, and a dropped fish can't be caught again" {
+test "full talons catch nothing, and a fish that's recorded as dropped can't be caught again" {
   var lake = Lake([trout_at(10.0), trout_at(20.0)])
   expect lake.snatch(xy(10.0, -1.5)) == 0
   expect lake.snatch(xy(20.0, -1.5)) is none

@@ -60,6 +60,10 @@ pub fn miss_fish(edit shift: Shift, id: Int) {
   dive_at(edit shift, xy(shift.lake.fish[id].position.x, -0.4))
 }
 
+pub fn wait_till(edit shift: Shift, seconds: F64) {
+  wait_until(edit shift, now => now.seconds() > seconds - step / 2.0)
+}
+
 // A careful pilot glides whenever the fish thrashes.
 pub fn fly_home(edit shift: Shift, is_careful: Bool = true) {
   while not shift.is_over {

@@ -10,13 +10,13 @@ fn featured_id(dive: Dive) -> Int? {
 }
 
 fn nearest_to_mark(launch: Launch) -> Int? {
-  claim if result is some(id) { 0 <= id < launch.fish.size and not launch.fish[id].is_caught }
-  claim (result is none) == launch.fish.all(fish => fish.is_caught)
+  claim if result is some(id) { 0 <= id < launch.fish.size and launch.fish[id].is_in_water() }
+  claim (result is none) == launch.fish.all(fish => not fish.is_in_water())
 
   var nearest: Int? = none, least = 0.0
   for id, fish in launch.fish {
     gap = launch.mark.distance_to(fish.position)
-    if not fish.is_caught and (nearest is none or gap < least) {
+    if fish.is_in_water() and (nearest is none or gap < least) {
       (nearest, least) = (some(id), gap)
     }
   }
@@ -27,7 +27,7 @@ fn nearest_to_mark(launch: Launch) -> Int? {
 // That fish, as it was when the bird folded.
 pub fn featured_fish(dive: Dive) -> Fish? {
   // A dive has a fish to show, unless the lake was empty.
-  claim if dive.launch.fish.any(fish => not fish.is_caught) { result is not none }
+  claim if dive.launch.fish.any(fish => fish.is_in_water()) { result is not none }
   claim if result is some(shown) { dive.launch.fish.any(fish => identical(fish, shown)) }
 
   featured_id(dive).map(id => dive.launch.fish[id])

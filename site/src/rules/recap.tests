@@ -1,6 +1,6 @@
 import ./day { Day }
 import ./nest { Nest }
-import ./pilot { catch_fish, dive_at, fish_at, fly_home, fly_to, miss_fish }
+import ./pilot { catch_fish, dive_at, fish_at, fly_home, fly_to, miss_fish, wait_until }
 import ./species { Species }
 import ./vector { xy }
 
@@ -24,6 +24,7 @@ test "a fish that has been caught is shown where it was dived at, and never swim
   var shift = three_fish()
   catch_fish(edit shift, 1)
   shift.let_go()
+  wait_until(edit shift, now => not now.lake.ledger.entries.is_empty())
   fly_to(edit shift, xy(11.0, 5.0))
   dive_at(edit shift, xy(11.0, -1.0))
   fly_home(edit shift)

@@ -90,10 +90,10 @@ pub fn Shift.shadow(self) -> Shadow { Shadow.cast_by(@bird.position, @hour.sun_s
 pub fn Shift.glimpses(self) -> List<sight.Glimpse> {
   // Every fish in the water is seen once, by this bird's eye, through this hour's waves as they are
   // at this moment.
-  spec swimming = @lake.fish.filter(fish => not fish.is_caught)
+  spec present = @lake.fish.filter(fish => not fish.is_caught or fish.is_stunned())
   spec waves = Surface { wind: @hour.wind, seconds: @nest.waited }
-  claim result.size == swimming.size
-  claim every index, fish in swimming {
+  claim result.size == present.size
+  claim every index, fish in present {
     result[index].species == fish.species
       and result[index].is_fleeing == fish.is_fleeing()
       and identical(result[index].image, apparent(@bird.eye(), waves, fish.position))

@@ -1,5 +1,8 @@
+import ./dive { Verdict }
 import ./frights { Cause, Splash }
-import ./pilot { catch_fish, fish_at, fly_home, wait_until }
+import ./pilot {
+  catch_fish, dive_at, fish_at, fly_home, fly_to, fly_with_fish, take_fish, wait_till, wait_until,
+}
 
 fn fly(edit shift: Shift, seconds: F64, steer: Vector = Vector {}) {
   for _ in 0..(seconds * 50.0).to_int_clamped() { shift.advance(0.02, steer) }
@@ -64,6 +67,8 @@ test "beating through every struggle loses a pike, but not a perch" {
 test "a fish that's left dragging in the water gets away" {
   var shift = holding(:pike)
   fly(edit shift, 12.0)
+  expect shift.lake.ledger.held is none and shift.lake.fish[0].is_stunned()
+  fly(edit shift, 10.0)
   expect fates(shift) == [:dropped]
 }
 
@@ -215,6 +220,7 @@ test "a fish that's let go deep under water makes no splash" {
   shift.let_go()
   fly(edit shift, 0.1)
   expect fates(shift) == [:dropped] and shift.lake.splashes.map(splash => splash.range) == [3.6]
+  expect not shift.lake.fish[0].is_in_water()
 }
 
 type Hundredths = Int where 0 <= it <= 250
@@ -258,4 +264,143 @@ test "at dusk, the shadow of a bird that's under water starts at the bird" {
 test "from 3 m up, the shadow reaches a perch but not a pike" {
   fish = [fish_at(:perch, 10.0, 1.0), fish_at(:pike, 10.0, 2.0)]
   expect frights_from(:noon, xy(10.0, 3.0), fish) == [Cause.shadow, none]
+}
+
+// Lets the fish in the talons fall straight down from 5.5 m, and waits until it has come down.
+pub fn drop_at(edit shift: Shift, x: F64) {
+  shift.bird = Osprey { position: xy(x, 5.5) }
+  shift.let_go()
+  wait_until(edit shift, now => not now.lake.fish.any(fish => fish.is_falling()))
+}
+
+// Catches a fish, and has it come down at `x`, `seconds` into the shift.
+pub fn drop_on_time(edit shift: Shift, id: Int, x: F64, seconds: F64) {
+  take_fish(edit shift, id)
+  fly_with_fish(edit shift, seconds - 1.005)
+  drop_at(edit shift, x)
+  expect shift.seconds().is_near(seconds, 0.011)
+}
+
+// The lake's only fish has just come down 12 m from the near shore, 20 s into a dawn shift.
+pub fn with_stunned(species: Species) -> Shift {
+  var shift = Shift(:dawn, Nest {}, [fish_at(species, 14.0, species.deepest)])
+  drop_on_time(edit shift, 0, 12.0, 20.0)
+  shift
+}
+
+pub fn catch_again(edit shift: Shift, id: Int) {
+  place = shift.lake.fish[id].position
+  fly_to(edit shift, xy(place.x - 1.0, 4.0))
+  dive_at(edit shift, place)
+}
+
+test "a dropped trout lies where it came down, 0.5 m deep, for 10 seconds" {
+  var shift = with_stunned(:trout)
+  for seconds in [20.0, 22.5, 29.9] {
+    wait_till(edit shift, seconds)
+    expect shift.lake.fish[0].position == xy(12.0, -0.5) and shift.glimpses().size == 1
+    expect (shift.lake.fish[0].stun_left() else 0.0).is_near(30.0 - seconds, 0.02)
+    expect fates(shift) == []
+  }
+
+  wait_till(edit shift, 30.1)
+  expect shift.glimpses().is_empty() and fates(shift) == [:dropped]
+}
+
+test "a pike's splash scares a perch, but no shadow or splash moves the stunned pike" {
+  var shift = Shift(:dawn, Nest {}, [fish_at(:pike, 30.0, 2.0), fish_at(:perch, 14.0, 0.9)])
+  take_fish(edit shift, 0)
+  x = shift.lake.fish[1].position.x + 1.0
+  drop_at(edit shift, x)
+  pike = shift.lake.fish[0]
+  expect not shift.lake.fish[1].is_fleeing()
+  fly(edit shift, 0.6)
+  expect shift.lake.fish[1].fright?.cause == Cause.splash
+
+  shift.bird = Osprey { position: xy(x + 3.4, 2.0) }
+  expect shift.shadow().reaches(pike.position)
+  fly(edit shift, 0.5)
+  dive_at(edit shift, xy(x + 1.3, -1.0), feet_height: -1.0)
+  wait_until(edit shift, now => now.lake.splashes.any(ring => ring.reaches(pike.position)))
+  expect shift.dives.last()?.verdict == Verdict.belly_flop
+  expect shift.lake.splashes[0].center.x.is_near(x + 2.0, 0.1)
+  fly(edit shift, 2.0)
+  expect shift.lake.fish[0].is_stunned() and not shift.lake.fish[0].is_fleeing()
+  expect shift.lake.fish[0] == Fish { ..pike, plight: shift.lake.fish[0].plight }
+}
+
+test "a late strike through a stunned trout is too deep, and gives it no more time" {
+  var shift = with_stunned(:trout)
+  shift.aim(xy(12.0, -0.5))
+  shift.fold()
+  wait_until(edit shift, now => now.bird.position.y <= 1.0)
+  shift.swing_feet()
+  wait_until(edit shift, now => now.bird.position.y <= -1.2)
+  shift.strike()
+  expect shift.reached == [0] and shift.lake.ledger.held is none
+  expect shift.dives.map(dive => dive.verdict) == [:caught, :below]
+  wait_till(edit shift, 29.9)
+  expect shift.lake.fish[0].is_stunned() and shift.lake.fish[0].position == xy(12.0, -0.5)
+  wait_till(edit shift, 30.1)
+  expect not shift.lake.fish[0].is_in_water()
+}
+
+test "a pike splashes near either shore, but lies stunned only 3 m or more from it" {
+  (x, is_stunned) =
+    each((2.9, false), (3.0, true), (3.1, true), (38.9, true), (39.0, true), (39.1, false))
+  var shift = holding(:pike)
+  fly(edit shift, 1.0, steer: xy(0.0, 1.0))
+  drop_at(edit shift, x)
+  expect shift.lake.splashes.map(splash => (splash.center.x, splash.range)) == [(x, 2.4)]
+  expect fates(shift).is_empty() == is_stunned
+  fly(edit shift, 1.0)
+  expect shift.glimpses().size == if is_stunned { 1 } else { 0 }
+  if is_stunned { expect shift.lake.fish[0].position == xy(x, -0.5) }
+}
+
+test "a pike that slips from the grip is caught again with a fresh one, and recorded once" {
+  var shift = holding(:pike)
+  pike = shift.lake.ledger.held else panic("it has just been caught")
+  while shift.lake.ledger.held is not none { shift.advance(0.01, xy(-0.5, 0.3)) }
+  wait_until(edit shift, now => now.lake.fish[0].is_stunned())
+  expect shift.grip.hold <= 0.0
+  catch_again(edit shift, 0)
+  expect shift.lake.ledger.held == pike and shift.glimpses().is_empty()
+
+  // The pike has dragged in the water for one step since the bird surfaced.
+  expect shift.grip.hold.is_near(1.0 - 0.06 * 2.2 * 0.01, 1e-9)
+  wait_until(edit shift, now => now.struggle() != Struggle.limp)
+  expect shift.grip.seconds.is_near(2.2, 0.02)
+  fly_home(edit shift)
+  expect shift.lake.ledger.entries == [Entry { fish: pike, fate: :delivered }]
+}
+
+test "a fish that falls in again has another 10 seconds, and is recorded once" {
+  var shift = with_stunned(:perch)
+  catch_again(edit shift, 0)
+  fly_with_fish(edit shift, 27.0)
+  drop_at(edit shift, 15.0)
+  wait_till(edit shift, 37.9)
+  expect shift.lake.fish[0].is_stunned() and fates(shift) == []
+  wait_till(edit shift, 38.1)
+  expect fates(shift) == [:dropped]
+  fly_home(edit shift)
+  expect fates(shift) == [:dropped]
+}
+
+test "talons that close on a stunned fish's place catch it only during its 10 seconds" {
+  (seconds, is_caught) = each((29.95, true), (30.05, false))
+  var shift = with_stunned(:trout)
+  wait_till(edit shift, seconds)
+  expect (shift.lake.snatch(xy(12.0, -0.5)) is not none) == is_caught
+}
+
+test "a fish that's still stunned as the shift ends is recorded as dropped, however it ends" {
+  var shift = with_stunned(:trout)
+  if each(true, false) {
+    shift.nest = Nest { ..shift.nest, young: 1, patience: 0.0, chill: 9.0 }
+  }
+
+  fly_home(edit shift)
+  expect shift.seconds() < 25.0 and fates(shift) == [:dropped] and shift.glimpses().is_empty()
 }

@@ -10,15 +10,15 @@ pub data Glimpse { species: Species, image: Vector, facing: F64, is_fleeing: Boo
 
 pub fn glimpses(eye: Vector, surface: Surface, fish: [Fish]) -> List<Glimpse> {
   // Every fish in the water is seen once, at the place that the eye and the surface give it.
-  spec swimming = fish.filter(one => not one.is_caught)
-  claim result.size == swimming.size
-  claim every index, one in swimming {
+  spec present = fish.filter(one => not one.is_caught or one.is_stunned())
+  claim result.size == present.size
+  claim every index, one in present {
     result[index].species == one.species
       and result[index].is_fleeing == one.is_fleeing()
       and identical(result[index].image, apparent(eye, surface, one.position))
   }
 
-  fish.filter(one => not one.is_caught).map(one => glimpse(eye, surface, one))
+  fish.filter(one => one.is_in_water()).map(one => glimpse(eye, surface, one))
 }
 
 fn glimpse(eye: Vector, surface: Surface, fish: Fish) -> Glimpse {
