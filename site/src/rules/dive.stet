@@ -10,7 +10,8 @@ import ./water { Surface, bed_height }
 // How things stood at the moment that the bird folded its wings.
 pub data Launch { from: Vector, eye: Vector, mark: Vector, surface: Surface, fish: List<Fish> }
 
-// The fish that a dive was after. `image` and `crossing` are as they were at the launch.
+// The fish that a dive was after. `image` and `crossing` are as they were at the launch. If it was
+// still falling then, nothing bent its light, and both are its true place.
 pub data Quarry { id: Int, at_launch: Fish, at_end: Fish, image: Vector, crossing: Vector }
 
 pub type Finish = caught(id: Int) | closed_on_water | never_closed | belly_flop | cut_short
@@ -20,6 +21,7 @@ pub type Verdict =
   | belly_flop
   | cut_short
   | no_fish
+  | too_late
   | spooked(Cause)
   | fell_short
   | no_strike
@@ -65,7 +67,14 @@ pub fn Dive.new(launch: Launch, finish: Finish, end: Vector, fish: [Fish], reach
     0 <= quarry.id < min(launch.fish.size, fish.size)
       and identical(quarry.at_launch, launch.fish[quarry.id])
       and identical(quarry.at_end, fish[quarry.id])
-      and identical(quarry.image, apparent(launch.eye, launch.surface, quarry.at_launch.position))
+      and identical(
+        quarry.image,
+        if quarry.at_launch.is_falling() {
+          quarry.at_launch.position
+        } else {
+          apparent(launch.eye, launch.surface, quarry.at_launch.position)
+        },
+      )
   }
 
   // Talons that came within reach of their fish and never closed made no strike, whatever it did.
@@ -73,15 +82,17 @@ pub fn Dive.new(launch: Launch, finish: Finish, end: Vector, fish: [Fish], reach
     if reached.has(quarry.id) { result.verdict == :no_strike }
   }
 
-  id = if finish is :caught(caught) { some(caught) } else { launch.likely_target() }
+  id = if finish is :caught(caught) { some(caught) } else { launch.likely_target(fish) }
   quarry = id.map(found => launch.quarry(found, fish[found]))
   Dive { launch, end, quarry, verdict: judge(finish, end, quarry, reached) }
 }
 
-// Someone who aims at an image means that fish, even if another is really nearer the mark.
-fn Launch.likely_target(self) -> Int? {
+// Someone who aims at an image means that fish, even if another is really nearer the mark. A
+// fish that was still falling is meant where it has come down.
+fn Launch.likely_target(self, at_end: [Fish]) -> Int? {
   var target: Int? = none, nearest = quarry_range
-  for id, fish in @fish {
+  for id, at_launch in @fish {
+    fish = if at_launch.is_falling() { at_end[id] } else { at_launch }
     image = apparent(@eye, @surface, fish.position)
     gap = min(@mark.distance_to(fish.position), @mark.distance_to(image))
     if fish.is_in_water() and gap < nearest { (target, nearest) = (some(id), gap) }
@@ -92,6 +103,10 @@ fn Launch.likely_target(self) -> Int? {
 
 fn Launch.quarry(self, id: Int, at_end: Fish) -> Quarry {
   at_launch = @fish[id]
+  if at_launch.is_falling() {
+    return Quarry { id, at_launch, at_end, image: at_launch.position, crossing: at_launch.position }
+  }
+
   Quarry {
     id,
     at_launch,
@@ -111,6 +126,7 @@ fn judge(finish: Finish, end: Vector, quarry: Quarry?, reached: [Int]) -> Verdic
   if finish == :cut_short { return :cut_short }
   target = quarry else return :no_fish
   fish = target.at_end
+  if not fish.is_in_water() { return :too_late }
   if fish.fright is some(fright) and fright.has_bolted() { return :spooked(fright.cause) }
 
   clearance = end.y - fish.position.y

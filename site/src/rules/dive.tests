@@ -1,7 +1,7 @@
 import ./hours { Hour }
 import ./nest { Nest }
-import ./pilot { dive_at, fish_at, fly_to, wait_until }
-import ./shift { Shift }
+import ./pilot { dive_at, fish_at, fly_to, take_fish, wait_till, wait_until }
+import ./shift { Shift, with_stunned }
 
 // The trout has swum to about x = 11 by the time that the bird is in place.
 fn over_trout(hour: Hour, x: F64) -> Shift {
@@ -135,6 +135,36 @@ test "only the fish that a dive was after makes it no strike, even when it's cut
   from = xy(10.0, 5.0)
   launch = Launch { from, eye: from, mark: fish[0].position, surface: Surface {}, fish }
   expect Dive(launch, finish, xy(10.0, -1.0), fish, [reached]).verdict == verdict
+}
+
+test "a dive at a stunned fish is too late if that's gone on the way, and at nothing after that" {
+  (fold_at, verdict) =
+    each((28.0, Verdict.caught), (29.7, Verdict.too_late), (30.1, Verdict.no_fish))
+  var shift = with_stunned(:trout)
+  wait_till(edit shift, fold_at)
+  dive_at(edit shift, xy(12.0, -0.5))
+  expect verdicts(shift) == [:caught, verdict]
+  if shift.dives[1].quarry is some(quarry) { expect quarry.at_end.position == xy(12.0, -0.5) }
+}
+
+// The bird lets a perch go from 5 m up and folds at once. Its early feet let the perch land first.
+pub fn after_falling_perch(depth: F64) -> Shift {
+  var shift = Shift(:dawn, Nest {}, [fish_at(:perch, 14.0, 1.0)])
+  take_fish(edit shift, 0)
+  fly_to(edit shift, xy(12.0, 5.0))
+  shift.let_go()
+  dive_at(edit shift, xy(shift.bird.position.x, -depth), feet_height: 4.0)
+  shift
+}
+
+// So slow a plunge is spent at 0.6 m.
+test "a dive can be after a fish that's still falling, and records it in the air" {
+  (depth, verdict) = each((0.5, Verdict.caught), (0.8, Verdict.no_strike))
+  shift = after_falling_perch(depth)
+  expect verdicts(shift) == [:caught, verdict]
+  quarry = shift.dives[1].quarry else panic("the dive has no quarry")
+  expect quarry.at_launch.position == shift.dives[1].launch.from
+  expect quarry.image == quarry.at_launch.position and quarry.at_end.position.y == -0.5
 }
 
 test "a mark is kept in the water, and within the bird's slant" {
