@@ -1,7 +1,9 @@
 import test_tabs { BrowserTab, TestColor, css, role, wait }
-import ./player { call, color_at, dive_by_hand, hold_at, open_lake, wait_for_call }
+import ./player { call, color_at, dive_by_hand, hold_at, open_lake, open_season, wait_for_call }
 import ./rules/day { Day }
-import ./rules/pilot { wait_until }
+import ./rules/pilot { fly_to, wait_till, wait_until }
+import ./rules/season { Season }
+import ./rules/shift { with_stunned }
 import ./rules/vector { Vector, xy }
 
 with test_tabs
@@ -70,6 +72,23 @@ test "foam hides the fish all through a deep plunge, and clears at the strike" {
   // Just before the strike, the perch's place was no different from open water.
   expect is_blank
   expect call(tab) == "Empty water" and shows_true_perch(tab)
+}
+
+// The bird has flown back to the nest's end of the lake, where the camera stands still.
+test "a stunned trout is painted belly up where it appears, then fades, and is gone" {
+  set_time_limit(240s)
+  var season = Season(7)
+  season.shift() = with_stunned(:trout)
+  fly_to(edit season.shift(), xy(5.0, 4.5))
+  wait_till(edit season.shift(), 25.0)
+  image = season.shift().glimpses()[0].image
+  (belly, back) = (image + xy(-0.05, 0.08), image + xy(-0.05, -0.09))
+  tab = open_season(season)
+  expect color_at(tab, belly).r > 190 and color_at(tab, back).r < 120
+  wait(4400ms)
+  expect 120 < color_at(tab, belly).r < 175
+  wait(600ms)
+  expect color_at(tab, belly).r < 100
 }
 
 test "holding the water paints the mark under the pointer" {

@@ -4,7 +4,13 @@ import ../rules/vector { Vector, xy }
 import ./pen { Pen, noise, points }
 
 // `bend` swings the tail from -1 to 1, and `angle` lifts the nose.
-pub data FishPose { place: Vector, facing: F64, bend: F64 = 0.0, angle: F64 = 0.0 }
+pub data FishPose {
+  place: Vector,
+  facing: F64,
+  bend: F64 = 0.0,
+  angle: F64 = 0.0,
+  is_belly_up: Bool = false,
+}
 
 data Markings { back: Text, flank: Text, belly: Text, fin: Text, girth: F64 }
 
@@ -39,7 +45,8 @@ pub fn draw_fish(pen: Pen, species: Species, pose: FishPose) {
 
   // A fish that's halfway through a turn is seen end on, and still has some width.
   width = max(pose.facing.abs(), 0.15).copysign(pose.facing)
-  pen.placed(pose.place, xy(width, 1.0) * species.length, pose.angle, () => {
+  height = if pose.is_belly_up { -1.0 } else { 1.0 }
+  pen.placed(pose.place, xy(width, height) * species.length, pose.angle, () => {
     draw_fins(pen, species, markings, pose.bend)
     draw_body(pen, markings, pose.bend)
     draw_pattern(pen, species, markings.girth)

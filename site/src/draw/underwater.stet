@@ -76,7 +76,18 @@ fn draw_weeds(pen: Pen, viewpoint: Viewpoint) {
   }
 }
 
+// A stunned fish fades to half over its last three seconds.
+fn stunned_opacity(seconds_left: F64) -> F64 { 0.5 + 0.5 * min(seconds_left / 3.0, 1.0) }
+
+expect [10.0, 3.0, 1.5, 0.0].map(stunned_opacity) == [1.0, 1.0, 0.75, 0.5]
+
 fn draw_glimpse(pen: Pen, glimpse: Glimpse, seconds: F64) {
+  if glimpse.stun_left is some(left) {
+    pose = FishPose { place: glimpse.image, facing: glimpse.facing, is_belly_up: true }
+    pen.faded(stunned_opacity(left), () => draw_fish(pen, glimpse.species, pose))
+    return
+  }
+
   bend = if glimpse.is_fleeing {
     0.7 * (seconds * 30.0).sin()
   } else {

@@ -40,7 +40,7 @@ pub table headline(verdict: Verdict) -> Str {
   :belly_flop => "Belly flop"
   :cut_short  => "Cut short"
   :no_fish    => "Empty water"
-  :too_late => "Too late"
+  :too_late   => "Too late"
   :spooked(_) => "It bolted"
   :fell_short => "Fell short"
   :no_strike  => "No strike"
@@ -55,7 +55,7 @@ pub table lesson(verdict: Verdict, is_feeding: Bool) -> Str {
   :cut_short        | true  => "The last chick was lost before you could strike."
   :cut_short        | false => "The last egg went cold before you could strike."
   :no_fish          | _     => "There was no fish near your mark."
-  :too_late | _ => "The stunned fish was gone before you could take it."
+  :too_late         | _     => "The stunned fish was gone before you could take it."
   :spooked(:shadow) | _     => "Your shadow reached it. Dive from higher up, or at another slant."
   :spooked(:splash) | _     => "A splash reached it before you did."
   :fell_short       | _     => "You ran out of speed. Fold from higher up, or swing your feet later."

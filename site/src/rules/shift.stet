@@ -96,6 +96,7 @@ pub fn Shift.glimpses(self) -> List<sight.Glimpse> {
   claim every index, fish in present {
     result[index].species == fish.species
       and result[index].is_fleeing == fish.is_fleeing()
+      and identical(result[index].stun_left, fish.stun_left())
       and identical(result[index].image, apparent(@bird.eye(), waves, fish.position))
   }
 

@@ -6,7 +6,7 @@ import ./species { Species }
 import ./vector { Vector }
 import ./water { Surface }
 
-pub data Glimpse { species: Species, image: Vector, facing: F64, is_fleeing: Bool }
+pub data Glimpse { species: Species, image: Vector, facing: F64, is_fleeing: Bool, stun_left: F64? }
 
 pub fn glimpses(eye: Vector, surface: Surface, fish: [Fish]) -> List<Glimpse> {
   // Every fish in the water is seen once, at the place that the eye and the surface give it.
@@ -15,6 +15,7 @@ pub fn glimpses(eye: Vector, surface: Surface, fish: [Fish]) -> List<Glimpse> {
   claim every index, one in present {
     result[index].species == one.species
       and result[index].is_fleeing == one.is_fleeing()
+      and identical(result[index].stun_left, one.stun_left())
       and identical(result[index].image, apparent(eye, surface, one.position))
   }
 
@@ -27,5 +28,6 @@ fn glimpse(eye: Vector, surface: Surface, fish: Fish) -> Glimpse {
     image: apparent(eye, surface, fish.position),
     facing: fish.facing,
     is_fleeing: fish.is_fleeing(),
+    stun_left: fish.stun_left(),
   }
 }
