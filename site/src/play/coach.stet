@@ -1,6 +1,7 @@
 // What the page tells the player.
 import ../rules/dive { Verdict }
 import ../rules/shift { Shift }
+import ../rules/species { Species }
 
 pub type Device = pointer | keyboard
 
@@ -33,6 +34,23 @@ pub fn cue_for(shift: Shift, is_feeding: Bool = false) -> Cue {
     :stooping => :feet
     :reaching | :plunging => :strike
   }
+}
+
+pub data Chance { species: Species, seconds_left: F64 }
+
+// The stunned fish that the prompt should name, if any.
+pub fn second_chance(shift: Shift) -> Chance? {
+  // There's one whenever the bird flies with empty talons, unless the nest needs a warning.
+  claim (result is not none)
+    == (shift.bird.motion == :flying
+      and shift.lake.ledger.held is none
+      and not shift.nest.is_restless()
+      and shift.lake.fish.any(fish => fish.is_stunned()))
+
+  if shift.bird.motion != :flying or cue_for(shift) != :search { return none }
+  shift.lake.fish
+    .filter_map(fish => fish.stun_left().map(left => Chance { species: fish.species, seconds_left: left }))
+    .min_by(chance => chance.seconds_left)
 }
 
 pub table headline(verdict: Verdict) -> Str {

@@ -1,7 +1,7 @@
 // The words and gauges that lie over the lake during a shift.
 import icons { Icon }
 import ../game
-import ../play/coach { cue_for, fresh_verdict, headline, lesson }
+import ../play/coach { cue_for, fresh_verdict, headline, lesson, second_chance }
 import ../rules/nest { clutch_size, chill_seconds, nest_position }
 import ../rules/species { kilograms }
 import ../saved
@@ -107,9 +107,17 @@ view GripGauge() {
 view Coach() {
   live is_feeding = game.season.today.is_feeding()
   live cue = cue_for(game.season.today.shift, is_feeding: @is_feeding)
+  live fresh = fresh_verdict(game.season.today.shift)
 
   <p class="panel coach" class.urgent={@cue == :glide} role="status">
-    if fresh_verdict(game.season.today.shift) is some(verdict) {
+    if second_chance(game.season.today.shift) is some(chance) {
+      <strong>"Stunned {chance.species.name}: {whole_seconds(chance.seconds_left)}"</strong>
+      if @fresh is some(verdict) {
+        <span>"{headline(verdict)}. {lesson(verdict, @is_feeding)}"</span>
+      } else {
+        <span>"Dive at it before it's gone."</span>
+      }
+    } else if @fresh is some(verdict) {
       <strong>{headline(verdict)}</strong>
       <span>{lesson(verdict, @is_feeding)}</span>
     } else if saved.is_assisted and game.season.today.shift.bird.is_diving() {

@@ -1,6 +1,12 @@
-import test_tabs { css, role, wait }
-import ../player { call, needs_shown, open_lake, open_season, speaks_of_eggs }
-import ../rules/season { fly_shift, season_after, second_dawn }
+import test_tabs { BrowserTab, becomes_true, css, role, wait }
+import ../player {
+  call, fly_home, hold_at, needs_shown, open_lake, open_season, speaks_of_eggs, wait_for_call,
+}
+import ../rules/nest { Nest }
+import ../rules/pilot { dive_at, fish_at, wait_till }
+import ../rules/season { Season, fly_shift, season_after, second_dawn }
+import ../rules/shift { Shift, drop_on_time, with_stunned }
+import ../rules/vector { xy }
 
 with test_tabs
 
@@ -57,4 +63,84 @@ test "an uncovered nest loses its chicks youngest first, with never a word of eg
   expect tab.texts(css("h2")) == ["No chick fledges"] and not speaks_of_eggs(tab)
   tab.reload()
   expect tab.is_visible("Carry on") and not speaks_of_eggs(tab)
+}
+
+// Opens the page 0.3 s before `seconds`, since opening it takes that long.
+fn open_at(take shift: Shift, seconds: F64) -> BrowserTab {
+  var season = Season(7)
+  season.shift() = shift
+  wait_till(edit season.shift(), seconds - 0.3)
+  open_season(season)
+}
+
+test "the prompt names a stunned trout and counts its seconds, but not during a hover" {
+  set_time_limit(240s)
+  tab = open_at(with_stunned(:trout), 22.5)
+  expect call(tab) == "Stunned trout: 8 s"
+  tab.key_down("space")
+  expect call(tab) == "Aim below it"
+  tab.press("x")
+  tab.key_up("space")
+  wait(7400ms)
+  expect call(tab) == "Stunned trout: 1 s"
+  wait(300ms)
+  expect call(tab) == "Find a fish"
+}
+
+test "of two stunned fish the prompt names the one with less time, which a pause stops" {
+  set_time_limit(240s)
+  var shift = Shift(:dawn, Nest {}, [fish_at(:trout, 22.0, 1.5), fish_at(:perch, 10.0, 1.0)])
+  drop_on_time(edit shift, 1, 12.0, 10.0)
+  drop_on_time(edit shift, 0, 20.0, 17.0)
+  tab = open_at(shift, 18.5)
+  expect call(tab) == "Stunned perch: 2 s"
+  tab.press("escape")
+  expect tab.has_text(css(".tips"), "lies stunned for 10 seconds")
+  tab.set_frame_rate(1)
+  wait(1m)
+  tab.set_frame_rate(10)
+  wait(1s)
+  tab.click("Fly on")
+  expect call(tab) == "Stunned perch: 2 s"
+  wait(3s)
+  expect call(tab) == "Stunned trout: 6 s"
+}
+
+test "a warning about the nest comes before a stunned fish" {
+  set_time_limit(120s)
+  var shift = Shift(:dawn, Nest { patience: 30.0 }, [fish_at(:perch, 10.0, 1.0)])
+  drop_on_time(edit shift, 0, 12.0, 17.0)
+  tab = open_at(shift, 19.5)
+  expect call(tab) == "Stunned perch: 8 s"
+  wait(1s)
+  expect call(tab) == "The eggs need you"
+}
+
+test "the verdict on a miss stays beside the stunned fish's seconds" {
+  set_time_limit(120s)
+  var shift = with_stunned(:trout)
+  dive_at(edit shift, xy(12.0, -1.2))
+  tab = open_at(shift, 23.5)
+  expect call(tab) == "Stunned trout: 7 s"
+  expect tab.texts(css(".coach span"))
+    == ["Too deep. Your talons had gone past it when they closed."]
+}
+
+test "a perch that's dropped, dived at again and brought home is listed only as delivered" {
+  set_time_limit(240s)
+  tab = open_lake(is_assisted: true)
+  hold_at(tab, xy(9.2, -1.0))
+  tab.pointer_up()
+  wait_for_call(tab, "It's thrashing!")
+  tab.press("x")
+  wait_for_call(tab, "Stunned perch: 10 s")
+  wait_for_call(tab, "Stunned perch: 8 s")
+  tab.key_down("space")
+  tab.key_down("up")
+  wait(400ms)
+  for key in ["up", "space"] { tab.key_up(key) }
+  wait_for_call(tab, "Haul it home")
+  expect tab.texts(css(".grip strong")) == ["0.6 kg perch"]
+  fly_home(tab)
+  expect tab.texts(css(".eyebrow, h2")) == ["Dawn · 2 dives", "Bram brings home a 0.6 kg perch"]
 }

@@ -68,6 +68,7 @@ pub view Pause() {
       <li>"From overhead, a fish is a third deeper than it looks. From the side, it's more."</li>
       <li>"The lower you fly, the deeper your shadow reaches."</li>
       <li>"When a fish thrashes, stop beating and glide, or you'll lose your grip."</li>
+      <li>"A fish that you drop in open water lies stunned for 10 seconds. Dive for it again."</li>
     </ul>
     <shortcuts.Sheet commands={commands.all}/>
     <footer>
