@@ -61,7 +61,7 @@ pub fn close_up_camera(size: Vector, dive: Dive) -> Camera {
     bottom = min(bottom, place.y - 0.6)
   }
 
-  top = max(2.4, dive.end.y + 2.2)
+  top = max(max(2.4, dive.end.y + 2.2), fish.y + 1.3)
   Camera.framing(size, xy(x, (top + bottom) / 2.0), xy(2.0 * half_width, top - bottom))
 }
 
@@ -83,14 +83,14 @@ fn camera_around(size: Vector, dives: [Dive], others: [Fish]) -> Camera {
 // As `revealed` goes from 0 to 1, the fish sinks from where it looked to where it was.
 pub fn draw_close_up(pen: Pen, dive: Dive, revealed: F64) {
   // A swim is marked from where the fish really was at the fold, to where it was at the end.
-  claim before mark_swim(_, _, from, to) {
+  claim before mark_swim(_, _, from, to, _) {
     dive.quarry is some(quarry)
       and identical((from, to), (quarry.at_launch.position, quarry.at_end.position))
   }
 
   // Whatever the verdict, the talons can be compared with where the fish was as they got there.
   claim if dive.quarry is not none and revealed > 0.0 {
-    any mark_swim(_, _, _, _) returned _ { true }
+    any mark_swim(_, _, _, _, _) returned _ { true }
   }
 
   claim is_explained_by(close_up_key(dive))
@@ -216,7 +216,11 @@ fn draw_section(pen: Pen, surface: Surface) {
 }
 
 fn draw_fish_at(pen: Pen, fish: Fish, place: Vector) {
-  draw_fish(pen, fish.species, FishPose { place, facing: fish.heading })
+  draw_fish(pen, fish.species, FishPose {
+    place,
+    facing: fish.heading,
+    is_belly_up: fish.is_stunned(),
+  })
 }
 
 // The pale image, and the line that the light seemed to come along.
@@ -247,18 +251,24 @@ fn annotate(pen: Pen, dive: Dive, quarry: Quarry) {
   side = if clearance.abs() > 0.5 { clearance.sign() } else { heading(dive.launch) }
   aside = side * (fish.species.length / 2.0 + pen.pixels(20.0))
   align: CanvasTextAlign = if aside > 0.0 { :left } else { :right }
-  pen.label("Looked here", quarry.image + xy(aside, pen.pixels(3.0)), align, amber)
+
+  // A dropped fish is so near its image that their labels have to be kept apart.
+  is_dropped = fish.plight is not none
+  crowding = pen.pixels(15.0) - (quarry.image.y - fish.position.y)
+  lift = max(pen.pixels(3.0), if is_dropped { crowding } else { 0.0 })
+  pen.label("Looked here", quarry.image + xy(aside, lift), align, amber)
   pen.label("Really here", fish.position + xy(aside, 0.0), align, ink)
-  mark_swim(pen, fish.species.length, fish.position, quarry.at_end.position)
+  words = if is_dropped { "Lay here" } else { "Swam to here" }
+  mark_swim(pen, fish.species.length, fish.position, quarry.at_end.position, words)
 }
 
 // The shade is as long as the fish, since the talons can take it by either end.
-fn mark_swim(pen: Pen, length: F64, from: Vector, to: Vector) {
+fn mark_swim(pen: Pen, length: F64, from: Vector, to: Vector, words: Str) {
   pen.oval(to, xy(length / 2.0, 0.1), "{ink}28")
   pen.dashed([to, from], pen.pixels(1.5), ink)
   pen.dot(to, pen.pixels(4.0), ink)
   below = max(to.y - pen.pixels(26.0), pen.camera.bottom() + pen.pixels(8.0))
-  pen.label("Swam to here", xy(to.x, below), :center, ink)
+  pen.label(words, xy(to.x, below), :center, ink)
 }
 
 fn draw_path(pen: Pen, dive: Dive, from: Vector) {

@@ -1,8 +1,9 @@
 import ../rules/day { Day }
-import ../rules/dive { Verdict }
+import ../rules/dive { Verdict, after_falling_perch }
 import ../rules/nest { Nest }
 import ../rules/pilot { dive_at, fish_at, fly_home, fly_to, wait_until }
 import ../rules/recap { four_misses_at_one_perch }
+import ../rules/shift { catch_again, with_stunned }
 import ./osprey_art { extremities }
 
 // The canvas on a desktop, on one with the sharing below it, on a phone, and on a phone on its
@@ -160,6 +161,19 @@ test "after four dives at one perch, its rings are numbered 1 to 3, and the perc
   expect_all_in_view(shift)
   expect overview_key(shift.dives) == [:path, :ray, :guess, :ring]
   expect shift.dives.all(dive => close_up_key(dive) == [:path, :ray, :guess])
+}
+
+test "a trout that's caught twice is shown once, stunned, with a ring where it first swam" {
+  var shift = with_stunned(:trout)
+  catch_again(edit shift, 0)
+  expect whole_shift(shift).map(fish => (fish.is_stunned(), fish.position))
+    == [(true, xy(12.0, -0.5))]
+  expect rings(shift.dives).map(ring => (ring.place.y, ring.next.y)) == [(-1.7, -0.5)]
+  expect_all_in_view(shift)
+}
+
+test "a fish that was still falling at the fold is in the frame" {
+  expect_all_in_view(after_falling_perch(each(0.5, 0.8)))
 }
 
 test "a dozen dives from one spot all have numbers that can be read" {

@@ -49,7 +49,8 @@ pub fn second_chance(shift: Shift) -> Chance? {
 
   if shift.bird.motion != :flying or cue_for(shift) != :search { return none }
   shift.lake.fish
-    .filter_map(fish => fish.stun_left().map(left => Chance { species: fish.species, seconds_left: left }))
+    .filter_map(fish => fish.stun_left()
+      .map(left => Chance { species: fish.species, seconds_left: left }))
     .min_by(chance => chance.seconds_left)
 }
 

@@ -8,7 +8,7 @@ import ../draw/side_view { Mark }
 import ../game
 import ../play/coach { headline, lesson }
 import ../rules/day { Day }
-import ../rules/dive { Dive }
+import ../rules/dive { Dive, Quarry }
 import ../rules/ledger { Entry }
 import ../rules/shift { Shift }
 import ../rules/species { kilograms }
@@ -140,11 +140,23 @@ fn paint(canvas: HTMLCanvasElement, shift: Shift, subject: Subject) {
 
 fn depth(y: F64) -> Text { "{max(-y, 0.0).to_fixed(2)} m deep" }
 
+fn height(y: F64) -> Text { "{y.to_fixed(2)} m up" }
+
 fn ending(dive: Dive) -> Text {
   if dive.verdict == :cut_short and dive.end.y > 0.0 {
-    "{dive.end.y.to_fixed(2)} m up"
+    height(dive.end.y)
   } else {
     depth(dive.end.y)
+  }
+}
+
+// Where the fish looked at the fold, and where it was.
+fn levels(quarry: Quarry) -> (Text, Text) {
+  (image, fish) = (quarry.image.y, quarry.at_launch.position.y)
+  if quarry.at_launch.is_falling() {
+    (height(image), height(fish))
+  } else {
+    (depth(image), depth(fish))
   }
 }
 
@@ -153,10 +165,11 @@ view Findings(dive: Dive) {
   <p>{lesson(dive.verdict, game.season.today.is_feeding())}</p>
   <dl>
     if dive.quarry is some(quarry) {
+      (looked, was) = levels(quarry)
       <div>
-        <dt>"The {quarry.at_launch.species.name} looked"</dt><dd>{depth(quarry.image.y)}</dd>
+        <dt>"The {quarry.at_launch.species.name} looked"</dt><dd>{looked}</dd>
       </div>
-      <div><dt>"It really was"</dt><dd>{depth(quarry.at_launch.position.y)}</dd></div>
+      <div><dt>"It really was"</dt><dd>{was}</dd></div>
       <div>
         <dt>"You saw it from"</dt>
         <dd>"{quarry.viewing_angle(dive.launch.eye).to_fixed(0)}° off overhead"</dd>
