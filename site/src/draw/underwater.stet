@@ -77,7 +77,7 @@ fn draw_weeds(pen: Pen, viewpoint: Viewpoint) {
 }
 
 // A stunned fish fades to half over its last three seconds.
-fn stunned_opacity(seconds_left: F64) -> F64 { 0.5 + 0.5 * min(seconds_left / 3.0, 1.0) }
+fn stunned_opacity(seconds_left: F64) -> F64 { (0.5 + seconds_left / 6.0).clamp(0.5, 1.0) }
 
 expect [10.0, 3.0, 1.5, 0.0].map(stunned_opacity) == [1.0, 1.0, 0.75, 0.5]
 

@@ -47,6 +47,17 @@ pub fn second_chance(shift: Shift) -> Chance? {
       and not shift.nest.is_restless()
       and shift.lake.fish.any(fish => fish.is_stunned()))
 
+  // No other has less time.
+  claim if result is some(chance) {
+    shift.lake.fish.any(
+      fish => fish.species == chance.species
+        and identical(fish.stun_left(), some(chance.seconds_left))
+    )
+      and every fish in shift.lake.fish {
+        if fish.stun_left() is some(left) { chance.seconds_left <= left }
+      }
+  }
+
   if shift.bird.motion != :flying or cue_for(shift) != :search { return none }
   shift.lake.fish
     .filter_map(fish => fish.stun_left()

@@ -18,7 +18,9 @@ pub type Day {
   pub shift: Shift,
 }
   // Every fish from an earlier shift has been recorded.
-  claim every shift in @earlier { shift.lake.ledger.held is none }
+  claim every shift in @earlier {
+    shift.lake.ledger.held is none and shift.lake.fish.all(fish => fish.plight is none)
+  }
   // Every gram that those shifts delivered has been eaten exactly once, and nothing else has.
   claim @brood.eaten_in_all() == weight_delivered(entries_of(@earlier))
 

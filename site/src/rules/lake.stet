@@ -4,6 +4,8 @@ import json { Json }
 import ./fish { Fish }
 import ./frights { Cause, Shadow, Splash, is_reached, splash_speed, spread }
 import ./ledger { Catch, Entry, Fate, Ledger }
+import ./splash_causes { is_landing_of }
+import ./stun_rules { has_drifted, is_same_fish }
 import ./vector { Vector }
 
 // A fish's id is its place in `fish`, which it keeps after it's caught.
@@ -25,12 +27,30 @@ pub type Lake {
   }
   claim @ledger.entries.all(entry => 0 <= entry.fish.id < @fish.size)
   claim if @ledger.held is some(fish) { 0 <= fish.id < @fish.size }
+  // However often a fish is caught, the ledger has it at its own kind and weight.
+  claim @ledger.entries.all(entry => entry.fish == catch_of(entry.fish.id, @fish[entry.fish.id]))
+  claim if @ledger.held is some(fish) { fish == catch_of(fish.id, @fish[fish.id]) }
+  claim every pub method {
+    @fish.size == old @fish.size
+      and every id, before in old @fish { is_same_fish(before, @fish[id]) }
+  }
+  // A stunned fish always has some time left, and never flees.
+  claim every fish in @fish {
+    if fish.stun_left() is some(left) { left > 0.0 and not fish.is_fleeing() }
+  }
 
 pub Lake is Json
 
 const drop_splash_range = 2.4
 
 spec fn is_in_ledger(fish: Fish) -> Bool { fish.is_caught and fish.plight is none }
+
+// The talons hold what they did, and any new records are of dropped fish.
+pub spec fn only_writes_off(before: Ledger, after: Ledger) -> Bool {
+  after.held == before.held
+    and after.entries.starts_with(before.entries)
+    and every entry in after.entries[before.entries.size..] { entry.fate == :dropped }
+}
 
 pub fn Lake.new(stock: [Fish]) -> Lake {
   claim every fish in result.fish { not fish.is_fleeing() and not fish.is_caught }
@@ -50,6 +70,10 @@ pub fn Lake.advance(edit self, seconds: F64, shadow: Shadow) {
       @fish[id].is_fleeing()
         == (not before.is_caught and is_reached(before.position, shadow, old @splashes))
     }
+  }
+
+  claim every id, before in old @fish {
+    if before.is_caught { identical(@fish[id], before) } else { not @fish[id].is_caught }
   }
 
   // A fish is said to flee from the shadow only if that has reached it.
@@ -112,12 +136,40 @@ pub fn Lake.release(edit self, talons: Vector, velocity: Vector) {
 }
 
 pub fn Lake.follow_dropped(edit self, seconds: F64) {
+  claim every id, before in old @fish { has_drifted(before, @fish[id], seconds) }
+  claim every id, before in old @fish { before.is_fleeing() or not @fish[id].is_fleeing() }
+  claim only_writes_off(old @ledger, @ledger)
+  claim if (old @fish).all(fish => fish.plight is none) { identical(self, old self) }
+  claim every splash in @splashes {
+    (old @splashes).any(earlier => identical(splash, earlier))
+      or (old @fish).any(fish => is_landing_of(splash, fish, seconds))
+  }
+
   for id in 0..@fish.size {
+    invariant @fish.size == old @fish.size and only_writes_off(old @ledger, @ledger)
+    invariant every other, before in old @fish {
+      if other < id {
+        has_drifted(before, @fish[other], seconds)
+          and is_same_fish(before, @fish[other])
+          and (before.is_fleeing() or not @fish[other].is_fleeing())
+      } else {
+        identical(@fish[other], before)
+      }
+    }
+
+    invariant if (old @fish).all(fish => fish.plight is none) { identical(self, old self) }
+    invariant every splash in @splashes {
+      (old @splashes).any(earlier => identical(splash, earlier))
+        or (old @fish).any(fish => is_landing_of(splash, fish, seconds))
+    }
+
     if @fish[id].plight is not none { @follow_one(id, seconds) }
   }
 }
 
 fn Lake.follow_one(edit self, id: Int, seconds: F64) {
+  proved require 0 <= id < @fish.size and @fish[id].plight is not none
+
   landing = @fish[id].drift(seconds)
   if @fish[id].plight is none { @ledger.write_off(catch_of(id, @fish[id])) }
   if landing is some(place) { @splash(place, drop_splash_range) }
@@ -125,6 +177,9 @@ fn Lake.follow_one(edit self, id: Int, seconds: F64) {
 
 // Records each dropped fish that isn't gone yet, as the shift ends.
 pub fn Lake.abandon_dropped(edit self) {
+  claim every id, before in old @fish { identical(@fish[id], Fish { ..before, plight: none }) }
+  claim only_writes_off(old @ledger, @ledger) and identical(@splashes, old @splashes)
+
   for id in 0..@fish.size {
     if @fish[id].plight is none { continue }
     @fish[id].plight = none

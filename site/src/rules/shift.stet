@@ -12,7 +12,8 @@ import ./optics { apparent }
 import ./osprey { Osprey }
 import ./sight
 import ./species { Species }
-import ./splash_causes { fallen, is_drop_splash, is_entry_splash, is_landing }
+import ./splash_causes { fallen, is_drop_splash, is_entry_splash, is_landing_of }
+import ./stun_rules { has_drifted, has_fallen_to, is_same_fish }
 import ./vector { Vector, xy }
 import ./water { Surface, lake_length }
 
@@ -69,6 +70,18 @@ pub type Shift {
       and @lake.fish.size == old @lake.fish.size
       and every id, before in old @lake.fish { @lake.fish[id].is_fleeing() == before.is_fleeing() }
   }
+  // Nor does one stun a fish, move a stunned one or change its time, except by catching it.
+  claim every pub method except [advance] {
+    every id, before in old @lake.fish {
+      if before.is_stunned() or @lake.fish[id].is_stunned() {
+        identical(@lake.fish[id], before) or @lake.ledger.held?.id == id
+      }
+    }
+  }
+  claim every pub method {
+    @lake.fish.size == old @lake.fish.size
+      and every id, before in old @lake.fish { is_same_fish(before, @lake.fish[id]) }
+  }
 
 pub Shift is Json { removed = ["falling"] }
 
@@ -79,6 +92,9 @@ const flop_splash_range = 6.0
 const dragging_height = 0.15
 
 pub fn Shift.new(hour: Hour, nest: Nest, fish: [Fish]) -> Shift {
+  // No stunned or falling fish is left over from an earlier shift.
+  claim every one in result.lake.fish { one.plight is none }
+
   bird = Osprey { position: nest_position + xy(3.6, 1.1), velocity: xy(4.0, 1.0) }
   Shift { hour, nest, lake: Lake(fish), bird }
 }
@@ -145,6 +161,20 @@ pub fn Shift.advance(edit self, seconds: F64, steer: Vector) {
     }
   }
 
+  // A dropped fish falls, lies stunned and is gone, by the same seconds as the mate's.
+  claim if not @is_over {
+    identical(@nest.waited, old @nest.waited + seconds) and every id, before in old @lake.fish {
+      if before.plight is not none { has_drifted(before, @lake.fish[id], seconds) }
+    }
+  }
+
+  // So does one that slips from the talons.
+  claim if old @lake.ledger.held is some(fish) and @lake.ledger.held is none and not @is_over {
+    if @bird.position.y >= 0.0 {
+      has_fallen_to(@lake.fish[fish.id], fallen(@bird.position, @bird.velocity, seconds))
+    }
+  }
+
   // Gliding clear of the water costs no grip.
   claim if steer == Vector {} and @bird.position.y >= 0.15 { identical(@grip.hold, old @grip.hold) }
 
@@ -157,8 +187,43 @@ pub fn Shift.advance(edit self, seconds: F64, steer: Vector) {
   @bird.advance(seconds, steer, @load())
   @follow_dive()
   prove @lake.ledger == old @lake.ledger and not @is_over
-  if not @is_home() { @haul(seconds, steer != Vector {}) }
-  @lake.follow_dropped(seconds)
+  prove every id, before in old @lake.fish {
+    if before.is_caught { identical(@lake.fish[id], before) } else { @lake.fish[id].plight is none }
+  }
+
+  prove every splash in @lake.splashes {
+    (old @lake.splashes).any(earlier => identical(splash, spread(earlier, seconds)))
+      or is_entry_splash(splash, old @bird.motion, @bird.position, @surface())
+  }
+
+  prove every id, fish in @lake.fish {
+    if fish.plight is not none { identical(fish, (old @lake.fish)[id]) }
+  }
+
+  prove every id, before in old @lake.fish {
+    if before.plight is not none { @lake.ledger.held?.id != id }
+  }
+
+  prove identical(@nest.waited, old @nest.waited + seconds)
+  spec midway = self
+  @follow_caught(seconds, steer != Vector {})
+  prove every splash in @lake.splashes {
+    if midway.lake.fish.any(fish => is_landing_of(splash, fish, seconds)) {
+      (old @lake.fish).any(fish => is_landing_of(splash, fish, seconds))
+    }
+  }
+
+  prove every splash in @lake.splashes {
+    (old @lake.splashes).any(earlier => identical(splash, spread(earlier, seconds)))
+      or is_entry_splash(splash, old @bird.motion, @bird.position, @surface())
+      or is_drop_splash(splash, old self, self, seconds)
+  }
+
+  prove every id, before in old @lake.fish {
+    if before.plight is not none { has_drifted(before, @lake.fish[id], seconds) }
+  }
+
+  prove every id, before in old @lake.fish { is_same_fish(before, @lake.fish[id]) }
   if @nest.young == 0 and @bird.is_diving() { @finish_dive(:cut_short) }
   if @is_home() { @end(:delivered) } else if @nest.young == 0 { @end(:dropped) }
 }
@@ -246,6 +311,14 @@ pub fn Shift.strike(edit self) {
     }
   }
 
+  // A fish that has been caught before can be caught again only while it has stunned time left.
+  // Either way, the grip is fresh.
+  claim if old @lake.ledger.held is none and @lake.ledger.held is some(caught) {
+    fish = (old @lake.fish)[caught.id]
+    (not fish.is_caught or (fish.stun_left() is some(left) and left > 0.0))
+      and identical(@grip, Grip { hold: 1.0, seconds: 0.0 })
+  }
+
   if @bird.motion != :plunging or @is_over { return }
   caught = @lake.snatch(@bird.position)
   @grip = Grip {}
@@ -313,6 +386,40 @@ fn Shift.load(self) -> F64 { F64(@lake.ledger.held?.grams else 0) / 1000.0 }
 
 // What the fish in the talons is doing, if there is one.
 pub fn Shift.struggle(self) -> Struggle? { @lake.ledger.held.map(_ => @grip.struggle()) }
+
+// Moves on the fish in the talons, and then those that have been dropped.
+fn Shift.follow_caught(edit self, seconds: F64, is_beating: Bool) {
+  claim identical(self, Shift { ..old self, lake: @lake, grip: @grip })
+  claim @lake.fish.size == old @lake.fish.size
+  claim every id, before in old @lake.fish {
+    is_same_fish(before, @lake.fish[id])
+      and (before.is_fleeing() or not @lake.fish[id].is_fleeing())
+      and if old @lake.ledger.held?.id != id { has_drifted(before, @lake.fish[id], seconds) }
+  }
+
+  claim @lake.ledger.entries.starts_with(old @lake.ledger.entries)
+  claim every entry in @lake.ledger.entries[(old @lake.ledger.entries).size..] {
+    entry.fate == :dropped
+  }
+
+  claim @lake.ledger.held == old @lake.ledger.held
+    or (@lake.ledger.held is none and @grip.hold <= 0.0 and not @is_home())
+  claim if old @lake.ledger.held is some(fish)
+      and @lake.ledger.held is none
+      and @bird.position.y >= 0.0 {
+    has_fallen_to(@lake.fish[fish.id], fallen(@bird.position, @bird.velocity, seconds))
+  }
+
+  claim every splash in @lake.splashes {
+    (old @lake.splashes).any(earlier => identical(splash, earlier))
+      or is_drop_splash(splash, old self, self, seconds)
+  }
+
+  claim if not is_beating and @bird.position.y >= 0.15 { identical(@grip.hold, old @grip.hold) }
+
+  if not @is_home() { @haul(seconds, is_beating) }
+  @lake.follow_dropped(seconds)
+}
 
 fn Shift.haul(edit self, seconds: F64, is_beating: Bool) {
   claim identical(self, Shift { ..old self, lake: @lake, grip: @grip })
