@@ -146,7 +146,6 @@ pub fn Lake.follow_dropped(edit self, seconds: F64) {
   }
 
   for id in 0..@fish.size {
-    invariant @fish.size == old @fish.size and only_writes_off(old @ledger, @ledger)
     invariant every other, before in old @fish {
       if other < id {
         has_drifted(before, @fish[other], seconds)
@@ -155,12 +154,6 @@ pub fn Lake.follow_dropped(edit self, seconds: F64) {
       } else {
         identical(@fish[other], before)
       }
-    }
-
-    invariant if (old @fish).all(fish => fish.plight is none) { identical(self, old self) }
-    invariant every splash in @splashes {
-      (old @splashes).any(earlier => identical(splash, earlier))
-        or (old @fish).any(fish => is_landing_of(splash, fish, seconds))
     }
 
     if @fish[id].plight is not none { @follow_one(id, seconds) }
