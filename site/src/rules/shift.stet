@@ -12,7 +12,7 @@ import ./optics { apparent }
 import ./osprey { Osprey }
 import ./sight
 import ./species { Species }
-import ./splash_causes { fallen, is_drop_splash, is_entry_splash, is_landing_of }
+import ./splash_causes { fallen, is_drop_splash, is_entry_splash }
 import ./stun_rules { has_drifted, has_fallen_to, is_same_fish }
 import ./vector { Vector, xy }
 import ./water { Surface, lake_length }
@@ -187,40 +187,28 @@ pub fn Shift.advance(edit self, seconds: F64, steer: Vector) {
   @bird.advance(seconds, steer, @load())
   @follow_dive()
   prove @lake.ledger == old @lake.ledger and not @is_over
-  prove every id, before in old @lake.fish {
-    if before.is_caught { identical(@lake.fish[id], before) } else { @lake.fish[id].plight is none }
-  }
-
-  prove every splash in @lake.splashes {
-    (old @lake.splashes).any(earlier => identical(splash, spread(earlier, seconds)))
-      or is_entry_splash(splash, old @bird.motion, @bird.position, @surface())
-  }
-
-  prove every id, fish in @lake.fish {
-    if fish.plight is not none { identical(fish, (old @lake.fish)[id]) }
-  }
-
-  prove every id, before in old @lake.fish {
-    if before.plight is not none { @lake.ledger.held?.id != id }
-  }
-
   prove identical(@nest.waited, old @nest.waited + seconds)
-  spec midway = self
-  @follow_caught(seconds, steer != Vector {})
-  prove every splash in @lake.splashes {
-    if midway.lake.fish.any(fish => is_landing_of(splash, fish, seconds)) {
-      (old @lake.fish).any(fish => is_landing_of(splash, fish, seconds))
+
+  // Nothing has touched a dropped fish yet, so the next step moves it on from where it began.
+  prove every id, before in old @lake.fish {
+    if before.plight is none {
+      @lake.fish[id].plight is none
+    } else {
+      identical(@lake.fish[id], before) and @lake.ledger.held?.id != id
     }
   }
 
   prove every splash in @lake.splashes {
     (old @lake.splashes).any(earlier => identical(splash, spread(earlier, seconds)))
       or is_entry_splash(splash, old @bird.motion, @bird.position, @surface())
-      or is_drop_splash(splash, old self, self, seconds)
   }
 
-  prove every id, before in old @lake.fish {
-    if before.plight is not none { has_drifted(before, @lake.fish[id], seconds) }
+  spec midway = self
+  @follow_caught(seconds, steer != Vector {})
+  prove every splash in @lake.splashes {
+    if is_drop_splash(splash, midway, self, seconds) {
+      is_drop_splash(splash, old self, self, seconds)
+    }
   }
 
   prove every id, before in old @lake.fish { is_same_fish(before, @lake.fish[id]) }
