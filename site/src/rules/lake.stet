@@ -19,7 +19,6 @@ pub type Lake {
   claim every id: Int {
     @ledger.mentions_of(id) == if 0 <= id < @fish.size and is_in_ledger(@fish[id]) { 1 } else { 0 }
   }
-  claim every fish in @fish { fish.is_caught or fish.plight is none }
   // These say the same in a way that can be tested, as a saved season is read.
   // allow(slow-guard): a lake has 11 fish.
   claim every id, fish in @fish {
@@ -34,6 +33,8 @@ pub type Lake {
     @fish.size == old @fish.size
       and every id, before in old @fish { is_same_fish(before, @fish[id]) }
   }
+  // Only a fish that has been caught can be falling or stunned.
+  claim every fish in @fish { fish.is_caught or fish.plight is none }
   // A stunned fish always has some time left, and never flees.
   claim every fish in @fish {
     if fish.stun_left() is some(left) { left > 0.0 and not fish.is_fleeing() }
