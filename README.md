@@ -64,7 +64,7 @@ days differently.
 - If the fish is gone before the dive ends, the verdict is "Too late", unless it's "Belly flop", "No
   strike" or "Cut short".
 - A side view shows a stunned fish belly up. One that was still falling at the fold is shown in the
-  air, where nothing bent the view of it.
+  air, where nothing bent the view of it. Both are marked "Lay here", in place of "Swam to here".
 
 ### The season
 
@@ -96,10 +96,10 @@ on trust. No rule relies on a check at run time, except that a saved season is c
 rules of its types as it's read.
 
 **A fish's apparent position follows from the bird's viewpoint and the water's surface.**
-- Proved: each uncaught fish is seen once, at the place that one function gives for this bird's eye,
-  this hour's waves at this moment, and the fish's true place. During a shift, each is painted there,
-  and no fish is painted anywhere else unless it's falling or in the talons. The waves that are
-  painted are those same waves. An eye that's under water sees the true place.
+- Proved: each uncaught or stunned fish is seen once, at the place that one function gives for this
+  bird's eye, this hour's waves at this moment, and the fish's true place. During a shift, each is
+  painted there, and no fish is painted anywhere else unless it's falling or in the talons. The waves
+  that are painted are those same waves. An eye that's under water sees the true place.
 - Only tested: that this function is right. It's compared with answers worked out by hand, and with
   Fermat's principle over generated waves. A fish is deeper than it looks, and in calm water it's
   displaced less as the bird nears overhead. In waves, it's displaced less from overhead than from
@@ -107,9 +107,9 @@ rules of its types as it's read.
   during a plunge, and clears after a deep strike. It hides them whenever the eye is at the surface.
 
 **Fish flee only from a shadow or splash that reaches them.**
-- Proved: fish start calm, and as a shift moves on, a calm fish takes flight exactly when this bird's
-  shadow or a splash reaches its true place. No press of the player's frightens a fish or makes a
-  splash by itself.
+- Proved: fish start calm, and as a shift moves on, a calm fish that hasn't been caught takes flight
+  exactly when this bird's shadow or a splash reaches its true place. A stunned one never flees. No
+  press of the player's frightens a fish or makes a splash by itself.
 - Proved: a shadow reaches nothing in the water that's above the bird, so no fish there takes flight
   from it.
 - Proved: a splash starts only where a dive's talons meet the water or where a dropped fish comes
@@ -120,17 +120,31 @@ rules of its types as it's read.
   shapes start and end where their reach does. They're seen through the surface, as the fish are.
 
 **Each caught fish is recorded once, as delivered or dropped.**
-- Proved: each fish that's taken from the lake is either in the talons or in the record, just once,
-  and no other fish is. It's taken with its own kind and weight. No shift ends with a fish still in
-  the talons, and no move changes a record that has been made.
+- Proved: each fish that's been caught is in just one place: the talons, the air, stunned in the lake,
+  or the record. It's in the record at most once, with its own kind and weight, and no other fish is.
+  When a shift ends they're all in the record, and no move changes a record that has been made.
 - Proved: a fish that's flown to within 1.2 m of the nest is recorded as delivered, and no other fish
-  is. One that's let go is recorded as dropped. As a shift moves on, a fish is lost only if the grip
-  gives out or the last egg or chick is lost.
+  is. One that's let go under water is recorded as dropped at once. As a shift moves on, a fish leaves
+  the talons short of the nest only if the grip gives out or the last egg or chick is lost.
 - Proved: the score is the weight of the delivered fish. A changeover neither loses a record nor
   repeats one, and nor does the end of a day. The lists of catches are made with one row for each
   record, with its fate.
 - Only tested: that a fish can be caught and flown home at every hour, that the catches among the
   dives match the records, and the words and figures that the page shows.
+
+**A stunned fish can be caught only during its 10 seconds, and keeps its kind and weight.**
+- Proved: a fish that comes down 3 m or more from both shores lies there, 0.5 m deep, with 10 seconds
+  left. Any other is gone. Its time runs down by just the seconds that the mate's does, it doesn't
+  move, and it's gone as soon as it has none left. No press changes that, except a strike that takes it.
+- Proved: a fish that's been caught before is caught again only while it has time left, and with a
+  fresh grip. No move changes a fish's kind or weight, and no shift starts with a stunned fish.
+- Proved: a fish is chosen for the prompt exactly when one lies stunned, the bird flies with empty
+  talons and the nest needs no warning. No other has less time than that one.
+- Only tested: that a dive can take it, the verdicts on such dives, the prompt's words and rounding,
+  that a pause stops the seconds, and that it's painted belly up and fades.
+
+**A shift in which no fish is dropped plays as it did before there was a second chance.** That's only
+tested, on one day, against figures from the game as it was.
 
 **Every changeover shows a side view of the dives, and where the fish really were.** A dive's own tab
 shows the fish that it was after, or else the nearest one, as it was when the bird folded. "Whole
@@ -146,8 +160,7 @@ each dive's number by its fish or ring, at a clear place if there's one near, wi
 it.
 - Proved: every dive that's begun is recorded once, by the time that its shift is over.
 - Proved: a dive's record has the bird's eye and the fish's true places at the fold, and its own
-  fish's true place at the end. A dive that was after a fish marks "Swam to here", where that fish was
-  when it ended.
+  fish's true place at the end. A dive that was after a fish marks where that fish was when it ended.
 - Proved: both wide views paint every recorded dive, and each of the lake's fish at the place that's
   given above. They paint no other fish but pale images, and no fish has two of those. Where each
   dive's fish was at its fold, they paint either that fish or a ring.
