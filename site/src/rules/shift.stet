@@ -231,6 +231,16 @@ fn Shift.end(edit self, fate: Fate) {
     @lake.ledger.entries.last() == Entry { fish, fate }
   }
 
+  claim @lake.fish.size == old @lake.fish.size and every id, before in old @lake.fish {
+    identical(@lake.fish[id], Fish { ..before, plight: none })
+  }
+
+  // Any other new record is of a dropped fish.
+  claim @lake.ledger.entries.starts_with(old @lake.ledger.entries)
+  claim every entry in @lake.ledger.entries[(old @lake.ledger.entries).size..] {
+    entry.fate == :dropped or (entry.fate == fate and old @lake.ledger.held == entry.fish)
+  }
+
   @lake.abandon_dropped()
   @lake.settle(fate)
   @is_over = true
