@@ -126,10 +126,11 @@ rules of its types as it's read.
 - Proved: a fish that's flown to within 1.2 m of the nest is recorded as delivered, and no other fish
   is. One that's let go under water is recorded as dropped at once. As a shift moves on, a fish leaves
   the talons short of the nest only if the grip gives out or the last egg or chick is lost.
-- Proved: the score is the weight of the delivered fish. A changeover neither loses a record nor
-  repeats one, and nor does the end of a day. The lists of catches are made with one row for each
-  record, with its fate.
-- Only tested: that a fish can be caught and flown home at every hour, that the catches among the
+- Proved: the running total for a day is the weight of its delivered fish. A changeover neither loses
+  a record nor repeats one, and nor does the end of a day. The lists of catches are made with one row
+  for each record, with its fate.
+- Only tested: the total in a day's summary, and the season's total, which helps decide the best
+  season. So is that a fish can be caught and flown home at every hour, that the catches among the
   dives match the records, and the words and figures that the page shows.
 
 **A stunned fish can be caught only during its 10 seconds, and keeps its kind and weight.**
@@ -140,8 +141,8 @@ rules of its types as it's read.
   fresh grip. No move changes a fish's kind or weight, and no shift starts with a stunned fish.
 - Proved: a fish is chosen for the prompt exactly when one lies stunned, the bird flies with empty
   talons and the nest needs no warning. No other has less time than that one.
-- Only tested: that a dive can take it, the verdicts on such dives, the prompt's words and rounding,
-  that a pause stops the seconds, and that it's painted belly up and fades.
+- Only tested: that a dive can take it, the verdicts on such dives, when the nest needs a warning, the
+  prompt's words and rounding, that a pause stops the seconds, and that it's painted belly up and fades.
 
 **A shift in which no fish is dropped plays as it did before there was a second chance.** That's only
 tested, on one day, against figures from the game as it was.
@@ -166,10 +167,11 @@ it.
   dive's fish was at its fold, they paint either that fish or a ring.
 - Proved: each dive's number is tied to where its fish was at its fold. That the numbers are clear of
   each other and in the frame is only tested.
-- Proved: the key that's made for a tab has the talons, the ray, the dashed line and the ring each
-  exactly when that tab paints one. That the page shows this key is only tested.
-- Only tested: that each changeover opens with its side view on the screen, and that no flying key
-  closes it. So is which fish a dive was after or nearest to, which dives have pale images, the dotted
+- Proved: a tab's legend lists the talons, the ray, the dashed line and the ring, each exactly when
+  that tab paints one. That the page shows this legend is only tested.
+- Only tested: that each changeover opens with its side view on the screen, and that the arrows, WASD,
+  Space, X and M don't close it. Escape does, which is a bug that REVIEWS.md describes.
+- Only tested: which fish a dive was after or nearest to, which dives have pale images, the dotted
   lines, the rest of a dive's own tab, and the framing, which takes in every ring and the whole of
   each osprey. The framing is tried on generated shifts, at the sizes of a desktop and a phone.
 
@@ -185,9 +187,9 @@ it.
   just the well chicks of day 4 fledge. On a feeding day, the next shift's lake has just the fish that
   weren't caught, at the same weights.
 - Only tested: that those steps add up to a season, which is compared with a plain model over
-  generated seasons. So are the steps of 100 g, that the page shows and passes on the share that's
-  chosen, where the fish begin a shift, the stocking, the bests, the words, and the pictures of the
-  chicks.
+  generated seasons. So are the 10 seconds in which the cold takes an egg or a chick, the steps of
+  100 g, that the page shows and passes on the share that's chosen, where the fish begin a shift, the
+  stocking, the bests, the words, and the pictures of the chicks.
 
 **A reload never loses or repeats a finished shift, its records or a meal.**
 - Proved: no season is saved with a dive, a catch or a second of a shift that's under way. Each day
@@ -196,12 +198,15 @@ it.
   back the same, and what "Carry on", a damaged save and a second tab do. If the browser can't save,
   the game goes on, and a reload returns to the last save. A day of 205 dives takes 0.5 MB.
 
-It's also proved that no move costs an egg or a chick while the mate is sitting, that a shift ends
-only at the nest or with the last of them, that gliding clear of the water costs no grip, and that a
-strike in a plunge catches a fish exactly when its true place is within reach of the talons. So is
-that a dive that's spent or cut short is "No strike" if its fish was noted as within reach. The
-noting, how far the talons reach, the flight, the controls and the other verdicts are only tested.
-Of the sound, tests cover only when some of it is played.
+**The nest, the grip and the strike.**
+- Proved: no egg or chick is lost while the mate is sitting. A shift ends only at the nest, or when the
+  last of them is lost. Gliding clear of the water costs no grip.
+- Proved: a strike in a plunge catches something exactly when a fish really is within reach of the
+  talons. If two are, it takes one of them, which needn't be the nearer.
+- Proved: if the game saw the talons come within reach of a dive's fish, and they never closed, the
+  verdict is "No strike". That the game does see this is only tested.
+- Only tested: how far the talons reach, the flight, the controls and the other verdicts. Of the
+  sound, tests cover only when some of it is played.
 
 ## The code
 
