@@ -8,7 +8,7 @@ import ../rules/vector { xy }
 
 with test_tabs
 
-const slider = "The chicks' share"
+pub const slider = "The chicks' share"
 
 // Each of `turns` is the weight that's delivered, and the chicks' share of it.
 fn second_day_after(turns: [(Int, Size)]) -> Season {
@@ -21,7 +21,7 @@ fn second_day_after(turns: [(Int, Size)]) -> Season {
   season
 }
 
-fn delivering(grams: Int, after: [(Int, Size)] = []) -> Season {
+pub fn delivering(grams: Int, after: [(Int, Size)] = []) -> Season {
   var season = second_day_after(after)
   fly_shift(edit season, grams)
   season
