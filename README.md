@@ -29,6 +29,8 @@ Escape pauses, M mutes, and Enter goes on from a changeover. A switch times the 
 for you. An address such as `/?lake=7` always stocks a new season in the same way, and each of its
 days differently.
 
+- A changeover stays open, and its share can be changed, until you go on by its button or by Enter.
+  Escape does nothing there, and nor does a phone's Back.
 - From overhead the view lies least, but at noon that's where your shadow falls.
 - Under water your shadow starts at your talons, and runs down at the slant of the sunlight, to 2.8 m
   below the surface. It reaches nothing that's shallower. You're under water once your talons are
@@ -169,8 +171,8 @@ it.
   each other and in the frame is only tested.
 - Proved: a tab's legend lists the talons, the ray, the dashed line and the ring, each exactly when
   that tab paints one. That the page shows this legend is only tested.
-- Only tested: that each changeover opens with its side view on the screen, and that the arrows, WASD,
-  Space, X and M don't close it. Escape does, which is a bug that REVIEWS.md describes.
+- Only tested: that each changeover opens with its side view on the screen, and that no key but
+  Enter closes it, wherever the focus is.
 - Only tested: which fish a dive was after or nearest to, which dives have pale images, the dotted
   lines, the rest of a dive's own tab, and the framing, which takes in every ring and the whole of
   each osprey. The framing is tried on generated shifts, at the sizes of a desktop and a phone.

@@ -12,7 +12,7 @@ test "Escape leaves a changeover open at its share, and pauses the next shift" {
   tab = open_season(delivering(1300))
   tab.type(slider, "800")
   for _ in 0..3 { tab.press("escape") }
-  expect is_at_changeover(tab)
+  expect is_at_changeover(tab) and tab.is_focused(slider)
   tab.set_frame_rate(1)
   wait(70s)
   expect is_at_changeover(tab) and tab.value(slider) == "800"
@@ -59,6 +59,7 @@ fn click_part(tab: BrowserTab, part: Part) {
 test "wherever the focus is, no key but Enter ends a changeover or makes its share final" {
   set_time_limit(240s)
   tab = open_season(delivering(1300))
+  tab.set_frame_rate(1)
   before = saved_season(tab)
   click_part(tab, each(Part.all))
   for key in [

@@ -77,11 +77,12 @@ pub view Changeover(shift: Shift) {
   var subject: Subject = if shift.dives.is_empty() { :lake } else { :dive(shift.dives.size - 1) }
   var share: Size = game.season.today.largest_share()
 
+  // Going on can't be undone, so neither Escape nor a phone's Back closes this.
   <dialog.AlertDialog
     class="report"
     class.feeding={game.season.today.is_feeding()}
     aria-label="Changeover"
-    on.close={game.go_on(@share)}
+    on.close={}
   >
     <hgroup>
       <p class="eyebrow">{summary(shift)}</p>
