@@ -76,3 +76,21 @@ test "wherever the focus is, no key but Enter ends a changeover or makes its sha
   tab.click("Fly as Isla")
   expect needs_shown(tab) == ["200 g", "1,000 g", "1,000 g"]
 }
+
+test "Enter on Carry on, held or pressed twice, leaves the changeover open" {
+  set_time_limit(120s)
+  tab = open_season(delivering(1300))
+  tab.reload()
+  if each("held", "twice") == "held" {
+    hold_key(tab, "enter", repeats: 20)
+  } else {
+    tab.press("enter")
+    wait(100ms)
+    tab.press("enter")
+  }
+
+  expect is_at_changeover(tab) and tab.value(slider) == "1300"
+  wait(1s)
+  tab.press("enter")
+  expect tab.texts(css(".tally dd"))[0] == "Morning"
+}
