@@ -1,6 +1,11 @@
 // Presses that the player didn't mean, or meant for the screen before.
+import json
 import test_tabs { BrowserTab, css, role, wait }
-import ./player { needs_shown, open_season, saved_season }
+import ./player {
+  fly_home, needs_shown, open_lake, open_season, open_title, saved_season, season_key,
+}
+import ./rules/pilot { wait_until }
+import ./rules/season { Season, season_after, second_dawn }
 import ./views/handover { delivering, slider }
 
 with test_tabs
@@ -93,4 +98,106 @@ test "Enter on Carry on, held or pressed twice, leaves the changeover open" {
   wait(1s)
   tab.press("enter")
   expect tab.texts(css(".tally dd"))[0] == "Morning"
+}
+
+// Each button that leads to another screen.
+table Way       | button: Str {
+  begin         | "Take the dawn shift"
+  to_shift      | "Carry on"
+  to_changeover | "Carry on"
+  to_summary    | "Carry on"
+  ask           | "New season"
+  discard       | "Discard it"
+  pause         | "Pause"
+  resume        | "Fly on"
+  change_over   | "Fly as Isla"
+  end_day       | "See the day's catch"
+  next_day      | "On to day 2"
+  end_season    | "See the season"
+  start_again   | "Fly another season"
+}
+
+fn last_changeover() -> Season {
+  var season = second_dawn()
+  wait_until(edit season.shift(), shift => shift.is_over)
+  season
+}
+
+fn season_before(way: Way) -> Season? {
+  match way {
+    :begin => none
+    :to_shift | :ask | :discard | :pause | :resume => second_dawn()
+    :to_changeover | :change_over => delivering(1300)
+    :to_summary | :next_day => season_after([])
+    :end_day => last_changeover()
+    :end_season | :start_again => season_after([[], []])
+  }
+}
+
+// Opens the screen that has that button, and lets a second pass.
+fn open_before(way: Way) -> BrowserTab {
+  tab = open_title()
+  tab.store(:local, season_key, season_before(way).map(season => json.encode(season)))
+  tab.reload()
+  earlier: List<Text> = match way {
+    :begin | :to_shift | :to_changeover | :to_summary | :ask => []
+    :discard => ["New season"]
+    :pause | :change_over | :end_day | :next_day | :end_season => ["Carry on"]
+    :resume => ["Carry on", "Pause"]
+    :start_again => ["Carry on", "See the season"]
+  }
+
+  for button in earlier {
+    tab.click(button)
+    wait(1s)
+  }
+
+  tab
+}
+
+// Which screen is showing, and how far the season has got.
+fn progress(tab: BrowserTab) -> (List<Text>, Text?) {
+  (tab.texts(css("h1, h2, .coach strong")), tab.stored(:local, season_key))
+}
+
+test "on any button, a held Enter does no more than its first press did" {
+  set_time_limit(240s)
+  way = each(Way.all)
+  tab = open_before(way)
+  before = progress(tab)
+  tab.focus(way.button)
+  tab.key_down("enter")
+  after = progress(tab)
+  expect after != before
+  for _ in 0..3 {
+    wait(300ms)
+    tab.key_repeat("enter")
+    expect progress(tab) == after
+  }
+}
+
+test "Enter that's held as the bird lands doesn't go on, and a fresh press does" {
+  set_time_limit(120s)
+  tab = open_lake()
+  tab.key_down("enter")
+  fly_home(tab)
+  tab.key_repeat("enter")
+  tab.key_up("enter")
+  expect is_at_changeover(tab)
+  tab.press("enter")
+  expect tab.texts(css(".tally dd"))[0] == "Morning"
+}
+
+test "wherever the focus is, Enter goes on at the chosen share, unless it's a quick second press" {
+  set_time_limit(240s)
+  tab = open_before(:to_changeover)
+  tab.press("enter")
+  click_part(tab, each(Part.all))
+  share = tab.value(slider).to_int() else panic("the share isn't a number")
+  wait(450ms)
+  tab.press("enter")
+  expect is_at_changeover(tab)
+  wait(50ms)
+  tab.press("enter")
+  expect saved_season(tab).today.brood.chicks_ate() == share and not is_at_changeover(tab)
 }
