@@ -29,8 +29,10 @@ Escape pauses, M mutes, and Enter goes on from a changeover. A switch times the 
 for you. An address such as `/?lake=7` always stocks a new season in the same way, and each of its
 days differently.
 
-- A changeover stays open, and its share can be changed, until you go on by its button or by Enter.
-  Escape does nothing there, and nor does a phone's Back.
+- A changeover stays open, and its share can be changed, until you go on by its button or by a fresh
+  press of Enter, wherever the focus is. Escape does nothing there, and nor does a phone's Back.
+- A held Enter acts once, on any screen. A second press is *quick* if it comes less than half a second
+  after the first, and a quick second Enter doesn't close the changeover that the first has opened.
 - From overhead the view lies least, but at noon that's where your shadow falls.
 - Under water your shadow starts at your talons, and runs down at the slant of the sunlight, to 2.8 m
   below the surface. It reaches nothing that's shallower. You're under water once your talons are

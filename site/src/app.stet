@@ -8,6 +8,7 @@ import ./play/controls { key_for }
 import ./play/preview { new_preview }
 import ./rules/day { Day }
 import ./rules/shift { Shift }
+import ./second_press
 import ./views/changeover { Changeover }
 import ./views/ending { Ending }
 import ./views/hud { Hud }
@@ -21,6 +22,7 @@ claim never uses Shift.new except [Day.new, Day.feeding, Day.change_over, new_pr
 var listener = shortcuts.Listener()
 
 fn press_key(event: KeyEvent) {
+  second_press.note_key(event)
   if game.screen != :flying or event.ctrl or event.meta or event.alt { return }
   if @listener.press(event, commands.all) is some(action) { commands.run(action) }
   key = key_for(event.code) else return

@@ -13,6 +13,7 @@ import ../rules/ledger { Entry }
 import ../rules/shift { Shift }
 import ../rules/species { kilograms }
 import ../rules/vector { Vector }
+import ../second_press
 import ./handover { Handover }
 
 type Subject = dive(index: Int) | shift | lake
@@ -77,19 +78,25 @@ pub view Changeover(shift: Shift) {
   var subject: Subject = if shift.dives.is_empty() { :lake } else { :dive(shift.dives.size - 1) }
   var share: Size = game.season.today.largest_share()
 
+  // `on.keydown.enter` wouldn't hear an Enter that's pressed on a tab.
+  fn press_key(event: KeyEvent) {
+    if event.key != "Enter" { return }
+    event.prevent_default()
+    if second_press.is_fresh_enter(event) { game.go_on(@share) }
+  }
+
   // Going on can't be undone, so neither Escape nor a phone's Back closes this.
   <dialog.AlertDialog
     class="report"
     class.feeding={game.season.today.is_feeding()}
     aria-label="Changeover"
     on.close={}
+    on.keydown={press_key(event)}
   >
     <hgroup>
       <p class="eyebrow">{summary(shift)}</p>
       // On the button, the focus would scroll past the side view, and a stray Space would skip it.
-      <h2 tabindex="-1" autofocus on.keydown.enter.prevent={game.go_on(@share)}>
-        {outcome(shift)}
-      </h2>
+      <h2 tabindex="-1" autofocus>{outcome(shift)}</h2>
     </hgroup>
     <tabs.Tabs
       id="dives"

@@ -52,7 +52,6 @@ view Sharing(edit share: Size) {
           max={@today.largest_share()}
           step={share_step}
           value={edit @share}
-          on.keydown.enter.prevent={game.go_on(@share)}
         />
       </label>
     }
