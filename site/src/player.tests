@@ -6,8 +6,9 @@ import ./rules/vector { Vector, xy }
 
 pub const season_key = "ospreys-shift-season"
 
-pub fn open_title() -> BrowserTab {
+pub fn open_title(has_touch: Bool = false) -> BrowserTab {
   tab = open_blank_tab()
+  if has_touch { tab.add_touch_screen() }
   tab.resize(1200, 660)
   tab.set_frame_rate(10)
   tab.set_reduced_motion(true)
@@ -24,13 +25,17 @@ pub fn open_lake(is_assisted: Bool = false) -> BrowserTab {
 }
 
 // Carries on a season that was played without a page, with help for the feet and the strike.
-pub fn open_season(season: Season, width: Int = 1200, height: Int = 660) -> BrowserTab {
-  tab = open_title()
+pub fn open_season(season: Season, width: Int = 1200, height: Int = 660, has_touch: Bool = false) -> BrowserTab {
+  tab = open_title(has_touch: has_touch)
   tab.click("Time feet and strike for me")
   tab.resize(width, height)
   tab.store(:local, season_key, json.encode(season))
   reload_and_carry_on(tab)
   tab
+}
+
+pub fn open_on_phone(season: Season, size: (Int, Int)) -> BrowserTab {
+  open_season(season, width: size.0, height: size.1, has_touch: true)
 }
 
 pub fn reload_and_carry_on(tab: BrowserTab) {

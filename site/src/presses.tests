@@ -1,11 +1,13 @@
 // Presses that the player didn't mean, or meant for the screen before.
 import json
-import test_tabs { BrowserTab, css, role, wait }
+import test_tabs { BrowserTab, becomes_true, css, role, wait }
 import ./player {
-  fly_home, needs_shown, open_lake, open_season, open_title, saved_season, season_key,
+  call, fly_home, hold_at, needs_shown, open_lake, open_on_phone, open_season, open_title,
+  saved_season, season_key,
 }
 import ./rules/pilot { wait_until }
 import ./rules/season { Season, season_after, second_dawn }
+import ./rules/vector { xy }
 import ./views/handover { delivering, slider }
 
 with test_tabs
@@ -200,4 +202,41 @@ test "wherever the focus is, Enter goes on at the chosen share, unless it's a qu
   wait(50ms)
   tab.press("enter")
   expect saved_season(tab).today.brood.chicks_ate() == share and not is_at_changeover(tab)
+}
+
+fn expect_no_dive(tab: BrowserTab, time: Duration) {
+  expect call(tab) == "Find a fish"
+  expect not becomes_true(time, () => call(tab) != "Find a fish")
+}
+
+test "a double click on Fly as Isla or Fly on starts no dive, and a later click does" {
+  set_time_limit(120s)
+  way = each(Way.change_over, Way.resume)
+  tab = open_before(way)
+  tab.double_click(way.button)
+  expect_no_dive(tab, each(1s, 5s))
+  hold_at(tab, xy(4.0, -1.0))
+  tab.pointer_up()
+  expect call(tab) == "Feet forward!"
+}
+
+fn tap_lake(tab: BrowserTab, x: F64, y: F64) {
+  tab.finger_down(css(".lake"), x, y)
+  tab.finger_up()
+}
+
+test "a double tap on Fly as Isla starts no dive, and a later tap does" {
+  set_time_limit(120s)
+  tab = open_on_phone(delivering(1300), (390, 664))
+  tab.focus("Fly as Isla")
+  button = tab.bounding_box("Fly as Isla")
+  tab.tap("Fly as Isla")
+  wait(150ms)
+
+  // A finger never comes down twice on quite the same spot.
+  (x, y) = (button.x + button.width / 2.0 + 15.0, button.y + button.height / 2.0 - 15.0)
+  tap_lake(tab, x, y)
+  expect_no_dive(tab, each(1s, 5s))
+  tap_lake(tab, x, y)
+  expect call(tab) == "Diving…"
 }
