@@ -41,8 +41,7 @@ fn hold_key(tab: BrowserTab, key: Str, repeats: Int = 2) {
   tab.key_up(key)
 }
 
-// Presses wherever the pointer is, even if that's no longer on the same thing.
-fn click_again(tab: BrowserTab) {
+fn click_at_pointer(tab: BrowserTab) {
   tab.pointer_down()
   tab.pointer_up()
 }
@@ -58,7 +57,7 @@ fn click_part(tab: BrowserTab, part: Part) {
     :share => tab.click(slider)
     :outside => {
       tab.point_at(css("dialog"), -20.0, 100.0)
-      click_again(tab)
+      click_at_pointer(tab)
     }
   }
 }
@@ -239,4 +238,47 @@ test "a double tap on Fly as Isla starts no dive, and a later tap does" {
   expect_no_dive(tab, each(1s, 5s))
   tap_lake(tab, x, y)
   expect call(tab) == "Diving…"
+}
+
+// Held for a second, a press on the water would hover, and one on the sky would fly the bird off.
+fn expect_second_press_ignored(tab: BrowserTab) {
+  after = progress(tab)
+  wait(450ms)
+  tab.pointer_down()
+  wait(1s)
+  tab.pointer_up()
+  expect progress(tab) == after
+  if call(tab) == "Find a fish" { expect tab.texts(css(".tally dd"))[2] == "← 5 m" }
+}
+
+test "on any button, a double click does no more than its first click did" {
+  set_time_limit(240s)
+  way = each(Way.all)
+  tab = open_before(way)
+  before = progress(tab)
+  tab.hover(way.button)
+  click_at_pointer(tab)
+  expect progress(tab) != before
+  expect_second_press_ignored(tab)
+}
+
+test "a double click outside the pause only resumes the flight" {
+  set_time_limit(120s)
+  tab = open_before(:resume)
+  tab.point_at(css("dialog"), -50.0, tab.bounding_box(css("dialog")).height - 20.0)
+  click_at_pointer(tab)
+  expect call(tab) == "Find a fish" and not tab.is_visible("Fly on")
+  expect_second_press_ignored(tab)
+}
+
+test "a press is a fresh one if it's half a second later, somewhere else, or after a key" {
+  set_time_limit(120s)
+  tab = open_before(:resume)
+  button = tab.bounding_box("Fly on")
+  (by_key, delay, aside) = each((false, 500ms, 0.0), (false, 0s, -100.0), (true, 0s, 0.0))
+  if by_key { tab.press("enter") } else { tab.click("Fly on") }
+  wait(delay)
+  tab.point_at(css(".lake"), button.x + button.width / 2.0 + aside, button.y + button.height / 2.0)
+  tab.pointer_down()
+  expect call(tab) == "Aim below it"
 }
