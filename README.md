@@ -33,6 +33,8 @@ days differently.
   press of Enter, wherever the focus is. Escape does nothing there, and nor does a phone's Back.
 - A held Enter acts once, on any screen. A second press is *quick* if it comes less than half a second
   after the first, and a quick second Enter doesn't close the changeover that the first has opened.
+- On a button that starts or resumes flight, a double click or tap counts as one. So the lake ignores
+  a quick second press that's within 60 pixels of the first.
 - From overhead the view lies least, but at noon that's where your shadow falls.
 - Under water your shadow starts at your talons, and runs down at the slant of the sunlight, to 2.8 m
   below the surface. It reaches nothing that's shallower. You're under water once your talons are

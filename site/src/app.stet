@@ -40,7 +40,12 @@ fn release_key(event: KeyEvent) {
 }
 
 view Page() {
-  <main class="dark" on.keydown={press_key(event)} on.keyup={release_key(event)}>
+  <main
+    class="dark"
+    on.pointerup={second_press.note_click(event)}
+    on.keydown={press_key(event)}
+    on.keyup={release_key(event)}
+  >
     <Stage/>
     if game.screen is :flying | :paused { <Hud/> }
     match game.screen {

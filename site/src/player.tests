@@ -25,7 +25,12 @@ pub fn open_lake(is_assisted: Bool = false) -> BrowserTab {
 }
 
 // Carries on a season that was played without a page, with help for the feet and the strike.
-pub fn open_season(season: Season, width: Int = 1200, height: Int = 660, has_touch: Bool = false) -> BrowserTab {
+pub fn open_season(
+  season: Season,
+  width: Int = 1200,
+  height: Int = 660,
+  has_touch: Bool = false,
+) -> BrowserTab {
   tab = open_title(has_touch: has_touch)
   tab.click("Time feet and strike for me")
   tab.resize(width, height)

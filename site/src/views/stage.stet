@@ -6,6 +6,7 @@ import ../draw/scene
 import ../game
 import ../play/controls { Pointer }
 import ../rules/vector { xy }
+import ../second_press
 
 // A hidden tab gets no frames, so a long gap counts as a short one.
 const longest_frame_ms = 125.0
@@ -29,13 +30,19 @@ fn pointer_of(event: PointerEvent) -> Pointer {
   Pointer { id: event.id, pixel: xy(event.x, event.y), is_finger: event.touch }
 }
 
+fn press(event: PointerEvent) {
+  if event.button == 0 and second_press.is_fresh_click(event) {
+    game.press_pointer(pointer_of(event))
+  }
+}
+
 pub view Stage() {
   <canvas
     class="lake"
     role="img"
     aria-label="The lake, as the osprey sees it"
     on.mount={await animate(element)}
-    on.pointerdown={if event.button == 0 { game.press_pointer(pointer_of(event)) }}
+    on.pointerdown={press(event)}
     on.pointermove={game.move_pointer(pointer_of(event))}
     on.pointerup={game.release_pointer(pointer_of(event))}
     on.pointercancel={game.release_all()}
