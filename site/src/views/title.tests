@@ -1,5 +1,5 @@
-import test_tabs { css, open_tab, role, wait }
-import ../player { call, hold_at, open_lake, wait_for_call }
+import test_tabs { becomes_true, css, open_tab, role, wait }
+import ../player { call, fly_home, hold_at, open_lake, wait_for_call }
 import ../rules/vector { xy }
 
 with test_tabs
@@ -61,4 +61,21 @@ test "M mutes the sound, and it stays muted on the next visit" {
   tab.reload()
   tab.click("Carry on")
   expect tab.attribute("Mute", "aria-pressed") == "true"
+}
+
+test "with help, talons that stop just above the mark still catch the perch that's in reach" {
+  set_time_limit(120s)
+  tab = open_lake(is_assisted: true)
+  tab.point_at(css(".lake"), 576.0, 354.0)
+  tab.pointer_down()
+  wait(3s)
+  tab.pointer_up()
+  tab.point_at(css(".lake"), 828.0, 505.0)
+  tab.pointer_down()
+  tab.pointer_up()
+  expect becomes_true(15s, () => call(tab) != "Diving…")
+  expect call(tab) == "Haul it home" and tab.texts(css(".grip strong")) == ["0.6 kg perch"]
+  fly_home(tab)
+  expect tab.texts(css(".findings dd"))[1] == "1.01 m deep"
+  expect tab.texts(css(".findings dd"))[3] == "0.97 m deep"
 }
