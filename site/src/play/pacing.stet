@@ -1,4 +1,5 @@
 // Runs a shift against real time, which slows down for the end of a dive.
+import ../rules/dive { Dive }
 import ../rules/osprey { Osprey }
 import ../rules/shift { Shift }
 import ../rules/vector { Vector }
@@ -19,6 +20,14 @@ fn tempo(bird: Osprey) -> F64 {
 
 // With `is_assisted`, the bird swings its own feet and strikes at the mark by itself.
 pub fn run(edit shift: Shift, real_seconds: F64, steer: Vector, is_assisted: Bool) {
+  // With help, no plunge ends with the talons open, unless it's cut short.
+  claim before Dive.new(_, finish, _, _, _) { not is_assisted or finish != :never_closed }
+
+  // Nor does one go on past the mark, or once the bird can get no deeper.
+  claim if is_assisted and shift.bird.motion == :plunging {
+    not (shift.bird.position.y <= shift.mark.y or shift.bird.is_spent())
+  }
+
   steps = (real_seconds / longest_step).ceil().to_int_clamped(1, 1000)
   for _ in 0..steps {
     shift.advance(real_seconds / F64(steps) * tempo(shift.bird), steer)

@@ -1,5 +1,8 @@
+import ../rules/day { Day }
+import ../rules/dive { Verdict }
+import ../rules/hours { Hour }
 import ../rules/nest { Nest }
-import ../rules/pilot { dive_at, fly_to }
+import ../rules/pilot { dive_at, fish_at, fly_to }
 import ../rules/vector { xy }
 
 fn high_over_lake() -> Shift {
@@ -36,4 +39,60 @@ test "an assisted dive strikes at the mark, at any frame rate" {
   shift.fold()
   while shift.dives.is_empty() { run(edit shift, frame, Vector {}, true) }
   expect shift.dives[0].end.distance_to(xy(12.0, -2.0)) < 0.02
+}
+
+fn dive_with_help(take shift: Shift, mark: Vector) -> Shift {
+  shift.aim(mark)
+  shift.fold()
+  while shift.dives.is_empty() { run(edit shift, 0.01, Vector {}, true) }
+  shift
+}
+
+// The feet come forward when the switch would swing them, and the strike is made only at the mark.
+fn dive_without_help(take shift: Shift, mark: Vector) -> Shift {
+  shift.aim(mark)
+  shift.fold()
+  while shift.dives.is_empty() {
+    run(edit shift, 0.01, Vector {}, false)
+    if shift.bird.position.y <= 1.6 / 3.0 { shift.swing_feet() }
+    if shift.bird.position.y <= shift.mark.y { shift.strike() }
+  }
+
+  shift
+}
+
+// These are in centimeters. Only a dive from low down can stop short of its mark.
+type Altitude = Int where 180 <= it <= 540
+type Aside = Int where -450 <= it <= 450
+type Slip = Int where -80 <= it <= 80
+type FishId = Int where 0 <= it <= 10
+data Attempt { id: FishId, altitude: Altitude, aside: Aside, ahead: Slip, above: Slip }
+
+fn meters(x: Int, y: Int) -> Vector { xy(F64(x), F64(y)) / 100.0 }
+
+test "with help, a dive ends where it would without, and always in a strike" (
+  seed: u32,
+  hour: Hour,
+  attempt: Attempt,
+) {
+  set_time_limit(120s)
+  var shift = Shift(hour, Nest {}, Day(seed).shift.lake.fish)
+  altitude = each(180, attempt.altitude)
+  fly_to(edit shift, xy(shift.lake.fish[attempt.id].home.x, 0.0) + meters(attempt.aside, altitude))
+  mark = shift.lake.fish[attempt.id].position + meters(attempt.ahead, attempt.above)
+  (helped, by_hand) = (dive_with_help(shift, mark), dive_without_help(shift, mark))
+  (dive, plain) = (helped.dives[0], by_hand.dives[0])
+  expect dive.end == plain.end
+
+  fish = by_hand.lake.fish
+  wanted: Verdict = if plain.verdict == :caught or fish.any(one => one.is_in_grasp(plain.end)) {
+    :caught
+  } else if plain.verdict == :fell_short {
+    :fell_short
+  } else {
+    Dive(plain.launch, :closed_on_water, plain.end, fish, by_hand.reached).verdict
+  }
+
+  expect dive.verdict == wanted
+  expect (helped.lake.ledger.held is not none) == (wanted == :caught)
 }
