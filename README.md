@@ -43,6 +43,9 @@ days differently.
   within reach of it and never closed, the verdict is "No strike", whatever happened next. That goes
   for a dive that's then cut short, too.
 - The feet are a brake, so the earlier you swing them, the shallower you can plunge.
+- With the switch on, the bird strikes at the mark, or where it stops if it can't get that deep. A miss
+  there is "Fell short" if the talons stopped above a fish that hadn't bolted and was never in reach.
+  Any other is judged like any strike. While the switch is on, "Fell short" gives no advice on the feet.
 - Foam hides the fish as your head goes under, so you strike at your mark from memory.
 - Beating while a fish thrashes loosens your grip, and gliding costs height.
 - The mate sits for 60 seconds at dawn. After that it's 30, and one more for each 100 g that it has
@@ -211,6 +214,8 @@ it.
   talons. If two are, it takes one of them, which needn't be the nearer.
 - Proved: if the game saw the talons come within reach of a dive's fish, and they never closed, the
   verdict is "No strike". That the game does see this is only tested.
+- Proved: with the switch on, no plunge ends with the talons open unless it's cut short, and none goes
+  on past the mark or once the bird is spent. That it strikes no sooner is only tested.
 - Only tested: how far the talons reach, the flight, the controls and the other verdicts. Of the
   sound, tests cover only when some of it is played.
 

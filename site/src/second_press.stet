@@ -20,7 +20,9 @@ pub fn note_key(event: KeyEvent) {
 }
 
 pub fn note_click(event: PointerEvent) {
-  if game.screen != :flying { @last_click = Click { time: event.time_stamp, place: place_of(event) } }
+  if game.screen != :flying {
+    @last_click = Click { time: event.time_stamp, place: place_of(event) }
+  }
 }
 
 fn place_of(event: PointerEvent) -> Vector { xy(event.client_x, event.client_y) }

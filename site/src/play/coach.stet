@@ -79,20 +79,21 @@ pub table headline(verdict: Verdict) -> Str {
   :wide       => "Wide"
 }
 
-pub table lesson(verdict: Verdict, is_feeding: Bool) -> Str {
-  :caught           | _     => "Your talons closed where the fish really was."
-  :belly_flop       | _     => "Swing your feet forward before you hit the water."
-  :cut_short        | true  => "The last chick was lost before you could strike."
-  :cut_short        | false => "The last egg went cold before you could strike."
-  :no_fish          | _     => "There was no fish near your mark."
-  :too_late         | _     => "The stunned fish was gone before you could take it."
-  :spooked(:shadow) | _     => "Your shadow reached it. Dive from higher up, or at another slant."
-  :spooked(:splash) | _     => "A splash reached it before you did."
-  :fell_short       | _     => "You ran out of speed. Fold from higher up, or swing your feet later."
-  :no_strike        | _     => "You got deep enough, but never closed your talons."
-  :above            | _     => "Your talons closed above it. A fish lies deeper than it looks."
-  :below            | _     => "Your talons had gone past it when they closed."
-  :wide             | _     => "The depth was right. Aim a little ahead of a swimming fish."
+pub table lesson(verdict: Verdict, is_feeding: Bool, is_assisted: Bool) -> Str {
+  :caught           | _     | _     => "Your talons closed where the fish really was."
+  :belly_flop       | _     | _     => "Swing your feet forward before you hit the water."
+  :cut_short        | true  | _     => "The last chick was lost before you could strike."
+  :cut_short        | false | _     => "The last egg went cold before you could strike."
+  :no_fish          | _     | _     => "There was no fish near your mark."
+  :too_late         | _     | _     => "The stunned fish was gone before you could take it."
+  :spooked(:shadow) | _     | _     => "Your shadow reached it. Dive from higher up, or at another slant."
+  :spooked(:splash) | _     | _     => "A splash reached it before you did."
+  :fell_short       | _     | true  => "You ran out of speed. Fold from higher up."
+  :fell_short       | _     | false => "You ran out of speed. Fold from higher up, or swing your feet later."
+  :no_strike        | _     | _     => "You got deep enough, but never closed your talons."
+  :above            | _     | _     => "Your talons closed above it. A fish lies deeper than it looks."
+  :below            | _     | _     => "Your talons had gone past it when they closed."
+  :wide             | _     | _     => "The depth was right. Aim a little ahead of a swimming fish."
 }
 
 // The verdict on the latest dive, for as long as it's worth showing.

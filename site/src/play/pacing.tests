@@ -2,7 +2,8 @@ import ../rules/day { Day }
 import ../rules/dive { Verdict }
 import ../rules/hours { Hour }
 import ../rules/nest { Nest }
-import ../rules/pilot { dive_at, fish_at, fly_to }
+import ../rules/pilot { dive_at, fish_at, fly_to, steer_to }
+import ../rules/species { Species }
 import ../rules/vector { xy }
 
 fn high_over_lake() -> Shift {
@@ -95,4 +96,50 @@ test "with help, a dive ends where it would without, and always in a strike" (
 
   expect dive.verdict == wanted
   expect (helped.lake.ledger.held is not none) == (wanted == :caught)
+}
+
+// The bird hovers `height` meters over the lake's only fish.
+fn over(species: Species, depth: F64, height: F64) -> Shift {
+  var shift = Shift(:dawn, Nest {}, [fish_at(species, 14.0, depth)])
+  for _ in 0..3 {
+    fly_to(edit shift, xy(shift.lake.fish[0].position.x, height))
+  }
+
+  shift
+}
+
+pub fn short_of_pike() -> Shift {
+  shift = over(:pike, 2.3, 2.0)
+  dive_with_help(shift, shift.lake.fish[0].position)
+}
+
+test "with help, a dive that stops above a pike still fell short" {
+  shift = short_of_pike()
+  expect shift.dives[0].verdict == :fell_short and shift.lake.ledger.held is none
+  expect shift.dives[0].end.y.is_near(-1.9, 0.1)
+}
+
+test "with help, the talons pass through a perch on their way to a mark that's below it" {
+  start = over(:perch, 1.0, 5.0)
+  shift = dive_with_help(start, start.lake.fish[0].position + xy(0.3, -0.7))
+  expect shift.reached == [0] and shift.lake.ledger.held is none
+  expect shift.dives[0].end.y.is_near(-1.7, 0.02)
+}
+
+test "talons that stop 3 cm above the mark catch a perch with help, and make no strike without" {
+  var shift = Day(7).shift
+  while shift.seconds() < 3.3 {
+    run(
+      edit shift,
+      0.1,
+      if shift.seconds() < 0.3 { Vector {} } else { steer_to(shift, xy(6.0, 2.0)) },
+      false,
+    )
+  }
+
+  mark = xy(10.2, -1.017)
+  (helped, by_hand) =
+    (dive_with_help(shift, mark).dives[0], dive_without_help(shift, mark).dives[0])
+  expect helped.end.y.is_near(-0.97, 0.02)
+  expect (helped.verdict, by_hand.verdict) == (:caught, :no_strike)
 }

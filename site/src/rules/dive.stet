@@ -14,7 +14,14 @@ pub data Launch { from: Vector, eye: Vector, mark: Vector, surface: Surface, fis
 // still falling then, nothing bent its light, and both are its true place.
 pub data Quarry { id: Int, at_launch: Fish, at_end: Fish, image: Vector, crossing: Vector }
 
-pub type Finish = caught(id: Int) | closed_on_water | never_closed | belly_flop | cut_short
+// Talons that `closed_when_spent` missed too, at the place where the plunge could get no deeper.
+pub type Finish =
+  | caught(id: Int)
+  | closed_on_water
+  | closed_when_spent
+  | never_closed
+  | belly_flop
+  | cut_short
 
 pub type Verdict =
   | caught
@@ -122,7 +129,7 @@ fn judge(finish: Finish, end: Vector, quarry: Quarry?, reached: [Int]) -> Verdic
   if finish is :caught(_) { return :caught }
   if finish == :belly_flop { return :belly_flop }
   was_in_reach = quarry is some(sought) and reached.has(sought.id)
-  if was_in_reach and finish != :closed_on_water { return :no_strike }
+  if was_in_reach and finish is :never_closed | :cut_short { return :no_strike }
   if finish == :cut_short { return :cut_short }
   target = quarry else return :no_fish
   fish = target.at_end
@@ -130,10 +137,9 @@ fn judge(finish: Finish, end: Vector, quarry: Quarry?, reached: [Int]) -> Verdic
   if fish.fright is some(fright) and fright.has_bolted() { return :spooked(fright.cause) }
 
   clearance = end.y - fish.position.y
-  if finish == :never_closed {
-    return if clearance > grasp_height { :fell_short } else { :no_strike }
-  }
-
+  is_spent = finish is :never_closed | :closed_when_spent
+  if is_spent and not was_in_reach and clearance > grasp_height { return :fell_short }
+  if finish == :never_closed { return :no_strike }
   if clearance > grasp_height { :above } else if clearance < -grasp_height { :below } else { :wide }
 }
 

@@ -17,7 +17,7 @@ pub fn wait_until(edit shift: Shift, is_done: fn(Shift) -> Bool) {
   while not is_done(shift) and not shift.is_over { shift.advance(step, Vector {}) }
 }
 
-fn steer_to(shift: Shift, goal: Vector) -> Vector {
+pub fn steer_to(shift: Shift, goal: Vector) -> Vector {
   gap = goal - shift.bird.position
   xy(gap.x.clamp(-1.0, 1.0), gap.y.clamp(-1.0, 1.0))
 }

@@ -119,7 +119,8 @@ pub fn Shift.glimpses(self) -> List<sight.Glimpse> {
   sight.glimpses(@bird.eye(), @surface(), @lake.fish)
 }
 
-pub fn Shift.advance(edit self, seconds: F64, steer: Vector) {
+// A plunge that can get no deeper ends with the talons open, unless the caller `will_strike` there.
+pub fn Shift.advance(edit self, seconds: F64, steer: Vector, will_strike: Bool = false) {
   // A calm fish takes flight exactly when this bird's shadow, or a splash, has reached where it
   // really is.
   spec shadow = Shadow.cast_by(old @bird.position, old @hour.sun_slant)
@@ -185,7 +186,7 @@ pub fn Shift.advance(edit self, seconds: F64, steer: Vector) {
   @lake.advance(seconds, @shadow())
   @nest.advance(seconds)
   @bird.advance(seconds, steer, @load())
-  @follow_dive()
+  @follow_dive(will_strike)
   prove @lake.ledger == old @lake.ledger and not @is_over
   prove identical(@nest.waited, old @nest.waited + seconds)
 
@@ -320,10 +321,11 @@ pub fn Shift.strike(edit self) {
   if @bird.motion != :plunging or @is_over { return }
   caught = @lake.snatch(@bird.position)
   @grip = Grip {}
-  @finish_dive(if caught is some(id) { :caught(id) } else { :closed_on_water })
+  miss: Finish = if @bird.is_spent() { :closed_when_spent } else { :closed_on_water }
+  @finish_dive(if caught is some(id) { :caught(id) } else { miss })
 }
 
-fn Shift.follow_dive(edit self) {
+fn Shift.follow_dive(edit self, will_strike: Bool) {
   claim identical(@lake.fish, old @lake.fish) and @lake.ledger == old @lake.ledger
   claim identical(@nest, old @nest) and @is_over == old @is_over
 
@@ -343,7 +345,7 @@ fn Shift.follow_dive(edit self) {
       @lake.splash(talons, plunge_splash_range)
       @bird.motion = :plunging
     }
-    :plunging if @bird.is_spent() => @finish_dive(:never_closed)
+    :plunging if @bird.is_spent() and not will_strike => @finish_dive(:never_closed)
     :surfacing if talons.y >= 0.0 and @bird.velocity.y > 0.0 => @bird.motion = :flying
     else => return
   }

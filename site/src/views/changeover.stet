@@ -13,6 +13,7 @@ import ../rules/ledger { Entry }
 import ../rules/shift { Shift }
 import ../rules/species { kilograms }
 import ../rules/vector { Vector }
+import ../saved
 import ../second_press
 import ./handover { Handover }
 
@@ -170,7 +171,7 @@ fn levels(quarry: Quarry) -> (Text, Text) {
 
 view Findings(dive: Dive) {
   <h3>{headline(dive.verdict)}</h3>
-  <p>{lesson(dive.verdict, game.season.today.is_feeding())}</p>
+  <p>{lesson(dive.verdict, game.season.today.is_feeding(), saved.is_assisted)}</p>
   <dl>
     if dive.quarry is some(quarry) {
       (looked, was) = levels(quarry)

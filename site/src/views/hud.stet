@@ -113,13 +113,13 @@ view Coach() {
     if second_chance(game.season.today.shift) is some(chance) {
       <strong>"Stunned {chance.species.name}: {whole_seconds(chance.seconds_left)}"</strong>
       if @fresh is some(verdict) {
-        <span>"{headline(verdict)}. {lesson(verdict, @is_feeding)}"</span>
+        <span>"{headline(verdict)}. {lesson(verdict, @is_feeding, saved.is_assisted)}"</span>
       } else {
         <span>"Dive at it before it's gone."</span>
       }
     } else if @fresh is some(verdict) {
       <strong>{headline(verdict)}</strong>
-      <span>{lesson(verdict, @is_feeding)}</span>
+      <span>{lesson(verdict, @is_feeding, saved.is_assisted)}</span>
     } else if saved.is_assisted and game.season.today.shift.bird.is_diving() {
       <strong>"Diving…"</strong>
     } else {

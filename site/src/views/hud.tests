@@ -1,4 +1,5 @@
 import test_tabs { BrowserTab, becomes_true, css, role, wait }
+import ../play/pacing { short_of_pike }
 import ../player {
   call, fly_home, hold_at, needs_shown, open_lake, open_season, speaks_of_eggs, wait_for_call,
 }
@@ -143,4 +144,24 @@ test "a perch that's dropped, dived at again and brought home is listed only as 
   expect tab.texts(css(".grip strong")) == ["0.6 kg perch"]
   fly_home(tab)
   expect tab.texts(css(".eyebrow, h2")) == ["Dawn · 2 dives", "Bram brings home a 0.6 kg perch"]
+}
+
+test "the advice for a dive that fell short speaks of the feet only if the player times them" {
+  set_time_limit(120s)
+  shift = short_of_pike()
+  tab = open_at(shift, shift.seconds() + 0.3)
+  (is_assisted, advice) = each(
+    (true, "You ran out of speed. Fold from higher up."),
+    (false, "You ran out of speed. Fold from higher up, or swing your feet later."),
+  )
+  if not is_assisted {
+    for button in ["Pause", "Time feet and strike for me", "Fly on"] { tab.click(button) }
+  }
+
+  expect tab.texts(css(".coach > *")) == ["Fell short", "{advice}"]
+  tab.key_down("left")
+  wait(2500ms)
+  tab.key_up("left")
+  fly_home(tab)
+  expect tab.texts(css(".findings > :is(h3, p)")) == ["Fell short", "{advice}"]
 }

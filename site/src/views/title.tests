@@ -66,6 +66,9 @@ test "M mutes the sound, and it stays muted on the next visit" {
 test "with help, talons that stop just above the mark still catch the perch that's in reach" {
   set_time_limit(120s)
   tab = open_lake(is_assisted: true)
+
+  // At 10 frames a second the steering lags, and leaves the bird 15 cm short of its place.
+  tab.set_frame_rate(20)
   tab.point_at(css(".lake"), 576.0, 354.0)
   tab.pointer_down()
   wait(3s)
