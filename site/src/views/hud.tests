@@ -5,7 +5,7 @@ import ../player {
 }
 import ../rules/nest { Nest }
 import ../rules/pilot { dive_at, fish_at, wait_till }
-import ../rules/season { Season, fly_shift, season_after, second_dawn }
+import ../rules/season { Season, fly_shift, season_after, second_dawn, with_empty_lake }
 import ../rules/shift { Shift, drop_on_time, with_stunned }
 import ../rules/vector { xy }
 
@@ -164,4 +164,16 @@ test "the advice for a dive that fell short speaks of the feet only if the playe
   tab.key_up("left")
   fly_home(tab)
   expect tab.texts(css(".findings > :is(h3, p)")) == ["Fell short", "{advice}"]
+}
+
+test "a lake that has been fished empty says so, until the nest needs its warning" {
+  set_time_limit(240s)
+  tab = open_season(with_empty_lake())
+  expect tab.texts(css(".coach > *")) == ["The lake is empty", "Fly back to the nest."]
+  tab.press("up")
+  expect tab.texts(css(".coach > *")) == ["The lake is empty", "Fly back to the nest."]
+  tab.press("space")
+  wait_for_call(tab, "Empty water")
+  wait_for_call(tab, "The lake is empty")
+  wait_for_call(tab, "The chicks need you")
 }
