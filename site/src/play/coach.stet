@@ -22,6 +22,13 @@ pub fn Cue.advice(self, device: Device) -> Text {
 }
 
 pub fn cue_for(shift: Shift, is_feeding: Bool = false) -> Cue {
+  // The player is told to find a fish only if there's one that's swimming, stunned or falling.
+  spec has_fish = shift.lake.fish.any(fish => not fish.is_caught or fish.plight is not none)
+  spec is_free = shift.bird.motion is :flying | :surfacing
+    and shift.lake.ledger.held is none
+    and not shift.nest.is_restless()
+  claim (result == :search) == (is_free and has_fish)
+
   if shift.struggle() is some(struggle) {
     if struggle != :limp { return :glide }
     return if shift.bird.position.x < 3.0 { :land } else { :haul }
