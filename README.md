@@ -70,6 +70,8 @@ days differently.
   gone, or if it's still falling or stunned when the shift ends.
 - While you fly with empty talons, the prompt names the stunned fish that has the least time, and
   counts its seconds, unless there's a warning about the nest. The verdict on a miss stays beside it.
+- When no fish is swimming, stunned or falling, "The lake is empty" takes the place of "Find a fish".
+  The verdict on a miss and a warning about the nest still come first.
 - If the fish is gone before the dive ends, the verdict is "Too late", unless it's "Belly flop", "No
   strike" or "Cut short".
 - A side view shows a stunned fish belly up. One that was still falling at the fold is shown in the
@@ -150,6 +152,9 @@ rules of its types as it's read.
   fresh grip. No move changes a fish's kind or weight, and no shift starts with a stunned fish.
 - Proved: a fish is chosen for the prompt exactly when one lies stunned, the bird flies with empty
   talons and the nest needs no warning. No other has less time than that one.
+- Proved: while the bird flies or surfaces with empty talons and the nest needs no warning, the cue is
+  to find a fish exactly when one is swimming, stunned or falling. Otherwise it's that the lake is empty.
+  That a verdict or a stunned fish is shown in the cue's place is only tested.
 - Only tested: that a dive can take it, the verdicts on such dives, when the nest needs a warning, the
   prompt's words and rounding, that a pause stops the seconds, and that it's painted belly up and fades.
 

@@ -7,6 +7,7 @@ pub type Device = pointer | keyboard
 
 pub table Cue | call: Str             | by_pointer: Str                                 | by_keyboard: Str {
   search      | "Find a fish"         | "Hold the sky to fly. Hold the water to hover." | "Arrows fly. Hold Space to hover."
+  leave       | "The lake is empty"   | "Fly back to the nest."                         | "Fly back to the nest."
   aim         | "Aim below it"        | "Drag the ring, then let go to fold."           | "Arrows move the ring. Let go to fold."
   feet        | "Feet forward!"       | "Press as you reach the gold line."             | "Press Space as you reach the gold line."
   strike      | "Strike!"             | "Press as the rings meet."                      | "Press Space as the rings meet."
@@ -28,6 +29,7 @@ pub fn cue_for(shift: Shift, is_feeding: Bool = false) -> Cue {
     and shift.lake.ledger.held is none
     and not shift.nest.is_restless()
   claim (result == :search) == (is_free and has_fish)
+  claim (result == :leave) == (is_free and not has_fish)
 
   if shift.struggle() is some(struggle) {
     if struggle != :limp { return :glide }
@@ -35,7 +37,13 @@ pub fn cue_for(shift: Shift, is_feeding: Bool = false) -> Cue {
   }
 
   match shift.bird.motion {
-    :flying | :surfacing if not shift.nest.is_restless() => :search
+    :flying | :surfacing if not shift.nest.is_restless() => {
+      if shift.lake.fish.any(fish => fish.is_in_water() or fish.is_falling()) {
+        :search
+      } else {
+        :leave
+      }
+    }
     :flying | :surfacing => if is_feeding { :shelter } else { :hurry }
     :hovering => :aim
     :stooping => :feet
@@ -107,7 +115,7 @@ pub table lesson(verdict: Verdict, is_feeding: Bool, is_assisted: Bool) -> Str {
 pub fn fresh_verdict(shift: Shift) -> Verdict? {
   latest = try shift.dives.last()
   is_fresh = shift.seconds() - latest.launch.surface.seconds < 6.0
-  if is_fresh and cue_for(shift) == :search and latest.verdict != :caught {
+  if is_fresh and cue_for(shift) is :search | :leave and latest.verdict != :caught {
     latest.verdict
   } else {
     none

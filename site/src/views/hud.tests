@@ -85,7 +85,7 @@ test "the prompt names a stunned trout and counts its seconds, but not during a 
   wait(7400ms)
   expect call(tab) == "Stunned trout: 1 s"
   wait(300ms)
-  expect call(tab) == "Find a fish"
+  expect call(tab) == "The lake is empty"
 }
 
 test "of two stunned fish the prompt names the one with less time, which a pause stops" {
