@@ -2,8 +2,8 @@
 import json
 import test_tabs { BoundingBox, BrowserTab, css }
 import ./player { open_on_phone, reload_and_carry_on, season_key }
-import ./rules/pilot { fly_to, take_fish }
-import ./rules/season { Season, second_dawn }
+import ./rules/pilot { fly_to, fly_with_fish, take_fish }
+import ./rules/season { Season, fly_shift, season_after, second_dawn }
 import ./rules/vector { xy }
 
 with test_tabs
@@ -65,4 +65,52 @@ test "with a perch on day 2, the gauges are clear of the scene, and Pause hasn't
   expect switches(tab) == at_first
   expect tab.texts(css(".hud :is(strong, dd)")).size == 8 and tab.is_visible("Drop it")
   expect_clear_scene(tab, 4.4)
+}
+
+// From the smallest phones to the largest, with and without the browser's own bars.
+const more_phones = [
+  (320, 454), (320, 568), (360, 560), (360, 640), (375, 553), (390, 664), (412, 780), (440, 956),
+  (568, 270), (568, 320), (640, 300), (667, 300), (740, 300), (750, 340), (844, 390), (956, 440),
+]
+
+// Every gauge has its longest words, with three weak chicks, a mate that has left and a pike.
+fn wordiest() -> Season {
+  var season = season_after([[1500, 1500], []])
+  for _ in 0..3 {
+    season.go_on(0)
+    fly_shift(edit season, 0)
+  }
+
+  season.go_on(0)
+  take_fish(edit season.shift(), 5)
+  fly_with_fish(edit season.shift(), 30.1)
+  season
+}
+
+fn with_eggs() -> Season {
+  var season = Season(7)
+  take_fish(edit season.shift(), 0)
+  fly_with_fish(edit season.shift(), 60.1)
+  season
+}
+
+// On day 4 the bird stands over big chicks, and when it fidgets its head is 4.81 m up.
+test "on any phone, the gauges show all of their words above the scene, and Pause stays put" {
+  set_time_limit(240s)
+  tab = open_on_phone(second_dawn(), phones[0])
+  var at_first = List<List<BoundingBox>>()
+  for (width, height) in more_phones {
+    tab.resize(width, height)
+    at_first.push(switches(tab))
+  }
+
+  carry_on_with(tab, each(wordiest(), with_eggs(), far_out()))
+  for index, (width, height) in more_phones {
+    tab.resize(width, height)
+    expect_clear_scene(tab, 4.85)
+    expect switches(tab) == at_first[index]
+    panels = tab.bounding_boxes(css(".hud .panel"))
+    expect panels.all(panel => panels.count(other => other.overlaps(panel)) == 1)
+    expect not tab.overflows_horizontally(css(".hud :is(.panel, li, div)"))
+  }
 }
