@@ -56,6 +56,13 @@ days differently.
 - A fish that reaches the nest is delivered, even if the grip gives out or the last egg or chick
   is lost at that instant. One that's still on its way then counts as dropped.
 
+### On a phone
+
+A window counts as a phone's if it's at most 700 pixels wide, or at most 480 high.
+
+- The gauges and buttons stay above the top of the sitting bird's head, with every figure shown. A bird
+  that flies higher than that can pass behind them. Pause and Mute never move during a shift.
+
 ### A second chance
 
 - A fish that falls back into the lake lies stunned where it came down, belly up and 0.5 m below the

@@ -87,10 +87,43 @@ dd { font-weight: 600; }
 .coach strong { font: 700 1.3rem var(--font-heading); }
 .coach.urgent { background: #5a1c14e0; }
 
-@media (max-width: 700px) {
-  .hud { flex-wrap: wrap; }
-  .gauges { order: 1; width: 100%; }
-  .tally { flex: 1; gap: 0.8rem; justify-content: space-between; }
+/* On a phone the gauges fit in the sky above the sitting bird, so like the scene they go by pixels.
+   Each has a cell of its own, which no figure can move. "Drop it" is on the side away from the nest. */
+@media (max-width: 700px), (max-height: 480px) {
+  .hud {
+    inset: 4px 4px auto;
+    display: grid;
+    grid-template: "tally switches" "nest grip" / minmax(0, 1fr) 96px;
+    gap: 4px;
+    font-size: clamp(11px, 3.4vmin, 13px);
+    line-height: 1.15;
+  }
+  .gauges { display: contents; }
+  .hud .panel { min-width: 0; padding: 4px 7px; gap: 3px 6px; border-radius: 8px; }
+  .hud :is(dt, small) { font-size: 0.88em; }
+  .hud .bar { height: 4px; }
+  .hud .needs { justify-content: space-between; gap: 6px; }
+  .hud .nest-gauge { grid-area: nest; }
+  .hud .tally { grid-area: tally; align-self: stretch; align-items: center; justify-content: space-between; }
+  .hud .switches { grid-area: switches; padding: 0; }
+  .hud .switches button { flex: 1; min-width: 0; min-height: 40px; }
+  .hud .grip { grid-area: grip; grid-template-columns: 1fr; }
+  .hud .grip strong { display: block; }
+  .hud .grip button { padding: 0 6px; font-size: inherit; }
+}
+
+@media (max-height: 480px) and (orientation: landscape) {
+  .hud { grid-template: "nest tally grip switches" / minmax(0, 1fr) auto 12.5em 80px; }
+  .hud .nest-gauge { max-width: 27em; }
+  .hud .tally { align-self: start; min-width: 17em; min-height: 40px; }
+  .hud .grip { grid-template-columns: 1fr auto; }
+}
+
+@media (max-height: 480px) and (orientation: landscape) and (max-width: 700px) {
+  .hud { grid-template-columns: minmax(0, 1fr) auto 11.3em 68px; gap: 3px; }
+  .hud .panel { padding-inline: 5px; }
+  .hud .tally { display: block; min-width: 0; }
+  .hud .tally div + div { display: flex; justify-content: space-between; align-items: baseline; gap: 4px; }
 }
 
 /* The changeover, the pause, the summaries and the season's end share this frame. */
@@ -248,7 +281,6 @@ dialog.finale footer {
   :root { font-size: 13px; --font-size: 12px; }
   .title { top: 0.9rem; }
   .title .panel { gap: 0.6rem; padding: 1rem 1.2rem; }
-  .gauges:has(.needs) { order: 0; width: auto; }
   .prompts { bottom: 0.3rem; }
   .coach { padding-block: 0.2rem; }
   dialog.report { padding: 1rem 1.3rem; }

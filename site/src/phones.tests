@@ -111,6 +111,6 @@ test "on any phone, the gauges show all of their words above the scene, and Paus
     expect switches(tab) == at_first[index]
     panels = tab.bounding_boxes(css(".hud .panel"))
     expect panels.all(panel => panels.count(other => other.overlaps(panel)) == 1)
-    expect not tab.overflows_horizontally(css(".hud :is(.panel, li, div)"))
+    expect not tab.overflows_horizontally(css(".hud .panel, .hud .panel :is(li, div)"))
   }
 }
