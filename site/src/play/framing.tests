@@ -1,3 +1,4 @@
+import ../draw/osprey_art { extremities }
 import ../rules/nest { Nest }
 import ../rules/pilot { fly_to }
 import ./pacing
@@ -26,4 +27,43 @@ test "on a phone on its side, the close-up of a dive doesn't push the nest behin
   watch_dive(xy(4.0, 4.5), 0.0, 1.0, (_, frame) => {
     expect not is_behind_gauges(xy(-0.8, 3.4), frame.camera(xy(750.0, 340.0)))
   })
+}
+
+// These are in decimeters, and the sides of a phone are in pixels.
+type Along = Int where 20 <= it <= 390
+type Altitude = Int where 20 <= it <= 54
+type Aside = Int where -90 <= it <= 90
+type Depth = Int where 3 <= it <= 25
+type ShortSide = Int where 270 <= it <= 440
+type LongSide = Int where 450 <= it <= 960
+data Attempt { along: Along, altitude: Altitude, aside: Aside, depth: Depth }
+
+// The ends of the nest, and the highest that the sitting bird's head gets.
+const nest_corners = [xy(-1.85, 3.5), xy(0.25, 3.5), xy(-0.15, 4.81), xy(-0.45, 4.81)]
+
+test "on any phone, no dive puts the nest, or any of the bird that's lower, behind the gauges" (
+  attempt: Attempt,
+  short: ShortSide,
+  long: LongSide,
+) {
+  size = each(xy(F64(short), F64(long)), xy(F64(long), F64(short)))
+  from = xy(F64(attempt.along), F64(attempt.altitude)) / 10.0
+  watch_dive(from, F64(attempt.aside) / 10.0, F64(attempt.depth) / 10.0, (shift, frame) => {
+    places = nest_corners + extremities(shift.bird).filter(corner => corner.y <= 4.81)
+    expect not places.any(place => is_behind_gauges(place, frame.camera(size)))
+  })
+}
+
+test "a plunge has its whole close-up on a desktop, and on a phone that's away from the nest" {
+  (size, x) = each((xy(1200.0, 660.0), 4.0), (xy(390.0, 664.0), 6.5), (xy(750.0, 340.0), 14.0))
+  var closest = 0.0
+  watch_dive(xy(x, 4.5), 1.0, 1.5, (shift, frame) => {
+    zoom = frame.camera(size).scale / Camera.over_lake(size, x).scale
+    if shift.bird.motion == :plunging {
+      expect zoom.is_near(frame.zoom, 1e-9)
+      closest = max(closest, zoom)
+    }
+  })
+
+  expect closest > 1.5
 }
