@@ -2,7 +2,7 @@
 import json
 import test_tabs { BoundingBox, BrowserTab, css }
 import ./player { open_on_phone, reload_and_carry_on, season_key }
-import ./rules/pilot { fly_to, fly_with_fish, take_fish }
+import ./rules/pilot { dive_at, fly_to, fly_with_fish, take_fish }
 import ./rules/season { Season, fly_shift, season_after, second_dawn }
 import ./rules/vector { xy }
 
@@ -113,4 +113,43 @@ test "on any phone, the gauges show all of their words above the scene, and Paus
     expect panels.all(panel => panels.count(other => other.overlaps(panel)) == 1)
     expect not tab.overflows_horizontally(css(".hud .panel, .hud .panel :is(li, div)"))
   }
+}
+
+// Nothing has to be scrolled to see these parts of a changeover, and none lies over another.
+fn expect_in_sight(tab: BrowserTab) {
+  frame = tab.bounding_box(css("dialog"))
+  expect is_within(frame, tab.bounding_box(css(".lake")))
+  parts = tab.bounding_boxes(css("h2, [aria-selected=true], .side-view, dialog footer"))
+  for part in parts {
+    expect is_within(part, frame) and parts.count(other => other.overlaps(part)) == 1
+  }
+
+  for (part, holder) in [
+    (".side-view", "[role=tabpanel]"),
+    ("[aria-selected=true]", "[role=tablist]"),
+    ("footer :is(input, button)", "dialog footer"),
+  ] {
+    expect tab.bounding_boxes(css(part)).all(box => is_within(box, tab.bounding_box(css(holder))))
+  }
+}
+
+// Day 2's first changeover, after `misses` dives into empty water and then one for a trout.
+fn trout_after(misses: Int) -> Season {
+  var season = second_dawn()
+  for _ in 0..misses {
+    dive_at(edit season.shift(), xy(3.0, -0.3))
+    fly_to(edit season.shift(), xy(3.0, 2.0))
+  }
+
+  fly_shift(edit season, 1300)
+  season
+}
+
+test "a changeover opens with its picture, its marked tab, the slider and the button in sight" {
+  set_time_limit(240s)
+  (dives, size) = (each(1, 7), each(phones))
+  tab = open_on_phone(trout_after(dives - 1), size)
+  expect tab.texts(css("[aria-selected=true]")) == ["Dive {dives}"]
+  expect tab.is_visible("The chicks' share") and tab.is_visible("Fly as Isla")
+  expect_in_sight(tab)
 }
