@@ -1,9 +1,10 @@
 // What's in sight on a phone, either way up.
 import json
-import test_tabs { BoundingBox, BrowserTab, css }
+import test_tabs { BoundingBox, BrowserTab, css, role }
 import ./player { open_on_phone, reload_and_carry_on, season_key }
-import ./rules/pilot { dive_at, fly_to, fly_with_fish, take_fish }
+import ./rules/pilot { bring_home, dive_at, fly_to, fly_with_fish, take_fish }
 import ./rules/season { Season, fly_shift, season_after, second_dawn }
+import ./rules/shift { drop_at }
 import ./rules/vector { xy }
 
 with test_tabs
@@ -152,4 +153,50 @@ test "a changeover opens with its picture, its marked tab, the slider and the bu
   expect tab.texts(css("[aria-selected=true]")) == ["Dive {dives}"]
   expect tab.is_visible("The chicks' share") and tab.is_visible("Fly as Isla")
   expect_in_sight(tab)
+}
+
+// The heading lists four dropped fish, and the slider has three weak chicks beside it.
+fn crowded_changeover() -> Season {
+  var season = season_after([[]])
+  season.go_on(0)
+  for id in 0..4 {
+    take_fish(edit season.shift(), id)
+    drop_at(edit season.shift(), 2.0)
+  }
+
+  bring_home(edit season.shift(), 4)
+  season
+}
+
+fn first_changeover() -> Season {
+  var season = Season(7)
+  fly_shift(edit season, 0)
+  season
+}
+
+fn dusk_changeover() -> Season {
+  var season = second_dawn()
+  for _ in 0..4 {
+    fly_shift(edit season, 0)
+    season.go_on(0)
+  }
+
+  fly_shift(edit season, 1300)
+  season
+}
+
+test "on any phone, any changeover opens with its way on in sight, and the rest can be scrolled to" {
+  set_time_limit(480s)
+  tab = open_on_phone(each(crowded_changeover(), first_changeover(), dusk_changeover()), phones[0])
+  for (width, height) in more_phones {
+    tab.resize(width, height)
+    reload_and_carry_on(tab)
+    expect_in_sight(tab)
+    expect tab.bounding_box(css(".side-view")).height >= 110.0
+    expect not tab.overflows_horizontally(css("dialog"))
+    tab.scroll_by(css(".side-view"), 0.0, 2000.0)
+    last =
+      tab.bounding_boxes(css(".findings :is(p, li)")).last() else panic("there are no findings")
+    expect is_within(last, tab.bounding_box(role(:tabpanel)))
+  }
 }
