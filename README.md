@@ -63,6 +63,8 @@ A window counts as a phone's if it's at most 700 pixels wide, or at most 480 hig
 - The gauges and buttons stay above the top of the sitting bird's head, with every figure shown. A bird
   that flies higher than that can pass behind them. Pause and Mute never move during a shift.
 - So a dive's close-up is held back while the bird is high, and there's none while the nest is in view.
+- A changeover opens with its picture, its marked tab, any slider and its button in sight. The findings
+  scroll, and so does a long list of dropped fish.
 
 ### A second chance
 

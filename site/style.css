@@ -206,11 +206,6 @@ dialog::backdrop { background: #08121c60; backdrop-filter: none; }
   padding-left: 0.8rem;
 }
 
-@media (max-width: 700px) {
-  .study { grid-template-columns: minmax(0, 1fr); }
-  .side-view { height: 16rem; }
-}
-
 .title { position: absolute; top: 6vh; right: 4vw; width: min(31rem, 100vw - 1.8rem); }
 .title .panel {
   display: grid;
@@ -285,5 +280,41 @@ dialog.finale footer {
   .coach { padding-block: 0.2rem; }
   dialog.report { padding: 1rem 1.3rem; }
   dialog.finale footer { position: static; }
-  .side-view { height: 13rem; }
+}
+
+/* On a phone, only a changeover's findings scroll, and its picture takes what room there is. */
+@media (max-width: 700px), (max-height: 480px) {
+  dialog.changeover {
+    height: min(100dvh - 1.2rem, 50rem);
+    grid-template-rows: auto auto minmax(0, 1fr) auto;
+    gap: 0.4rem;
+    padding: 0.7rem 0.9rem;
+  }
+  .changeover .eyebrow { max-height: 2.5lh; overflow-y: auto; }
+  .changeover h2 { font-size: 1.15rem; }
+  .changeover [role=tab] { min-height: 40px; padding-block: 0; }
+  .study { grid-template-columns: minmax(0, 1fr); gap: 0.4rem 1rem; overflow-y: auto; container-type: size; }
+  .findings { padding-bottom: 0.3rem; }
+
+  /* The verdict shows below the picture, as a hint that there's more. */
+  .side-view { height: min(16rem, 100cqh - 3.3rem); }
+  .changeover footer { gap: 0.3rem 1rem; padding-top: 0.4rem; border-top: 1px solid #ffffff20; }
+  .changeover footer p { flex-basis: 8rem; font-size: max(0.8rem, 11px); line-height: 1.2; }
+  .sharing { row-gap: 0; }
+  .sharing input { height: 32px; min-height: 0; }
+  .sharing .needs { flex: 1 1 auto; justify-content: space-between; gap: 0.5rem; line-height: 1.25; }
+}
+
+@media (max-height: 480px) and (orientation: landscape) {
+  dialog.changeover { grid-template: auto minmax(0, 1fr) auto / repeat(2, minmax(0, 1fr)); column-gap: 1rem; }
+  .changeover :is(.study, footer) { grid-column: 1 / -1; }
+  .changeover .eyebrow { max-height: 1.5lh; }
+  .changeover [role=tablist] { align-self: end; }
+  .study { grid-template-columns: minmax(0, 1fr) 17rem; }
+  .side-view { position: sticky; top: 0; height: 100cqh; }
+  .changeover footer, .sharing { flex-wrap: nowrap; }
+  .changeover footer p { flex-basis: 9rem; }
+  .sharing { flex: 2 0 24rem; column-gap: 1rem; }
+  .sharing label { flex: 1 0 12.5rem; }
+  .changeover footer button { flex: none; }
 }

@@ -193,7 +193,7 @@ test "on any phone, any changeover opens with its way on in sight, and the rest 
     reload_and_carry_on(tab)
     expect_in_sight(tab)
     expect tab.bounding_box(css(".side-view")).height >= 110.0
-    expect not tab.overflows_horizontally(css("dialog"))
+    expect not tab.overflows_horizontally(css("dialog, dialog :is(footer, .sharing, label, li)"))
     tab.scroll_by(css(".side-view"), 0.0, 2000.0)
     last =
       tab.bounding_boxes(css(".findings :is(p, li)")).last() else panic("there are no findings")

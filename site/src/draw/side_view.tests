@@ -6,9 +6,12 @@ import ../rules/recap { four_misses_at_one_perch }
 import ../rules/shift { catch_again, with_stunned }
 import ./osprey_art { extremities }
 
-// The canvas on a desktop, on one with the sharing below it, on a phone, and on a phone on its
-// side.
-const canvas_sizes = [xy(649.0, 388.0), xy(649.0, 332.0), xy(291.0, 256.0), xy(451.0, 169.0)]
+// The canvas on a desktop, on one with the sharing below it, on a tall and a short phone, and on
+// a large and a small phone on their sides.
+const canvas_sizes = [
+  xy(649.0, 388.0), xy(649.0, 332.0), xy(291.0, 256.0), xy(325.0, 180.0), xy(451.0, 169.0),
+  xy(293.0, 122.0),
+]
 
 fn is_in_view(camera: Camera, place: Vector, margin: F64) -> Bool {
   camera.left() + margin <= place.x <= camera.right() - margin

@@ -88,7 +88,7 @@ pub view Changeover(shift: Shift) {
 
   // Going on can't be undone, so neither Escape nor a phone's Back closes this.
   <dialog.AlertDialog
-    class="report"
+    class="report changeover"
     class.feeding={game.season.today.is_feeding()}
     aria-label="Changeover"
     on.close={}
@@ -105,6 +105,7 @@ pub view Changeover(shift: Shift) {
       items={subjects(shift)}
       selected={@subject}
       on.select={@subject = value}
+      on.mount={await show_marked_tab(element)}
     >
       view label(item) { {title(item)} }
     </tabs.Tabs>
@@ -127,6 +128,13 @@ pub view Changeover(shift: Shift) {
     </tabs.Panel>
     <Handover share={edit @share}/>
   </dialog.AlertDialog>
+}
+
+// The row of tabs can't be scrolled until its dialog has opened.
+fn show_marked_tab(row: HTMLElement) {
+  await next_draw()
+  marked = row.query_selector("[aria-selected=true]") else return
+  marked.scroll_into_view(block: :nearest, inline: :center)
 }
 
 // This goes on painting after the fish has settled, so that it follows the window's size.
