@@ -200,3 +200,19 @@ test "on any phone, any changeover opens with its way on in sight, and the rest 
     expect is_within(last, tab.bounding_box(role(:tabpanel)))
   }
 }
+
+// A meter is about 11 pixels here, and a label's figure is 10 high. The water starts 2 m below the
+// middle of the picture.
+test "the whole lake's depth labels aren't printed over each other" {
+  set_time_limit(120s)
+  tab = open_on_phone(first_changeover(), (360, 640))
+  surface = tab.bounding_box(css(".side-view")).height / 2.0 + 21.0
+  inked = List
+    .filled_by(30, row => row + 3)
+    .filter(
+      row => [10.0, 12.0, 14.0].any(
+        x => tab.color_at(css(".side-view"), x, surface + F64(row)).b < 160
+      )
+    )
+  expect 8 <= inked.size <= 12
+}
