@@ -211,7 +211,7 @@ test "the whole lake's depth labels aren't printed over each other" {
     .filled_by(30, row => row + 3)
     .filter(
       row => [10.0, 12.0, 14.0].any(
-        x => tab.color_at(css(".side-view"), x, surface + F64(row)).b < 160
+        x => tab.color_at(css(".side-view"), x, surface + F64(row)).r < 120
       )
     )
   expect 8 <= inked.size <= 12

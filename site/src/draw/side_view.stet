@@ -200,6 +200,9 @@ fn striking_bird(dive: Dive) -> Osprey {
 }
 
 fn draw_section(pen: Pen, surface: Surface) {
+  // The depths are a meter apart, so two are labeled only where that's more than a label's height.
+  claim Pen.label.calls.size <= if pen.camera.scale < 16.0 { 1 } else { 2 }
+
   pen.polygon(pen.band(pen.camera.top(), pen.camera.bottom()), "#ecdfc3")
   pen.shaded(water_outline(pen, surface), 0.0, -3.0, ["#c3e2e0", "#8fc0cc"])
   pen.line(pen.camera.columns(0.2).map(x => surface.point(x)), pen.pixels(2.0), "#3c7f92")
