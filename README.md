@@ -65,6 +65,7 @@ A window counts as a phone's if it's at most 700 pixels wide, or at most 480 hig
 - So a dive's close-up is held back while the bird is high, and there's none while the nest is in view.
 - A changeover opens with its picture, its marked tab, any slider and its button in sight. The findings
   scroll, and so does a long list of dropped fish.
+- A side view that has no room to label both 1 m and 2 m marks only the deeper.
 
 ### A second chance
 

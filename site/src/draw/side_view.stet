@@ -19,6 +19,7 @@ const ink = "#22333f"
 const rust = "#c2402a"
 const amber = "#94600a"
 const ring_pixels = 5.0
+const label_pixels = 16.0
 
 // The marks that a key explains.
 pub table Mark | meaning: Str {
@@ -210,11 +211,12 @@ fn draw_section(pen: Pen, surface: Surface) {
   pen.polygon(down_to(bed, pen.camera.bottom() - 1.0), "#b3a582")
 
   (left, right) = (pen.camera.left(), pen.camera.right())
-  for meters in 1..=2 {
+  for meters in reverse 1..=2 {
     y = -F64(meters)
-    if y < pen.camera.bottom() + pen.pixels(10.0) { break }
+    if y < pen.camera.bottom() + pen.pixels(10.0) { continue }
     pen.line([xy(left + pen.pixels(40.0), y), xy(right, y)], pen.pixels(1.0), "{ink}24")
     pen.label("{meters} m", xy(left + pen.pixels(8.0), y), :left, "{ink}b0")
+    if pen.camera.scale < label_pixels { break }
   }
 }
 
