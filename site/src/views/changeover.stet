@@ -79,11 +79,11 @@ pub view Changeover(shift: Shift) {
   var subject: Subject = if shift.dives.is_empty() { :lake } else { :dive(shift.dives.size - 1) }
   var share: Size = game.season.today.largest_share()
 
-  // `on.keydown.enter` wouldn't hear an Enter that's pressed on a tab.
+  // `on.keydown.enter` wouldn't hear an Enter that's pressed on a tab. Left to the browser, a
+  // second Escape would shut the dialog for an instant.
   fn press_key(event: KeyEvent) {
-    if event.key != "Enter" { return }
-    event.prevent_default()
-    if second_press.is_fresh_enter(event) { game.go_on(@share) }
+    if event.key is "Enter" | "Escape" { event.prevent_default() }
+    if event.key == "Enter" and second_press.is_fresh_enter(event) { game.go_on(@share) }
   }
 
   // Going on can't be undone, so neither Escape nor a phone's Back closes this.
