@@ -262,6 +262,11 @@ dialog.finale footer {
   box-shadow: 0 2rem 0 var(--night);
 }
 .finale .tally { margin-right: auto; }
+
+@media (max-width: 700px) {
+  .finale .tally { flex: 1; gap: 0.8rem; justify-content: space-between; }
+}
+
 .fortunes { display: grid; gap: 0.25rem; padding: 0; list-style: none; }
 .fortunes:empty { display: none; }
 .fortunes li { margin: 0; padding-left: 3.4rem; text-indent: -3.4rem; }
