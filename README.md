@@ -29,12 +29,6 @@ Escape pauses, M mutes, and Enter goes on from a changeover. A switch times the 
 for you. An address such as `/?lake=7` always stocks a new season in the same way, and each of its
 days differently.
 
-- A changeover stays open, and its share can be changed, until you go on by its button or by a fresh
-  press of Enter, wherever the focus is. Escape does nothing there, and nor does a phone's Back.
-- A held Enter acts once, on any screen. A second press is *quick* if it comes less than half a second
-  after the first, and a quick second Enter doesn't close the changeover that the first has opened.
-- On a button that starts or resumes flight, a double click or tap counts as one. So the lake ignores
-  a quick second press that's within 60 pixels of the first.
 - From overhead the view lies least, but at noon that's where your shadow falls.
 - Under water your shadow starts at your talons, and runs down at the slant of the sunlight, to 2.8 m
   below the surface. It reaches nothing that's shallower. You're under water once your talons are
@@ -43,9 +37,10 @@ days differently.
   within reach of it and never closed, the verdict is "No strike", whatever happened next. That goes
   for a dive that's then cut short, too.
 - The feet are a brake, so the earlier you swing them, the shallower you can plunge.
-- With the switch on, the bird strikes at the mark, or where it stops if it can't get that deep. A miss
-  there is "Fell short" if the talons stopped above a fish that hadn't bolted and was never in reach.
-  Any other is judged like any strike. While the switch is on, "Fell short" gives no advice on the feet.
+- With the switch on, the bird strikes at the mark, or where it stops if it can't get that deep. A
+  miss there is "Fell short" if the talons stopped above a fish that hadn't bolted and was never in
+  reach. Any other is judged like any strike. The advice for "Fell short" leaves out the feet while
+  the switch is on, even for a dive that was made without it.
 - Foam hides the fish as your head goes under, so you strike at your mark from memory.
 - Beating while a fish thrashes loosens your grip, and gliding costs height.
 - The mate sits for 60 seconds at dawn. After that it's 30, and one more for each 100 g that it has
@@ -56,15 +51,27 @@ days differently.
 - A fish that reaches the nest is delivered, even if the grip gives out or the last egg or chick
   is lost at that instant. One that's still on its way then counts as dropped.
 
+### Stray presses
+
+A second press is *quick* if it comes less than half a second after the first.
+
+- A changeover stays open, and its share can be changed, until you go on by its button or by a fresh
+  press of Enter, wherever the focus is. Escape does nothing there, and nor does a phone's Back.
+- A held Enter acts once, on any screen. A quick second Enter doesn't close the changeover that the
+  first has opened.
+- On a button that starts or resumes flight, a double click or tap counts as one. So the lake ignores
+  a quick second press that's within 60 pixels of the first.
+
 ### On a phone
 
 A window counts as a phone's if it's at most 700 pixels wide, or at most 480 high.
 
-- The gauges and buttons stay above the top of the sitting bird's head, with every figure shown. A bird
-  that flies higher than that can pass behind them. Pause and Mute never move during a shift.
-- So a dive's close-up is held back while the bird is high, and there's none while the nest is in view.
-- A changeover opens with its picture, its marked tab, any slider and its button in sight. The findings
-  scroll, and so does a long list of dropped fish.
+- The gauges and buttons stay above the top of the sitting bird's head, with every figure shown. A
+  bird that flies higher than that can pass behind them. Pause and Mute never move during a shift.
+- A dive's close-up would push the nest and the bird up behind the gauges. So it's held back while
+  the bird is high, and there's none while the nest is in view.
+- A changeover opens with its picture, its marked tab, any slider and its button in sight. The
+  findings scroll, and so does a long list of dropped fish.
 - A side view that has no room to label both 1 m and 2 m marks only the deeper.
 
 ### A second chance
@@ -163,9 +170,9 @@ rules of its types as it's read.
   fresh grip. No move changes a fish's kind or weight, and no shift starts with a stunned fish.
 - Proved: a fish is chosen for the prompt exactly when one lies stunned, the bird flies with empty
   talons and the nest needs no warning. No other has less time than that one.
-- Proved: while the bird flies or surfaces with empty talons and the nest needs no warning, the cue is
-  to find a fish exactly when one is swimming, stunned or falling. Otherwise it's that the lake is empty.
-  That a verdict or a stunned fish is shown in the cue's place is only tested.
+- Proved: while the bird flies or surfaces with empty talons and the nest needs no warning, the cue
+  is to find a fish if one is swimming, stunned or falling, and that the lake is empty if none is.
+  That the page shows the cue, or a verdict or a stunned fish in its place, is only tested.
 - Only tested: that a dive can take it, the verdicts on such dives, when the nest needs a warning, the
   prompt's words and rounding, that a pause stops the seconds, and that it's painted belly up and fades.
 
@@ -194,8 +201,8 @@ it.
   each other and in the frame is only tested.
 - Proved: a tab's legend lists the talons, the ray, the dashed line and the ring, each exactly when
   that tab paints one. That the page shows this legend is only tested.
-- Only tested: that each changeover opens with its side view on the screen, and that no key but
-  Enter closes it, wherever the focus is.
+- Proved: a side view labels at most one depth if a meter is less than 16 pixels.
+- Only tested: that each changeover opens with its side view on the screen.
 - Only tested: which fish a dive was after or nearest to, which dives have pale images, the dotted
   lines, the rest of a dive's own tab, and the framing, which takes in every ring and the whole of
   each osprey. The framing is tried on generated shifts, at the sizes of a desktop and a phone.
@@ -230,17 +237,23 @@ it.
   talons. If two are, it takes one of them, which needn't be the nearer.
 - Proved: if the game saw the talons come within reach of a dive's fish, and they never closed, the
   verdict is "No strike". That the game does see this is only tested.
-- Proved: with the switch on, no plunge ends with the talons open unless it's cut short, and none goes
-  on past the mark or once the bird is spent. That it strikes no sooner is only tested.
+- Proved: with the switch on, no plunge ends with the talons open unless it's cut short, and none
+  goes on past the mark or once the bird is spent. That it strikes no sooner, the verdict on its miss
+  and that the page passes the switch on are only tested.
 - Only tested: how far the talons reach, the flight, the controls and the other verdicts. Of the
   sound, tests cover only when some of it is played.
+
+**Stray presses, and what's in sight on a phone.** These are only tested. Each button that leads to
+another screen gets a held Enter and a double click, and a changeover gets other keys with the focus
+on each of its parts. The gauges and the changeover are measured on 16 phones from 320 × 454 and
+568 × 270 upward, in one font, and the close-up on generated dives and sizes.
 
 ## The code
 
 In site/src, rules/ is the game, and has no vars or views. play/ has the controls, the slow motion
 and the coaching, draw/ paints, views/ has the markup, and game.stet holds the state. saved.stet
 keeps it in the browser. A save has the whole of today's shifts, so changing a type in rules/ may need
-`stet accept`.
+`stet accept`. second_press.stet tells a fresh press from a held or a quick one.
 
 The page uses Stet's look, dialog, tabs, tooltips, shortcuts, icons and data table. It leaves out
 toasts, since a dive's prompts have to replace each other at once and in one place. The keys that

@@ -1,5 +1,7 @@
 # Reviews
 
+The six numbered bugs below have since been fixed. README.md says what holds today.
+
 ## 2027-01-08, at 27fd499
 
 ### Bugs, worst first
