@@ -1,10 +1,12 @@
 import test_tabs { BrowserTab, TestColor, css, role, wait }
-import ./player { call, color_at, dive_by_hand, hold_at, open_lake, open_season, wait_for_call }
 import ./rules/day { Day }
-import ./rules/pilot { fly_to, wait_till, wait_until }
 import ./rules/season { Season }
 import ./rules/shift { with_stunned }
 import ./rules/vector { Vector, xy }
+import ./testing/pilot { fly_to, run_clock_to, wait_until }
+import ./testing/player {
+  call, color_at, dive_by_hand, hold_at, open_lake, open_season, wait_for_call,
+}
 
 with test_tabs
 
@@ -80,7 +82,7 @@ test "a stunned trout is painted belly up where it appears, then fades, and is g
   var season = Season(7)
   season.shift() = with_stunned(:trout)
   fly_to(edit season.shift(), xy(5.0, 4.5))
-  wait_till(edit season.shift(), 25.0)
+  run_clock_to(edit season.shift(), 25.0)
   image = season.shift().glimpses()[0].image
   (belly, back) = (image + xy(-0.05, 0.08), image + xy(-0.05, -0.09))
   tab = open_season(season)

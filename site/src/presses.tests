@@ -1,13 +1,13 @@
 // Presses that the player didn't mean, or meant for the screen before.
 import json
 import test_tabs { BrowserTab, becomes_true, css, role, wait }
-import ./player {
-  call, fly_home, hold_at, needs_shown, open_lake, open_on_phone, open_season, open_title,
-  saved_season, season_key,
-}
-import ./rules/pilot { wait_until }
 import ./rules/season { Season, season_after, second_dawn }
 import ./rules/vector { xy }
+import ./testing/pilot { wait_until }
+import ./testing/player {
+  call, fly_home_by_pointer, hold_at, needs_shown, open_lake, open_on_phone, open_season,
+  open_title, saved_season, season_key,
+}
 import ./views/handover { delivering, slider }
 
 with test_tabs
@@ -181,7 +181,7 @@ test "Enter that's held as the bird lands doesn't go on, and a fresh press does"
   set_time_limit(120s)
   tab = open_lake()
   tab.key_down("enter")
-  fly_home(tab)
+  fly_home_by_pointer(tab)
   tab.key_repeat("enter")
   tab.key_up("enter")
   expect is_at_changeover(tab)

@@ -1,11 +1,11 @@
 import test_tabs { BrowserTab, css, role, wait }
-import ./player {
-  fly_home, hold_at, open_lake, open_season, open_title, reload_and_carry_on, saved_season,
-  season_key, wait_for_call,
-}
-import ./rules/pilot { dive_at, fly_to }
 import ./rules/season { fly_shift, season_after, second_dawn }
 import ./rules/vector { xy }
+import ./testing/pilot { dive_at, fly_to }
+import ./testing/player {
+  fly_home_by_pointer, hold_at, open_lake, open_season, open_title, reload_and_carry_on,
+  saved_season, season_key, wait_for_call,
+}
 
 with test_tabs
 
@@ -25,7 +25,7 @@ test "a finished shift outlasts a reload, with its changeover, and one under way
   hold_at(tab, xy(9.2, -1.0))
   tab.pointer_up()
   wait_for_call(tab, "Haul it home")
-  fly_home(tab)
+  fly_home_by_pointer(tab)
   changeover = tab.screen()
   tab.reload()
   expect whereabouts(tab) == ["Day 1, dawn, at the changeover"]

@@ -1,6 +1,6 @@
 import test_tabs { BrowserTab, TestColor }
-import ../player { color_at, open_season }
 import ../rules/season { fly_shift, season_after, second_dawn }
+import ../testing/player { color_at, open_season }
 
 fn looks(season: Season) -> List<(Bool, Bool)> {
   (nestlings(season) else []).map(chick => (chick.is_begging, chick.is_drooping))

@@ -1,9 +1,9 @@
 import ../rules/day { Day }
 import ../rules/dive { Verdict, after_falling_perch }
 import ../rules/nest { Nest }
-import ../rules/pilot { dive_at, fish_at, fly_home, fly_to, wait_until }
 import ../rules/recap { four_misses_at_one_perch }
 import ../rules/shift { catch_again, with_stunned }
+import ../testing/pilot { dive_at, fish_at, fly_home, fly_to, wait_until }
 import ./osprey_art { extremities }
 
 // The canvas on a desktop, on one with the sharing below it, on a tall and a short phone, and on

@@ -1,6 +1,6 @@
 import ../rules/nest { Nest }
-import ../rules/pilot { fly_to, wait_until }
 import ../rules/species { Species }
+import ../testing/pilot { fly_to, wait_until }
 
 // A meter is 100 pixels, and the top left corner is at (0, 7).
 const lens = Camera { size: xy(1000.0, 1000.0), center: xy(5.0, 2.0), scale: 100.0 }

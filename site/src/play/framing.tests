@@ -1,6 +1,6 @@
 import ../draw/osprey_art { extremities }
 import ../rules/nest { Nest }
-import ../rules/pilot { fly_to }
+import ../testing/pilot { fly_to }
 import ./pacing
 
 // Whether a place is on the screen, and above the line that a phone's gauges come down to.

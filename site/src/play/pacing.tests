@@ -2,9 +2,9 @@ import ../rules/day { Day }
 import ../rules/dive { Verdict }
 import ../rules/hours { Hour }
 import ../rules/nest { Nest }
-import ../rules/pilot { dive_at, fish_at, fly_to, steer_to }
 import ../rules/species { Species }
 import ../rules/vector { xy }
+import ../testing/pilot { dive_at, fish_at, fly_to, steer_to }
 
 fn high_over_lake() -> Shift {
   var shift = Shift(:dawn, Nest {}, [])

@@ -1,7 +1,7 @@
-import ./brood { needs }
-import ./pilot {
-  id_of, bring_home, catch_fish, fly_home, fly_with_fish, miss_fish, take_fish, wait_until,
+import ../testing/pilot {
+  bring_home, catch_fish, fly_home, fly_with_fish, id_of, miss_fish, take_fish, wait_until,
 }
+import ./brood { needs }
 import ./recap { whole_shift }
 import ./shift { catch_again, drop_at }
 import ./vector { xy }

@@ -1,6 +1,6 @@
+import ../testing/pilot { dive_at, fish_at, fly_to, run_clock_to, take_fish, wait_until }
 import ./hours { Hour }
 import ./nest { Nest }
-import ./pilot { dive_at, fish_at, fly_to, take_fish, wait_till, wait_until }
 import ./shift { Shift, with_stunned }
 
 // The trout has swum to about x = 11 by the time that the bird is in place.
@@ -141,7 +141,7 @@ test "a dive at a stunned fish is too late if that's gone on the way, and at not
   (fold_at, verdict) =
     each((28.0, Verdict.caught), (29.7, Verdict.too_late), (30.1, Verdict.no_fish))
   var shift = with_stunned(:trout)
-  wait_till(edit shift, fold_at)
+  run_clock_to(edit shift, fold_at)
   dive_at(edit shift, xy(12.0, -0.5))
   expect verdicts(shift) == [:caught, verdict]
   if shift.dives[1].quarry is some(quarry) { expect quarry.at_end.position == xy(12.0, -0.5) }

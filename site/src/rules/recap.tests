@@ -1,6 +1,6 @@
+import ../testing/pilot { catch_fish, dive_at, fish_at, fly_home, fly_to, miss_fish, wait_until }
 import ./day { Day }
 import ./nest { Nest }
-import ./pilot { catch_fish, dive_at, fish_at, fly_home, fly_to, miss_fish, wait_until }
 import ./species { Species }
 import ./vector { xy }
 

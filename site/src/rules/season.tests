@@ -1,6 +1,6 @@
+import ../testing/pilot { bring_home, catch_fish, fly_home, id_of, wait_until }
 import ./brood { Health, needs }
 import ./ledger { delivered_grams }
-import ./pilot { bring_home, catch_fish, fly_home, id_of, wait_until }
 
 // Brings home a fish of that weight, or nothing for 0, and stops at the changeover.
 pub fn fly_shift(edit season: Season, grams: Int) {

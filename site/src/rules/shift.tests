@@ -1,8 +1,9 @@
+import ../testing/pilot {
+  catch_fish, dive_at, fish_at, fly_home, fly_to, fly_with_fish, run_clock_to, take_fish,
+  wait_until,
+}
 import ./dive { Verdict }
 import ./frights { Cause, Splash }
-import ./pilot {
-  catch_fish, dive_at, fish_at, fly_home, fly_to, fly_with_fish, take_fish, wait_till, wait_until,
-}
 
 fn fly(edit shift: Shift, seconds: F64, steer: Vector = Vector {}) {
   for _ in 0..(seconds * 50.0).to_int_clamped() { shift.advance(0.02, steer) }
@@ -297,13 +298,13 @@ pub fn catch_again(edit shift: Shift, id: Int) {
 test "a dropped trout lies where it came down, 0.5 m deep, for 10 seconds" {
   var shift = with_stunned(:trout)
   for seconds in [20.0, 22.5, 29.9] {
-    wait_till(edit shift, seconds)
+    run_clock_to(edit shift, seconds)
     expect shift.lake.fish[0].position == xy(12.0, -0.5) and shift.glimpses().size == 1
     expect (shift.lake.fish[0].stun_left() else 0.0).is_near(30.0 - seconds, 0.02)
     expect fates(shift) == []
   }
 
-  wait_till(edit shift, 30.1)
+  run_clock_to(edit shift, 30.1)
   expect shift.glimpses().is_empty() and fates(shift) == [:dropped]
 }
 
@@ -339,9 +340,9 @@ test "a late strike through a stunned trout is too deep, and gives it no more ti
   shift.strike()
   expect shift.reached == [0] and shift.lake.ledger.held is none
   expect shift.dives.map(dive => dive.verdict) == [:caught, :below]
-  wait_till(edit shift, 29.9)
+  run_clock_to(edit shift, 29.9)
   expect shift.lake.fish[0].is_stunned() and shift.lake.fish[0].position == xy(12.0, -0.5)
-  wait_till(edit shift, 30.1)
+  run_clock_to(edit shift, 30.1)
   expect not shift.lake.fish[0].is_in_water()
 }
 
@@ -380,9 +381,9 @@ test "a fish that falls in again has another 10 seconds, and is recorded once" {
   catch_again(edit shift, 0)
   fly_with_fish(edit shift, 27.0)
   drop_at(edit shift, 15.0)
-  wait_till(edit shift, 37.9)
+  run_clock_to(edit shift, 37.9)
   expect shift.lake.fish[0].is_stunned() and fates(shift) == []
-  wait_till(edit shift, 38.1)
+  run_clock_to(edit shift, 38.1)
   expect fates(shift) == [:dropped]
   fly_home(edit shift)
   expect fates(shift) == [:dropped]
@@ -391,7 +392,7 @@ test "a fish that falls in again has another 10 seconds, and is recorded once" {
 test "talons that close on a stunned fish's place catch it only during its 10 seconds" {
   (seconds, is_caught) = each((29.95, true), (30.05, false))
   var shift = with_stunned(:trout)
-  wait_till(edit shift, seconds)
+  run_clock_to(edit shift, seconds)
   expect (shift.lake.snatch(xy(12.0, -0.5)) is not none) == is_caught
 }
 

@@ -1,12 +1,13 @@
 import test_tabs { BrowserTab, TestColor, css, role, wait }
-import ../player {
-  dive_by_hand, fly_home, fly_home_by_keys, hold_at, open_lake, open_season, wait_for_call,
-}
 import ../rules/dive { after_falling_perch }
-import ../rules/pilot
 import ../rules/season { Season, with_empty_lake }
 import ../rules/shift { Shift, catch_again, with_stunned }
 import ../rules/vector { Vector, xy }
+import ../testing/pilot { fly_home }
+import ../testing/player {
+  dive_by_hand, fly_home_by_keys, fly_home_by_pointer, hold_at, open_lake, open_season,
+  wait_for_call,
+}
 
 with test_tabs
 
@@ -22,7 +23,7 @@ test "the side view shows where the fish looked, and where it really was" {
   set_time_limit(120s)
   tab = open_lake()
   dive_by_hand(tab, xy(9.2, -1.0), 2300ms)
-  fly_home(tab)
+  fly_home_by_pointer(tab)
   expect tab.texts(css("h2")) == ["Bram brings home a 0.6 kg perch"]
   expect tab.texts(css(".findings dd"))[..3] == ["0.66 m deep", "1.01 m deep", "40° off overhead"]
 
@@ -44,7 +45,7 @@ test "a shallow strike is crossed above the fish, in the close-up and in the who
   hold_at(tab, xy(9.2, -0.35))
   tab.pointer_up()
   wait_for_call(tab, "Too shallow")
-  fly_home(tab)
+  fly_home_by_pointer(tab)
   wait(2s)
   expect tab.texts(css(".findings dd"))[3] == "0.35 m deep"
   expect is_red_ink(color_near_middle(tab, xy(0.17, -0.65), 4.2))
@@ -67,7 +68,7 @@ test "after a wide strike, the side view marks where the fish had swum to" {
   hold_at(tab, xy(8.0, -1.0))
   tab.pointer_up()
   wait_for_call(tab, "Wide")
-  fly_home(tab)
+  fly_home_by_pointer(tab)
   wait(2s)
   expect color_near_middle(tab, xy(0.32, -1.31), 4.2) == dark_ink
   expect color_near_middle(tab, xy(0.0, -0.96), 4.2) != dark_ink
@@ -88,7 +89,7 @@ test "after a catch, the side view marks where the fish had swum to meet the tal
   hold_at(tab, xy(9.7, -1.0))
   tab.pointer_up()
   wait_for_call(tab, "Haul it home")
-  fly_home(tab)
+  fly_home_by_pointer(tab)
   wait(2s)
   expect tab.texts(css("h3")) == ["Caught"]
   expect is_red_ink(color_near_middle(tab, xy(0.67, -1.3), 4.2))
@@ -117,7 +118,7 @@ test "a dive into empty water still shows where the fish really were" {
   tab = open_lake()
   tab.press("space")
   wait_for_call(tab, "Belly flop")
-  fly_home(tab)
+  fly_home_by_pointer(tab)
   wait(500ms)
 
   // The close-up is 7.85 m wide, and its middle is at (6.21, 0.3).
@@ -139,7 +140,7 @@ test "after a dive by the nest, the last tab shows the fish at the far end of th
   tab = open_lake()
   tab.press("space")
   wait_for_call(tab, "Belly flop")
-  fly_home(tab)
+  fly_home_by_pointer(tab)
   tab.press_in("Dive 1", "end")
   wait(500ms)
 
@@ -174,7 +175,7 @@ test "every dive has its tab, and a dropped fish is reported" {
   wait(3s)
   tab.press("space")
   wait_for_call(tab, "Belly flop")
-  fly_home(tab)
+  fly_home_by_pointer(tab)
   expect tab.texts(css("hgroup > *"))
     == ["Dawn · 2 dives · dropped a 0.6 kg perch", "Bram comes home with nothing"]
   expect tab.texts(css("h3")) == ["Belly flop"]
@@ -192,7 +193,7 @@ test "a shift with no dives has its side view, and a key held at the landing is 
   set_time_limit(120s)
   tab = open_lake()
   tab.key_down("left")
-  fly_home(tab)
+  fly_home_by_pointer(tab)
   expect tab.is_visible("There were no dives this shift. This is where the fish really were.")
 
   // The view is 29 m wide, and ends 2.5 m beyond the farthest pike, which is 2.25 m deep.
@@ -208,7 +209,7 @@ test "a shift with no dives has its side view, and a key held at the landing is 
 test "a dive that's cut short by the last egg has its tab, and is counted for the day" {
   set_time_limit(240s)
   tab = open_lake()
-  fly_home(tab)
+  fly_home_by_pointer(tab)
   tab.click("Fly as Isla")
   wait(59700ms)
   tab.press("space")
@@ -223,7 +224,7 @@ test "a dive that's cut short by the last egg has its tab, and is counted for th
 test "a press of Space that was meant for the bird doesn't close the side view" {
   set_time_limit(120s)
   tab = open_lake()
-  fly_home(tab)
+  fly_home_by_pointer(tab)
   tab.press("space")
   expect tab.count(css(".side-view")) == 1
 }
@@ -269,7 +270,7 @@ fn dive_twice_at_perch() -> BrowserTab {
     tab.pointer_up()
   }
 
-  fly_home(tab)
+  fly_home_by_pointer(tab)
   tab
 }
 
@@ -313,7 +314,7 @@ test "after a dive into empty water, no tab's key lists a ray of light" {
   tab = open_lake()
   tab.press("space")
   wait_for_call(tab, "Belly flop")
-  fly_home(tab)
+  fly_home_by_pointer(tab)
   for title in ["Dive 1", "Whole shift", "Whole lake"] {
     expect key_on(tab, title) == ["Your talons"]
   }
@@ -335,7 +336,7 @@ test "a dive into a lake that has been fished empty still has each of its side v
   tab = open_season(with_empty_lake())
   tab.press("space")
   wait_for_call(tab, "Empty water")
-  fly_home(tab)
+  fly_home_by_pointer(tab)
   for title in ["Dive 1", "Whole shift", "Whole lake"] {
     expect key_on(tab, title) == ["Your talons"]
     wait(300ms)
@@ -346,7 +347,7 @@ test "a dive into a lake that has been fished empty still has each of its side v
 fn open_changeover(take shift: Shift) -> BrowserTab {
   var season = Season(7)
   season.shift() = shift
-  pilot.fly_home(edit season.shift())
+  fly_home(edit season.shift())
   tab = open_season(season)
   wait(2s)
   tab

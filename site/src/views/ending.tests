@@ -1,7 +1,7 @@
 import json
 import test_tabs { BrowserTab, css, wait }
-import ../player { open_season, reload_and_carry_on, season_key }
 import ../rules/season { Season, season_after }
+import ../testing/player { open_season, reload_and_carry_on }
 
 with test_tabs
 

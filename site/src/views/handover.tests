@@ -1,10 +1,11 @@
 import test_tabs { BrowserTab, css, role, wait }
-import ../player {
-  fly_home, hold_at, needs_shown, open_season, reload_and_carry_on, saved_season, wait_for_call,
-}
-import ../rules/pilot { fly_with_fish, id_of, take_fish }
 import ../rules/season { Season, fly_shift, second_dawn }
 import ../rules/vector { xy }
+import ../testing/pilot { fly_with_fish, id_of, take_fish }
+import ../testing/player {
+  fly_home_by_pointer, hold_at, needs_shown, open_season, reload_and_carry_on, saved_season,
+  wait_for_call,
+}
 
 with test_tabs
 
@@ -141,13 +142,13 @@ test "a reload neither makes a share final nor serves it twice" {
   expect tab.texts(role(:timer)) == ["Bram can sit for 35 s"] and tab.count(css(".grip")) == 0
   expect needs_shown(tab) == ["200 g", "1,000 g", "1,000 g"]
 
-  fly_home(tab)
+  fly_home_by_pointer(tab)
   expect saved_season(tab).today.shift.lake.fish.map(fish => Int(fish.grams))
     == [600, 500, 600, 1000, 2000, 900, 400, 2200, 900, 2000]
   for button in ["Fly as Bram", "Fly as Isla", "Fly as Bram"] {
     tab.click(button)
     wait(300ms)
-    fly_home(tab)
+    fly_home_by_pointer(tab)
   }
 
   tab.click("See the day's catch")

@@ -1,13 +1,14 @@
-import test_tabs { BrowserTab, becomes_true, css, role, wait }
+import test_tabs { BrowserTab, css, role, wait }
 import ../play/pacing { short_of_pike }
-import ../player {
-  call, fly_home, hold_at, needs_shown, open_lake, open_season, speaks_of_eggs, wait_for_call,
-}
 import ../rules/nest { Nest }
-import ../rules/pilot { dive_at, fish_at, wait_till }
 import ../rules/season { Season, fly_shift, season_after, second_dawn, with_empty_lake }
 import ../rules/shift { Shift, drop_on_time, with_stunned }
 import ../rules/vector { xy }
+import ../testing/pilot { dive_at, fish_at, run_clock_to }
+import ../testing/player {
+  call, fly_home_by_pointer, hold_at, needs_shown, open_lake, open_season, speaks_of_eggs,
+  wait_for_call,
+}
 
 with test_tabs
 
@@ -70,7 +71,7 @@ test "an uncovered nest loses its chicks youngest first, with never a word of eg
 fn open_at(take shift: Shift, seconds: F64) -> BrowserTab {
   var season = Season(7)
   season.shift() = shift
-  wait_till(edit season.shift(), seconds - 0.3)
+  run_clock_to(edit season.shift(), seconds - 0.3)
   open_season(season)
 }
 
@@ -142,7 +143,7 @@ test "a perch that's dropped, dived at again and brought home is listed only as 
   for key in ["up", "space"] { tab.key_up(key) }
   wait_for_call(tab, "Haul it home")
   expect tab.texts(css(".grip strong")) == ["0.6 kg perch"]
-  fly_home(tab)
+  fly_home_by_pointer(tab)
   expect tab.texts(css(".eyebrow, h2")) == ["Dawn · 2 dives", "Bram brings home a 0.6 kg perch"]
 }
 
@@ -162,7 +163,7 @@ test "the advice for a dive that fell short speaks of the feet only if the playe
   tab.key_down("left")
   wait(2500ms)
   tab.key_up("left")
-  fly_home(tab)
+  fly_home_by_pointer(tab)
   expect tab.texts(css(".findings > :is(h3, p)")) == ["Fell short", "{advice}"]
 }
 

@@ -1,9 +1,9 @@
 import test_tabs { BrowserTab, css, wait }
-import ../player { fly_home, hold_at, open_lake, open_season, wait_for_call }
 import ../rules/day { Day }
-import ../rules/pilot
 import ../rules/season { season_after }
 import ../rules/vector { xy }
+import ../testing/pilot { fly_home }
+import ../testing/player { fly_home_by_pointer, hold_at, open_lake, open_season, wait_for_call }
 
 with test_tabs
 
@@ -33,10 +33,10 @@ test "a whole day ends with each catch listed once, and the best day is kept" {
       for _ in 0..2 { tab.press("x") }
     }
 
-    fly_home(tab)
+    fly_home_by_pointer(tab)
     tab.click(button)
     wait(300ms)
-    pilot.fly_home(edit twin.shift)
+    fly_home(edit twin.shift)
     twin.change_over(0)
   }
 
@@ -58,7 +58,7 @@ test "a whole day ends with each catch listed once, and the best day is kept" {
   tab.click("New season")
   tab.click("Discard it")
   wait(300ms)
-  fly_home(tab)
+  fly_home_by_pointer(tab)
   tab.click("Fly as Isla")
   wait(61s)
   expect tab.texts(css("h2")) == ["The eggs have gone cold"]

@@ -1,6 +1,6 @@
 import test_tabs { becomes_true, css, open_tab, role, wait }
-import ../player { call, fly_home, hold_at, open_lake, wait_for_call }
 import ../rules/vector { xy }
+import ../testing/player { call, fly_home_by_pointer, hold_at, open_lake, wait_for_call }
 
 with test_tabs
 
@@ -78,7 +78,7 @@ test "with help, talons that stop just above the mark still catch the perch that
   tab.pointer_up()
   expect becomes_true(15s, () => call(tab) != "Diving…")
   expect call(tab) == "Haul it home" and tab.texts(css(".grip strong")) == ["0.6 kg perch"]
-  fly_home(tab)
+  fly_home_by_pointer(tab)
   expect tab.texts(css(".findings dd"))[1] == "1.01 m deep"
   expect tab.texts(css(".findings dd"))[3] == "0.97 m deep"
 }

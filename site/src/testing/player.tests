@@ -1,8 +1,8 @@
 // Steps that the page tests share. They play in a window where a meter is 60 pixels.
 import json
 import test_tabs { BrowserTab, TestColor, becomes_true, css, open_blank_tab, wait }
-import ./rules/season { Season }
-import ./rules/vector { Vector, xy }
+import ../rules/season { Season }
+import ../rules/vector { Vector, xy }
 
 pub const season_key = "ospreys-shift-season"
 
@@ -88,7 +88,7 @@ pub fn dive_by_hand(tab: BrowserTab, mark: Vector, plunge: Duration) {
   tab.press("space")
 }
 
-pub fn fly_home(tab: BrowserTab) {
+pub fn fly_home_by_pointer(tab: BrowserTab) {
   hold_at(tab, xy(-0.8, 3.4))
   expect becomes_true(30s, () => tab.count(css(".side-view")) == 1)
   tab.pointer_up()

@@ -1,11 +1,11 @@
 // A pilot for the tests, who uses only the moves that a player has.
-import ./fish { Fish }
-import ./grip { Struggle }
-import ./ledger { Fate }
-import ./nest { nest_position }
-import ./shift { Shift }
-import ./species { Species }
-import ./vector { Vector, xy }
+import ../rules/fish { Fish }
+import ../rules/grip { Struggle }
+import ../rules/ledger { Fate }
+import ../rules/nest { nest_position }
+import ../rules/shift { Shift }
+import ../rules/species { Species }
+import ../rules/vector { Vector, xy }
 
 const step = 0.01
 
@@ -15,6 +15,11 @@ pub fn fish_at(species: Species, x: F64, depth: F64) -> Fish {
 
 pub fn wait_until(edit shift: Shift, is_done: fn(Shift) -> Bool) {
   while not is_done(shift) and not shift.is_over { shift.advance(step, Vector {}) }
+}
+
+// Lets the shift run, with nothing pressed, until it is `seconds` old.
+pub fn run_clock_to(edit shift: Shift, seconds: F64) {
+  wait_until(edit shift, now => now.seconds() > seconds - step / 2.0)
 }
 
 pub fn steer_to(shift: Shift, goal: Vector) -> Vector {
@@ -58,10 +63,6 @@ pub fn miss_fish(edit shift: Shift, id: Int) {
   }
 
   dive_at(edit shift, xy(shift.lake.fish[id].position.x, -0.4))
-}
-
-pub fn wait_till(edit shift: Shift, seconds: F64) {
-  wait_until(edit shift, now => now.seconds() > seconds - step / 2.0)
 }
 
 // A careful pilot glides whenever the fish thrashes.
