@@ -1,12 +1,12 @@
 import test_tabs { BrowserTab, TestColor, css, role, wait }
 import ./rules/day { Day }
 import ./rules/season { Season }
-import ./rules/shift { with_stunned }
 import ./rules/vector { Vector, xy }
 import ./testing/pilot { fly_to, run_clock_to, wait_until }
 import ./testing/player {
   call, color_at, dive_by_hand, hold_at, open_lake, open_season, wait_for_call,
 }
+import ./testing/shifts { with_stunned }
 
 with test_tabs
 

@@ -2,10 +2,10 @@
 import json
 import test_tabs { BoundingBox, BrowserTab, css, role }
 import ./rules/season { Season, fly_shift, season_after, second_dawn }
-import ./rules/shift { drop_at }
 import ./rules/vector { xy }
 import ./testing/pilot { bring_home, dive_at, fly_to, fly_with_fish, take_fish }
 import ./testing/player { open_on_phone, reload_and_carry_on, season_key }
+import ./testing/shifts { drop_at }
 
 with test_tabs
 

@@ -1,9 +1,8 @@
 import ../rules/day { Day }
-import ../rules/dive { Verdict, after_falling_perch }
+import ../rules/dive { Verdict }
 import ../rules/nest { Nest }
-import ../rules/recap { four_misses_at_one_perch }
-import ../rules/shift { catch_again, with_stunned }
-import ../testing/pilot { dive_at, fish_at, fly_home, fly_to, wait_until }
+import ../testing/pilot { catch_again, dive_at, fly_home, fly_to, wait_until }
+import ../testing/shifts { after_falling_perch, fish_at, four_misses_at_one_perch, with_stunned }
 import ./osprey_art { extremities }
 
 // The canvas on a desktop, on one with the sharing below it, on a tall and a short phone, and on

@@ -2,9 +2,9 @@ import ../rules/day { Day }
 import ../rules/dive { Verdict }
 import ../rules/hours { Hour }
 import ../rules/nest { Nest }
-import ../rules/species { Species }
 import ../rules/vector { xy }
-import ../testing/pilot { dive_at, fish_at, fly_to, steer_to }
+import ../testing/pilot { dive_at, dive_with_help, fly_to, steer_to }
+import ../testing/shifts { above_fish, short_of_pike }
 
 fn high_over_lake() -> Shift {
   var shift = Shift(:dawn, Nest {}, [])
@@ -40,13 +40,6 @@ test "an assisted dive strikes at the mark, at any frame rate" {
   shift.fold()
   while shift.dives.is_empty() { run(edit shift, frame, Vector {}, true) }
   expect shift.dives[0].end.distance_to(xy(12.0, -2.0)) < 0.02
-}
-
-fn dive_with_help(take shift: Shift, mark: Vector) -> Shift {
-  shift.aim(mark)
-  shift.fold()
-  while shift.dives.is_empty() { run(edit shift, 0.01, Vector {}, true) }
-  shift
 }
 
 // The feet come forward when the switch would swing them, and the strike is made only at the mark.
@@ -98,21 +91,6 @@ test "with help, a dive ends where it would without, and always in a strike" (
   expect (helped.lake.ledger.held is not none) == (wanted == :caught)
 }
 
-// The bird hovers `height` meters over the lake's only fish.
-fn over(species: Species, depth: F64, height: F64) -> Shift {
-  var shift = Shift(:dawn, Nest {}, [fish_at(species, 14.0, depth)])
-  for _ in 0..3 {
-    fly_to(edit shift, xy(shift.lake.fish[0].position.x, height))
-  }
-
-  shift
-}
-
-pub fn short_of_pike() -> Shift {
-  shift = over(:pike, 2.3, 2.0)
-  dive_with_help(shift, shift.lake.fish[0].position)
-}
-
 test "with help, a dive that stops above a pike still fell short" {
   shift = short_of_pike()
   expect shift.dives[0].verdict == :fell_short and shift.lake.ledger.held is none
@@ -120,7 +98,7 @@ test "with help, a dive that stops above a pike still fell short" {
 }
 
 test "with help, the talons pass through a perch on their way to a mark that's below it" {
-  start = over(:perch, 1.0, 5.0)
+  start = above_fish(:perch, 1.0, 5.0)
   shift = dive_with_help(start, start.lake.fish[0].position + xy(0.3, -0.7))
   expect shift.reached == [0] and shift.lake.ledger.held is none
   expect shift.dives[0].end.y.is_near(-1.7, 0.02)

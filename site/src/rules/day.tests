@@ -1,9 +1,10 @@
 import ../testing/pilot {
-  bring_home, catch_fish, fly_home, fly_with_fish, id_of, miss_fish, take_fish, wait_until,
+  bring_home, catch_again, catch_fish, fly_home, fly_with_fish, id_of, miss_fish, take_fish,
+  wait_until,
 }
+import ../testing/shifts { drop_at }
 import ./brood { needs }
 import ./recap { whole_shift }
-import ./shift { catch_again, drop_at }
 import ./vector { xy }
 
 test "a good pilot can bring home a fish of each kind at every hour" {

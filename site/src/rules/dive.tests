@@ -1,7 +1,8 @@
-import ../testing/pilot { dive_at, fish_at, fly_to, run_clock_to, take_fish, wait_until }
+import ../testing/pilot { dive_at, fly_to, run_clock_to, wait_until }
+import ../testing/shifts { after_falling_perch, fish_at, with_stunned }
 import ./hours { Hour }
 import ./nest { Nest }
-import ./shift { Shift, with_stunned }
+import ./shift { Shift }
 
 // The trout has swum to about x = 11 by the time that the bird is in place.
 fn over_trout(hour: Hour, x: F64) -> Shift {
@@ -145,16 +146,6 @@ test "a dive at a stunned fish is too late if that's gone on the way, and at not
   dive_at(edit shift, xy(12.0, -0.5))
   expect verdicts(shift) == [:caught, verdict]
   if shift.dives[1].quarry is some(quarry) { expect quarry.at_end.position == xy(12.0, -0.5) }
-}
-
-// The bird lets a perch go from 5 m up and folds at once. Its early feet let the perch land first.
-pub fn after_falling_perch(depth: F64) -> Shift {
-  var shift = Shift(:dawn, Nest {}, [fish_at(:perch, 14.0, 1.0)])
-  take_fish(edit shift, 0)
-  fly_to(edit shift, xy(12.0, 5.0))
-  shift.let_go()
-  dive_at(edit shift, xy(shift.bird.position.x, -depth), feet_height: 4.0)
-  shift
 }
 
 // So slow a plunge is spent at 0.6 m.

@@ -1,6 +1,7 @@
+import ../testing/shifts { fish_at }
 import ./vector { xy }
 
-const trout = Fish { species: :trout, grams: 1000, home: xy(20.0, -1.5), position: xy(20.0, -1.5) }
+const trout = fish_at(:trout, 20.0, 1.5, grams: 1000)
 
 fn swim(edit fish: Fish, hundredths: Int, shadow: Shadow = Shadow {}) {
   for _ in 0..hundredths { fish.advance(0.01, shadow, []) }
@@ -44,8 +45,8 @@ test "wherever its home is, a fish that's left alone goes on swimming to and fro
   along: Along,
   species: Species,
 ) {
-  home = xy(F64(along) / 10.0, -species.deepest)
-  var fish = Fish { species, grams: species.lightest, home, position: home }, turns = 0
+  var fish = fish_at(species, F64(along) / 10.0, species.deepest, grams: species.lightest)
+  var turns = 0
   for _ in 0..1200 {
     before = fish.heading
     fish.advance(0.1, Shadow {}, [])

@@ -1,13 +1,14 @@
 import random
+import ../testing/shifts { fish_at }
 import ./stocking { stock }
 import ./vector { xy }
 
-fn trout_at(x: F64) -> Fish {
-  Fish { species: :trout, grams: 1000, home: xy(x, -1.5), position: xy(x, -1.5) }
+fn lake_with_trout(places: [F64]) -> Lake {
+  Lake(places.map(x => fish_at(:trout, x, 1.5, grams: 1000)))
 }
 
 test "a splash scatters near fish first, and never those beyond its range" {
-  var lake = Lake([trout_at(10.0), trout_at(13.0), trout_at(16.0)])
+  var lake = lake_with_trout([10.0, 13.0, 16.0])
   lake.splash(xy(10.0, 0.0), 4.5)
   for _ in 0..60 { lake.advance(0.01, Shadow {}) }
   expect lake.fish.map(fish => fish.is_fleeing()) == [true, false, false]
@@ -17,13 +18,13 @@ test "a splash scatters near fish first, and never those beyond its range" {
 }
 
 test "a fish is caught where it is, and not where it seems to be from overhead" {
-  var lake = Lake([trout_at(10.0)])
+  var lake = lake_with_trout([10.0])
   expect lake.snatch(xy(10.0, -1.125)) is none
   expect lake.snatch(xy(10.0, -1.5)) == 0
 }
 
 test "full talons catch nothing, and a fish that's recorded as dropped can't be caught again" {
-  var lake = Lake([trout_at(10.0), trout_at(20.0)])
+  var lake = lake_with_trout([10.0, 20.0])
   expect lake.snatch(xy(10.0, -1.5)) == 0
   expect lake.snatch(xy(20.0, -1.5)) is none
   lake.settle(:dropped)

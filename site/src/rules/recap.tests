@@ -1,4 +1,5 @@
-import ../testing/pilot { catch_fish, dive_at, fish_at, fly_home, fly_to, miss_fish, wait_until }
+import ../testing/pilot { catch_fish, dive_at, fly_home, fly_to, miss_fish, wait_until }
+import ../testing/shifts { fish_at, four_misses_at_one_perch }
 import ./day { Day }
 import ./nest { Nest }
 import ./species { Species }
@@ -31,15 +32,6 @@ test "a fish that has been caught is shown where it was dived at, and never swim
   expect shift.dives.map(dive => dive.verdict) == [:caught, :no_fish]
   expect kinds(whole_shift(shift)) == [:pike, :perch, :trout]
   expect whole_shift(shift)[1] == shift.dives[0].launch.fish[1]
-}
-
-pub fn four_misses_at_one_perch() -> Shift {
-  var shift = Shift(:dawn, Nest {}, [fish_at(:perch, 14.0, 1.0)])
-  for _ in 0..4 { miss_fish(edit shift, 0) }
-  fly_home(edit shift)
-  expect shift.dives.map(dive => dive.quarry?.id) == [0, 0, 0, 0]
-  expect shift.lake.ledger.entries.is_empty()
-  shift
 }
 
 test "a perch that's dived at four times is shown once, where it was at the fourth fold" {

@@ -1,9 +1,12 @@
 import ../testing/pilot {
-  catch_fish, dive_at, fish_at, fly_home, fly_to, fly_with_fish, run_clock_to, take_fish,
-  wait_until,
+  catch_again, dive_at, fly_home, fly_with_fish, run_clock_to, take_fish, wait_until,
 }
+import ../testing/shifts { drop_at, fish_at, holding, with_stunned }
 import ./dive { Verdict }
 import ./frights { Cause, Splash }
+
+// This is for testing/, which can't write a shift's fields.
+pub fn put_bird_at(edit shift: Shift, place: Vector) { shift.bird = Osprey { position: place } }
 
 fn fly(edit shift: Shift, seconds: F64, steer: Vector = Vector {}) {
   for _ in 0..(seconds * 50.0).to_int_clamped() { shift.advance(0.02, steer) }
@@ -41,13 +44,6 @@ fn widest_sway(hour: Hour) -> F64 {
   }
 
   widest
-}
-
-fn holding(species: Species) -> Shift {
-  var shift = Shift(:dawn, Nest {}, [fish_at(species, 30.0, species.deepest)])
-  catch_fish(edit shift, 0)
-  expect shift.lake.ledger.held?.species == species
-  shift
 }
 
 fn fates(shift: Shift) -> List<Fate> { shift.lake.ledger.entries.map(entry => entry.fate) }
@@ -265,34 +261,6 @@ test "at dusk, the shadow of a bird that's under water starts at the bird" {
 test "from 3 m up, the shadow reaches a perch but not a pike" {
   fish = [fish_at(:perch, 10.0, 1.0), fish_at(:pike, 10.0, 2.0)]
   expect frights_from(:noon, xy(10.0, 3.0), fish) == [Cause.shadow, none]
-}
-
-// Lets the fish in the talons fall straight down from 5.5 m, and waits until it has come down.
-pub fn drop_at(edit shift: Shift, x: F64) {
-  shift.bird = Osprey { position: xy(x, 5.5) }
-  shift.let_go()
-  wait_until(edit shift, now => not now.lake.fish.any(fish => fish.is_falling()))
-}
-
-// Catches a fish, and has it come down at `x`, `seconds` into the shift.
-pub fn drop_on_time(edit shift: Shift, id: Int, x: F64, seconds: F64) {
-  take_fish(edit shift, id)
-  fly_with_fish(edit shift, seconds - 1.005)
-  drop_at(edit shift, x)
-  expect shift.seconds().is_near(seconds, 0.011)
-}
-
-// The lake's only fish has just come down 12 m from the near shore, 20 s into a dawn shift.
-pub fn with_stunned(species: Species) -> Shift {
-  var shift = Shift(:dawn, Nest {}, [fish_at(species, 14.0, species.deepest)])
-  drop_on_time(edit shift, 0, 12.0, 20.0)
-  shift
-}
-
-pub fn catch_again(edit shift: Shift, id: Int) {
-  place = shift.lake.fish[id].position
-  fly_to(edit shift, xy(place.x - 1.0, 4.0))
-  dive_at(edit shift, place)
 }
 
 test "a dropped trout lies where it came down, 0.5 m deep, for 10 seconds" {

@@ -1,17 +1,12 @@
 // A pilot for the tests, who uses only the moves that a player has.
-import ../rules/fish { Fish }
+import ../play/pacing
 import ../rules/grip { Struggle }
 import ../rules/ledger { Fate }
 import ../rules/nest { nest_position }
 import ../rules/shift { Shift }
-import ../rules/species { Species }
 import ../rules/vector { Vector, xy }
 
 const step = 0.01
-
-pub fn fish_at(species: Species, x: F64, depth: F64) -> Fish {
-  Fish { species, grams: species.heaviest, home: xy(x, -depth), position: xy(x, -depth) }
-}
 
 pub fn wait_until(edit shift: Shift, is_done: fn(Shift) -> Bool) {
   while not is_done(shift) and not shift.is_over { shift.advance(step, Vector {}) }
@@ -43,6 +38,14 @@ pub fn dive_at(edit shift: Shift, mark: Vector, feet_height: F64 = 1.0) {
   wait_until(edit shift, now => now.bird.position.y <= mark.y or now.bird.motion == :surfacing)
   shift.strike()
   wait_until(edit shift, now => now.bird.motion == :flying)
+}
+
+// Dives with "Time feet and strike for me" on, and returns the shift as it is at the strike.
+pub fn dive_with_help(take shift: Shift, mark: Vector) -> Shift {
+  shift.aim(mark)
+  shift.fold()
+  while shift.dives.is_empty() { pacing.run(edit shift, 0.01, Vector {}, true) }
+  shift
 }
 
 // Catches a fish at a slant that keeps the shadow off it.
@@ -80,6 +83,13 @@ pub fn take_fish(edit shift: Shift, id: Int) {
   }
 
   expect shift.lake.ledger.held?.id == id
+}
+
+// Dives at a fish that lies stunned.
+pub fn catch_again(edit shift: Shift, id: Int) {
+  place = shift.lake.fish[id].position
+  fly_to(edit shift, xy(place.x - 1.0, 4.0))
+  dive_at(edit shift, place)
 }
 
 pub fn bring_home(edit shift: Shift, id: Int) {

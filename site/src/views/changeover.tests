@@ -1,13 +1,13 @@
 import test_tabs { BrowserTab, TestColor, css, role, wait }
-import ../rules/dive { after_falling_perch }
 import ../rules/season { Season, with_empty_lake }
-import ../rules/shift { Shift, catch_again, with_stunned }
+import ../rules/shift { Shift }
 import ../rules/vector { Vector, xy }
-import ../testing/pilot { fly_home }
+import ../testing/pilot { catch_again, fly_home }
 import ../testing/player {
   dive_by_hand, fly_home_by_keys, fly_home_by_pointer, hold_at, open_lake, open_season,
   wait_for_call,
 }
+import ../testing/shifts { after_falling_perch, with_stunned }
 
 with test_tabs
 

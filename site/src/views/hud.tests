@@ -1,14 +1,14 @@
 import test_tabs { BrowserTab, css, role, wait }
-import ../play/pacing { short_of_pike }
 import ../rules/nest { Nest }
 import ../rules/season { Season, fly_shift, season_after, second_dawn, with_empty_lake }
-import ../rules/shift { Shift, drop_on_time, with_stunned }
+import ../rules/shift { Shift }
 import ../rules/vector { xy }
-import ../testing/pilot { dive_at, fish_at, run_clock_to }
+import ../testing/pilot { dive_at, run_clock_to }
 import ../testing/player {
   call, fly_home_by_pointer, hold_at, needs_shown, open_lake, open_season, speaks_of_eggs,
   wait_for_call,
 }
+import ../testing/shifts { drop_on_time, fish_at, short_of_pike, with_stunned }
 
 with test_tabs
 
