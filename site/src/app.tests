@@ -1,10 +1,9 @@
 import test_tabs { BrowserTab, TestColor, css, role, wait }
 import ./rules/day { Day }
-import ./rules/season { Season }
 import ./rules/vector { Vector, xy }
 import ./testing/pilot { fly_to, run_clock_to, wait_until }
 import ./testing/player {
-  call, color_at, dive_by_hand, hold_at, open_lake, open_season, wait_for_call,
+  call, color_at, dive_by_hand, hold_at, open_lake, open_shift, wait_for_call,
 }
 import ./testing/shifts { with_stunned }
 
@@ -79,13 +78,12 @@ test "foam hides the fish all through a deep plunge, and clears at the strike" {
 // The bird has flown back to the nest's end of the lake, where the camera stands still.
 test "a stunned trout is painted belly up where it appears, then fades, and is gone" {
   set_time_limit(240s)
-  var season = Season(7)
-  season.shift() = with_stunned(:trout)
-  fly_to(edit season.shift(), xy(5.0, 4.5))
-  run_clock_to(edit season.shift(), 25.0)
-  image = season.shift().glimpses()[0].image
+  var shift = with_stunned(:trout)
+  fly_to(edit shift, xy(5.0, 4.5))
+  run_clock_to(edit shift, 25.0)
+  image = shift.glimpses()[0].image
   (belly, back) = (image + xy(-0.05, 0.08), image + xy(-0.05, -0.09))
-  tab = open_season(season)
+  tab = open_shift(shift)
   expect color_at(tab, belly).r > 190 and color_at(tab, back).r < 120
   wait(4400ms)
   expect 120 < color_at(tab, belly).r < 175

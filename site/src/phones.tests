@@ -1,20 +1,15 @@
 // What's in sight on a phone, either way up.
-import json
 import test_tabs { BoundingBox, BrowserTab, css, role }
-import ./rules/season { Season, fly_shift, season_after, second_dawn }
+import ./rules/season { Season }
 import ./rules/vector { xy }
 import ./testing/pilot { bring_home, dive_at, fly_to, fly_with_fish, take_fish }
-import ./testing/player { open_on_phone, reload_and_carry_on, season_key }
+import ./testing/player { carry_on_with, open_on_phone, reload_and_carry_on, slider }
+import ./testing/seasons { dawn_after, delivering, fly_shift, season_after, second_dawn }
 import ./testing/shifts { drop_at }
 
 with test_tabs
 
 const phones = [(360, 640), (375, 553), (390, 664), (750, 340)]
-
-fn carry_on_with(tab: BrowserTab, season: Season) {
-  tab.store(:local, season_key, json.encode(season))
-  reload_and_carry_on(tab)
-}
 
 fn is_within(box: BoundingBox, frame: BoundingBox) -> Bool {
   frame.x - 0.5 <= box.x
@@ -151,14 +146,13 @@ test "a changeover opens with its picture, its marked tab, the slider and the bu
   (dives, size) = (each(1, 7), each(phones))
   tab = open_on_phone(trout_after(dives - 1), size)
   expect tab.texts(css("[aria-selected=true]")) == ["Dive {dives}"]
-  expect tab.is_visible("The chicks' share") and tab.is_visible("Fly as Isla")
+  expect tab.is_visible(slider) and tab.is_visible("Fly as Isla")
   expect_in_sight(tab)
 }
 
 // The heading lists four dropped fish, and the slider has three weak chicks beside it.
 fn crowded_changeover() -> Season {
-  var season = season_after([[]])
-  season.go_on(0)
+  var season = dawn_after([[]])
   for id in 0..4 {
     take_fish(edit season.shift(), id)
     drop_at(edit season.shift(), 2.0)
@@ -174,20 +168,10 @@ fn first_changeover() -> Season {
   season
 }
 
-fn dusk_changeover() -> Season {
-  var season = second_dawn()
-  for _ in 0..4 {
-    fly_shift(edit season, 0)
-    season.go_on(0)
-  }
-
-  fly_shift(edit season, 1300)
-  season
-}
-
 test "on any phone, any changeover opens with its way on in sight, and the rest can be scrolled to" {
   set_time_limit(480s)
-  tab = open_on_phone(each(crowded_changeover(), first_changeover(), dusk_changeover()), phones[0])
+  at_dusk = delivering(1300, after: List.filled(4, (0, 0)))
+  tab = open_on_phone(each(crowded_changeover(), first_changeover(), at_dusk), phones[0])
   for (width, height) in more_phones {
     tab.resize(width, height)
     reload_and_carry_on(tab)

@@ -1,18 +1,16 @@
 // Presses that the player didn't mean, or meant for the screen before.
 import json
 import test_tabs { BrowserTab, becomes_true, css, role, wait }
-import ./rules/season { Season, season_after, second_dawn }
+import ./rules/season { Season }
 import ./rules/vector { xy }
 import ./testing/pilot { wait_until }
 import ./testing/player {
-  call, fly_home_by_pointer, hold_at, needs_shown, open_lake, open_on_phone, open_season,
-  open_title, saved_season, season_key,
+  call, fly_home_by_pointer, hold_at, is_at_changeover, needs_shown, open_lake, open_on_phone,
+  open_season, open_title, saved_season, season_key, slider,
 }
-import ./views/handover { delivering, slider }
+import ./testing/seasons { delivering, season_after, second_dawn }
 
 with test_tabs
-
-fn is_at_changeover(tab: BrowserTab) -> Bool { tab.is_visible(css(".side-view")) }
 
 test "Escape leaves a changeover open at its share, and pauses the next shift" {
   set_time_limit(240s)

@@ -1,11 +1,11 @@
 import test_tabs { BrowserTab, css, role, wait }
-import ./rules/season { fly_shift, season_after, second_dawn }
 import ./rules/vector { xy }
 import ./testing/pilot { dive_at, fly_to }
 import ./testing/player {
-  fly_home_by_pointer, hold_at, open_lake, open_season, open_title, reload_and_carry_on,
-  saved_season, season_key, wait_for_call,
+  carry_on_with, fly_home_by_pointer, hold_at, open_lake, open_season, open_title,
+  reload_and_carry_on, saved_season, season_key, wait_for_call,
 }
+import ./testing/seasons { delivering, fly_shift, season_after, second_dawn }
 
 with test_tabs
 
@@ -80,9 +80,7 @@ test "an older save with a fish in mid-fall carries on, and that fish is recorde
 
 // A season whose record has a fish that's still in the lake.
 fn forged_season() -> Text {
-  var played = second_dawn()
-  fly_shift(edit played, 1300)
-  json.encode(played).replace(`"is_caught":true`, `"is_caught":false`)
+  json.encode(delivering(1300)).replace(`"is_caught":true`, `"is_caught":false`)
 }
 
 test "with no season that can be read, the settings and the best day are still kept" {
@@ -103,16 +101,13 @@ test "with no season that can be read, the settings and the best day are still k
   tab.click("Take the dawn shift")
   expect tab.attribute("Mute", "aria-pressed") == "true" and saved_season(tab) == Season(7)
 
-  tab.store(:local, season_key, json.encode(season_after([])))
-  reload_and_carry_on(tab)
+  carry_on_with(tab, season_after([]))
   expect tab.texts(css("dd")).last() == "4.2 kg"
 }
 
 test "a tab that falls behind another goes back to the title, and can't undo its shift" {
   set_time_limit(120s)
-  var played = second_dawn()
-  fly_shift(edit played, 1300)
-  (first, second) = (open_season(played), open_title())
+  (first, second) = (open_season(delivering(1300)), open_title())
   second.click("Carry on")
   second.click("Fly as Isla")
   wait(300ms)

@@ -1,6 +1,6 @@
 import test_tabs { BrowserTab, TestColor }
-import ../rules/season { fly_shift, season_after, second_dawn }
 import ../testing/player { color_at, open_season }
+import ../testing/seasons { dawn_after, season_after, second_dawn, second_day_after }
 
 fn looks(season: Season) -> List<(Bool, Bool)> {
   (nestlings(season) else []).map(chick => (chick.is_begging, chick.is_drooping))
@@ -14,19 +14,6 @@ test "hungry chicks beg, weak ones droop, and those that are lost or flown aren'
   var season = season_after([[1500, 1500], [1500, 1500, 1500], [1700, 1700, 1700]])
   season.go_on(0)
   expect looks(season) == [(true, true)]
-}
-
-fn dawn_after(days: [List<Size>]) -> Season {
-  var season = season_after(days)
-  season.go_on(0)
-  season
-}
-
-fn fed_on_day_2() -> Season {
-  var season = second_dawn()
-  fly_shift(edit season, 2200)
-  season.go_on(2200)
-  season
 }
 
 // How far above the nest the top of the middle chick's head is.
@@ -46,8 +33,8 @@ test "a chick is painted taller each day, stretching up when hungry and sunk whe
     with test_tabs {
   set_time_limit(240s)
   (season, height) = each(
-    (fed_on_day_2(), 0.35 * 1.25),
-    (dawn_after([]), 0.43 * 1.25),
+    (second_day_after([(2200, 2200)]), 0.35 * 1.25),
+    (second_dawn(), 0.43 * 1.25),
     (dawn_after([[1500, 1500]]), 0.43 * 1.6),
     (dawn_after([[1500, 1500], [1500, 1500, 1500]]), 0.43 * 1.95),
     (dawn_after([[]]), 0.23 * 1.6),

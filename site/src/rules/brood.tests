@@ -1,6 +1,4 @@
-pub fn needs(brood: Brood) -> List<Int> { brood.chicks.map(chick => Int(chick.hunger())) }
-
-fn healths(brood: Brood) -> List<Health> { brood.chicks.map(chick => chick.health()) }
+import ../testing/seasons { healths, needs }
 
 // The brood at the end of a day, after it has been given each of `meals` on a day of its own.
 fn after_days(meals: [Size]) -> Brood {

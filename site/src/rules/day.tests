@@ -2,8 +2,8 @@ import ../testing/pilot {
   bring_home, catch_again, catch_fish, fly_home, fly_with_fish, id_of, miss_fish, take_fish,
   wait_until,
 }
+import ../testing/seasons { needs }
 import ../testing/shifts { drop_at }
-import ./brood { needs }
 import ./recap { whole_shift }
 import ./vector { xy }
 

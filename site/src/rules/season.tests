@@ -1,47 +1,9 @@
-import ../testing/pilot { bring_home, catch_fish, fly_home, id_of, wait_until }
-import ./brood { Health, needs }
+import ../testing/pilot { catch_fish, fly_home, wait_until }
+import ../testing/seasons {
+  dawn_after, fly_day, fly_shift, healths, needs, season_after, second_dawn, second_day_after,
+  with_empty_lake,
+}
 import ./ledger { delivered_grams }
-
-// Brings home a fish of that weight, or nothing for 0, and stops at the changeover.
-pub fn fly_shift(edit season: Season, grams: Int) {
-  if grams > 0 {
-    bring_home(edit season.shift(), id_of(season.shift(), grams))
-  }
-
-  fly_home(edit season.shift())
-}
-
-// Gives the chicks each of `shares` from the heaviest fish that's left, and stops at the summary.
-pub fn fly_day(edit season: Season, shares: [Size] = []) {
-  if season.phase == :summary { season.go_on(0) }
-  for turn in 0..5 {
-    share = shares.get(turn) else 0
-    heaviest = season.shift().lake.fish.map(fish => Int(fish.grams)).max() else 0
-    fly_shift(edit season, if share > 0 { heaviest } else { 0 })
-    expect season.today.largest_share() >= share
-    season.go_on(share)
-  }
-
-  expect season.phase == :summary
-}
-
-// Lake 55, at the summary of a day after the last of `days`. Nothing is caught on day 1.
-pub fn season_after(days: [List<Size>]) -> Season {
-  var season = Season(55)
-  fly_day(edit season)
-  for shares in days { fly_day(edit season, shares) }
-  season
-}
-
-pub fn second_dawn() -> Season {
-  var season = season_after([])
-  season.go_on(0)
-  season
-}
-
-fn healths(season: Season) -> List<Health> {
-  season.latest_report().brood.chicks.map(chick => chick.health())
-}
 
 test "the eggs that stay warm are the chicks of day 2" {
   var season = Season(55)
@@ -54,8 +16,7 @@ test "the eggs that stay warm are the chicks of day 2" {
 
 test "a weak chick gets well on its whole need, and is lost on 100 g less" {
   (last_share, needs_on_day_4) = each((1700, [2000, 2000, 2000][..]), (1600, [2000, 2000][..]))
-  var season = season_after([[1200, 1200]])
-  season.go_on(0)
+  var season = dawn_after([[1200, 1200]])
   expect needs(season.today.brood) == [1500, 1500, 2100]
   fly_day(edit season, [1700, 1700, last_share])
   season.go_on(0)
@@ -73,20 +34,15 @@ test "after day 4 the well chicks fledge, and the weak ones don't" {
 
 test "flying straight home hatches three eggs, and loses all three chicks when day 3 ends" {
   var season = season_after([[]])
-  expect healths(season) == [:weak, :weak, :weak] and season.score() is none
+  expect healths(season.latest_report().brood) == [:weak, :weak, :weak] and season.score() is none
   fly_day(edit season)
-  expect healths(season) == [:lost, :lost, :lost]
+  expect healths(season.latest_report().brood) == [:lost, :lost, :lost]
   season.go_on(0)
   expect season.phase == :ending and season.score() == Score { fledged: 0, grams: 0 }
 }
 
 test "at dusk the chicks get all that they can eat, whatever share is asked for" {
-  var season = second_dawn()
-  for (grams, share) in [(2200, 2200), (0, 0), (0, 0), (0, 0), (1300, 0)] {
-    fly_shift(edit season, grams)
-    season.go_on(share)
-  }
-
+  season = second_day_after([(2200, 2200), (0, 0), (0, 0), (0, 0), (1300, 0)])
   expect season.meals() == Meals { chicks: 3000, parents: 500 }
 }
 
@@ -100,24 +56,6 @@ test "day 1's fish count in the score, but not among the meals" {
   expect season.meals() == Meals { chicks: 0, parents: 0 }
 }
 
-// Day 2, at the start of a shift, after every fish has been caught and dropped.
-pub fn with_empty_lake() -> Season {
-  var season = second_dawn()
-  while not season.shift().lake.fish.is_empty() {
-    for id in 0..min(4, season.shift().lake.fish.size) {
-      if season.shift().nest.is_restless() { break }
-      catch_fish(edit season.shift(), id)
-      season.shift().let_go()
-    }
-
-    fly_shift(edit season, 0)
-    season.go_on(0)
-    expect season.phase == :fishing
-  }
-
-  season
-}
-
 test "a lake can be fished empty, and the day still goes on" {
   var season = with_empty_lake()
   fly_shift(edit season, 0)
@@ -128,9 +66,9 @@ type FishId = Int where 0 <= it <= 10
 type Hundreds = Int where 0 <= it <= 25
 
 // One shift, with a dive at a fish if there's one of that id.
-pub data Turn { fish: FishId, is_dropped: Bool, is_late: Bool, share: Hundreds }
+data Turn { fish: FishId, is_dropped: Bool, is_late: Bool, share: Hundreds }
 
-pub fn take_turn(edit season: Season, turn: Turn) {
+fn take_turn(edit season: Season, turn: Turn) {
   if season.phase != :fishing { return }
   edit shift = season.shift()
   if turn.is_late { wait_until(edit shift, now => now.nest.chill > 5.0) }

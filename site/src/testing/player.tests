@@ -2,9 +2,13 @@
 import json
 import test_tabs { BrowserTab, TestColor, becomes_true, css, open_blank_tab, wait }
 import ../rules/season { Season }
+import ../rules/shift { Shift }
 import ../rules/vector { Vector, xy }
+import ./pilot { run_clock_to }
+import ./seasons { season_with }
 
 pub const season_key = "ospreys-shift-season"
+pub const slider = "The chicks' share"
 
 pub fn open_title(has_touch: Bool = false) -> BrowserTab {
   tab = open_blank_tab()
@@ -34,13 +38,24 @@ pub fn open_season(
   tab = open_title(has_touch: has_touch)
   tab.click("Time feet and strike for me")
   tab.resize(width, height)
-  tab.store(:local, season_key, json.encode(season))
-  reload_and_carry_on(tab)
+  carry_on_with(tab, season)
   tab
 }
 
 pub fn open_on_phone(season: Season, size: (Int, Int)) -> BrowserTab {
   open_season(season, width: size.0, height: size.1, has_touch: true)
+}
+
+// The same for a shift of day 1. With `at_second`, it has run that long once the page is open,
+// which takes 0.3 s.
+pub fn open_shift(take shift: Shift, at_second: F64? = none) -> BrowserTab {
+  if at_second is some(seconds) { run_clock_to(edit shift, seconds - 0.3) }
+  open_season(season_with(shift))
+}
+
+pub fn carry_on_with(tab: BrowserTab, season: Season) {
+  tab.store(:local, season_key, json.encode(season))
+  reload_and_carry_on(tab)
 }
 
 pub fn reload_and_carry_on(tab: BrowserTab) {
@@ -64,6 +79,8 @@ pub fn hold_at(tab: BrowserTab, place: Vector) {
   tab.point_at(css(".lake"), pixel_of(place).x, pixel_of(place).y)
   tab.pointer_down()
 }
+
+pub fn is_at_changeover(tab: BrowserTab) -> Bool { tab.is_visible(css(".side-view")) }
 
 pub fn needs_shown(tab: BrowserTab) -> List<Text> { tab.texts(css(".needs strong")) }
 

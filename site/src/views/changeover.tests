@@ -1,12 +1,11 @@
 import test_tabs { BrowserTab, TestColor, css, role, wait }
-import ../rules/season { Season, with_empty_lake }
-import ../rules/shift { Shift }
 import ../rules/vector { Vector, xy }
 import ../testing/pilot { catch_again, fly_home }
 import ../testing/player {
-  dive_by_hand, fly_home_by_keys, fly_home_by_pointer, hold_at, open_lake, open_season,
+  dive_by_hand, fly_home_by_keys, fly_home_by_pointer, hold_at, open_lake, open_season, open_shift,
   wait_for_call,
 }
+import ../testing/seasons { with_empty_lake }
 import ../testing/shifts { after_falling_perch, with_stunned }
 
 with test_tabs
@@ -344,22 +343,15 @@ test "a dive into a lake that has been fished empty still has each of its side v
   }
 }
 
-fn open_changeover(take shift: Shift) -> BrowserTab {
-  var season = Season(7)
-  season.shift() = shift
-  fly_home(edit season.shift())
-  tab = open_season(season)
-  wait(2s)
-  tab
-}
-
 // Seen at 14°, light leaves the trout at 10.5°, so it looks 0.74 as deep. Its dark back fin is
 // below it, and its pale belly on top.
 test "the side view shows a stunned trout belly up, where it lay" {
   set_time_limit(120s)
   var shift = with_stunned(:trout)
   catch_again(edit shift, 0)
-  tab = open_changeover(shift)
+  fly_home(edit shift)
+  tab = open_shift(shift)
+  wait(2s)
   expect tab.texts(css(".findings dd"))[..3] == ["0.37 m deep", "0.50 m deep", "14° off overhead"]
   expect color_near_middle(tab, xy(0.05, -0.96), 4.2).r < 100
   expect color_near_middle(tab, xy(-0.1, -0.73), 4.2).r > 180
@@ -367,6 +359,9 @@ test "the side view shows a stunned trout belly up, where it lay" {
 
 test "the side view says how high a fish was that was still falling at the fold" {
   set_time_limit(120s)
-  tab = open_changeover(after_falling_perch(0.5))
+  var shift = after_falling_perch(0.5)
+  fly_home(edit shift)
+  tab = open_shift(shift)
+  wait(2s)
   expect tab.texts(css(".findings dd"))[..2] == ["4.89 m up", "4.89 m up"]
 }

@@ -1,7 +1,8 @@
 import json
 import test_tabs { BrowserTab, css, wait }
-import ../rules/season { Season, season_after }
+import ../rules/season { Season }
 import ../testing/player { open_season, reload_and_carry_on }
+import ../testing/seasons { season_after }
 
 with test_tabs
 

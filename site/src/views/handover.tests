@@ -1,32 +1,13 @@
 import test_tabs { BrowserTab, css, role, wait }
-import ../rules/season { Season, fly_shift, second_dawn }
 import ../rules/vector { xy }
 import ../testing/pilot { fly_with_fish, id_of, take_fish }
 import ../testing/player {
-  fly_home_by_pointer, hold_at, needs_shown, open_season, reload_and_carry_on, saved_season,
+  fly_home_by_pointer, hold_at, needs_shown, open_season, reload_and_carry_on, saved_season, slider,
   wait_for_call,
 }
+import ../testing/seasons { delivering, fly_shift, second_day_after }
 
 with test_tabs
-
-pub const slider = "The chicks' share"
-
-// Each of `turns` is the weight that's delivered, and the chicks' share of it.
-fn second_day_after(turns: [(Int, Size)]) -> Season {
-  var season = second_dawn()
-  for (grams, share) in turns {
-    fly_shift(edit season, grams)
-    season.go_on(share)
-  }
-
-  season
-}
-
-pub fn delivering(grams: Int, after: [(Int, Size)] = []) -> Season {
-  var season = second_day_after(after)
-  fly_shift(edit season, grams)
-  season
-}
 
 fn words(tab: BrowserTab) -> List<Text> { tab.texts(css("dialog footer p, .sharing span")) }
 

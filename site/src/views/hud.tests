@@ -1,13 +1,13 @@
-import test_tabs { BrowserTab, css, role, wait }
+import test_tabs { css, role, wait }
 import ../rules/nest { Nest }
-import ../rules/season { Season, fly_shift, season_after, second_dawn, with_empty_lake }
 import ../rules/shift { Shift }
 import ../rules/vector { xy }
-import ../testing/pilot { dive_at, run_clock_to }
+import ../testing/pilot { dive_at }
 import ../testing/player {
-  call, fly_home_by_pointer, hold_at, needs_shown, open_lake, open_season, speaks_of_eggs,
-  wait_for_call,
+  call, fly_home_by_pointer, hold_at, needs_shown, open_lake, open_season, open_shift,
+  speaks_of_eggs, wait_for_call,
 }
+import ../testing/seasons { dawn_after, delivering, fly_shift, with_empty_lake }
 import ../testing/shifts { drop_on_time, fish_at, short_of_pike, with_stunned }
 
 with test_tabs
@@ -20,8 +20,7 @@ test "day 1's gauges give the day and the eggs, and no needs" {
 
 test "a feeding day's gauges give the day and each chick's need, and fit a phone" {
   set_time_limit(120s)
-  var season = season_after([[]])
-  season.go_on(0)
+  var season = dawn_after([[]])
   trout = season.shift().lake.fish[2].grams
   fly_shift(edit season, trout)
   season.go_on(700)
@@ -38,9 +37,7 @@ test "a feeding day's gauges give the day and each chick's need, and fit a phone
 // The mate sits for 30 s after an empty shift, and the three chicks last 30 s more.
 test "an uncovered nest loses its chicks youngest first, with never a word of eggs" {
   set_time_limit(480s)
-  var season = second_dawn()
-  fly_shift(edit season, 0)
-  tab = open_season(season)
+  tab = open_season(delivering(0))
   expect not speaks_of_eggs(tab)
   tab.click("Fly as Isla")
   wait(32s)
@@ -67,17 +64,9 @@ test "an uncovered nest loses its chicks youngest first, with never a word of eg
   expect tab.is_visible("Carry on") and not speaks_of_eggs(tab)
 }
 
-// Opens the page 0.3 s before `seconds`, since opening it takes that long.
-fn open_at(take shift: Shift, seconds: F64) -> BrowserTab {
-  var season = Season(7)
-  season.shift() = shift
-  run_clock_to(edit season.shift(), seconds - 0.3)
-  open_season(season)
-}
-
 test "the prompt names a stunned trout and counts its seconds, but not during a hover" {
   set_time_limit(240s)
-  tab = open_at(with_stunned(:trout), 22.5)
+  tab = open_shift(with_stunned(:trout), at_second: 22.5)
   expect call(tab) == "Stunned trout: 8 s"
   tab.key_down("space")
   expect call(tab) == "Aim below it"
@@ -94,7 +83,7 @@ test "of two stunned fish the prompt names the one with less time, which a pause
   var shift = Shift(:dawn, Nest {}, [fish_at(:trout, 22.0, 1.5), fish_at(:perch, 10.0, 1.0)])
   drop_on_time(edit shift, 1, 12.0, 10.0)
   drop_on_time(edit shift, 0, 20.0, 17.0)
-  tab = open_at(shift, 18.5)
+  tab = open_shift(shift, at_second: 18.5)
   expect call(tab) == "Stunned perch: 2 s"
   tab.press("escape")
   expect tab.has_text(css(".tips"), "lies stunned for 10 seconds")
@@ -112,7 +101,7 @@ test "a warning about the nest comes before a stunned fish" {
   set_time_limit(120s)
   var shift = Shift(:dawn, Nest { patience: 30.0 }, [fish_at(:perch, 10.0, 1.0)])
   drop_on_time(edit shift, 0, 12.0, 17.0)
-  tab = open_at(shift, 19.5)
+  tab = open_shift(shift, at_second: 19.5)
   expect call(tab) == "Stunned perch: 8 s"
   wait(1s)
   expect call(tab) == "The eggs need you"
@@ -122,7 +111,7 @@ test "the verdict on a miss stays beside the stunned fish's seconds" {
   set_time_limit(120s)
   var shift = with_stunned(:trout)
   dive_at(edit shift, xy(12.0, -1.2))
-  tab = open_at(shift, 23.5)
+  tab = open_shift(shift, at_second: 23.5)
   expect call(tab) == "Stunned trout: 7 s"
   expect tab.texts(css(".coach span"))
     == ["Too deep. Your talons had gone past it when they closed."]
@@ -150,7 +139,7 @@ test "a perch that's dropped, dived at again and brought home is listed only as 
 test "the advice for a dive that fell short speaks of the feet only if the player times them" {
   set_time_limit(120s)
   shift = short_of_pike()
-  tab = open_at(shift, shift.seconds() + 0.3)
+  tab = open_shift(shift, at_second: shift.seconds() + 0.3)
   (is_assisted, advice) = each(
     (true, "You ran out of speed. Fold from higher up."),
     (false, "You ran out of speed. Fold from higher up, or swing your feet later."),

@@ -1,9 +1,9 @@
 import test_tabs { BrowserTab, css, wait }
 import ../rules/day { Day }
-import ../rules/season { season_after }
 import ../rules/vector { xy }
 import ../testing/pilot { fly_home }
 import ../testing/player { fly_home_by_pointer, hold_at, open_lake, open_season, wait_for_call }
+import ../testing/seasons { season_after }
 
 with test_tabs
 
