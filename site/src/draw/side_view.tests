@@ -1,6 +1,7 @@
 import ../rules/day { Day }
 import ../rules/dive { Verdict }
 import ../rules/nest { Nest }
+import ../testing/generated { Aside, Attempt, from_dm }
 import ../testing/pilot { catch_again, dive_at, fly_home, fly_to, wait_until }
 import ../testing/shifts { after_falling_perch, fish_at, four_misses_at_one_perch, with_stunned }
 import ./osprey_art { extremities }
@@ -25,23 +26,14 @@ fn is_bird_in_view(camera: Camera, bird: Osprey) -> Bool {
   extremities(bird).all(corner => is_in_view(camera, corner, 0.0))
 }
 
-// These are in decimeters. Feet that come forward below the water make a belly flop.
-type Along = Int where 20 <= it <= 390
-type Altitude = Int where 20 <= it <= 54
-type Aside = Int where -90 <= it <= 90
-type Depth = Int where 3 <= it <= 25
-type FeetHeight = Int where -5 <= it <= 30
-data Attempt { along: Along, altitude: Altitude, aside: Aside, depth: Depth, feet: FeetHeight }
 type Attempts = List<Attempt> where it.size <= 3
-
-fn meters(decimeters: Int) -> F64 { F64(decimeters) / 10.0 }
 
 fn shift_after(seed: u32, attempts: [Attempt]) -> Shift {
   var shift = Day(seed).shift
   for attempt in attempts {
-    fly_to(edit shift, xy(meters(attempt.along), meters(attempt.altitude)))
-    mark = xy(meters(attempt.along + attempt.aside), -meters(attempt.depth))
-    dive_at(edit shift, mark, feet_height: meters(attempt.feet))
+    fly_to(edit shift, xy(from_dm(attempt.along), from_dm(attempt.altitude)))
+    mark = xy(from_dm(attempt.along + attempt.aside), -from_dm(attempt.depth))
+    dive_at(edit shift, mark, feet_height: from_dm(attempt.feet))
     shift.let_go()
   }
 
@@ -194,7 +186,7 @@ test "a dive is in the frame, however far it had got when the last egg was lost"
 ) {
   nest = Nest { young: 1, patience: 0.0, chill: 10.0 - F64(time_left) / 100.0 }
   var shift = Shift(:dawn, nest, Day(7).shift.lake.fish)
-  dive_at(edit shift, xy(meters(aside.abs()), -2.5))
+  dive_at(edit shift, xy(from_dm(aside.abs()), -2.5))
   expect shift.dives.size == 1
   if time_left < 70 { expect shift.dives[0].verdict == :cut_short }
   expect_all_in_view(shift)

@@ -1,4 +1,5 @@
 import ../rules/hours { Hour }
+import ../testing/generated { from_cm }
 
 test "at every hour, the painted shadow ends just where it stops frightening fish" {
   shadow = Shadow.cast_by(xy(20.0, each(0.0, 1.8, 4.5)), each(Hour.all).sun_slant)
@@ -24,7 +25,7 @@ test "wherever the bird is, the shade that's painted is the shade that frightens
   hour: Hour,
   height: Height,
 ) {
-  bird = xy(20.0, F64(height) / 100.0)
+  bird = xy(20.0, from_cm(height))
   shadow = Shadow.cast_by(bird, hour.sun_slant)
   outline = outline_of(shadow)
   middle = outline[0].toward(outline[outline.size / 2], 0.5)

@@ -1,5 +1,6 @@
 import ../draw/osprey_art { extremities }
 import ../rules/nest { Nest }
+import ../testing/generated { Attempt, from_dm }
 import ../testing/pilot { fly_to }
 import ./pacing
 
@@ -29,14 +30,9 @@ test "on a phone on its side, the close-up of a dive doesn't push the nest behin
   })
 }
 
-// These are in decimeters, and the sides of a phone are in pixels.
-type Along = Int where 20 <= it <= 390
-type Altitude = Int where 20 <= it <= 54
-type Aside = Int where -90 <= it <= 90
-type Depth = Int where 3 <= it <= 25
+// The sides of a phone, in pixels.
 type ShortSide = Int where 270 <= it <= 440
 type LongSide = Int where 450 <= it <= 960
-data Attempt { along: Along, altitude: Altitude, aside: Aside, depth: Depth }
 
 // The ends of the nest, and the highest that the sitting bird's head gets.
 const nest_corners = [xy(-1.85, 3.5), xy(0.25, 3.5), xy(-0.15, 4.81), xy(-0.45, 4.81)]
@@ -47,8 +43,8 @@ test "on any phone, no dive puts the nest, or any of the bird that's lower, behi
   long: LongSide,
 ) {
   size = each(xy(F64(short), F64(long)), xy(F64(long), F64(short)))
-  from = xy(F64(attempt.along), F64(attempt.altitude)) / 10.0
-  watch_dive(from, F64(attempt.aside) / 10.0, F64(attempt.depth) / 10.0, (shift, frame) => {
+  from = xy(from_dm(attempt.along), from_dm(attempt.altitude))
+  watch_dive(from, from_dm(attempt.aside), from_dm(attempt.depth), (shift, frame) => {
     places = nest_corners + extremities(shift.bird).filter(corner => corner.y <= 4.81)
     expect not places.any(place => is_behind_gauges(place, frame.camera(size)))
   })

@@ -3,6 +3,7 @@ import ../rules/dive { Verdict }
 import ../rules/hours { Hour }
 import ../rules/nest { Nest }
 import ../rules/vector { xy }
+import ../testing/generated { FishId, from_cm }
 import ../testing/pilot { dive_at, dive_with_help, fly_to, steer_to }
 import ../testing/shifts { above_fish, short_of_pike }
 
@@ -55,25 +56,24 @@ fn dive_without_help(take shift: Shift, mark: Vector) -> Shift {
   shift
 }
 
-// These are in centimeters. Only a dive from low down can stop short of its mark.
+// A dive at one fish, in centimeters. Only one from low down can stop short of its mark.
 type Altitude = Int where 180 <= it <= 540
-type Aside = Int where -450 <= it <= 450
+type Offset = Int where -450 <= it <= 450
 type Slip = Int where -80 <= it <= 80
-type FishId = Int where 0 <= it <= 10
-data Attempt { id: FishId, altitude: Altitude, aside: Aside, ahead: Slip, above: Slip }
-
-fn meters(x: Int, y: Int) -> Vector { xy(F64(x), F64(y)) / 100.0 }
+data Approach { id: FishId, altitude: Altitude, aside: Offset, ahead: Slip, above: Slip }
 
 test "with help, a dive ends where it would without, and always in a strike" (
   seed: u32,
   hour: Hour,
-  attempt: Attempt,
+  approach: Approach,
 ) {
   set_time_limit(120s)
   var shift = Shift(hour, Nest {}, Day(seed).shift.lake.fish)
-  altitude = each(180, attempt.altitude)
-  fly_to(edit shift, xy(shift.lake.fish[attempt.id].home.x, 0.0) + meters(attempt.aside, altitude))
-  mark = shift.lake.fish[attempt.id].position + meters(attempt.ahead, attempt.above)
+  altitude = each(180, approach.altitude)
+  home = shift.lake.fish[approach.id].home
+  fly_to(edit shift, xy(home.x + from_cm(approach.aside), from_cm(altitude)))
+  slip = xy(from_cm(approach.ahead), from_cm(approach.above))
+  mark = shift.lake.fish[approach.id].position + slip
   (helped, by_hand) = (dive_with_help(shift, mark), dive_without_help(shift, mark))
   (dive, plain) = (helped.dives[0], by_hand.dives[0])
   expect dive.end == plain.end

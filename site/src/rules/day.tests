@@ -1,3 +1,4 @@
+import ../testing/generated { FishId }
 import ../testing/pilot {
   bring_home, catch_again, catch_fish, fly_home, fly_with_fish, id_of, miss_fish, take_fish,
   wait_until,
@@ -186,7 +187,6 @@ test "a bird that's still out at 60 s has lost all three chicks, and its fish" {
 }
 
 type Axis = Int where -1 <= it <= 1
-type FishId = Int where 0 <= it <= 10
 
 type Move =
   | steer(Axis, Axis, u8)

@@ -1,3 +1,4 @@
+import ../testing/generated { from_dm }
 import ../testing/shifts { fish_at }
 import ./vector { xy }
 
@@ -45,7 +46,7 @@ test "wherever its home is, a fish that's left alone goes on swimming to and fro
   along: Along,
   species: Species,
 ) {
-  var fish = fish_at(species, F64(along) / 10.0, species.deepest, grams: species.lightest)
+  var fish = fish_at(species, from_dm(along), species.deepest, grams: species.lightest)
   var turns = 0
   for _ in 0..1200 {
     before = fish.heading

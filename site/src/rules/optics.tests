@@ -1,3 +1,5 @@
+import ../testing/generated { from_cm }
+
 const calm = Surface {}
 
 // These are in centimeters, and cover everywhere that a bird flies and a fish swims.
@@ -5,8 +7,6 @@ type Altitude = Int where 30 <= it <= 700
 type Depth = Int where 60 <= it <= 260
 type Offset = Int where -4200 <= it <= 4200
 type Percent = Int where 0 <= it <= 100
-
-fn meters(centimeters: Int) -> F64 { F64(centimeters) / 100.0 }
 
 test "from straight overhead, a fish seems three quarters as deep as it is" {
   image = apparent(xy(5.0, 4.0), calm, xy(5.0, -2.0))
@@ -25,8 +25,8 @@ test "in calm water, a fish lies straight below its image" (
   depth: Depth,
   offset: Offset,
 ) {
-  fish = xy(meters(offset), -meters(depth))
-  image = apparent(xy(0.0, meters(altitude)), calm, fish)
+  fish = xy(from_cm(offset), -from_cm(depth))
+  image = apparent(xy(0.0, from_cm(altitude)), calm, fish)
   expect image.x.is_near(fish.x, 0.001)
   expect fish.y * 0.751 < image.y < 0.0
 }
@@ -36,8 +36,8 @@ test "in calm water, the nearer the bird is to overhead, the less a fish is disp
   depth: Depth,
   offset: Offset,
 ) {
-  fish = xy(0.0, -meters(depth))
-  near = xy(meters(offset.abs()), meters(altitude))
+  fish = xy(0.0, -from_cm(depth))
+  near = xy(from_cm(offset.abs()), from_cm(altitude))
   far = near + xy(0.25, 0.0)
   expect apparent(near, calm, fish).distance_to(fish) < apparent(far, calm, fish).distance_to(fish)
 }
@@ -51,7 +51,7 @@ test "through any waves, light takes the quickest way to the eye" (
   tenths: u8,
 ) {
   surface = Surface { wind: F64(wind) / 100.0, seconds: F64(tenths) / 10.0 }
-  (eye, fish) = (xy(meters(offset), meters(altitude)), xy(0.0, -meters(depth)))
+  (eye, fish) = (xy(from_cm(offset), from_cm(altitude)), xy(0.0, -from_cm(depth)))
   quickest = travel_time(eye, crossing(eye, surface, fish), fish)
   for step in -100..=100 {
     expect quickest <= travel_time(eye, surface.point(F64(step) * 0.05), fish) + 1e-9
@@ -70,8 +70,8 @@ test "through any waves, a fish is deeper than it looks" (
   tenths: u8,
 ) {
   surface = Surface { wind: F64(wind) / 100.0, seconds: F64(tenths) / 10.0 }
-  fish = xy(0.0, -meters(depth))
-  expect apparent(xy(meters(offset), meters(altitude)), surface, fish).y > fish.y + 0.1
+  fish = xy(0.0, -from_cm(depth))
+  expect apparent(xy(from_cm(offset), from_cm(altitude)), surface, fish).y > fish.y + 0.1
 }
 
 test "through any waves, a fish is displaced less from overhead than from well to the side" (
@@ -82,10 +82,10 @@ test "through any waves, a fish is displaced less from overhead than from well t
   tenths: u8,
 ) {
   surface = Surface { wind: F64(wind) / 100.0, seconds: F64(tenths) / 10.0 }
-  (overhead, fish) = (xy(0.0, meters(altitude)), xy(0.0, -meters(depth)))
+  (overhead, fish) = (xy(0.0, from_cm(altitude)), xy(0.0, -from_cm(depth)))
 
   // From here, the line to the fish is at least 45° off the vertical.
-  aside = overhead + xy(meters(altitude + depth + offset.abs()).copysign(F64(offset)), 0.0)
+  aside = overhead + xy(from_cm(altitude + depth + offset.abs()).copysign(F64(offset)), 0.0)
   expect apparent(overhead, surface, fish).distance_to(fish)
     < apparent(aside, surface, fish).distance_to(fish)
 }

@@ -1,3 +1,4 @@
+import ../testing/generated { FishId }
 import ../testing/pilot { catch_fish, fly_home, wait_until }
 import ../testing/seasons {
   dawn_after, fly_day, fly_shift, healths, needs, season_after, second_dawn, second_day_after,
@@ -62,7 +63,6 @@ test "a lake can be fished empty, and the day still goes on" {
   expect season.today.entries().size == 11 and season.today.grams() == 0
 }
 
-type FishId = Int where 0 <= it <= 10
 type Hundreds = Int where 0 <= it <= 25
 
 // One shift, with a dive at a fish if there's one of that id.
