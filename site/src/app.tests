@@ -147,18 +147,6 @@ test "the grip gauge shows what beating through a struggle costs" {
   expect share.is_near(0.82, 0.015)
 }
 
-test "on a phone, a finger aims and folds, and the gauges fit" {
-  tab = open_lake()
-  tab.resize(360, 740)
-  wait(300ms)
-  tab.finger_down(css(".lake"), 200.0, 560.0)
-  tab.finger_up()
-  expect call(tab) == "Feet forward!"
-  for box in tab.bounding_boxes(css(".panel")) {
-    expect 0.0 <= box.x and box.x + box.width <= 360.0
-  }
-}
-
 test "random presses never break the page" {
   set_time_limit(120s)
   open_lake().run_random_steps(30)

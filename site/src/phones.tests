@@ -1,9 +1,12 @@
-// What's in sight on a phone, either way up.
-import test_tabs { BoundingBox, BrowserTab, css, role }
+// What's in sight on a phone, either way up, and in windows of other sizes.
+import test_tabs { BoundingBox, BrowserTab, css, role, wait }
 import ./rules/season { Season }
 import ./rules/vector { xy }
 import ./testing/pilot { bring_home, dive_at, fly_to, fly_with_fish, take_fish }
-import ./testing/player { carry_on_with, open_on_phone, reload_and_carry_on, slider }
+import ./testing/player {
+  call, carry_on_with, fly_home_by_keys, open_lake, open_on_phone, open_season, reload_and_carry_on,
+  slider, wait_for_call, windows,
+}
 import ./testing/seasons { dawn_after, delivering, fly_shift, season_after, second_dawn }
 import ./testing/shifts { drop_at }
 
@@ -63,6 +66,18 @@ test "with a perch on day 2, the gauges are clear of the scene, and Pause hasn't
   expect_clear_scene(tab, 4.4)
 }
 
+test "on a phone, a finger aims and folds, and the gauges fit" {
+  tab = open_lake()
+  tab.resize(360, 740)
+  wait(300ms)
+  tab.finger_down(css(".lake"), 200.0, 560.0)
+  tab.finger_up()
+  expect call(tab) == "Feet forward!"
+  for box in tab.bounding_boxes(css(".panel")) {
+    expect 0.0 <= box.x and box.x + box.width <= 360.0
+  }
+}
+
 // From the smallest phones to the largest, with and without the browser's own bars.
 const more_phones = [
   (320, 454), (320, 568), (360, 560), (360, 640), (375, 553), (390, 664), (412, 780), (440, 956),
@@ -115,6 +130,10 @@ test "on any phone, the gauges show all of their words above the scene, and Paus
 fn expect_in_sight(tab: BrowserTab) {
   frame = tab.bounding_box(css("dialog"))
   expect is_within(frame, tab.bounding_box(css(".lake")))
+  for box in tab.bounding_boxes(css("h2, .side-view")) {
+    expect frame.y <= box.y and box.y + box.height <= frame.y + frame.height
+  }
+
   parts = tab.bounding_boxes(css("h2, [aria-selected=true], .side-view, dialog footer"))
   for part in parts {
     expect is_within(part, frame) and parts.count(other => other.overlaps(part)) == 1
@@ -148,6 +167,28 @@ test "a changeover opens with its picture, its marked tab, the slider and the bu
   expect tab.texts(css("[aria-selected=true]")) == ["Dive {dives}"]
   expect tab.is_visible(slider) and tab.is_visible("Fly as Isla")
   expect_in_sight(tab)
+}
+
+test "without a touch screen, a changeover is in sight as the bird lands, after a dive or none" {
+  set_time_limit(240s)
+  tab = open_lake()
+  if each(true, false) {
+    tab.press("space")
+    wait_for_call(tab, "Belly flop")
+  }
+
+  (width, height) = each(windows)
+  tab.resize(width, height)
+  fly_home_by_keys(tab)
+  expect_in_sight(tab)
+}
+
+test "without a touch screen, a changeover with a fish to share is in sight" {
+  set_time_limit(240s)
+  (width, height) = each(windows)
+  tab = open_season(delivering(1300), width: width, height: height)
+  expect_in_sight(tab)
+  expect not tab.overflows_horizontally(css("dialog"))
 }
 
 // The heading lists four dropped fish, and the slider has three weak chicks beside it.

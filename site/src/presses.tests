@@ -5,8 +5,8 @@ import ./rules/season { Season }
 import ./rules/vector { xy }
 import ./testing/pilot { wait_until }
 import ./testing/player {
-  call, fly_home_by_pointer, hold_at, is_at_changeover, needs_shown, open_lake, open_on_phone,
-  open_season, open_title, saved_season, season_key, slider,
+  call, fly_home_by_keys, fly_home_by_pointer, hold_at, is_at_changeover, needs_shown, open_lake,
+  open_on_phone, open_season, open_title, saved_season, season_key, slider, windows,
 }
 import ./testing/seasons { delivering, season_after, second_dawn }
 
@@ -60,12 +60,9 @@ fn click_part(tab: BrowserTab, part: Part) {
   }
 }
 
-test "wherever the focus is, no key but Enter ends a changeover or makes its share final" {
-  set_time_limit(240s)
-  tab = open_season(delivering(1300))
+fn expect_keys_leave_changeover_open(tab: BrowserTab) {
   tab.set_frame_rate(1)
   before = saved_season(tab)
-  click_part(tab, each(Part.all))
   for key in [
     "escape", "escape", "escape", "space", "backspace", "delete", "home", "end", "pageup",
     "pagedown", "left", "right", "up", "down", "w", "a", "s", "d", "x", "m", "tab", "escape",
@@ -73,6 +70,29 @@ test "wherever the focus is, no key but Enter ends a changeover or makes its sha
     hold_key(tab, key, repeats: 1)
     expect is_at_changeover(tab) and saved_season(tab) == before
   }
+}
+
+test "in any window, no key that was meant for the bird ends the changeover that it lands at" {
+  set_time_limit(240s)
+  tab = open_lake()
+  if each("pointer", "keys") == "pointer" {
+    fly_home_by_pointer(tab)
+  } else {
+    (width, height) = each(windows)
+    tab.resize(width, height)
+    fly_home_by_keys(tab)
+  }
+
+  tab.press("space")
+  expect is_at_changeover(tab)
+  expect_keys_leave_changeover_open(tab)
+}
+
+test "wherever the focus is, no key but Enter ends a changeover or makes its share final" {
+  set_time_limit(240s)
+  tab = open_season(delivering(1300))
+  click_part(tab, each(Part.all))
+  expect_keys_leave_changeover_open(tab)
 
   // This is what a phone's Back button sends.
   tab.fire_event(css("dialog"), "cancel")

@@ -10,6 +10,9 @@ import ./seasons { season_with }
 pub const season_key = "ospreys-shift-season"
 pub const slider = "The chicks' share"
 
+// A desktop's window, a narrow one and two short ones.
+pub const windows = [(1200, 660), (360, 560), (667, 300), (740, 300)]
+
 pub fn open_title(has_touch: Bool = false) -> BrowserTab {
   tab = open_blank_tab()
   if has_touch { tab.add_touch_screen() }

@@ -1,10 +1,7 @@
 import test_tabs { BrowserTab, TestColor, css, role, wait }
 import ../rules/vector { Vector, xy }
 import ../testing/pilot { catch_again, fly_home }
-import ../testing/player {
-  dive_by_hand, fly_home_by_keys, fly_home_by_pointer, hold_at, open_lake, open_season, open_shift,
-  wait_for_call,
-}
+import ../testing/player { dive_by_hand, fly_home_by_pointer, hold_at, open_lake, open_season, open_shift, wait_for_call }
 import ../testing/seasons { with_empty_lake }
 import ../testing/shifts { after_falling_perch, with_stunned }
 
@@ -218,43 +215,6 @@ test "a dive that's cut short by the last egg has its tab, and is counted for th
   expect tab.texts(css(".findings dd")) == ["3.52 m up"]
   tab.click("See the day's catch")
   expect tab.texts(css("dd"))[1] == "1"
-}
-
-test "a press of Space that was meant for the bird doesn't close the side view" {
-  set_time_limit(120s)
-  tab = open_lake()
-  fly_home_by_pointer(tab)
-  tab.press("space")
-  expect tab.count(css(".side-view")) == 1
-}
-
-test "on a small phone on its side, a changeover doesn't open scrolled past the side view" {
-  set_time_limit(120s)
-  tab = open_lake()
-  tab.press("space")
-  wait_for_call(tab, "Belly flop")
-  tab.resize(667, 300)
-  fly_home_by_keys(tab)
-  expect tab.bounding_box(css(".side-view")).y >= 0.0
-}
-
-test "in any window a changeover opens with all of its side view, and no flying key closes it" {
-  set_time_limit(240s)
-  (width, height) = each((1200, 660), (360, 560), (667, 300), (740, 300))
-  tab = open_lake()
-  tab.resize(width, height)
-  fly_home_by_keys(tab)
-  frame = tab.bounding_box(css("dialog"))
-  for box in tab.bounding_boxes(css("h2, .side-view")) {
-    expect frame.y <= box.y and box.y + box.height <= frame.y + frame.height
-  }
-
-  for key in ["space", "left", "right", "up", "down", "w", "a", "s", "d", "x", "m"] {
-    tab.key_down(key)
-    tab.key_repeat(key)
-    tab.key_up(key)
-    expect tab.count(css(".side-view")) == 1
-  }
 }
 
 // Both strikes are too shallow, and the first chases the perch down the lake.

@@ -139,15 +139,3 @@ test "a reload neither makes a share final nor serves it twice" {
   expect tab.texts(css(".fortunes li"))[0]
     == "Ash Ate 800 of 1,000 g, and is weak. Needs 1,700 g tomorrow."
 }
-
-test "in any window, a changeover with a fish to share opens with all of its side view" {
-  set_time_limit(240s)
-  (width, height) = each((1200, 660), (360, 560), (667, 300), (740, 300))
-  tab = open_season(delivering(1300), width: width, height: height)
-  frame = tab.bounding_box(css("dialog"))
-  for box in tab.bounding_boxes(css("h2, .side-view")) {
-    expect frame.y <= box.y and box.y + box.height <= frame.y + frame.height
-  }
-
-  expect not tab.overflows_horizontally(css("dialog"))
-}
