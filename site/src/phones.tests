@@ -78,6 +78,19 @@ test "on a phone, a finger aims and folds, and the gauges fit" {
   }
 }
 
+test "the gauges are laid out as a phone's up to 700 pixels wide, or up to 480 high" {
+  set_time_limit(120s)
+  tab = open_season(with_perch())
+  for (width, height, is_phone) in [
+    (700, 600, true), (900, 480, true), (701, 600, false), (900, 481, false),
+  ] {
+    tab.resize(width, height)
+    (mate, grip) = (tab.bounding_box(css(".nest-gauge")), tab.bounding_box(css(".grip")))
+    expect (grip.x >= mate.x + mate.width) == is_phone
+    expect (grip.y >= mate.y + mate.height) == not is_phone
+  }
+}
+
 // From the smallest phones to the largest, with and without the browser's own bars.
 const more_phones = [
   (320, 454), (320, 568), (360, 560), (360, 640), (375, 553), (390, 664), (412, 780), (440, 956),

@@ -1,5 +1,6 @@
 import random
 import ../testing/shifts { fish_at }
+import ./species { Species }
 import ./stocking { stock }
 import ./vector { xy }
 
@@ -21,6 +22,19 @@ test "a fish is caught where it is, and not where it seems to be from overhead" 
   var lake = lake_with_trout([10.0])
   expect lake.snatch(xy(10.0, -1.125)) is none
   expect lake.snatch(xy(10.0, -1.5)) == 0
+}
+
+test "talons catch a fish from just within their reach, on either side, and not from beyond it" {
+  (species, near, far) = each(
+    (Species.perch, xy(0.45, 0.0), xy(0.47, 0.0)),
+    (Species.trout, xy(0.57, 0.0), xy(0.58, 0.0)),
+    (Species.pike, xy(0.74, 0.0), xy(0.76, 0.0)),
+    (Species.pike, xy(0.0, 0.23), xy(0.0, 0.25)),
+  )
+  (fish, side) = (fish_at(species, 10.0, species.deepest), each(-1.0, 1.0))
+  var lake = Lake([fish])
+  expect lake.snatch(fish.position + far * side) is none
+  expect lake.snatch(fish.position + near * side) == 0
 }
 
 test "full talons catch nothing, and a fish that's recorded as dropped can't be caught again" {

@@ -5,7 +5,7 @@ import ../testing/shifts { drop_at, fish_at, holding, with_stunned }
 import ./dive { Verdict }
 import ./frights { Cause, Splash }
 
-// This is for testing/, which can't write a shift's fields.
+// This is for other test files, which can't write a shift's fields.
 pub fn put_bird_at(edit shift: Shift, place: Vector) { shift.bird = Osprey { position: place } }
 
 fn fly(edit shift: Shift, seconds: F64, steer: Vector = Vector {}) {

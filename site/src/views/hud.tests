@@ -1,8 +1,8 @@
 import test_tabs { css, role, wait }
 import ../rules/nest { Nest }
-import ../rules/shift { Shift }
+import ../rules/shift { Shift, put_bird_at }
 import ../rules/vector { xy }
-import ../testing/pilot { dive_at }
+import ../testing/pilot { dive_at, fly_with_fish, miss_fish, take_fish }
 import ../testing/player {
   call, fly_home_by_pointer, hold_at, needs_shown, open_lake, open_season, open_shift,
   speaks_of_eggs, wait_for_call,
@@ -166,4 +166,30 @@ test "a lake that has been fished empty says so, until the nest needs its warnin
   wait_for_call(tab, "Empty water")
   wait_for_call(tab, "The lake is empty")
   wait_for_call(tab, "The chicks need you")
+}
+
+// A perch tenses 2.2 s after it's caught, and the page takes 0.3 s to open.
+test "a limp perch is hauled home until it's 3 m from the shore, and a tense one comes first" {
+  set_time_limit(240s)
+  (x, wanted) = each((3.1, "Haul it home"), (2.9, "Land on the nest"))
+  patience = each(60.0, 10.0)
+  var shift = Shift(:dawn, Nest { patience }, [fish_at(:perch, 14.0, 1.0)])
+  take_fish(edit shift, 0)
+  fly_with_fish(edit shift, shift.seconds() + 1.7 - shift.grip.seconds)
+  put_bird_at(edit shift, xy(x, 5.5))
+  tab = open_shift(shift)
+  expect call(tab) == wanted and tab.count(css(".coach.urgent")) == 0
+  wait(400ms)
+  expect call(tab) == "It's thrashing!" and tab.count(css(".coach.urgent")) == 1
+  expect tab.count(css(".nest-gauge.urgent")) == if patience == 10.0 { 1 } else { 0 }
+  expect tab.texts(role(:timer))[0].starts_with("Isla can sit for")
+}
+
+test "the verdict on a miss is shown until 6 seconds after the fold" {
+  set_time_limit(120s)
+  (since_fold, wanted) = each((5.9, "Too shallow"), (6.1, "Find a fish"))
+  var shift = Shift(:dawn, Nest {}, [fish_at(:perch, 10.0, 1.0)])
+  miss_fish(edit shift, 0)
+  tab = open_shift(shift, at_second: shift.dives[0].launch.surface.seconds + since_fold)
+  expect call(tab) == wanted
 }

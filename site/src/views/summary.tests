@@ -1,9 +1,10 @@
 import test_tabs { BrowserTab, css, wait }
 import ../rules/day { Day }
+import ../rules/season { Season }
 import ../rules/vector { xy }
-import ../testing/pilot { fly_home }
+import ../testing/pilot { fly_home, wait_until }
 import ../testing/player { fly_home_by_pointer, hold_at, open_lake, open_season, wait_for_call }
-import ../testing/seasons { season_after }
+import ../testing/seasons { fly_day, season_after }
 
 with test_tabs
 
@@ -48,6 +49,7 @@ test "a whole day ends with each catch listed once, and the best day is kept" {
   ]
   expect tab.texts(css("h2")) == ["All three eggs hatch"]
   expect tab.texts(css("dd")) == ["1.6 kg", "5", "1.6 kg"]
+  expect tab.texts(css("h2 + p"))[0].starts_with("A lean day.")
 
   expect tab.texts(css(".fortunes li"))
     == ["Ash", "Birch", "Cedar"].map(name => "{name} Hatched. Needs 1,000 g tomorrow.")
@@ -103,4 +105,39 @@ test "a feeding day's summary tells how each chick fared, and what it needs tomo
   tab = open_season(season)
   expect tab.texts(css("h2")) == ["{news}"] and tab.is_visible(button)
   expect tab.texts(css(".fortunes li")).last() == "Cedar {youngest}"
+}
+
+test "after a day 1 with an egg lost and nothing delivered, two chicks hatch and nobody ate" {
+  set_time_limit(120s)
+  var season = Season(55)
+  wait_until(edit season.shift(), shift => shift.nest.young == 2)
+  fly_day(edit season)
+  tab = open_season(season)
+  expect tab.texts(css("h2, h2 + p"))
+    == ["Two eggs hatch", "Nobody ate today. Aim well below the fish that you see."]
+  expect tab.texts(css(".fortunes strong")) == ["Ash", "Birch"]
+}
+
+test "day 1's advice goes by the weight that was delivered" {
+  (grams, start) = each(
+    (400, "A lean day."),
+    (3400, "A lean day."),
+    (3500, "A good day's fishing."),
+    (7900, "A good day's fishing."),
+    (8000, "A feast."),
+  )
+  expect praise(grams).starts_with(start)
+}
+
+test "chicks that are short only on day 4 are weak, and don't fledge" {
+  set_time_limit(120s)
+  tab = open_season(season_after([[1500, 1500], [1500, 1500, 1500], [1700, 400]]))
+  expect tab.texts(css("h2")) == ["Two chicks are weak"]
+  expect tab.texts(css(".fortunes li")) == [
+    "Ash Ate 2,000 of 2,000 g, and is well. Ready to fledge.",
+    "Birch Ate 100 of 2,000 g, and is weak. It won't fledge.",
+    "Cedar Ate 0 of 2,000 g, and is weak. It won't fledge.",
+  ]
+  tab.click("See the season")
+  expect tab.texts(css("h2")) == ["One chick fledges"]
 }
