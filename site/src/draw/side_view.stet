@@ -89,6 +89,12 @@ pub fn draw_close_up(pen: Pen, dive: Dive, revealed: F64) {
       and identical((from, to), (quarry.at_launch.position, quarry.at_end.position))
   }
 
+  // Only a fish that was falling or stunned at the fold is said to have lain there.
+  claim before mark_swim(_, _, _, _, words) {
+    dive.quarry is some(quarry)
+      and words == if quarry.at_launch.plight is none { "Swam to here" } else { "Lay here" }
+  }
+
   // Whatever the verdict, the talons can be compared with where the fish was as they got there.
   claim if dive.quarry is not none and revealed > 0.0 {
     any mark_swim(_, _, _, _, _) returned _ { true }

@@ -1,7 +1,11 @@
 import test_tabs { BrowserTab, TestColor, css, role, wait }
+import ../draw/side_view { close_up_camera }
+import ../rules/dive { Dive }
 import ../rules/vector { Vector, xy }
 import ../testing/pilot { catch_again, fly_home }
-import ../testing/player { dive_by_hand, fly_home_by_pointer, hold_at, open_lake, open_season, open_shift, wait_for_call }
+import ../testing/player {
+  dive_by_hand, fly_home_by_pointer, hold_at, open_lake, open_season, open_shift, wait_for_call,
+}
 import ../testing/seasons { with_empty_lake }
 import ../testing/shifts { after_falling_perch, with_stunned }
 
@@ -315,6 +319,33 @@ test "the side view shows a stunned trout belly up, where it lay" {
   expect tab.texts(css(".findings dd"))[..3] == ["0.37 m deep", "0.50 m deep", "14° off overhead"]
   expect color_near_middle(tab, xy(0.05, -0.96), 4.2).r < 100
   expect color_near_middle(tab, xy(-0.1, -0.73), 4.2).r > 180
+}
+
+// How many pixels wide the words are that are written below where a dive's fish ended up.
+fn width_of_words(tab: BrowserTab, dive: Dive) -> Int {
+  box = tab.bounding_box(css(".side-view"))
+  camera = close_up_camera(xy(box.width, box.height), dive)
+  fish = dive.quarry?.at_end.position else panic("the dive has no quarry")
+  (x, y) = ((fish.x - camera.left()) * camera.scale, (camera.top() - fish.y) * camera.scale + 26.0)
+  inked = List
+    .filled_by(140, index => index - 70)
+    .filter(across => tab.color_at(css(".side-view"), x + F64(across), y).r < 100)
+  inked[inked.size - 1] - inked[0]
+}
+
+// "Swam to here" is about half as long again as "Lay here", whatever the font.
+test "a trout that's caught twice swam to the first dive, and lay at the second" {
+  set_time_limit(120s)
+  var shift = with_stunned(:trout)
+  catch_again(edit shift, 0)
+  fly_home(edit shift)
+  tab = open_shift(shift)
+  wait(2s)
+  lay = width_of_words(tab, shift.dives[1])
+  tab.click("Dive 1")
+  wait(2s)
+  swam = width_of_words(tab, shift.dives[0])
+  expect 1.4 < F64(swam) / F64(lay) < 1.8
 }
 
 test "the side view says how high a fish was that was still falling at the fold" {
