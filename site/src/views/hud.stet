@@ -1,7 +1,7 @@
 // The words and gauges that lie over the lake during a shift.
 import icons { Icon }
 import ../game
-import ../play/coach { cue_for, fresh_verdict, headline, lesson, second_chance }
+import ../play/coach { headline, lesson, prompt_for }
 import ../rules/nest { clutch_size, chill_seconds, nest_position }
 import ../rules/species { kilograms }
 import ../saved
@@ -106,25 +106,27 @@ view GripGauge() {
 
 view Coach() {
   live is_feeding = game.season.today.is_feeding()
-  live cue = cue_for(game.season.today.shift, is_feeding: @is_feeding)
-  live fresh = fresh_verdict(game.season.today.shift)
+  live prompt = prompt_for(game.season.today.shift, @is_feeding, saved.is_assisted)
 
-  <p class="panel coach" class.urgent={@cue == :glide} role="status">
-    if second_chance(game.season.today.shift) is some(chance) {
-      <strong>"Stunned {chance.species.name}: {whole_seconds(chance.seconds_left)}"</strong>
-      if @fresh is some(verdict) {
-        <span>"{headline(verdict)}. {lesson(verdict, @is_feeding, saved.is_assisted)}"</span>
-      } else {
-        <span>"Dive at it before it's gone."</span>
+  <p class="panel coach" class.urgent={@prompt is :cue(:glide)} role="status">
+    match @prompt {
+      :diving => <strong>"Diving…"</strong>
+      :cue(cue) => {
+        <strong>{cue.call}</strong>
+        <span>{cue.advice(game.device)}</span>
       }
-    } else if @fresh is some(verdict) {
-      <strong>{headline(verdict)}</strong>
-      <span>{lesson(verdict, @is_feeding, saved.is_assisted)}</span>
-    } else if saved.is_assisted and game.season.today.shift.bird.is_diving() {
-      <strong>"Diving…"</strong>
-    } else {
-      <strong>{@cue.call}</strong>
-      <span>{@cue.advice(game.device)}</span>
+      :second_chance(chance, miss) => {
+        <strong>"Stunned {chance.species.name}: {whole_seconds(chance.seconds_left)}"</strong>
+        if miss is some(verdict) {
+          <span>"{headline(verdict)}. {lesson(verdict, @is_feeding, saved.is_assisted)}"</span>
+        } else {
+          <span>"Dive at it before it's gone."</span>
+        }
+      }
+      :miss(verdict) => {
+        <strong>{headline(verdict)}</strong>
+        <span>{lesson(verdict, @is_feeding, saved.is_assisted)}</span>
+      }
     }
   </p>
 }
