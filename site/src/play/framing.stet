@@ -12,8 +12,15 @@ const pivot_y = -2.2
 // No part of the bird is farther than this above its talons.
 const bird_height = 2.0
 
-// The nest and the bird on it are below this corner, and to the left of it.
+// The nest and the bird on it are below this corner, and to the left of it. It's rounded up from
+// what draw/shore.stet paints: the sticks end about 1.05 m right of the nest's middle, and the
+// sitting bird's head gets 1.41 m above that when it fidgets over the chicks of day 4.
+// styles/flight.css keeps a phone's gauges above this height.
 const nest_corner = nest_position + xy(1.1, 1.45)
+
+// For each meter that the corner is out of view, the nest counts as this many meters lower. The
+// figure is a matter of taste. A whole close-up needs it 2.5 m lower, so that takes about 0.8 m.
+const nest_fade = 3.0
 
 pub fn Framing.camera(self, size: Vector) -> Camera {
   wide = Camera.over_lake(size, @x)
@@ -21,14 +28,14 @@ pub fn Framing.camera(self, size: Vector) -> Camera {
   wide.zoomed(xy(@pivot_x, pivot_y), zoom)
 }
 
-// These are the sizes that style.css lays out as a phone.
+// These are the sizes that the style sheets lay out as a phone.
 fn is_phone(size: Vector) -> Bool { size.x <= 700.0 or size.y <= 480.0 }
 
 // A phone's gauges fill the sky above the nest's corner, and a close-up mustn't push the nest or
 // the bird up behind them. The nest counts for less as it leaves the view, so that the zoom never
 // jumps.
 fn Framing.room_to_zoom(self, wide: Camera) -> F64 {
-  nest = nest_corner.y - 3.0 * max(wide.left() - nest_corner.x, 0.0)
+  nest = nest_corner.y - nest_fade * max(wide.left() - nest_corner.x, 0.0)
   highest = min(max(nest, @bird_y + bird_height), nest_corner.y)
   (nest_corner.y - pivot_y) / (highest - pivot_y)
 }
