@@ -52,6 +52,13 @@ pub fn Fish.is_stunned(self) -> Bool { @stun_left() is not none }
 // Whether it's there to be seen and caught.
 pub fn Fish.is_in_water(self) -> Bool { not @is_caught or @is_stunned() }
 
+// A fish keeps its kind and its weight, and if it has been caught it doesn't go free.
+pub spec fn is_same_fish(before: Fish, after: Fish) -> Bool {
+  after.species == before.species
+    and after.grams == before.grams
+    and if before.is_caught { after.is_caught }
+}
+
 pub fn Fish.advance(edit self, seconds: F64, shadow: Shadow, splashes: [Splash]) {
   // A calm fish takes flight if a shadow or a splash reaches it, and not otherwise.
   claim if not old @is_caught and not old @is_fleeing() {
@@ -113,7 +120,7 @@ fn Fish.patrol(edit self, seconds: F64) {
 }
 
 // Moves a dropped fish on. If it has just come down in the water, this returns where.
-pub fn Fish.drift(edit self, seconds: F64) -> Vector? {
+pub fn Fish.fall_or_lie(edit self, seconds: F64) -> Vector? {
   match try @plight {
     :falling(velocity) => @fall(velocity, seconds)
     :stunned(before) => {

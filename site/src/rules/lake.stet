@@ -1,11 +1,11 @@
 // The fish in the lake, and those that have been taken out of it. Other files can change a Lake
 // only through the methods here, so the claims on these cover the whole game.
 import json { Json }
-import ./fish { Fish }
+import ./drop_rules { has_fallen_or_lain }
+import ./fish { Fish, is_same_fish }
 import ./frights { Cause, Shadow, Splash, is_reached, splash_speed, spread }
 import ./ledger { Catch, Entry, Fate, Ledger }
 import ./splash_causes { is_landing_of }
-import ./stun_rules { has_drifted, is_same_fish }
 import ./vector { Vector }
 
 // A fish's id is its place in `fish`, which it keeps after it's caught.
@@ -128,16 +128,24 @@ pub fn Lake.snatch(edit self, talons: Vector) -> Int? {
 
 fn catch_of(id: Int, fish: Fish) -> Catch { Catch { id, species: fish.species, grams: fish.grams } }
 
-// Lets the fish in the talons fall. It's recorded once it's gone.
-pub fn Lake.release(edit self, talons: Vector, velocity: Vector) {
+// A dropped fish goes from the talons to the record like this:
+// 1. The player lets go, or the grip gives out in Shift.haul. Both call Shift.let_go, which settles
+//    a fish that's under water at once, and hands any other to start_fall.
+// 2. start_fall gives it a plight, and takes it out of the ledger for now, by Ledger.empty_talons.
+// 3. At each step, Shift.follow_caught calls follow_dropped, and that has Fish.fall_or_lie move on
+//    each fish with a plight. It falls, and in open water it then lies stunned.
+// 4. If snatch takes it while it's stunned, it's back in the talons.
+// 5. Otherwise its plight ends, in follow_dropped_fish or else in abandon_dropped as the shift
+//    ends. Whichever it is records it as dropped, by Ledger.write_off.
+pub fn Lake.start_fall(edit self, talons: Vector, velocity: Vector) {
   held = @ledger.held else return
-  @ledger.release()
+  @ledger.empty_talons()
   @fish[held.id].position = talons
   @fish[held.id].plight = :falling(velocity)
 }
 
 pub fn Lake.follow_dropped(edit self, seconds: F64) {
-  claim every id, before in old @fish { has_drifted(before, @fish[id], seconds) }
+  claim every id, before in old @fish { has_fallen_or_lain(before, @fish[id], seconds) }
   claim every id, before in old @fish { before.is_fleeing() or not @fish[id].is_fleeing() }
   claim only_writes_off(old @ledger, @ledger)
   claim if (old @fish).all(fish => fish.plight is none) { identical(self, old self) }
@@ -149,7 +157,7 @@ pub fn Lake.follow_dropped(edit self, seconds: F64) {
   for id in 0..@fish.size {
     invariant every other, before in old @fish {
       if other < id {
-        has_drifted(before, @fish[other], seconds)
+        has_fallen_or_lain(before, @fish[other], seconds)
           and is_same_fish(before, @fish[other])
           and (before.is_fleeing() or not @fish[other].is_fleeing())
       } else {
@@ -157,14 +165,14 @@ pub fn Lake.follow_dropped(edit self, seconds: F64) {
       }
     }
 
-    if @fish[id].plight is not none { @follow_one(id, seconds) }
+    if @fish[id].plight is not none { @follow_dropped_fish(id, seconds) }
   }
 }
 
-fn Lake.follow_one(edit self, id: Int, seconds: F64) {
+fn Lake.follow_dropped_fish(edit self, id: Int, seconds: F64) {
   proved require 0 <= id < @fish.size and @fish[id].plight is not none
 
-  landing = @fish[id].drift(seconds)
+  landing = @fish[id].fall_or_lie(seconds)
   if @fish[id].plight is none { @ledger.write_off(catch_of(id, @fish[id])) }
   if landing is some(place) { @splash(place, drop_splash_range) }
 }

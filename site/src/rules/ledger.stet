@@ -44,13 +44,13 @@ pub fn Ledger.settle(edit self, fate: Fate) {
 }
 
 // Empties the talons without making a record, since what becomes of the fish isn't known yet.
-pub fn Ledger.release(edit self) {
+pub fn Ledger.empty_talons(edit self) {
   claim @held is none and @entries == old @entries
 
   @held = none
 }
 
-// Records a fish that was released, now that it's gone for good.
+// Records a fish that was dropped, now that it's gone for good.
 pub fn Ledger.write_off(edit self, fish: Catch) {
   proved require @mentions_of(fish.id) == 0
   claim @held == old @held and @entries == old @entries + [Entry { fish, fate: :dropped }]
@@ -60,7 +60,6 @@ pub fn Ledger.write_off(edit self, fish: Catch) {
 
 pub fn delivered_grams(entries: [Entry]) -> Int {
   // A fish that fell back in the lake feeds nobody.
-  claim if entries.all(entry => entry.fate == :dropped) { result == 0 }
   claim result
     == entries.filter(entry => entry.fate == :delivered).sum(entry => Int(entry.fish.grams))
 

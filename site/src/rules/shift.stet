@@ -1,7 +1,8 @@
 // One turn at fishing, from leaving the nest to the changeover.
 import json { Json }
 import ./dive { Dive, Finish, Launch, reachable_mark }
-import ./fish { Fish, Plight }
+import ./drop_rules { fallen, has_fallen_or_lain, has_fallen_to }
+import ./fish { Fish, Plight, is_same_fish }
 import ./frights { Cause, Shadow, is_reached, spread }
 import ./grip { Grip, Struggle }
 import ./hours { Hour }
@@ -11,11 +12,9 @@ import ./nest { Nest, nest_position }
 import ./optics { apparent }
 import ./osprey { Osprey }
 import ./sight
-import ./species { Species }
-import ./splash_causes { fallen, is_drop_splash, is_entry_splash }
-import ./stun_rules { has_drifted, has_fallen_to, is_same_fish }
+import ./splash_causes { is_drop_splash, is_entry_splash }
 import ./vector { Vector, xy }
-import ./water { Surface, lake_length }
+import ./water { Surface }
 
 pub type Shift {
   pub readonly hour: Hour,
@@ -83,6 +82,8 @@ pub type Shift {
       and every id, before in old @lake.fish { is_same_fish(before, @lake.fish[id]) }
   }
 
+// A shift once kept its falling fish in a field of that name, which an older save still has. Such a
+// fish was recorded as it was let go, so the field can be skipped.
 pub Shift is Json { removed = ["falling"] }
 
 const landing_range = 1.2
@@ -165,7 +166,7 @@ pub fn Shift.advance(edit self, seconds: F64, steer: Vector, will_strike: Bool =
   // A dropped fish falls, lies stunned and is gone, by the same seconds as the mate's.
   claim if not @is_over {
     identical(@nest.waited, old @nest.waited + seconds) and every id, before in old @lake.fish {
-      if before.plight is not none { has_drifted(before, @lake.fish[id], seconds) }
+      if before.plight is not none { has_fallen_or_lain(before, @lake.fish[id], seconds) }
     }
   }
 
@@ -394,7 +395,7 @@ fn Shift.follow_caught(edit self, seconds: F64, is_beating: Bool) {
   claim every id, before in old @lake.fish {
     is_same_fish(before, @lake.fish[id])
       and (before.is_fleeing() or not @lake.fish[id].is_fleeing())
-      and if old @lake.ledger.held?.id != id { has_drifted(before, @lake.fish[id], seconds) }
+      and if old @lake.ledger.held?.id != id { has_fallen_or_lain(before, @lake.fish[id], seconds) }
   }
 
   claim @lake.ledger.entries.starts_with(old @lake.ledger.entries)
@@ -449,7 +450,7 @@ pub fn Shift.let_go(edit self) {
   }
 
   if @bird.position.y >= 0.0 {
-    @lake.release(@bird.position, @bird.velocity)
+    @lake.start_fall(@bird.position, @bird.velocity)
   } else {
     @lake.settle(:dropped)
   }

@@ -4,6 +4,7 @@ import ../testing/pilot {
 import ../testing/shifts { drop_at, fish_at, holding, with_stunned }
 import ./dive { Verdict }
 import ./frights { Cause, Splash }
+import ./species { Species }
 
 // This is for other test files, which can't write a shift's fields.
 pub fn put_bird_at(edit shift: Shift, place: Vector) { shift.bird = Osprey { position: place } }

@@ -1,10 +1,11 @@
-// What may start a splash, for the claims in shift.stet. The ranges and the fall are spelled out
+// What may start a splash, for the claims in shift.stet. The ranges are spelled out
 // again here, so that a slip in the code can't change them too.
+import ./drop_rules { fallen }
 import ./fish { Fish }
 import ./frights { Splash }
-import ./osprey { Motion, gravity }
+import ./osprey { Motion }
 import ./shift { Shift }
-import ./vector { Vector, xy }
+import ./vector { Vector }
 import ./water { Surface, lake_length }
 
 // A dive splashes where the talons meet the water, and a belly flop carries farther than a plunge.
@@ -32,10 +33,6 @@ pub spec fn is_drop_splash(splash: Splash, before: Shift, after: Shift, seconds:
 pub spec fn is_landing_of(splash: Splash, fish: Fish, seconds: F64) -> Bool {
   fish.plight is some(:falling(velocity))
     and is_landing(splash, fallen(fish.position, velocity, seconds))
-}
-
-pub spec fn fallen(from: Vector, velocity: Vector, seconds: F64) -> Vector {
-  from + xy(velocity.x, velocity.y - gravity * seconds) * seconds
 }
 
 pub spec fn is_landing(splash: Splash, place: Vector) -> Bool {

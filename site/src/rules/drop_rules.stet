@@ -1,11 +1,11 @@
-// What becomes of a dropped fish, for the claims in lake.stet and shift.stet. The figures are
-// spelled out again here, so that a slip in the code can't change them too.
+// What becomes of a dropped fish, for the claims in lake.stet and shift.stet. The figures and the
+// fall are spelled out again here, so that a slip in the code can't change them too.
 import ./fish { Fish }
-import ./splash_causes { fallen }
+import ./osprey { gravity }
 import ./vector { Vector, xy }
 
 // Whether `after` is what `seconds` make of `before`, which has been dropped and isn't gone yet.
-pub spec fn has_drifted(before: Fish, after: Fish, seconds: F64) -> Bool {
+pub spec fn has_fallen_or_lain(before: Fish, after: Fish, seconds: F64) -> Bool {
   match before.plight {
     some(:falling(velocity)) => has_fallen_to(after, fallen(before.position, velocity, seconds))
     some(:stunned(left)) => identical(after.position, before.position)
@@ -25,9 +25,7 @@ pub spec fn has_fallen_to(fish: Fish, place: Vector) -> Bool {
   identical(fish.position, xy(place.x, -0.5)) and identical(fish.stun_left(), some(10.0))
 }
 
-// It keeps its kind and its weight, and if it has been caught it doesn't go free.
-pub spec fn is_same_fish(before: Fish, after: Fish) -> Bool {
-  after.species == before.species
-    and after.grams == before.grams
-    and if before.is_caught { after.is_caught }
+// Where a falling fish is after one step.
+pub spec fn fallen(from: Vector, velocity: Vector, seconds: F64) -> Vector {
+  from + xy(velocity.x, velocity.y - gravity * seconds) * seconds
 }
