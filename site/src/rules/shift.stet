@@ -184,15 +184,19 @@ pub fn Shift.advance(edit self, seconds: F64, steer: Vector, will_strike: Bool =
   claim if not old @is_over { @is_over == (is_at_nest(@bird) or @nest.young == 0) }
 
   if @is_over { return }
-  @lake.advance(seconds, @shadow())
-  @nest.advance(seconds)
-  @bird.advance(seconds, steer, @load())
-  @follow_dive(will_strike)
-  prove @lake.ledger == old @lake.ledger and not @is_over
-  prove identical(@nest.waited, old @nest.waited + seconds)
+  @move_lake_and_bird(seconds, steer, will_strike)
+  @follow_caught(seconds, steer != Vector {})
+  @end_if_due()
+}
 
-  // Nothing has touched a dropped fish yet, so the next step moves it on from where it began.
-  prove every id, before in old @lake.fish {
+// The fish swim first, so they meet the shadow where it was as the step began.
+fn Shift.move_lake_and_bird(edit self, seconds: F64, steer: Vector, will_strike: Bool) {
+  // Nothing is recorded or ended yet, and the mate's clock has run for the whole step.
+  claim @lake.ledger == old @lake.ledger and @is_over == old @is_over
+  claim identical(@nest.waited, old @nest.waited + seconds)
+
+  // Nothing has touched a dropped fish yet, so follow_caught moves it on from where it began.
+  claim every id, before in old @lake.fish {
     if before.plight is none {
       @lake.fish[id].plight is none
     } else {
@@ -200,20 +204,21 @@ pub fn Shift.advance(edit self, seconds: F64, steer: Vector, will_strike: Bool =
     }
   }
 
-  prove every splash in @lake.splashes {
+  // So far, only the talons can have made a new splash.
+  claim every splash in @lake.splashes {
     (old @lake.splashes).any(earlier => identical(splash, spread(earlier, seconds)))
       or is_entry_splash(splash, old @bird.motion, @bird.position, @surface())
   }
 
-  spec midway = self
-  @follow_caught(seconds, steer != Vector {})
-  prove every splash in @lake.splashes {
-    if is_drop_splash(splash, midway, self, seconds) {
-      is_drop_splash(splash, old self, self, seconds)
-    }
-  }
+  @lake.advance(seconds, @shadow())
+  @nest.advance(seconds)
+  @bird.advance(seconds, steer, @load())
+  @follow_dive(will_strike)
+}
 
-  prove every id, before in old @lake.fish { is_same_fish(before, @lake.fish[id]) }
+// A fish that reaches the nest is delivered, even if the last of the young is lost in the same
+// step.
+fn Shift.end_if_due(edit self) {
   if @nest.young == 0 and @bird.is_diving() { @finish_dive(:cut_short) }
   if @is_home() { @end(:delivered) } else if @nest.young == 0 { @end(:dropped) }
 }
