@@ -52,7 +52,7 @@ view Page() {
       :title => <Title/>
       :flying => <tooltips.Tooltips/>
       :paused => <Pause/>
-      :changeover => <Changeover shift={game.season.today.shift}/>
+      :changeover => <Changeover today={game.season.today}/>
       :summary => <Summary report={game.season.latest_report()}/>
       :ending => <Ending season={game.season}/>
     }

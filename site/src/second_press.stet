@@ -27,6 +27,9 @@ pub fn note_click(event: PointerEvent) {
 
 fn place_of(event: PointerEvent) -> Vector { xy(event.client_x, event.client_y) }
 
+// This is for a dialog's handler. Only the page's own handler calls note_key, and in Stet a keydown
+// never leaves a dialog (`stet doc PAGES.keys`). So an Enter that's judged here is never noted, and
+// can't be the first press, either for itself or for the next.
 pub fn is_fresh_enter(event: KeyEvent) -> Bool {
   not event.repeat and not (@last_enter is some(time) and event.time_stamp - time < quick_ms)
 }
