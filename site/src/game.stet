@@ -5,7 +5,7 @@ import ./play/coach { Device }
 import ./play/controls { Controls, Key, Pointer }
 import ./play/framing { Framing }
 import ./play/pacing
-import ./play/preview { drift, new_preview }
+import ./play/preview { advance_preview, new_preview }
 import ./rules/season { Season }
 import ./rules/vector { Vector, xy }
 import ./saved
@@ -32,7 +32,7 @@ pub fn tick(seconds: F64, size: Vector) {
   @canvas_size = size
   if @screen == :flying { fly(seconds) }
   if @screen == :title {
-    drift(edit @backdrop, seconds)
+    advance_preview(edit @backdrop, seconds)
     @frame = Framing { x: @backdrop.lake.fish[0].home.x }
   }
 }

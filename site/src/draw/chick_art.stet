@@ -3,7 +3,7 @@ import ../rules/brood { Chick, DayNumber }
 import ../rules/nest { nest_position }
 import ../rules/season { Season }
 import ../rules/vector { Vector, xy }
-import ./pen { Pen, points }
+import ./pen { Pen }
 
 pub data ChickPose { day: DayNumber, is_begging: Bool, is_drooping: Bool }
 

@@ -21,33 +21,33 @@ const amber = "#94600a"
 const ring_pixels = 5.0
 const label_pixels = 16.0
 
-// The marks that a key explains.
-pub table Mark | meaning: Str {
-  path         | "Your talons"
-  ray          | "Light, bent at the surface"
-  guess        | "Where it seemed to come from"
-  ring         | "Where a fish was at an earlier dive"
+// What a legend can explain.
+pub table LegendEntry | meaning: Str {
+  path                | "Your talons"
+  ray                 | "Light, bent at the surface"
+  guess               | "Where it seemed to come from"
+  ring                | "Where a fish was at an earlier dive"
 }
 
-pub fn close_up_key(dive: Dive) -> List<Mark> {
+pub fn close_up_legend(dive: Dive) -> List<LegendEntry> {
   if dive.quarry is none { [:path] } else { [:path, :ray, :guess] }
 }
 
-pub fn overview_key(dives: [Dive]) -> List<Mark> {
-  var marks = List<Mark>()
-  if not dives.is_empty() { marks.push(:path) }
-  if dives.any(dive => dive.quarry is not none) { marks.push(:ray) }
-  if not imaged(dives).is_empty() { marks.push(:guess) }
-  if not rings(dives).is_empty() { marks.push(:ring) }
-  marks
+pub fn overview_legend(dives: [Dive]) -> List<LegendEntry> {
+  var legend = List<LegendEntry>()
+  if not dives.is_empty() { legend.push(:path) }
+  if dives.any(dive => dive.quarry is not none) { legend.push(:ray) }
+  if not imaged(dives).is_empty() { legend.push(:guess) }
+  if not rings(dives).is_empty() { legend.push(:ring) }
+  legend
 }
 
-// The key lists each mark that's drawn, and no other.
-spec fn is_explained_by(marks: [Mark]) -> Bool {
-  marks.has(:path) == (draw_path called)
-    and marks.has(:ray) == (draw_ray called)
-    and marks.has(:guess) == (draw_image called)
-    and marks.has(:ring) == (draw_ring called)
+// The legend lists each of these that's drawn, and no other.
+spec fn is_explained_by(legend: [LegendEntry]) -> Bool {
+  legend.has(:path) == (draw_path called)
+    and legend.has(:ray) == (draw_ray called)
+    and legend.has(:guess) == (draw_image called)
+    and legend.has(:ring) == (draw_ring called)
 }
 
 // This is centered on the image, if there is one, and widens to take in the talons, the fish and
@@ -83,24 +83,24 @@ fn camera_around(size: Vector, dives: [Dive], others: [Fish]) -> Camera {
 
 // As `revealed` goes from 0 to 1, the fish sinks from where it looked to where it was.
 pub fn draw_close_up(pen: Pen, dive: Dive, revealed: F64) {
-  // A swim is marked from where the fish really was at the fold, to where it was at the end.
-  claim before mark_swim(_, _, from, to, _) {
+  // A swim is drawn from where the fish really was at the fold, to where it was at the end.
+  claim before draw_swim(_, _, from, to, _) {
     dive.quarry is some(quarry)
       and identical((from, to), (quarry.at_launch.position, quarry.at_end.position))
   }
 
   // Only a fish that was falling or stunned at the fold is said to have lain there.
-  claim before mark_swim(_, _, _, _, words) {
+  claim before draw_swim(_, _, _, _, words) {
     dive.quarry is some(quarry)
       and words == if quarry.at_launch.plight is none { "Swam to here" } else { "Lay here" }
   }
 
   // Whatever the verdict, the talons can be compared with where the fish was as they got there.
   claim if dive.quarry is not none and revealed > 0.0 {
-    any mark_swim(_, _, _, _, _) returned _ { true }
+    any draw_swim(_, _, _, _, _) returned _ { true }
   }
 
-  claim is_explained_by(close_up_key(dive))
+  claim is_explained_by(close_up_legend(dive))
 
   draw_section(pen, dive.launch.surface)
   if dive.quarry is some(quarry) {
@@ -143,7 +143,7 @@ pub fn draw_overview(pen: Pen, shift: Shift) {
     any draw_ring(_, drawn) returned _ { identical(drawn, ring) }
   }
 
-  claim is_explained_by(overview_key(shift.dives))
+  claim is_explained_by(overview_legend(shift.dives))
 
   draw_section(pen, Surface {})
   for quarry in imaged(shift.dives) { draw_image(pen, quarry) }
@@ -270,11 +270,11 @@ fn annotate(pen: Pen, dive: Dive, quarry: Quarry) {
   pen.label("Looked here", quarry.image + xy(aside, lift), align, amber)
   pen.label("Really here", fish.position + xy(aside, 0.0), align, ink)
   words = if is_dropped { "Lay here" } else { "Swam to here" }
-  mark_swim(pen, fish.species.length, fish.position, quarry.at_end.position, words)
+  draw_swim(pen, fish.species.length, fish.position, quarry.at_end.position, words)
 }
 
 // The shade is as long as the fish, since the talons can take it by either end.
-fn mark_swim(pen: Pen, length: F64, from: Vector, to: Vector, words: Str) {
+fn draw_swim(pen: Pen, length: F64, from: Vector, to: Vector, words: Str) {
   pen.oval(to, xy(length / 2.0, 0.1), "{ink}28")
   pen.dashed([to, from], pen.pixels(1.5), ink)
   pen.dot(to, pen.pixels(4.0), ink)

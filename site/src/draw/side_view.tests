@@ -136,7 +136,7 @@ test "a slanted dive into empty water has the whole osprey in its tab, with the 
   camera = close_up_camera(each(canvas_sizes), dive)
   expect is_bird_in_view(camera, striking_bird(dive))
   expect is_in_view(camera, dive.end, 0.2) and is_fish_in_view(camera, dive.launch.fish[0])
-  expect close_up_key(dive) == [:path]
+  expect close_up_legend(dive) == [:path]
 }
 
 test "the fish that's nearest a dive into empty water has that dive's number" {
@@ -153,8 +153,8 @@ test "after four dives at one perch, its rings are numbered 1 to 3, and the perc
     == rings(shift.dives).map(ring => ring.place) + [whole_shift(shift)[0].position]
   expect numbers.all(tag => tag.place.distance_to(tag.owner) * camera.scale < 30.0)
   expect_all_in_view(shift)
-  expect overview_key(shift.dives) == [:path, :ray, :guess, :ring]
-  expect shift.dives.all(dive => close_up_key(dive) == [:path, :ray, :guess])
+  expect overview_legend(shift.dives) == [:path, :ray, :guess, :ring]
+  expect shift.dives.all(dive => close_up_legend(dive) == [:path, :ray, :guess])
 }
 
 test "a trout that's caught twice is shown once, stunned, with a ring where it first swam" {

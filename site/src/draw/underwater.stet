@@ -114,7 +114,7 @@ fn draw_shadow(pen: Pen, viewpoint: Viewpoint, shadow: Shadow) {
 }
 
 // The half of the ring that's under water, in true places.
-fn ring_of(splash: Splash) -> List<Vector> {
+fn arc_of(splash: Splash) -> List<Vector> {
   List.filled_by(
     25,
     index => splash.center + xy(splash.radius, 0.0).rotated(-pi * F64(index) / 24.0),
@@ -123,7 +123,7 @@ fn ring_of(splash: Splash) -> List<Vector> {
 
 fn draw_splash_ring(pen: Pen, viewpoint: Viewpoint, splash: Splash) {
   pen.faded(0.7 - 0.6 * splash.radius / splash.range, () => {
-    pen.line(ring_of(splash).map(point => viewpoint.sees(point)), 0.04, "#e8fbff")
+    pen.line(arc_of(splash).map(point => viewpoint.sees(point)), 0.04, "#e8fbff")
   })
 }
 

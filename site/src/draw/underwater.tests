@@ -42,8 +42,8 @@ test "wherever the bird is, the shade that's painted is the shade that frightens
 
 test "a painted ring is just as far out as its splash has reached" {
   splash = Splash { center: xy(20.0, 0.0), range: 6.0, radius: each(0.5, 5.0) }
-  expect ring_of(splash).map(point => point.y).min() == -splash.radius
-  for point in ring_of(splash) {
+  expect arc_of(splash).map(point => point.y).min() == -splash.radius
+  for point in arc_of(splash) {
     expect splash.reaches(splash.center.toward(point, 0.99))
     expect not splash.reaches(splash.center.toward(point, 1.01))
   }

@@ -5,34 +5,34 @@ import ../rules/shift { Shift }
 import ../rules/species { Species }
 import ../rules/vector { Vector, xy }
 
-fn fish_at(species: Species, home: Vector, heading: F64) -> Fish {
+fn swimmer(species: Species, home: Vector, heading: F64) -> Fish {
   Fish { species, grams: species.lightest, home, position: home, heading, facing: heading }
 }
 
 pub fn new_preview() -> Shift {
   fish = [
-    fish_at(:trout, xy(6.0, -1.9), 1.0), fish_at(:pike, xy(13.0, -2.1), -1.0),
-    fish_at(:perch, xy(14.0, -1.0), 1.0),
+    swimmer(:trout, xy(6.0, -1.9), 1.0), swimmer(:pike, xy(13.0, -2.1), -1.0),
+    swimmer(:perch, xy(14.0, -1.0), 1.0),
   ]
   Shift(:dawn, Nest { patience: F64.infinity() }, fish)
 }
 
-pub fn drift(edit shift: Shift, seconds: F64) {
+pub fn advance_preview(edit shift: Shift, seconds: F64) {
   goal = xy(4.8 + 2.0 * (shift.seconds() * 0.6).sin(), 3.9)
   shift.advance(seconds, (goal - shift.bird.position).limited_to(0.4))
 }
 
 test "the preview can be left running" {
   var shift = new_preview()
-  for _ in 0..3000 { drift(edit shift, 0.125) }
+  for _ in 0..3000 { advance_preview(edit shift, 0.125) }
   expect not shift.is_over and shift.nest.is_covered()
 }
 
 test "the trout in the preview turns at the shore, and swims out again" {
   var shift = new_preview(), farthest = 0.0
-  for _ in 0..160 { drift(edit shift, 0.125) }
+  for _ in 0..160 { advance_preview(edit shift, 0.125) }
   for _ in 0..160 {
-    drift(edit shift, 0.125)
+    advance_preview(edit shift, 0.125)
     farthest = max(farthest, shift.lake.fish[0].position.x)
   }
 

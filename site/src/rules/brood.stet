@@ -6,6 +6,8 @@ pub const last_day = 4
 pub type DayNumber = Int where 1 <= it <= last_day
 
 // On day 1 the chicks are still in their eggs.
+pub fn is_feeding_day(day: DayNumber) -> Bool { day > 1 }
+
 table daily_need(day: DayNumber) -> Size {
   1 => 0
   2 => 1000

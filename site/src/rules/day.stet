@@ -1,7 +1,7 @@
 // One day of a season, which is one shift for each hour.
 import json { Json }
 import random
-import ./brood { Brood, DayNumber }
+import ./brood { Brood, DayNumber, is_feeding_day }
 import ./fish { Fish }
 import ./hours { Hour }
 import ./ledger { Entry, delivered_grams, weight_delivered }
@@ -49,7 +49,7 @@ fn stock_for(seed: u32, number: DayNumber, hour: Hour) -> List<Fish> {
   stock(edit rng)
 }
 
-pub fn Day.is_feeding(self) -> Bool { @number > 1 }
+pub fn Day.is_feeding(self) -> Bool { is_feeding_day(@number) }
 
 pub fn Day.shifts(self) -> List<Shift> { @earlier + [@shift] }
 

@@ -1,6 +1,6 @@
 // What's kept of a day once it's over.
 import json { Json }
-import ./brood { Brood, DayNumber, last_day }
+import ./brood { Brood, DayNumber, is_feeding_day, last_day }
 import ./day { Day, entries_of }
 import ./hours { Hour }
 import ./ledger { Entry, delivered_grams, weight_delivered }
@@ -46,6 +46,8 @@ fn lines_of(shift: Shift) -> List<Line> {
 
   shift.lake.ledger.entries.map(entry => Line { hour: shift.hour, entry })
 }
+
+pub fn Report.is_feeding(self) -> Bool { is_feeding_day(@day) }
 
 pub fn Report.entries(self) -> List<Entry> { @lines.map(line => line.entry) }
 

@@ -96,7 +96,7 @@ pub fn Season.meals(self) -> Meals {
 
   var meals = Meals { chicks: 0, parents: 0 }
   for report in @reports {
-    if report.day == 1 { continue }
+    if not report.is_feeding() { continue }
     meals.chicks += report.brood.chicks_ate()
     meals.parents += report.brood.parents_ate
   }

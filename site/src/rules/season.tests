@@ -77,7 +77,7 @@ fn take_turn(edit season: Season, turn: Turn) {
   fly_home(edit shift)
 }
 
-// The ticket's rules, written out plainly. A chick is (what it still needs, whether it's weak).
+// The rules of hunger, written out plainly. A chick is (what it still needs, whether it's weak).
 type Model {
   chicks: List<(Int, Bool)> = [(1000, false), (1000, false), (1000, false)],
   ate: Int = 0,

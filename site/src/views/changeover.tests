@@ -261,25 +261,25 @@ test "a perch that's dived at twice is painted once, and joined to a ring where 
     "Light, bent at the surface",
     "Where it seemed to come from",
   ]
-  for title in ["Dive 1", "Dive 2"] { expect key_on(tab, title) == sighting }
+  for title in ["Dive 1", "Dive 2"] { expect legend_on(tab, title) == sighting }
   for title in ["Whole shift", "Whole lake"] {
-    expect key_on(tab, title) == sighting + ["Where a fish was at an earlier dive"]
+    expect legend_on(tab, title) == sighting + ["Where a fish was at an earlier dive"]
   }
 }
 
-fn key_on(tab: BrowserTab, title: Str) -> List<Text> {
+fn legend_on(tab: BrowserTab, title: Str) -> List<Text> {
   tab.click(title)
   tab.texts(css(".legend li"))
 }
 
-test "after a dive into empty water, no tab's key lists a ray of light" {
+test "after a dive into empty water, no tab's legend lists a ray of light" {
   set_time_limit(120s)
   tab = open_lake()
   tab.press("space")
   wait_for_call(tab, "Belly flop")
   fly_home_by_pointer(tab)
   for title in ["Dive 1", "Whole shift", "Whole lake"] {
-    expect key_on(tab, title) == ["Your talons"]
+    expect legend_on(tab, title) == ["Your talons"]
   }
 }
 
@@ -301,7 +301,7 @@ test "a dive into a lake that has been fished empty still has each of its side v
   wait_for_call(tab, "Empty water")
   fly_home_by_pointer(tab)
   for title in ["Dive 1", "Whole shift", "Whole lake"] {
-    expect key_on(tab, title) == ["Your talons"]
+    expect legend_on(tab, title) == ["Your talons"]
     wait(300ms)
     expect is_water(color_near_middle(tab, xy(1.0, -3.7), 11.0))
   }

@@ -1,5 +1,5 @@
 // What's written beside a changeover's side view.
-import ../draw/side_view { Mark }
+import ../draw/side_view { LegendEntry }
 import ../play/coach { headline, lesson }
 import ../rules/dive { Dive, Quarry }
 import ../saved
@@ -54,8 +54,8 @@ pub view Verdicts(dives: List<Dive>) {
   </ol>
 }
 
-pub view Legend(marks: List<Mark>) {
+pub view Legend(entries: List<LegendEntry>) {
   <ul class="legend">
-    for mark in marks { <li class={mark.name}>{mark.meaning}</li> }
+    for entry in entries { <li class={entry.name}>{entry.meaning}</li> }
   </ul>
 }

@@ -47,7 +47,7 @@ view NestGauge() {
   </div>
 }
 
-pub view Eggs(count: Int) {
+view Eggs(count: Int) {
   <span class="eggs" role="img" aria-label={count.with_noun("warm egg", "warm eggs")}>
     for index in 0..clutch_size { <span class="egg" class.lost={index >= count}></span> }
   </span>

@@ -1,7 +1,7 @@
 // A changeover's tabs, each with its side view and its findings.
 import browser
 import widgets/tabs
-import ../draw/side_view { Mark }
+import ../draw/side_view { LegendEntry }
 import ../rules/shift { Shift }
 import ./findings { Findings, Legend, Verdicts }
 import ./picture { Picture, Subject }
@@ -17,11 +17,11 @@ table title(subject: Subject) -> Text {
   :lake        => "Whole lake"
 }
 
-fn key_for(subject: Subject, shift: Shift) -> List<Mark> {
+fn legend_for(subject: Subject, shift: Shift) -> List<LegendEntry> {
   if subject is :dive(index) {
-    side_view.close_up_key(shift.dives[index])
+    side_view.close_up_legend(shift.dives[index])
   } else {
-    side_view.overview_key(shift.dives)
+    side_view.overview_legend(shift.dives)
   }
 }
 
@@ -46,7 +46,7 @@ pub view Study(shift: Shift, is_feeding: Bool) {
       } else {
         <Verdicts dives={shift.dives}/>
       }
-      if not shift.dives.is_empty() { <Legend marks={key_for(@subject, shift)}/> }
+      if not shift.dives.is_empty() { <Legend entries={legend_for(@subject, shift)}/> }
     </div>
   </tabs.Panel>
 }

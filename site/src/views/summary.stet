@@ -33,7 +33,7 @@ table chicks_are(count: Int) -> Str {
 
 fn news(report: Report) -> Text {
   chicks = report.brood.chicks
-  if report.day == 1 { return hatching(chicks.size) }
+  if not report.is_feeding() { return hatching(chicks.size) }
   lost = chicks.count(chick => chick.health() == :lost) + report.brood.chilled.size
   weak = chicks.count(chick => chick.health() == :weak)
   if lost > 0 { return "{chicks_are(lost)} lost" }
@@ -43,7 +43,7 @@ fn news(report: Report) -> Text {
 fn ration(chick: Chick) -> Text { "Ate {chick.eaten.with_commas()} of {in_grams(chick.need)}" }
 
 fn fortune(chick: Chick, report: Report) -> Text {
-  if report.day == 1 { return "Hatched." }
+  if not report.is_feeding() { return "Hatched." }
   match chick.health() {
     :well if chick.is_weak => "{ration(chick)}, and is well again."
     :well => "{ration(chick)}, and is well."
@@ -90,7 +90,7 @@ pub view Summary(report: Report) {
     <hgroup>
       <p class="eyebrow">"Day {report.day} of {last_day}"</p>
       <h2 tabindex="-1" autofocus>{news(report)}</h2>
-      if report.day == 1 { <p>{praise(report.grams())}</p> }
+      if not report.is_feeding() { <p>{praise(report.grams())}</p> }
     </hgroup>
     <Fortunes report={report}/>
     <Catches reports={[copy report]}/>
@@ -117,7 +117,7 @@ view Fortunes(report: Report) {
       </li>
     }
     // An egg that went cold was never a chick.
-    if report.day > 1 {
+    if report.is_feeding() {
       for chick in report.brood.chilled key chick.name {
         <li class="lost">
           <strong>{chick.name.title}</strong>
