@@ -187,6 +187,9 @@ pub fn Shift.advance(edit self, seconds: F64, steer: Vector, will_strike: Bool =
   @move_lake_and_bird(seconds, steer, will_strike)
   @follow_caught(seconds, steer != Vector {})
   @end_if_due()
+
+  // This is a claim of the type's, which is proved much sooner when it's stated alone.
+  prove every id, before in old @lake.fish { is_same_fish(before, @lake.fish[id]) }
 }
 
 // The fish swim first, so they meet the shadow where it was as the step began.
