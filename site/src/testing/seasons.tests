@@ -1,4 +1,4 @@
-// Seasons that several test files start from, and the steps that fly them without a page.
+// Seasons that the tests start from, and the steps that fly them without a page.
 import ../rules/brood { Brood, Health }
 import ../rules/season { Season }
 import ../rules/shift { Shift }

@@ -1,4 +1,4 @@
-// Shifts that several test files start from, and the fish to stock one with.
+// Shifts that the tests start from, and the fish to stock one with.
 import ../rules/fish { Fish }
 import ../rules/nest { Nest }
 import ../rules/shift { Shift, put_bird_at }
